@@ -1,0 +1,15 @@
+# Notes
+
+## Open questions about the spec
+- **What ends a parking?** The spec doesn't say. A parked event waits for a person, who retries or skips it. A newer update doesn't replace it until it's retried. A skipped event stops blocking its object but is still counted as parked, since it was neither delivered nor superseded.
+- **What if there's no other message to probe with?** Then a bad message can't be told from a broken server, so it's retried for ever, with backoff, and isn't parked until other traffic shows that the server works.
+- **Who allows batching and folding?** Each customer's policy does, and both are off by default. Only an update that carries the object's whole state is folded, and only into the update right after it. A deletion doesn't fold the updates before it.
+- **What survives a restart?** Nothing in the library. The service already stores the payloads, so it adds its unresolved events again. Counts start from zero, and a parked event is tried afresh.
+
+## Rules that must always hold
+1. An event is never sent while an earlier event about the same object is unresolved.
+2. A parked message blocks only its own object: everything else is still delivered.
+3. A creation or a deletion is never folded away, and an update only gives way to a newer update.
+4. Every event is counted once, as pending, delivered, superseded or parked.
+5. A server's outage doesn't get a good message parked.
+6. A broken server isn't flooded, and nothing waits without a wake-up time or a request to report.
