@@ -1,0 +1,120 @@
+// The unresolved events about one object, oldest first. Only the oldest is ever sent.
+
+must only panic explicitly
+
+pub type Kind =
+  | creation
+  | update  // Carries the object's whole state, so it makes the update before it obsolete.
+  | notice  // Anything else that has to arrive, such as a partial change or a payment.
+  | deletion
+
+pub data Entry { id: Int, kind: Kind }
+
+// What's happening to a lane's oldest event. The others are always waiting.
+pub type Stage = waiting | in_flight | parked
+
+pub type Lane { pub readonly entries: Deque<Entry>, pub readonly stage: Stage }
+  claim @entries.size > 0
+  claim every i in 0..@entries.size {
+    every j in 0..i { @entries[j].id < @entries[i].id }
+  }
+
+pub fn Lane.new(entry: Entry) -> Lane {
+  claim result.entries.items() == [entry] and result.stage == :waiting
+
+  Lane { entries: Deque.of([entry]), stage: :waiting }
+}
+
+pub fn Lane.oldest(self) -> Entry {
+  claim every entry in @entries { result.id <= entry.id }
+
+  @entries[0]
+}
+
+pub fn Lane.newest(self) -> Entry { @entries[@entries.size - 1] }
+
+// Adds an event, and returns the id of the update that it supersedes, if any.
+pub fn Lane.push(edit self, entry: Entry, may_fold: Bool) -> Int? {
+  proved require entry.id > @newest().id
+  spec before = old @entries.items()
+  spec last = before[before.size - 1]
+
+  claim @stage == old @stage
+  claim (result is not none)
+    == (may_fold
+      and last.kind == :update
+      and entry.kind == :update
+      and (before.size > 1 or @stage == :waiting))
+
+  claim if result is some(id) {
+    id == last.id and @entries.items() == before[..before.size - 1] + [entry]
+  } else {
+    @entries.items() == before + [entry]
+  }
+
+  newest = @newest()
+  is_waiting = @entries.size > 1 or @stage == :waiting
+  if may_fold and is_waiting and supersedes(entry, newest) {
+    @entries.set(@entries.size - 1, entry)
+    return newest.id
+  }
+
+  @entries.push_back(entry)
+  none
+}
+
+// Returns the id of the event to send.
+pub fn Lane.send(edit self) -> Int {
+  proved require @stage == :waiting
+  claim result == @oldest().id and @stage == :in_flight
+  claim @entries.items() == old @entries.items()
+
+  @stage = :in_flight
+  @oldest().id
+}
+
+// Lets the oldest event be sent again. If a newer update arrived in the meantime, that takes its
+// place, and the result is the id that was superseded.
+pub fn Lane.release(edit self, may_fold: Bool) -> Int? {
+  spec before = old @entries.items()
+
+  claim @stage == :waiting
+  claim (result is not none)
+    == (may_fold and before.size > 1 and before[0].kind == :update and before[1].kind == :update)
+
+  claim if result is some(id) {
+    id == before[0].id and @entries.items() == before[1..]
+  } else {
+    @entries.items() == before
+  }
+
+  @stage = :waiting
+  if not (may_fold and @is_oldest_obsolete()) { return none }
+  id = @oldest().id
+  @advance()
+  id
+}
+
+pub fn Lane.is_oldest_obsolete(self) -> Bool {
+  @entries.size > 1 and supersedes(@entries[1], @entries[0])
+}
+
+pub fn Lane.park(edit self) {
+  claim @stage == :parked and @entries.items() == old @entries.items()
+
+  @stage = :parked
+}
+
+// Drops the oldest event, which has been resolved. A lane's last event is dropped with the lane.
+pub fn Lane.advance(edit self) {
+  proved require @entries.size > 1
+  claim @stage == :waiting and @entries.items() == (old @entries.items())[1..]
+
+  @entries.pop_front()
+  prove every i in 0..@entries.size { @entries[i] == (old @entries)[i + 1] }
+  @stage = :waiting
+}
+
+fn supersedes(newer: Entry, older: Entry) -> Bool {
+  newer.kind == :update and older.kind == :update
+}
