@@ -1,5 +1,7 @@
 // Decides which webhooks to deliver next.
 
 import ./core/lane
+import ./core/ledger
 
 pub type Kind = lane.Kind
+pub type Counts = ledger.Counts

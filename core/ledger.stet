@@ -1,0 +1,183 @@
+// One customer's unresolved events, by object, and the count of what became of each event.
+//
+// Every change to an event goes through here, so the rules on order, folding and counting don't
+// depend on how the objects are scheduled.
+
+must only panic explicitly
+
+import ./lane { Entry, Lane, Stage }
+
+// Every event that was added is in exactly one of pending, delivered, superseded and parked.
+pub data Counts {
+  added: Size = 0,
+  pending: Size = 0,  // Waiting, in flight, or behind a parked event.
+  delivered: Size = 0,
+  superseded: Size = 0,
+  parked: Size = 0,
+  // Those of the parked events that were given up, and no longer block anything.
+  skipped: Size = 0,
+}
+
+// An event's id has to be greater than those of its object's unresolved events.
+pub data OutOfOrder {}
+
+pub type Ledger { lanes: Map<Text, Lane> = Map(), pub readonly counts: Counts = Counts {} }
+  claim @counts.added == @counts.pending + @counts.delivered + @counts.superseded + @counts.parked
+
+  // The counts agree with the events that are really held.
+  claim @counts.parked - @counts.skipped == @lanes.values().count(lane => lane.stage == :parked)
+  claim @counts.pending + @counts.parked - @counts.skipped
+    == @lanes.values().sum(lane => lane.entries.size)
+
+  claim every method except [deliver, skip] { keeps_all_but_obsolete_updates(old self, self) }
+
+pub fn Ledger.new() -> Ledger {
+  claim result.counts == Counts {}
+  claim every object: Text { result.stage(object) is none }
+
+  Ledger {}
+}
+
+// Returns none if the object has no unresolved events.
+pub fn Ledger.stage(self, object: Str) -> Stage? { @lanes.get(object)?.stage }
+
+// Adds an event, and returns the id of the update that it supersedes, if any.
+pub fn Ledger.add(edit self, object: Str, entry: Entry, may_fold: Bool) -> Int? fails OutOfOrder {
+  spec before = (old self).events(object)
+
+  claim fails == (before.size > 0 and entry.id <= before[before.size - 1].id)
+  claim if fails { identical(self, old self) }
+  claim changes_only(old self, self, object)
+  claim if succeeds { @stage(object) == ((old self).stage(object) else :waiting) }
+  claim if succeeds { @counts.added == old @counts.added + 1 }
+  claim if succeeds and result is none { @events(object) == before + [entry] }
+  claim if succeeds and result is not none { may_fold }
+
+  edit lane = @lanes.get(object) else {
+    @lanes[object] = Lane(entry)
+    @counts.added += 1
+    @counts.pending += 1
+    return none
+  }
+
+  if entry.id <= lane.newest().id { fail OutOfOrder {} }
+  superseded = lane.push(entry, may_fold)
+  @counts.added += 1
+  if superseded is none { @counts.pending += 1 } else { @counts.superseded += 1 }
+  superseded
+}
+
+// Returns the id of the object's event that's to be sent.
+pub fn Ledger.send(edit self, object: Str) -> Int {
+  claim (old self).is_oldest(object, result)
+  claim (old self).stage(object) == :waiting and @stage(object) == :in_flight
+  claim @events(object) == (old self).events(object) and @counts == old @counts
+  claim changes_only(old self, self, object)
+
+  edit lane = lane_in(edit @lanes, object)
+  if lane.stage != :waiting { panic("only a waiting event is sent") }
+  lane.send()
+}
+
+pub fn Ledger.deliver(edit self, object: Str) {
+  claim (old self).stage(object) == :in_flight
+  claim drops_oldest(old self, self, object)
+  claim @counts.delivered == old @counts.delivered + 1
+    and @counts.pending == old @counts.pending - 1
+
+  if @stage(object) != :in_flight { panic("only an event in flight is delivered") }
+  drop_oldest(edit @lanes, object)
+  @counts.pending -= 1
+  @counts.delivered += 1
+}
+
+// Puts back an event that wasn't delivered or was parked. Returns its id if it's now superseded.
+pub fn Ledger.release(edit self, object: Str, may_fold: Bool) -> Int? {
+  claim @stage(object) == :waiting
+  claim changes_only(old self, self, object)
+  claim if result is none { @events(object) == (old self).events(object) } else { may_fold }
+
+  edit lane = lane_in(edit @lanes, object)
+  was_parked = lane.stage == :parked
+  superseded = lane.release(may_fold)
+  if was_parked {
+    @counts.parked -= 1
+    @counts.pending += 1
+  }
+
+  if superseded is not none {
+    @counts.pending -= 1
+    @counts.superseded += 1
+  }
+
+  superseded
+}
+
+pub fn Ledger.park(edit self, object: Str) {
+  claim @stage(object) == :parked and @events(object) == (old self).events(object)
+  claim changes_only(old self, self, object)
+
+  edit lane = lane_in(edit @lanes, object)
+  if lane.stage != :in_flight { panic("only an event in flight is parked") }
+  lane.park()
+  @counts.pending -= 1
+  @counts.parked += 1
+}
+
+// Gives up on a parked event, so that the ones behind it can go.
+pub fn Ledger.skip(edit self, object: Str) {
+  claim (old self).stage(object) == :parked
+  claim drops_oldest(old self, self, object)
+  claim @counts == Counts { ..old @counts, skipped: @counts.skipped }
+
+  if @stage(object) != :parked { panic("only a parked event is skipped") }
+  drop_oldest(edit @lanes, object)
+  @counts.skipped += 1
+}
+
+fn lane_in(lanes: Map<Text, Lane>, object: Str) -> edit Lane {
+  lanes.get(object) else panic("the object has an unresolved event")
+}
+
+fn drop_oldest(edit lanes: Map<Text, Lane>, object: Str) {
+  edit lane = lane_in(edit lanes, object)
+  if lane.entries.size > 1 { lane.advance() } else { lanes.swap_remove(object) }
+}
+
+// The claims are written in these terms.
+
+// The object's unresolved events, oldest first.
+pub spec fn Ledger.events(self, object: Str) -> [Entry] {
+  if @lanes.get(object) is some(lane) { lane.entries.items() } else { [] }
+}
+
+// The event is unresolved, and no earlier one about its object is.
+pub spec fn Ledger.is_oldest(self, object: Str, id: Int) -> Bool {
+  @events(object).size > 0
+    and @events(object)[0].id == id
+    and every entry in @events(object) { id <= entry.id }
+}
+
+spec fn changes_only(before: Ledger, after: Ledger, object: Str) -> Bool {
+  every other: Text {
+    other == object or identical(after.lanes.get(other), before.lanes.get(other))
+  }
+}
+
+spec fn drops_oldest(before: Ledger, after: Ledger, object: Str) -> Bool {
+  before.events(object).size > 0
+    and after.events(object) == before.events(object)[1..]
+    and after.stage(object) is none | some(:waiting)
+    and changes_only(before, after, object)
+}
+
+// Each event is still held, unless it's an update and a newer update of its object is held.
+spec fn keeps_all_but_obsolete_updates(before: Ledger, after: Ledger) -> Bool {
+  every object: Text {
+    every entry in before.events(object) {
+      after.events(object).has(entry)
+        or (entry.kind == :update
+          and any newer in after.events(object) { newer.kind == :update and newer.id > entry.id })
+    }
+  }
+}
