@@ -1,5 +1,7 @@
 import ./policy { Policy }
 
+fn at(time: Duration) -> Moment { Moment.epoch() + time }
+
 // Returns a customer with one creation for each object, whose ids count up from 1.
 fn customer_with(policy: Policy, objects: Str) -> Customer {
   var customer = Customer(policy)
@@ -11,16 +13,21 @@ fn customer_with(policy: Policy, objects: Str) -> Customer {
 }
 
 // Starts a request, and returns its messages as in "a1 b2", or "" if none may start.
-fn Customer.next(edit self) -> Text {
-  batch = @next_batch() else return ""
+fn Customer.next(edit self, time: Duration = 0s) -> Text {
+  batch = @next_batch(at(time)) else return ""
   batch.messages.map(message => "{message.object}{message.id}").join(" ")
+}
+
+// Reports the latest request.
+fn Customer.answer(edit self, outcome: Outcome, time: Duration = 0s) -> ignorable Settled {
+  @report(@requests_made, outcome, at(time))
 }
 
 test "a batch has one event for each object, and the next waits until that's accepted" {
   var customer = customer_with(Policy { max_batch: 10 }, "a a b a")
   expect customer.next() == "a1 b3"
   expect customer.next() == ""
-  customer.accept(1)
+  customer.answer(:accepted)
   expect customer.next() == "a2"
 }
 
@@ -28,23 +35,79 @@ test "batches and requests stay within the policy" {
   var customer = customer_with(Policy { max_batch: 2, max_requests: 2 }, "a b c d e")
   expect customer.next() == "a1 b2" and customer.next() == "c3 d4"
   expect customer.next() == ""
-  customer.accept(2)
+  _ = customer.report(2, :accepted, at(0s))
   expect customer.next() == "e5"
 }
 
 test "a busy object takes turns with the others" {
   var customer = customer_with(Policy { max_requests: 1 }, "a a a b")
-  for number, expected in ["a1", "b4", "a2", "a3"] {
+  for expected in ["a1", "b4", "a2", "a3"] {
     expect customer.next() == expected
-    customer.accept(number + 1)
+    customer.answer(:accepted)
   }
 }
 
 test "a request can only be reported once" {
   var customer = customer_with(Policy {}, "a")
-  expect customer.accept(1) fails UnknownRequest {}
+  expect customer.report(1, :accepted, at(0s)) fails UnknownRequest {}
   expect customer.next() == "a1"
-  customer.accept(1)
-  expect customer.accept(1) fails UnknownRequest {}
+  customer.answer(:accepted)
+  expect customer.report(1, :accepted, at(0s)) fails UnknownRequest {}
   expect customer.ledger.counts.delivered == 1
+}
+
+test "a failed batch is followed at once by a probe with another message, and then by its halves" {
+  var customer = customer_with(Policy { max_batch: 4 }, "a b c d e f g")
+  expect customer.next() == "a1 b2 c3 d4"
+  customer.answer(:failed)
+  expect customer.next() == "g7" and customer.next() == ""
+  customer.answer(:accepted)
+  expect customer.next() == "a1 b2" and customer.next() == "c3 d4" and customer.next() == "e5 f6"
+}
+
+test "probes of a broken server go one at a time, and back off" {
+  var customer = customer_with(Policy { max_delay: 3s }, "a b c d e f")
+  expect customer.next() == "a1"
+  customer.answer(:unavailable(0s))
+  for time in [1s, 2s, 4s, 7s, 10s] {
+    expect customer.next_start() == at(time) and customer.next(time - 1us) == ""
+    expect customer.next(time) != "" and customer.next_start() is none
+    customer.answer(:unavailable(0s), time)
+  }
+}
+
+test "requests that fail together count as one failure" {
+  var customer = customer_with(Policy { max_batch: 2 }, "a b c d e f g")
+  for _ in 0..3 { _ = customer.next() }
+  for number in 1..=3 { _ = customer.report(number, :failed, at(0s)) }
+  expect customer.next() == "g7"
+}
+
+test "a server is left alone for as long as it asks, within the policy's delays" {
+  (asked, pause) = each((-5s, 1s), (0s, 1s), (30s, 30s), (100_000h, 10m))
+  var customer = customer_with(Policy {}, "a b c")
+  expect customer.next() == "a1" and customer.next() == "b2"
+  customer.answer(:unavailable(asked))
+  _ = customer.report(1, :accepted, at(0s))
+  expect customer.next_start() == at(pause)
+}
+
+test "an update that fails gives way to one that arrived while it was in flight" {
+  var customer = Customer(Policy { folds_updates: true })
+  _ = customer.add("a", Entry { id: 1, kind: :update })
+  expect customer.next() == "a1"
+  expect customer.add("a", Entry { id: 2, kind: :update }) is none
+  expect customer.answer(each(:failed, :unavailable(0s))).superseded
+    == [Message { object: "a", id: 1 }]
+  expect customer.next(1s) == "a2"
+}
+
+test "a half stays within a batch limit that has been lowered" {
+  var customer = customer_with(Policy { max_batch: 8 }, "a b c d e f g h")
+  _ = customer.next()
+  customer.answer(:failed)
+  customer.set_policy(Policy { max_batch: 2 })
+  expect customer.next() == "d4"
+  customer.answer(:accepted)
+  expect customer.next() == "b2 c3" and customer.next() == "a1"
 }

@@ -1,11 +1,21 @@
 // What a customer's server allows, and how patient to be with it.
 
+import backoff
+
 pub data Policy {
   max_batch: Int = 1,     // Messages in one request.
   max_requests: Int = 4,  // Requests in flight at once.
   folds_updates: Bool = false,
+  first_delay: Duration = 1s,  // Delays double from here,
+  max_delay: Duration = 10m,   // and nothing waits for longer than this.
 }
 
 pub type ValidPolicy = Policy where it.is_valid()
 
-pub fn Policy.is_valid(self) -> Bool { @max_batch >= 1 and @max_requests >= 1 }
+pub fn Policy.is_valid(self) -> Bool {
+  @max_batch >= 1 and @max_requests >= 1 and 0s < @first_delay <= @max_delay
+}
+
+pub fn Policy.delay_after(self, failures: Int) -> Duration {
+  backoff.delay_after(failures, @first_delay, @max_delay)
+}

@@ -1,0 +1,56 @@
+// The order in which a customer's waiting objects are sent.
+
+must only panic explicitly
+
+pub type Queue {
+  fresh: Deque<Text> = Deque(),
+
+  // The halves of batches that failed. Each is sent by itself, to narrow down a bad message.
+  halves: Deque<List<Text>> = Deque(),
+}
+  claim every half in @halves { half.size > 0 }
+
+pub fn Queue.new() -> Queue { Queue {} }
+
+pub fn Queue.is_empty(self) -> Bool { @fresh.is_empty() and @halves.is_empty() }
+
+pub fn Queue.push(edit self, take object: Text) { @fresh.push_back(object) }
+
+pub fn Queue.push_halves(edit self, take objects: List<Text>) {
+  proved require objects.size >= 2
+
+  second = objects.split_off(objects.size / 2)
+  @halves.push_back(objects)
+  @halves.push_back(second)
+}
+
+pub fn Queue.take_batch(edit self, limit: Int) -> List<Text> {
+  proved require limit >= 1
+  claim result.size <= limit
+
+  if not @halves.is_empty() { return @take_from_half(limit) }
+
+  var objects = List<Text>()
+  while objects.size < limit and @fresh.pop_front() is some(object) { objects.push(object) }
+  objects
+}
+
+// Takes one object to test the server with, if possible one that wasn't in a batch that failed.
+// Bad messages tend to arrive together, so probes come from each end of the queue in turn.
+pub fn Queue.take_probe(edit self, failures: Size) -> List<Text> {
+  claim result.size <= 1
+
+  fresh = if failures % 2 == 1 { @fresh.pop_back() } else { @fresh.pop_front() }
+  if fresh is some(object) { [object] } else { @take_from_half(1) }
+}
+
+fn Queue.take_from_half(edit self, limit: Int) -> List<Text> {
+  proved require limit >= 1
+  claim result.size <= limit
+
+  var half = @halves.pop_front() else return []
+  if half.size <= limit { return half }
+  objects = half.split_off(half.size - limit)
+  @halves.push_front(half)
+  objects
+}
