@@ -1,4 +1,8 @@
 // Decides what to send to one customer's server.
+//
+// Requests form two streams, each with its own pace. A message that has failed in a request of its
+// own becomes a suspect, and is retried alone in the second stream. So however often it fails, it
+// doesn't slow the first, whose requests show whether the server works.
 
 must only panic explicitly
 
@@ -7,6 +11,7 @@ import ./ledger { Ledger, OutOfOrder }
 import ./pace { Pace, at_once }
 import ./policy { ValidPolicy }
 import ./queue { Queue }
+import ./suspect { Attempt, Suspect, is_due_sooner }
 
 // Names one event, and so the payload that the service keeps for it.
 pub data Message { object: Text, id: Int }
@@ -23,19 +28,29 @@ pub type Outcome =
   | unavailable(Duration)
 
 // What a report did, apart from delivering messages or leaving them to be sent again.
-pub data Settled { superseded: List<Message> = [] }
+pub data Settled { superseded: List<Message> = [], parked: Message? = none }
 
 // The request was never made, or has been reported already.
 pub data UnknownRequest {}
 
+type Flight {
+  messages: List<Message>,
+  suspect: Suspect?,     // Set if this is a suspect's retry.
+  newest_accepted: Int,  // As it was when the request started.
+}
+
+// An object whose oldest event is waiting is either in the queue or a suspect.
 pub type Customer {
   policy: ValidPolicy,
   pub readonly ledger: Ledger = Ledger(),
-  queue: Queue = Queue(),                    // The objects whose oldest event is waiting.
-  flights: Map<Int, List<Message>> = Map(),  // By request number.
-  requests_made: Size = 0,
-  pace: Pace = Pace(),
+  queue: Queue = Queue(),
+  queue_pace: Pace = Pace(),
+  suspects: Heap<Suspect> = Heap(),
+  suspect_pace: Pace = Pace(),
   paused_until: Moment = at_once,
+  flights: Map<Int, Flight> = Map(),  // By request number.
+  requests_made: Size = 0,
+  newest_accepted: Int = 0,  // The highest request number that has been accepted.
 }
 
 pub fn Customer.new(policy: ValidPolicy) -> Customer { Customer { policy } }
@@ -52,8 +67,21 @@ pub fn Customer.add(edit self, object: Str, entry: Entry) -> Int? fails OutOfOrd
 
 // Returns when the next request may start, or none if that takes an event or a report.
 pub fn Customer.next_start(self) -> Moment? {
-  if @queue.is_empty() or @flights.size >= @policy.max_requests { return none }
-  max(try @pace.next_start(), @paused_until)
+  if @flights.size >= @policy.max_requests { return none }
+  start = match (@queue_start(), @suspect_start()) {
+    (some(a), some(b)) => min(a, b)
+    (a, b) => try (a else b)
+  }
+
+  max(start, @paused_until)
+}
+
+fn Customer.queue_start(self) -> Moment? {
+  if @queue.is_empty() { none } else { @queue_pace.next_start() }
+}
+
+fn Customer.suspect_start(self) -> Moment? {
+  max(try @suspects.peek()?.due, try @suspect_pace.next_start())
 }
 
 // Starts a request, if one may start now.
@@ -62,9 +90,18 @@ pub fn Customer.next_batch(edit self, now: Moment) -> Batch? {
 
   @requests_made += 1
   number = @requests_made
-  @pace.start(number)
-  objects = if @pace.failures > 0 {
-    @queue.take_probe(@pace.failures)
+  suspect = if @suspect_start() is some(start) and start <= now {
+    @suspects.pop(is_due_sooner)
+  } else {
+    none
+  }
+
+  objects: List<Text> = if suspect is some(retried) {
+    @suspect_pace.start(number)
+    [retried.object]
+  } else if @queue_pace.failures > 0 {
+    @queue_pace.start(number)
+    @queue.take_probe(@queue_pace.failures)
   } else {
     @queue.take_batch(@policy.max_batch)
   }
@@ -75,39 +112,76 @@ pub fn Customer.next_batch(edit self, now: Moment) -> Batch? {
     messages.push(Message { object, id })
   }
 
-  @flights[number] = messages
+  @flights[number] = Flight { messages, suspect, newest_accepted: @newest_accepted }
   Batch { number, messages }
 }
 
 pub fn Customer.report(edit self, number: Int, outcome: Outcome, now: Moment) -> Settled
     fails UnknownRequest {
-  messages = @flights.swap_remove(number) else fail UnknownRequest {}
-  if outcome is :accepted {
-    @accept(messages)
-    return Settled {}
+  flight = @flights.swap_remove(number) else fail UnknownRequest {}
+  if outcome is not :accepted {
+    edit pace = if flight.suspect is none { @queue_pace } else { @suspect_pace }
+    pace.back_off(number, now, @policy)
   }
 
-  @pace.back_off(number, now, @policy)
-  if outcome is :unavailable(asked) {
-    @paused_until = max(@paused_until, now + asked.clamp(@policy.first_delay, @policy.max_delay))
+  match outcome {
+    :accepted => @accept(number, flight.messages)
+    :failed => if flight.messages.size > 1 { @split(flight.messages) } else { @blame(flight, now) }
+    :unavailable(asked) => @pause(flight, asked, now)
   }
-
-  superseded = @release(messages)
-  if outcome is :failed and messages.size > 1 {
-    @queue.push_halves(messages.map(message => message.object))
-  } else {
-    for message in messages { @queue.push(message.object) }
-  }
-
-  Settled { superseded }
 }
 
-fn Customer.accept(edit self, messages: [Message]) {
-  @pace = Pace()
+fn Customer.accept(edit self, number: Int, messages: [Message]) -> Settled {
+  @newest_accepted = max(@newest_accepted, number)
+  @queue_pace = Pace()
+  @suspect_pace = Pace()
   for message in messages {
     @ledger.deliver(message.object)
     if @ledger.stage(message.object) is not none { @queue.push(message.object) }
   }
+
+  Settled {}
+}
+
+fn Customer.split(edit self, messages: [Message]) -> Settled {
+  proved require messages.size > 1
+
+  @queue.push_halves(messages.map(message => message.object))
+  Settled { superseded: @release(messages) }
+}
+
+// Handles the failure of a request that had one message.
+fn Customer.blame(edit self, take flight: Flight, now: Moment) -> Settled {
+  [message] = flight.messages else panic("a request has a message")
+  var suspect = flight.suspect else Suspect(message.object)
+  attempt = Attempt {
+    id: message.id,
+    newest_accepted: flight.newest_accepted,
+    requests_made: @requests_made,
+  }
+
+  suspect.record(attempt, now, @policy)
+  will_be_superseded = @policy.folds_updates and @ledger.is_obsolete(message.object)
+  if suspect.strikes >= @policy.strikes_to_park and not will_be_superseded {
+    @ledger.park(message.object)
+    return Settled { parked: message }
+  }
+
+  @suspects.push(suspect, is_due_sooner)
+  Settled { superseded: @release(flight.messages) }
+}
+
+fn Customer.pause(edit self, take flight: Flight, asked: Duration, now: Moment) -> Settled {
+  @paused_until = max(@paused_until, now + asked.clamp(@policy.first_delay, @policy.max_delay))
+  if flight.suspect is some(retried) {
+    var suspect = retried
+    suspect.postpone(now)
+    @suspects.push(suspect, is_due_sooner)
+  } else {
+    for message in flight.messages { @queue.push(message.object) }
+  }
+
+  Settled { superseded: @release(flight.messages) }
 }
 
 // Puts messages back in the ledger, and returns those that newer updates have superseded.

@@ -111,3 +111,89 @@ test "a half stays within a batch limit that has been lowered" {
   customer.answer(:accepted)
   expect customer.next() == "b2 c3" and customer.next() == "a1"
 }
+
+// Has the server accept a new event about another object.
+fn Customer.show_server_works(edit self, time: Duration) {
+  id = 100 + @requests_made
+  _ = @add("other", Entry { id, kind: :notice })
+  expect @next(time) == "other{id}"
+  @answer(:accepted, time)
+}
+
+test "a message is parked once it has failed enough times between other messages' successes" {
+  var customer = customer_with(Policy { strikes_to_park: 2 }, "bad bad")
+  for time in [0s, 1s] {
+    expect customer.next(time) == "bad1"
+    expect customer.answer(:failed, time).parked is none
+    customer.show_server_works(time)
+  }
+
+  expect customer.next_start() == at(3s) and customer.next(3s) == "bad1"
+  expect customer.answer(:failed, 3s).parked == Message { object: "bad", id: 1 }
+  expect customer.next_start() is none
+  customer.show_server_works(3s)
+  expect customer.ledger.counts.pending == 1 and customer.ledger.counts.parked == 1
+}
+
+test "a message with nothing to compare it with is never parked, and never delays a new one" {
+  var customer = customer_with(Policy { strikes_to_park: 1 }, "bad")
+  for hour in 0..100 {
+    expect customer.next(hour * 1h) == "bad1"
+    expect customer.answer(:failed, hour * 1h).parked is none
+  }
+
+  expect customer.next_start() == at(99h + 10m)
+  customer.show_server_works(99h)
+}
+
+test "a success that was sent before a failure isn't evidence against it" {
+  var customer = customer_with(Policy { strikes_to_park: 1 }, "a b")
+  expect customer.next() == "a1" and customer.next() == "b2"
+  _ = customer.report(1, :failed, at(0s))
+  _ = customer.report(2, :accepted, at(0s))
+  expect customer.next(1s) == "a1"
+  expect customer.answer(:failed, 1s).parked is none
+}
+
+test "nor is one that was reported after the retry was sent" {
+  var customer = customer_with(Policy { strikes_to_park: 1 }, "a b")
+  expect customer.next() == "a1"
+  customer.answer(:failed)
+  expect customer.next(1s) == "a1" and customer.next(1s) == "b2"
+  customer.answer(:accepted, 1s)
+  expect customer.report(2, :failed, at(1s)).parked is none
+}
+
+test "an unavailable server isn't held against a suspect" {
+  var customer = customer_with(Policy { strikes_to_park: 1 }, "a")
+  expect customer.next() == "a1"
+  customer.answer(:failed)
+  customer.show_server_works(0s)
+  expect customer.next(1s) == "a1"
+  expect customer.answer(:unavailable(0s), 1s).parked is none
+  expect customer.next(2s) == "a1"
+}
+
+test "a bad update gives way to a newer one, which starts with no strikes" {
+  var customer = Customer(Policy { folds_updates: true, strikes_to_park: 1 })
+  _ = customer.add("a", Entry { id: 1, kind: :update })
+  expect customer.next() == "a1"
+  customer.answer(:failed)
+  customer.show_server_works(0s)
+  expect customer.next(1s) == "a1"
+  _ = customer.add("a", Entry { id: 2, kind: :update })
+  expect customer.answer(:failed, 1s) == Settled { superseded: [Message { object: "a", id: 1 }] }
+  customer.show_server_works(1s)
+  expect customer.next(3s) == "a2"
+  expect customer.answer(:failed, 3s).parked is none
+}
+
+test "a run of bad messages doesn't hold up the good ones behind it" {
+  var customer = customer_with(Policy { max_requests: 1 }, "x y z a b c")
+  for (bad, good) in [("x1", "c6"), ("y2", "b5"), ("z3", "a4")] {
+    expect customer.next() == bad
+    customer.answer(:failed)
+    expect customer.next() == good
+    customer.answer(:accepted)
+  }
+}

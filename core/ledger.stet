@@ -41,6 +41,11 @@ pub fn Ledger.new() -> Ledger {
 // Returns none if the object has no unresolved events.
 pub fn Ledger.stage(self, object: Str) -> Stage? { @lanes.get(object)?.stage }
 
+// Returns true if the object's oldest event is an update that a newer one could supersede.
+pub fn Ledger.is_obsolete(self, object: Str) -> Bool {
+  lane_in(@lanes, object).is_oldest_obsolete()
+}
+
 // Adds an event, and returns the id of the update that it supersedes, if any.
 pub fn Ledger.add(edit self, object: Str, entry: Entry, may_fold: Bool) -> Int? fails OutOfOrder {
   spec before = (old self).events(object)

@@ -6,6 +6,7 @@ pub data Policy {
   max_batch: Int = 1,     // Messages in one request.
   max_requests: Int = 4,  // Requests in flight at once.
   folds_updates: Bool = false,
+  strikes_to_park: Int = 5,    // How often a message has to fail on a server that's shown to work.
   first_delay: Duration = 1s,  // Delays double from here,
   max_delay: Duration = 10m,   // and nothing waits for longer than this.
 }
@@ -13,7 +14,10 @@ pub data Policy {
 pub type ValidPolicy = Policy where it.is_valid()
 
 pub fn Policy.is_valid(self) -> Bool {
-  @max_batch >= 1 and @max_requests >= 1 and 0s < @first_delay <= @max_delay
+  @max_batch >= 1
+    and @max_requests >= 1
+    and @strikes_to_park >= 1
+    and 0s < @first_delay <= @max_delay
 }
 
 pub fn Policy.delay_after(self, failures: Int) -> Duration {
