@@ -1,9 +1,102 @@
 // Decides which webhooks to deliver next.
+//
+// The service calls `add` for each new event and `report` for each request that ends. After either,
+// and at the wake-up time, it calls `poll` and makes the requests that it's given. The library has
+// no clock, payloads or connections.
 
-import ./core/customer
-import ./core/lane
-import ./core/ledger
+must only panic explicitly
 
-pub type Kind = lane.Kind
-pub type Counts = ledger.Counts
-pub type Message = customer.Message
+import sorted
+import ./core/customer { Customer, Message, Outcome, Settled }
+import ./core/lane { Entry, Kind }
+import ./core/ledger { Counts }
+import ./core/policy { Policy, ValidPolicy }
+
+// An instruction to post these messages to the customer in one request, and to report the outcome.
+pub data Request { customer: Text, number: Int, messages: List<Message> }
+
+pub data Plan {
+  sends: List<Request>,
+  wake_at: Moment?,  // When to poll again. It replaces the time in any earlier plan.
+}
+
+// A call that fails changes nothing.
+pub type Problem = invalid_policy | out_of_order | unknown_request
+
+pub type Outbox { default_policy: ValidPolicy, customers: Map<Text, Customer>, agenda: Agenda }
+
+// The customers that have something to send, by when they may send it.
+type Agenda = sorted.SortedMap<(Moment, Text), ()>
+
+export fn default_policy() -> Policy { Policy {} }
+
+// The policy applies to each customer that isn't given its own.
+export fn Outbox.new(policy: Policy) -> Outbox fails Problem {
+  Outbox { default_policy: validated(policy), customers: Map(), agenda: sorted.SortedMap.new() }
+}
+
+// Delays that have begun, and requests that are in flight, aren't affected.
+export fn Outbox.set_policy(edit self, name: Str, policy: Policy) fails Problem {
+  valid = validated(policy)
+  edit customer = @customers.get_or_insert_by(name, () => Customer(valid))
+  was_due = customer.next_start()
+  customer.set_policy(valid)
+  reschedule(edit @agenda, name, was_due, customer.next_start())
+}
+
+// Adds an event for the named customer, and returns the id of the update that it supersedes, if
+// any. Ids give the order, so each has to be greater than those of its object's earlier events.
+export fn Outbox.add(edit self, name: Str, object: Str, id: Int, kind: Kind) -> ignorable Int?
+    fails Problem {
+  edit customer = @customers.get_or_insert_by(name, () => Customer(@default_policy))
+  was_due = customer.next_start()
+  superseded = customer.add(object, Entry { id, kind }) catch _ { fail :out_of_order }
+  reschedule(edit @agenda, name, was_due, customer.next_start())
+  superseded
+}
+
+// Starts every request that may start now. Each has to be reported exactly once.
+export fn Outbox.poll(edit self, now: Moment) -> Plan {
+  var sends = List<Request>()
+  while @agenda.first() is some(first) and first.key.0 <= now {
+    (was_due, name) = first.key
+    edit customer = @customers.get(name) else panic("the agenda only has known customers")
+    batch = customer.next_batch(now) else panic("a customer that's due has something to send")
+    sends.push(Request { customer: name, number: batch.number, messages: batch.messages })
+    reschedule(edit @agenda, name, was_due, customer.next_start())
+  }
+
+  Plan { sends, wake_at: @agenda.first().map(first => first.key.0) }
+}
+
+// Records how a request ended.
+export fn Outbox.report(edit self, name: Str, number: Int, outcome: Outcome, now: Moment) -> Settled
+    fails Problem {
+  edit customer = @customers.get(name) else fail :unknown_request
+  was_due = customer.next_start()
+  settled = customer.report(number, outcome, now) catch _ { fail :unknown_request }
+  reschedule(edit @agenda, name, was_due, customer.next_start())
+  settled
+}
+
+export fn Outbox.customer_counts(self, name: Str) -> Counts {
+  @customers.get(name)?.ledger.counts else Counts {}
+}
+
+// Adds up the counts of all customers.
+export fn Outbox.counts(self) -> Counts {
+  var total = Counts {}
+  for _, customer in @customers { total.add(customer.ledger.counts) }
+  total
+}
+
+fn validated(policy: Policy) -> ValidPolicy fails Problem {
+  if not policy.is_valid() { fail :invalid_policy }
+  policy
+}
+
+fn reschedule(edit agenda: Agenda, name: Str, was_due: Moment?, due: Moment?) {
+  if was_due == due { return }
+  if was_due is some(time) { _ = agenda.remove((time, name)) }
+  if due is some(time) { _ = agenda.put((time, name), ()) }
+}

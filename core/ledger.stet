@@ -18,6 +18,15 @@ pub data Counts {
   skipped: Size = 0,
 }
 
+pub fn Counts.add(edit self, other: Counts) {
+  @added += other.added
+  @pending += other.pending
+  @delivered += other.delivered
+  @superseded += other.superseded
+  @parked += other.parked
+  @skipped += other.skipped
+}
+
 // An event's id has to be greater than those of its object's unresolved events.
 pub data OutOfOrder {}
 

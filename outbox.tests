@@ -1,0 +1,79 @@
+fn at(time: Duration) -> Moment { Moment.epoch() + time }
+
+// Returns the requests as in "ann: a1 b2".
+fn Plan.described(self) -> List<Text> {
+  @sends.map(request => {
+    messages = request.messages.map(message => "{message.object}{message.id}")
+    "{request.customer}: {messages.join(" ")}"
+  })
+}
+
+test "each customer's policy decides whether its events are batched and folded" {
+  var outbox = Outbox(Policy {})
+  outbox.set_policy("bob", Policy { max_batch: 10, folds_updates: true })
+  for name in ["ann", "bob"] {
+    outbox.add(name, "a", 1, :update)
+    outbox.add(name, "b", 2, :creation)
+    expect outbox.add(name, "a", 3, :update) == if name == "bob" { 1 } else { none }
+  }
+
+  plan = outbox.poll(at(0s))
+  expect plan.described() == ["ann: a1", "ann: b2", "bob: a3 b2"] and plan.wake_at is none
+  expect outbox.customer_counts("bob") == Counts { added: 3, pending: 2, superseded: 1 }
+  expect outbox.counts() == Counts { added: 6, pending: 5, superseded: 1 }
+  expect outbox.customer_counts("nobody") == Counts {}
+}
+
+test "the wake-up is for the customer that's due first, and one's outage doesn't hold up another" {
+  var outbox = Outbox(Policy {})
+  for name in ["ann", "bob"] { outbox.add(name, "a", 1, :creation) }
+  _ = outbox.poll(at(0s))
+  _ = outbox.report("ann", 1, :unavailable(30s), at(0s))
+  _ = outbox.report("bob", 1, :unavailable(20s), at(0s))
+  outbox.add("cy", "a", 1, :creation)
+
+  for (time, sent, wake_at) in [(0s, "cy: a1", 20s), (20s, "bob: a1", 30s)] {
+    plan = outbox.poll(at(time))
+    expect plan.described() == [sent] and plan.wake_at == at(wake_at)
+  }
+}
+
+test "raising the request limit lets more start at once" {
+  var outbox = Outbox(Policy { max_requests: 1 })
+  for object in ["a", "b"] { outbox.add("ann", object, 1, :creation) }
+  expect outbox.poll(at(0s)).described() == ["ann: a1"]
+  outbox.set_policy("ann", Policy { max_requests: 2 })
+  expect outbox.poll(at(0s)).described() == ["ann: b1"]
+}
+
+test "a caller's mistakes are refused" {
+  bad = each(
+    Policy { max_batch: 0 },
+    Policy { max_requests: -1 },
+    Policy { strikes_to_park: 0 },
+    Policy { first_delay: 0s },
+    Policy { first_delay: 2s, max_delay: 1s },
+  )
+  expect Outbox(bad) fails :invalid_policy
+
+  var outbox = Outbox(Policy {})
+  expect outbox.set_policy("ann", bad) fails :invalid_policy
+  expect outbox.report("ann", 1, :accepted, at(0s)) fails :unknown_request
+  outbox.add("ann", "a", 1, :creation)
+  expect outbox.add("ann", "a", 1, :creation) fails :out_of_order
+  expect outbox.report("ann", 1, :accepted, at(0s)) fails :unknown_request
+  expect outbox.counts() == Counts { added: 1, pending: 1 }
+}
+
+test "any time and any valid policy work" (policy: ValidPolicy, times: List<Moment>) {
+  var outbox = Outbox(policy)
+  outbox.add("ann", "a", Int.min_value(), :creation)
+  outbox.add("ann", "b", Int.max_value(), :creation)
+  for now in times {
+    plan = outbox.poll(now)
+    if plan.wake_at is some(wake_at) { expect wake_at > now }
+    for request in plan.sends { _ = outbox.report("ann", request.number, :failed, now) }
+  }
+
+  expect outbox.counts() == Counts { added: 2, pending: 2 }
+}
