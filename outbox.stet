@@ -21,7 +21,7 @@ pub data Plan {
 }
 
 // A call that fails changes nothing.
-pub type Problem = invalid_policy | out_of_order | unknown_request
+pub type Problem = invalid_policy | out_of_order | unknown_request | not_parked
 
 pub type Outbox { default_policy: ValidPolicy, customers: Map<Text, Customer>, agenda: Agenda }
 
@@ -77,6 +77,32 @@ export fn Outbox.report(edit self, name: Str, number: Int, outcome: Outcome, now
   settled = customer.report(number, outcome, now) catch _ { fail :unknown_request }
   reschedule(edit @agenda, name, was_due, customer.next_start())
   settled
+}
+
+// Lists the customer's events that are parked and still block their objects, in no particular
+// order.
+export fn Outbox.parked(self, name: Str) -> List<Message> {
+  customer = @customers.get(name) else return []
+  customer.ledger.parked().map(((object, id)) => Message { object, id })
+}
+
+// Makes a parked event pending again, as after its payload or the server has been mended. Returns
+// true if a newer update supersedes it instead.
+export fn Outbox.retry(edit self, name: Str, object: Str, id: Int) -> Bool fails Problem {
+  edit customer = @customers.get(name) else fail :not_parked
+  was_due = customer.next_start()
+  is_superseded = customer.retry(object, id) catch _ { fail :not_parked }
+  reschedule(edit @agenda, name, was_due, customer.next_start())
+  is_superseded
+}
+
+// Gives up on a parked event, so that its object's later events can go. It's still counted as
+// parked.
+export fn Outbox.skip(edit self, name: Str, object: Str, id: Int) fails Problem {
+  edit customer = @customers.get(name) else fail :not_parked
+  was_due = customer.next_start()
+  customer.skip(object, id) catch _ { fail :not_parked }
+  reschedule(edit @agenda, name, was_due, customer.next_start())
 }
 
 export fn Outbox.customer_counts(self, name: Str) -> Counts {

@@ -77,3 +77,45 @@ test "any time and any valid policy work" (policy: ValidPolicy, times: List<Mome
 
   expect outbox.counts() == Counts { added: 2, pending: 2 }
 }
+
+// Returns an outbox in which ann's update a1 is parked, with the update a2 behind it.
+fn with_parked_update(folds_updates: Bool) -> Outbox {
+  var outbox = Outbox(Policy { strikes_to_park: 1, folds_updates })
+  outbox.add("ann", "a", 1, :update)
+  _ = outbox.poll(at(0s))
+  _ = outbox.report("ann", 1, :failed, at(0s))
+  outbox.add("ann", "b", 1, :creation)
+  _ = outbox.poll(at(0s))
+  _ = outbox.report("ann", 2, :accepted, at(0s))
+  _ = outbox.poll(at(1s))
+  _ = outbox.report("ann", 3, :failed, at(1s))
+  outbox.add("ann", "a", 2, :update)
+  outbox
+}
+
+test "a parked event blocks its object until it's retried" {
+  folds_updates = each(false, true)
+  var outbox = with_parked_update(folds_updates)
+  expect outbox.parked("ann") == [Message { object: "a", id: 1 }]
+  expect outbox.poll(at(1h)) == Plan { sends: [], wake_at: none }
+
+  expect outbox.retry("ann", "a", 1) == folds_updates
+  expect outbox.parked("ann") == [] and outbox.counts().parked == 0
+  expect outbox.poll(at(1h)).described() == [if folds_updates { "ann: a2" } else { "ann: a1" }]
+}
+
+test "a skipped event no longer blocks its object, and is still counted as parked" {
+  var outbox = with_parked_update(false)
+  outbox.skip("ann", "a", 1)
+  expect outbox.parked("ann") == []
+  expect outbox.poll(at(1s)).described() == ["ann: a2"]
+  expect outbox.counts() == Counts { added: 3, pending: 1, delivered: 1, parked: 1, skipped: 1 }
+}
+
+test "only a parked event can be retried or skipped" {
+  var outbox = with_parked_update(false)
+  outbox.add("ann", "c", 1, :creation)
+  (name, object, id) = each(("bob", "a", 1), ("ann", "a", 2), ("ann", "b", 1), ("ann", "c", 1))
+  expect outbox.retry(name, object, id) fails :not_parked
+  expect outbox.skip(name, object, id) fails :not_parked
+}

@@ -33,6 +33,8 @@ pub data Settled { superseded: List<Message> = [], parked: Message? = none }
 // The request was never made, or has been reported already.
 pub data UnknownRequest {}
 
+pub data NotParked {}
+
 type Flight {
   messages: List<Message>,
   suspect: Suspect?,     // Set if this is a suspect's retry.
@@ -63,6 +65,19 @@ pub fn Customer.add(edit self, object: Str, entry: Entry) -> Int? fails OutOfOrd
   superseded = @ledger.add(object, entry, @policy.folds_updates)
   if is_new { @queue.push(object) }
   superseded
+}
+
+// Gives a parked event a fresh start. Returns true if a newer update supersedes it instead.
+pub fn Customer.retry(edit self, object: Str, id: Int) -> Bool fails NotParked {
+  if not @ledger.is_parked(object, id) { fail NotParked {} }
+  @queue.push(object)
+  @ledger.release(object, @policy.folds_updates) is not none
+}
+
+pub fn Customer.skip(edit self, object: Str, id: Int) fails NotParked {
+  if not @ledger.is_parked(object, id) { fail NotParked {} }
+  @ledger.skip(object)
+  if @ledger.stage(object) is not none { @queue.push(object) }
 }
 
 // Returns when the next request may start, or none if that takes an event or a report.

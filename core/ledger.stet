@@ -50,6 +50,21 @@ pub fn Ledger.new() -> Ledger {
 // Returns none if the object has no unresolved events.
 pub fn Ledger.stage(self, object: Str) -> Stage? { @lanes.get(object)?.stage }
 
+pub fn Ledger.is_parked(self, object: Str, id: Int) -> Bool {
+  claim result == (@stage(object) == :parked and @is_oldest(object, id))
+
+  @lanes.get(object) is some(lane) and lane.stage == :parked and lane.oldest().id == id
+}
+
+// Returns the object and the id of each parked event that hasn't been skipped.
+pub fn Ledger.parked(self) -> List<(Text, Int)> {
+  @lanes.filter_map((object, lane) => if lane.stage == :parked {
+    (object, lane.oldest().id)
+  } else {
+    none
+  })
+}
+
 // Returns true if the object's oldest event is an update that a newer one could supersede.
 pub fn Ledger.is_obsolete(self, object: Str) -> Bool {
   lane_in(@lanes, object).is_oldest_obsolete()
