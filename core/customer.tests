@@ -164,6 +164,17 @@ test "nor is one that was reported after the retry was sent" {
   expect customer.report(2, :failed, at(1s)).parked is none
 }
 
+test "a success that overlaps one retry is evidence for the next" {
+  var customer = customer_with(Policy { strikes_to_park: 1 }, "a b")
+  expect customer.next() == "a1"
+  customer.answer(:failed)
+  expect customer.next(1s) == "a1" and customer.next(1s) == "b2"
+  customer.answer(:accepted, 1s)
+  _ = customer.report(2, :failed, at(1s))
+  expect customer.next(3s) == "a1"
+  expect customer.answer(:failed, 3s).parked == Message { object: "a", id: 1 }
+}
+
 test "an unavailable server isn't held against a suspect" {
   var customer = customer_with(Policy { strikes_to_park: 1 }, "a")
   expect customer.next() == "a1"

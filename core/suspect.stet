@@ -1,8 +1,8 @@
 // The evidence against a message that has failed in a request of its own.
 //
 // A failure alone shows nothing, since the server may be broken. It's a *strike* only if the server
-// accepted some other request that was made after this message's previous failure, and before this
-// attempt. An outage that caused the previous failure was over by then.
+// accepted another request between this message's last strike (or first failure) and this attempt.
+// An outage that caused that earlier failure was over by then.
 
 must only panic explicitly
 
@@ -13,11 +13,11 @@ pub type Suspect {
   pub readonly due: Moment = Moment.epoch(),  // When it may be tried again.
   pub readonly strikes: Size = 0,
   failures: Size = 0,
-  last_failure: Failure? = none,
+  mark: Mark? = none,
 }
 
-// Requests with numbers above `requests_made` were made after this failure.
-data Failure { id: Int, requests_made: Int }
+// An event's last strike or first failure. Requests numbered above `requests_made` came after it.
+data Mark { id: Int, requests_made: Int }
 
 // One failed attempt to send a suspect's object.
 pub data Attempt {
@@ -36,19 +36,23 @@ pub fn Suspect.record(edit self, attempt: Attempt, now: Moment, policy: Policy) 
   claim @object == old @object
   claim @strikes <= old @strikes + 1
   claim if @strikes > old @strikes {
-    old @last_failure is some(last)
-      and last.id == attempt.id
-      and attempt.newest_accepted > last.requests_made
+    old @mark is some(mark)
+      and mark.id == attempt.id
+      and attempt.newest_accepted > mark.requests_made
   }
 
-  // An update that has replaced the suspect keeps its delay, but doesn't inherit its strikes.
-  if @last_failure is some(last) and last.id == attempt.id {
-    if attempt.newest_accepted > last.requests_made { @strikes += 1 }
+  this_failure = Mark { id: attempt.id, requests_made: attempt.requests_made }
+  if @mark is some(mark) and mark.id == attempt.id {
+    if attempt.newest_accepted > mark.requests_made {
+      @strikes += 1
+      @mark = this_failure
+    }
   } else {
+    // An update that has replaced the suspect keeps its delay, but doesn't inherit its strikes.
     @strikes = 0
+    @mark = this_failure
   }
 
-  @last_failure = Failure { id: attempt.id, requests_made: attempt.requests_made }
   @failures += 1
   @due = now + policy.delay_after(@failures)
 }

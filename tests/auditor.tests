@@ -1,0 +1,162 @@
+// Stands between a test and an outbox, keeps a plain log of every event, and checks each answer
+// against the rules in NOTES.md. It shares none of the library's logic.
+
+import /core/customer { Message, Outcome }
+import /core/lane { Kind }
+import /core/ledger { Counts }
+import /core/policy { Policy }
+import /outbox { Outbox, Request }
+
+pub type Status = waiting | in_flight | delivered | superseded | parked | skipped
+
+pub data Event {
+  customer: Text,
+  object: Text,
+  kind: Kind,
+  status: Status = :waiting,
+  lone_failures: List<Span> = [],
+}
+
+// When a request was made and reported, counted in the auditor's steps.
+pub data Span { start: Int, end: Int }
+pub data Flight { request: Request, start: Int }
+
+pub data Auditor {
+  outbox: Outbox,
+  policy: Policy,
+  now: Moment = Moment.epoch(),
+  wake_at: Moment? = none,
+  step: Int = 0,
+  events: List<Event> = [],  // An event's id is its position.
+  flights: List<Flight> = [],
+  successes: List<(Text, Span)> = [],
+}
+
+pub fn Auditor.new(policy: Policy) -> Auditor { Auditor { outbox: Outbox(policy), policy } }
+
+pub fn Event.is_unresolved(self) -> Bool { @status is :waiting | :in_flight | :parked }
+
+// Returns the ids of an object's unresolved events.
+pub fn Auditor.unresolved(self, customer: Str, object: Str) -> List<Int> {
+  var ids = List<Int>()
+  for id, event in @events {
+    if event.is_unresolved() and event.customer == customer and event.object == object {
+      ids.push(id)
+    }
+  }
+
+  ids
+}
+
+pub fn Auditor.add(edit self, customer: Str, object: Str, kind: Kind) {
+  previous = @unresolved(customer, object).last()
+  @events.push(Event { customer, object, kind })
+  superseded = @outbox.add(customer, object, @events.size - 1, kind)
+  expect superseded == if previous is some(id) and @folds(id) { id } else { none }
+}
+
+// Marks an event as superseded if it should be, and returns true if so.
+fn Auditor.folds(edit self, id: Int) -> Bool {
+  event = @events[id]
+  next =
+    @unresolved(event.customer, event.object).first_where(later => later > id) else return false
+  if not @policy.folds_updates or event.status != :waiting { return false }
+  if event.kind != :update or @events[next].kind != :update { return false }
+  @events[id].status = :superseded
+  true
+}
+
+pub fn Auditor.poll(edit self) {
+  plan = @outbox.poll(@now)
+  @wake_at = plan.wake_at
+  @step += 1
+  for request in plan.sends {
+    expect 1 <= request.messages.size <= @policy.max_batch
+    for message in request.messages {
+      expect @unresolved(request.customer, message.object).first() == message.id
+      expect @events[message.id].status == :waiting
+      @events[message.id].status = :in_flight
+    }
+
+    @flights.push(Flight { request, start: @step })
+    expect @flights.count(flight => flight.request.customer == request.customer)
+      <= @policy.max_requests
+  }
+
+  if plan.wake_at is some(time) {
+    expect @now < time <= @now + @policy.max_delay
+    return
+  }
+
+  // With no wake-up to come, whatever could be sent has to be waiting for a report.
+  for id, event in @events {
+    if event.status == :waiting and @unresolved(event.customer, event.object).first() == id {
+      expect @flights.any(flight => flight.request.customer == event.customer)
+    }
+  }
+}
+
+pub fn Auditor.report(edit self, index: Int, outcome: Outcome) {
+  Flight { request, start } = @flights.remove(index)
+  @step += 1
+  span = Span { start, end: @step }
+  settled = @outbox.report(request.customer, request.number, outcome, @now)
+  if outcome is :accepted { @successes.push((request.customer, span)) }
+
+  var superseded = List<Message>()
+  for message in request.messages {
+    @events[message.id].status = if outcome is :accepted { :delivered } else { :waiting }
+    if outcome is :failed and request.messages.size == 1 {
+      @events[message.id].lone_failures.push(span)
+    }
+
+    if @folds(message.id) { superseded.push(message) }
+  }
+
+  expect settled.superseded == superseded
+  first = request.messages[0]
+  should_park =
+    @events[first.id].status == :waiting and @strikes(first.id) >= @policy.strikes_to_park
+  expect settled.parked == if should_park { first } else { none }
+  if should_park { @events[first.id].status = :parked }
+}
+
+// Counts how often an event failed again after a whole request to its server had succeeded.
+fn Auditor.strikes(self, id: Int) -> Int {
+  event = @events[id]
+  successes = @successes.filter(((customer, _)) => customer == event.customer)
+  var strikes = 0, since = event.lone_failures.first() else return 0
+  for failure in event.lone_failures {
+    if successes.any(((_, span)) => since.end < span.start and span.end < failure.start) {
+      strikes += 1
+      since = failure
+    }
+  }
+
+  strikes
+}
+
+pub fn Auditor.retry(edit self, id: Int) {
+  @events[id].status = :waiting
+  @events[id].lone_failures = []
+  is_superseded = @outbox.retry(@events[id].customer, @events[id].object, id)
+  expect is_superseded == @folds(id)
+}
+
+pub fn Auditor.skip(edit self, id: Int) {
+  @events[id].status = :skipped
+  @outbox.skip(@events[id].customer, @events[id].object, id)
+}
+
+pub fn Auditor.count(self, status: Status) -> Int { @events.count(event => event.status == status) }
+
+pub fn Auditor.check_counts(self) {
+  expect @outbox.counts() == Counts {
+    added: @events.size,
+    pending: @count(:waiting) + @count(:in_flight),
+    delivered: @count(:delivered),
+    superseded: @count(:superseded),
+    parked: @count(:parked) + @count(:skipped),
+    skipped: @count(:skipped),
+  }
+}

@@ -1,0 +1,120 @@
+// Runs a simulated service under the auditor.
+
+import random
+import /core/customer { Outcome }
+import /core/lane { Kind }
+import /core/policy { Policy }
+import ./auditor { Auditor }
+
+fn random_policy(edit rng: random.Rng) -> Policy {
+  Policy {
+    max_batch: 1 + rng.below(6),
+    max_requests: 1 + rng.below(3),
+    folds_updates: rng.chance(0.5),
+    strikes_to_park: 1 + rng.below(2),
+    max_delay: 8s,
+  }
+}
+
+fn Auditor.add_random(edit self, edit rng: random.Rng) {
+  kind = if rng.chance(0.5) { :update } else { Kind.all[rng.below(4)] }
+  @add("customer {rng.below(2)}", "object {rng.below(7)}", kind)
+}
+
+// Returns what a working server says to a request, if it always rejects the events in `bad`.
+fn Auditor.verdict(self, index: Int, bad: [Int]) -> Outcome {
+  if @flights[index].request.messages.any(message => bad.has(message.id)) {
+    :failed
+  } else {
+    :accepted
+  }
+}
+
+// Reports one request, or else sleeps until the wake-up. Returns false if there's neither.
+fn Auditor.advance(edit self, edit rng: random.Rng, answer: fn(Auditor, Int) -> Outcome) -> Bool {
+  @poll()
+  if @flights.is_empty() {
+    @now = @wake_at else return false
+  } else {
+    index = rng.below(@flights.size)
+    @report(index, answer(self, index))
+  }
+
+  true
+}
+
+test "every rule holds whatever the service and the servers do" (seed: u32) {
+  var rng = random.new(seed), auditor = Auditor(random_policy(edit rng))
+  outcomes: List<Outcome> = [:accepted, :accepted, :failed, :failed, :failed, :unavailable(3s)]
+  for _ in 0..300 {
+    match rng.below(10) {
+      0 | 1 => auditor.add_random(edit rng)
+      2 | 3 | 4 => auditor.poll()
+      5 => auditor.now += rng.below(5000) * 1ms
+      6 => if auditor.events.find_where(event => event.status == :parked) is some(id) {
+        if rng.chance(0.5) { auditor.retry(id) } else { auditor.skip(id) }
+      }
+      else => if not auditor.flights.is_empty() {
+        auditor.report(rng.below(auditor.flights.size), outcomes[rng.below(outcomes.size)])
+      }
+    }
+
+    auditor.check_counts()
+  }
+
+  // Once the servers work, nothing is left but what's parked or behind it.
+  while auditor.advance(edit rng, (_, _) => :accepted) {}
+  for event in auditor.events.filter(event => event.is_unresolved()) {
+    expect auditor.events[auditor.unresolved(event.customer, event.object)[0]].status == :parked
+  }
+}
+
+test "bad messages are parked, and block only their own objects" (seed: u32) {
+  var rng = random.new(seed), auditor = Auditor(random_policy(edit rng))
+  for _ in 0..40 { auditor.add_random(edit rng) }
+  bad = List.filled_by(5, _ => rng.below(40))
+
+  // Each customer has a trickle of other events, which serve as probes.
+  for round in 0..40 {
+    for customer in 0..2 {
+      auditor.add("customer {customer}", "trickle {round}", :creation)
+    }
+
+    end = auditor.now + 8s
+    while auditor.now < end
+      and auditor.advance(edit rng, (seen, index) => seen.verdict(index, bad)) {}
+  }
+
+  for id, event in auditor.events {
+    expect (event.status == :parked)
+      == (bad.has(id) and auditor.unresolved(event.customer, event.object).first() == id)
+    if event.is_unresolved() {
+      expect bad.has(auditor.unresolved(event.customer, event.object)[0])
+    }
+  }
+
+  auditor.check_counts()
+}
+
+test "an outage parks nothing, and the server gets few requests while it lasts" (seed: u32) {
+  var rng = random.new(seed)
+  var auditor = Auditor(Policy { ..random_policy(edit rng), strikes_to_park: 1 })
+  for _ in 0..40 { auditor.add_random(edit rng) }
+  for _ in 0..rng.below(10) { _ = auditor.advance(edit rng, (_, _) => :accepted) }
+
+  // After a few early retries, each customer gets at most two requests every 8 s.
+  var failures = 0
+  end = auditor.now + 200s
+  while auditor.now < end {
+    if rng.chance(0.2) { auditor.add_random(edit rng) }
+    _ = auditor.advance(edit rng, (_, _) => {
+      failures += 1
+      :failed
+    })
+  }
+
+  expect failures <= 2 * 2 * (200 / 8 + 4 + auditor.policy.max_requests)
+  while auditor.advance(edit rng, (_, _) => :accepted) {}
+  expect auditor.events.all(event => event.status is :delivered | :superseded)
+  auditor.check_counts()
+}
