@@ -1,0 +1,92 @@
+package outbox
+
+// #include "library.h"
+import "C"
+
+import (
+	"time"
+	"unsafe"
+)
+
+var problems = map[C.outbox_Problem]error{
+	C.outbox_Problem_invalid_policy:  ErrInvalidPolicy,
+	C.outbox_Problem_out_of_order:    ErrOutOfOrder,
+	C.outbox_Problem_unknown_request: ErrUnknownRequest,
+	C.outbox_Problem_not_parked:      ErrNotParked,
+}
+
+var kinds = map[Kind]C.outbox_Kind{
+	Creation: C.outbox_Kind_creation,
+	Update:   C.outbox_Kind_update,
+	Notice:   C.outbox_Kind_notice,
+	Deletion: C.outbox_Kind_deletion,
+}
+
+var outcomeKinds = map[outcomeKind]C.uint8_t{
+	accepted:    C.outbox_Outcome_accepted,
+	failed:      C.outbox_Outcome_failed,
+	unavailable: C.outbox_Outcome_unavailable,
+}
+
+// member reads a C union, which cgo shows as an array of bytes, as one of its members.
+func member[T, U any](union *U) *T { return (*T)(unsafe.Pointer(union)) }
+
+func problem[U any](union *U) error { return problems[*member[C.outbox_Problem](union)] }
+
+// borrow lends a string to the library for one call.
+func borrow(s string) C.outbox_Str {
+	return C.outbox_Str{data: (*C.char)(unsafe.Pointer(unsafe.StringData(s))), size: C.size_t(len(s))}
+}
+
+func fromText(text C.outbox_Text) string {
+	return string(unsafe.Slice((*byte)(unsafe.Pointer(text.data)), text.size))
+}
+
+// Every time.Duration is within the library's range, which is far wider.
+func toMicros(d time.Duration) C.int64_t   { return C.int64_t(d.Microseconds()) }
+func fromMicros(n C.int64_t) time.Duration { return time.Duration(n) * time.Microsecond }
+
+func toPolicy(p Policy) *C.outbox_Policy {
+	return &C.outbox_Policy{
+		max_batch:       C.int64_t(p.MaxBatch),
+		max_requests:    C.int64_t(p.MaxRequests),
+		folds_updates:   C.bool(p.FoldsUpdates),
+		strikes_to_park: C.int64_t(p.StrikesToPark),
+		first_delay:     toMicros(p.FirstDelay),
+		max_delay:       toMicros(p.MaxDelay),
+	}
+}
+
+func fromPolicy(p C.outbox_Policy) Policy {
+	return Policy{
+		MaxBatch:      int(p.max_batch),
+		MaxRequests:   int(p.max_requests),
+		FoldsUpdates:  bool(p.folds_updates),
+		StrikesToPark: int(p.strikes_to_park),
+		FirstDelay:    fromMicros(p.first_delay),
+		MaxDelay:      fromMicros(p.max_delay),
+	}
+}
+
+func fromMessage(m C.outbox_Message) Message {
+	return Message{Object: fromText(m.object), ID: int64(m.id)}
+}
+
+func fromMessages(list C.outbox_MessageList) []Message {
+	var messages []Message
+	for _, m := range unsafe.Slice(list.data, list.size) {
+		messages = append(messages, fromMessage(m))
+	}
+	return messages
+}
+
+func fromCounts(c C.outbox_Counts) Counts {
+	return Counts{
+		Added:      int64(c.added),
+		Pending:    int64(c.pending),
+		Delivered:  int64(c.delivered),
+		Superseded: int64(c.superseded),
+		Parked:     int64(c.parked),
+		Skipped:    int64(c.skipped),
+	}
+}

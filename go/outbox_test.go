@@ -1,0 +1,149 @@
+package outbox
+
+import (
+	"errors"
+	"math"
+	"reflect"
+	"testing"
+	"time"
+)
+
+func must[T any](value T, err error) T {
+	if err != nil {
+		panic(err)
+	}
+	return value
+}
+
+func same[T any](t *testing.T, got, want T) {
+	t.Helper()
+	if !reflect.DeepEqual(got, want) {
+		t.Fatalf("got %+v, want %+v", got, want)
+	}
+}
+
+func errorOf[T any](_ T, err error) error { return err }
+
+// open returns an outbox, and the time that its clock shows.
+func open(t testing.TB, policy Policy) (*Outbox, *time.Time) {
+	now := time.Date(2027, 1, 7, 12, 0, 0, 0, time.UTC)
+	box := must(NewWithClock(policy, func() time.Time { return now }))
+	t.Cleanup(box.Close)
+	return box, &now
+}
+
+// answer expects a poll to give one request with these messages, and reports it.
+func answer(t *testing.T, box *Outbox, outcome Outcome, messages ...Message) Settled {
+	t.Helper()
+	sends := must(box.Poll()).Sends
+	same(t, len(sends), 1)
+	same(t, sends[0].Messages, messages)
+	return must(box.Report(sends[0], outcome))
+}
+
+func TestDefaultPolicy(t *testing.T) {
+	same(t, DefaultPolicy(), Policy{1, 4, false, 5, time.Second, 10 * time.Minute})
+}
+
+func TestBatchesAndFolds(t *testing.T) {
+	box, _ := open(t, DefaultPolicy())
+	same(t, box.SetPolicy("zoë", Policy{10, 1, true, 5, time.Second, time.Minute}), nil)
+	for id, kind := range []Kind{Creation, Update, Notice, Update, Update, Deletion} {
+		var want Settled
+		if id == 4 {
+			want.Superseded = []Message{{"a", 3}}
+		}
+		same(t, must(box.Add(Event{"zoë", "a", int64(id), kind})), want)
+	}
+	must(box.Add(Event{"zoë", "", math.MinInt64, Creation}))
+
+	answer(t, box, Accepted, Message{"a", 0}, Message{"", math.MinInt64})
+	for _, id := range []int64{1, 2, 4} {
+		answer(t, box, Accepted, Message{"a", id})
+	}
+	same(t, must(box.CustomerCounts("zoë")), Counts{Added: 7, Pending: 1, Delivered: 5, Superseded: 1})
+	same(t, must(box.CustomerCounts("")), Counts{})
+}
+
+func TestParksAndThenRetriesOrSkips(t *testing.T) {
+	for _, skips := range []bool{false, true} {
+		box, now := open(t, Policy{1, 1, true, 1, time.Second, time.Minute})
+		bad := Message{"bad", 1}
+		must(box.Add(Event{"ann", "bad", 1, Update}))
+		must(box.Add(Event{"ann", "good", 2, Update}))
+		answer(t, box, Failed, bad)
+		answer(t, box, Accepted, Message{"good", 2})
+		same(t, must(box.Poll()), Plan{WakeAt: now.Add(time.Second)})
+		*now = now.Add(time.Second)
+		same(t, answer(t, box, Failed, bad), Settled{Parked: []Message{bad}})
+
+		must(box.Add(Event{"ann", "bad", 3, Update}))
+		same(t, must(box.Poll()), Plan{})
+		same(t, must(box.Parked("ann")), []Message{bad})
+		want := Counts{Added: 3, Delivered: 2}
+		if skips {
+			same(t, box.Skip("ann", bad), nil)
+			want.Parked, want.Skipped = 1, 1
+		} else {
+			same(t, must(box.Retry("ann", bad)), Settled{Superseded: []Message{bad}})
+			want.Superseded = 1
+		}
+		answer(t, box, Accepted, Message{"bad", 3})
+		same(t, must(box.Counts()), want)
+	}
+}
+
+func TestWaitsAsLongAsTheServerAsks(t *testing.T) {
+	for _, wait := range []time.Duration{30 * time.Second, time.Duration(math.MaxInt64).Truncate(time.Microsecond)} {
+		box, now := open(t, Policy{1, 1, true, 1, time.Second, math.MaxInt64})
+		*now = now.Add(time.Hour)
+		must(box.Add(Event{"ann", "a", 1, Update}))
+		request := must(box.Poll()).Sends[0]
+		must(box.Add(Event{"ann", "a", 2, Update}))
+		same(t, must(box.Report(request, Unavailable(wait))), Settled{Superseded: []Message{{"a", 1}}})
+		same(t, must(box.Poll()), Plan{WakeAt: now.Add(wait)})
+	}
+}
+
+func TestMistakesAreRefusedAndLoseNothing(t *testing.T) {
+	box, _ := open(t, DefaultPolicy())
+	must(box.Add(Event{"ann", "a", 1, Creation}))
+	request := must(box.Poll()).Sends[0]
+
+	for i, c := range []struct{ got, want error }{
+		{errorOf(New(Policy{})), ErrInvalidPolicy},
+		{box.SetPolicy("ann", Policy{1, 1, false, 1, math.MinInt64, 0}), ErrInvalidPolicy},
+		{errorOf(box.Add(Event{"ann", "a", 1, Update})), ErrOutOfOrder},
+		{errorOf(box.Add(Event{"ann", "a", 2, 0})), ErrInvalidEvent},
+		{errorOf(box.Report(request, Outcome{})), ErrInvalidOutcome},
+		{errorOf(box.Report(Request{Customer: "ann", Number: 2}, Accepted)), ErrUnknownRequest},
+		{errorOf(box.Retry("ann", Message{"a", 1})), ErrNotParked},
+		{box.Skip("ann", Message{"a", 1}), ErrNotParked},
+		{box.SetPolicy("\xff", DefaultPolicy()), ErrInvalidName},
+		{errorOf(box.Add(Event{"\xff", "a", 2, Update})), ErrInvalidName},
+		{errorOf(box.Add(Event{"ann", "\xff", 2, Update})), ErrInvalidName},
+		{errorOf(box.Report(Request{Customer: "\xff"}, Failed)), ErrInvalidName},
+		{errorOf(box.Parked("\xff")), ErrInvalidName},
+		{errorOf(box.Retry("ann", Message{"\xff", 1})), ErrInvalidName},
+		{box.Skip("ann", Message{"\xff", 1}), ErrInvalidName},
+		{errorOf(box.CustomerCounts("\xff")), ErrInvalidName},
+	} {
+		if !errors.Is(c.got, c.want) {
+			t.Errorf("case %d: got %v, want %v", i, c.got, c.want)
+		}
+	}
+
+	must(box.Report(request, Accepted))
+	same(t, must(box.Counts()), Counts{Added: 1, Delivered: 1})
+	box.Close()
+	same(t, errorOf(box.Poll()), ErrClosed)
+}
+
+func TestRunningOutOfMemoryIsAnError(t *testing.T) {
+	box, _ := open(t, DefaultPolicy())
+	box.heap.limit = 1
+	if _, err := box.Add(Event{"ann", string(make([]byte, 1<<24)), 1, Creation}); !errors.Is(err, ErrLost) {
+		t.Fatalf("got %v, want ErrLost", err)
+	}
+	same(t, errorOf(box.Poll()), ErrLost)
+}
