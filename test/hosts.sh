@@ -6,3 +6,7 @@ stet build --lib c outbox.stet -o go/lib
 cd go
 go vet ./...
 go test -race -count=1 ./...
+
+demo=$(go run ./cmd/demo)
+echo "$demo" | grep -x 'parked event 1, about order-1'
+echo "$demo" | grep 'Pending:1 .* Superseded:1 Parked:1 '
