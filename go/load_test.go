@@ -1,0 +1,98 @@
+package outbox
+
+import (
+	"slices"
+	"strconv"
+	"sync"
+	"sync/atomic"
+	"testing"
+	"time"
+)
+
+func TestGoroutinesShareAnOutbox(t *testing.T) {
+	const workers, objects, versions = 8, 10, 200
+	box := must(New(Policy{3, 4, false, 5, time.Second, time.Minute}))
+	defer box.Close()
+
+	// Each worker adds its own objects' events, and delivers anyone's.
+	var delivered [workers * objects]atomic.Int64
+	var group sync.WaitGroup
+	for worker := range workers {
+		group.Add(1)
+		go func() {
+			defer group.Done()
+			for version := int64(1); version <= versions; version++ {
+				for object := range objects {
+					must(box.Add(Event{"ann", strconv.Itoa(worker*objects + object), version, Update}))
+				}
+				for sends := must(box.Poll()).Sends; len(sends) > 0; sends = must(box.Poll()).Sends {
+					for _, request := range sends {
+						for _, m := range request.Messages {
+							if delivered[must(strconv.Atoi(m.Object))].Add(1) != m.ID {
+								t.Errorf("%v was sent out of turn", m)
+							}
+						}
+						must(box.Report(request, Accepted))
+					}
+				}
+			}
+		}()
+	}
+	group.Wait()
+	const total = workers * objects * versions
+	same(t, must(box.Counts()), Counts{Added: total, Delivered: total})
+}
+
+// A backlog of a million events goes through an hour's outage, and then drains past a few bad ones.
+func TestAMillionEvents(t *testing.T) {
+	const events = 1_000_000
+	for name, shape := range map[string]struct {
+		customers, objects int
+		bad                int64
+	}{
+		"one object":     {1, 1, 0},
+		"many objects":   {1, events, 50},
+		"many customers": {10_000, events, 0},
+	} {
+		t.Run(name, func(t *testing.T) {
+			box, now := open(t, Policy{100, 4, false, 1, time.Millisecond, time.Hour})
+			for id := range events {
+				must(box.Add(Event{strconv.Itoa(id % shape.customers), strconv.Itoa(id % shape.objects), int64(id), Notice}))
+			}
+			t.Logf("holds %d MB", box.heap.size>>20)
+
+			recovery := now.Add(time.Hour)
+			isBad := func(m Message) bool { return m.ID%10_000 == 1 && m.ID/10_000 < shape.bad }
+			for plan := must(box.Poll()); len(plan.Sends) > 0 || !plan.WakeAt.IsZero(); plan = must(box.Poll()) {
+				if len(plan.Sends) == 0 {
+					*now = plan.WakeAt
+				}
+				for _, request := range plan.Sends {
+					outcome := Accepted
+					if now.Before(recovery) || slices.ContainsFunc(request.Messages, isBad) {
+						outcome = Failed
+					}
+					must(box.Report(request, outcome))
+				}
+				if *now = now.Add(time.Millisecond); now.Sub(recovery) > 24*time.Hour {
+					t.Fatalf("stuck at %+v", must(box.Counts()))
+				}
+			}
+
+			same(t, must(box.Counts()), Counts{Added: events, Delivered: events - shape.bad, Parked: shape.bad})
+		})
+	}
+}
+
+func TestMemoryDoesNotGrowWithDeliveredEvents(t *testing.T) {
+	box, _ := open(t, DefaultPolicy())
+	var early uint64
+	for id := range 50_000 {
+		must(box.Add(Event{"ann", strconv.Itoa(id), int64(id), Creation}))
+		must(box.Report(must(box.Poll()).Sends[0], Accepted))
+		if id == 1000 {
+			early = uint64(box.heap.size)
+		}
+	}
+	same(t, uint64(box.heap.size), early)
+}
