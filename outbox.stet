@@ -7,9 +7,9 @@
 must only panic explicitly
 
 import sorted
-import ./core/customer { Customer, Message, Outcome, Settled }
+import ./core/customer { Customer, Message, Outcome, Settled, may_go }
 import ./core/lane { Entry, Kind }
-import ./core/ledger { Counts }
+import ./core/ledger { Counts, drops_oldest, keeps_all_but_obsolete, only_delivers, only_sends }
 import ./core/policy { Policy, ValidPolicy }
 
 // An instruction to post these messages to the customer in one request, and to report the outcome.
@@ -24,6 +24,7 @@ pub data Plan {
 pub type Problem = invalid_policy | out_of_order | unknown_request | not_parked
 
 pub type Outbox { default_policy: ValidPolicy, customers: Map<Text, Customer>, agenda: Agenda }
+  claim every method except [report, skip] { only_folds(old self, self) }
 
 // The customers that have something to send, by when they may send it.
 type Agenda = sorted.SortedMap<(Moment, Text), ()>
@@ -48,6 +49,9 @@ export fn Outbox.set_policy(edit self, name: Str, policy: Policy) fails Problem 
 // any. Ids give the order, so each has to be greater than those of its object's earlier events.
 export fn Outbox.add(edit self, name: Str, object: Str, id: Int, kind: Kind) -> ignorable Int?
     fails Problem {
+  claim fails == any earlier in (old self).events(name, object) { id <= earlier.id }
+  claim if succeeds { @events(name, object).has(Entry { id, kind }) }
+
   edit customer = @customers.get_or_insert_by(name, () => Customer(@default_policy))
   was_due = customer.next_start()
   superseded = customer.add(object, Entry { id, kind }) catch _ { fail :out_of_order }
@@ -57,8 +61,14 @@ export fn Outbox.add(edit self, name: Str, object: Str, id: Int, kind: Kind) -> 
 
 // Starts every request that may start now. Each has to be reported exactly once.
 export fn Outbox.poll(edit self, now: Moment) -> Plan {
+  // No event is sent ahead of an unresolved earlier one, or while it's in flight or parked.
+  claim every request in result.sends { (old self).may_send(request) }
+
   var sends = List<Request>()
   while @agenda.first() is some(first) and first.key.0 <= now {
+    invariant has_only_sent(old self, self)
+    invariant every request in sends { (old self).may_send(request) }
+
     (was_due, name) = first.key
     edit customer = @customers.get(name) else panic("the agenda only has known customers")
     batch = customer.next_batch(now) else panic("a customer that's due has something to send")
@@ -72,6 +82,13 @@ export fn Outbox.poll(edit self, now: Moment) -> Plan {
 // Records how a request ended.
 export fn Outbox.report(edit self, name: Str, number: Int, outcome: Outcome, now: Moment) -> Settled
     fails Problem {
+  claim if outcome is not :accepted { only_folds(old self, self) }
+  claim if outcome is :accepted and (old @customers).get(name) is some(before) {
+    @customers.get(name) is some(after) and only_delivers(before.ledger, after.ledger)
+  }
+
+  claim changes_only(old self, self, name)
+
   edit customer = @customers.get(name) else fail :unknown_request
   was_due = customer.next_start()
   settled = customer.report(number, outcome, now) catch _ { fail :unknown_request }
@@ -99,6 +116,17 @@ export fn Outbox.retry(edit self, name: Str, object: Str, id: Int) -> Bool fails
 // Gives up on a parked event, so that its object's later events can go. It's still counted as
 // parked.
 export fn Outbox.skip(edit self, name: Str, object: Str, id: Int) fails Problem {
+  claim if fails {
+    only_folds(old self, self)
+  } else {
+    (old @customers).get(name) is some(before)
+      and @customers.get(name) is some(after)
+      and before.ledger.stage(object) == :parked
+      and drops_oldest(before.ledger, after.ledger, object)
+  }
+
+  claim changes_only(old self, self, name)
+
   edit customer = @customers.get(name) else fail :not_parked
   was_due = customer.next_start()
   customer.skip(object, id) catch _ { fail :not_parked }
@@ -106,13 +134,22 @@ export fn Outbox.skip(edit self, name: Str, object: Str, id: Int) fails Problem 
 }
 
 export fn Outbox.customer_counts(self, name: Str) -> Counts {
+  claim result.adds_up()
+
   @customers.get(name)?.ledger.counts else Counts {}
 }
 
 // Adds up the counts of all customers.
 export fn Outbox.counts(self) -> Counts {
+  claim result.adds_up()
+
   var total = Counts {}
-  for _, customer in @customers { total.add(customer.ledger.counts) }
+  for _, customer in @customers {
+    invariant total.adds_up()
+
+    total.add(customer.ledger.counts)
+  }
+
   total
 }
 
@@ -125,4 +162,39 @@ fn reschedule(edit agenda: Agenda, name: Str, was_due: Moment?, due: Moment?) {
   if was_due == due { return }
   if was_due is some(time) { _ = agenda.remove((time, name)) }
   if due is some(time) { _ = agenda.put((time, name), ()) }
+}
+
+// The claims are written in these terms.
+
+// An object's unresolved events, oldest first.
+spec fn Outbox.events(self, name: Str, object: Str) -> [Entry] {
+  if @customers.get(name) is some(customer) { customer.ledger.events(object) } else { [] }
+}
+
+spec fn Outbox.may_send(self, request: Request) -> Bool {
+  @customers.get(request.customer) is some(customer)
+    and every message in request.messages { may_go(customer.ledger, message) }
+}
+
+spec fn only_folds(before: Outbox, after: Outbox) -> Bool {
+  every name: Text {
+    every object: Text {
+      keeps_all_but_obsolete(before.events(name, object), after.events(name, object))
+    }
+  }
+}
+
+spec fn has_only_sent(before: Outbox, after: Outbox) -> Bool {
+  every name: Text {
+    match (before.customers.get(name), after.customers.get(name)) {
+      (some(earlier), some(later)) => only_sends(earlier.ledger, later.ledger)
+      (earlier, later) => earlier is none and later is none
+    }
+  }
+}
+
+spec fn changes_only(before: Outbox, after: Outbox, name: Str) -> Bool {
+  every other: Text {
+    other == name or identical(after.customers.get(other), before.customers.get(other))
+  }
 }

@@ -7,7 +7,7 @@
 must only panic explicitly
 
 import ./lane { Entry }
-import ./ledger { Ledger, OutOfOrder }
+import ./ledger { Ledger, OutOfOrder, drops_oldest, only_delivers, only_folds, only_sends }
 import ./pace { Pace, at_once }
 import ./policy { ValidPolicy }
 import ./queue { Queue }
@@ -54,6 +54,7 @@ pub type Customer {
   requests_made: Size = 0,
   newest_accepted: Int = 0,  // The highest request number that has been accepted.
 }
+  claim every method except [report, accept, skip] { only_folds(old @ledger, @ledger) }
 
 pub fn Customer.new(policy: ValidPolicy) -> Customer { Customer { policy } }
 
@@ -75,6 +76,14 @@ pub fn Customer.retry(edit self, object: Str, id: Int) -> Bool fails NotParked {
 }
 
 pub fn Customer.skip(edit self, object: Str, id: Int) fails NotParked {
+  claim if fails {
+    identical(self, old self)
+  } else {
+    (old @ledger).stage(object) == :parked
+      and (old @ledger).is_oldest(object, id)
+      and drops_oldest(old @ledger, @ledger, object)
+  }
+
   if not @ledger.is_parked(object, id) { fail NotParked {} }
   @ledger.skip(object)
   if @ledger.stage(object) is not none { @queue.push(object) }
@@ -101,6 +110,11 @@ fn Customer.suspect_start(self) -> Moment? {
 
 // Starts a request, if one may start now.
 pub fn Customer.next_batch(edit self, now: Moment) -> Batch? {
+  claim only_sends(old @ledger, @ledger)
+  claim if result is some(batch) {
+    every message in batch.messages { may_go(old @ledger, message) }
+  }
+
   if now < try @next_start() { return none }
 
   @requests_made += 1
@@ -123,6 +137,9 @@ pub fn Customer.next_batch(edit self, now: Moment) -> Batch? {
 
   var messages = List<Message>()
   for object in take objects {
+    invariant only_sends(old @ledger, @ledger)
+    invariant every message in messages { may_go(old @ledger, message) }
+
     id = @ledger.send(object)
     messages.push(Message { object, id })
   }
@@ -133,6 +150,13 @@ pub fn Customer.next_batch(edit self, now: Moment) -> Batch? {
 
 pub fn Customer.report(edit self, number: Int, outcome: Outcome, now: Moment) -> Settled
     fails UnknownRequest {
+  claim if fails { identical(self, old self) }
+  claim if outcome is :accepted {
+    only_delivers(old @ledger, @ledger)
+  } else {
+    only_folds(old @ledger, @ledger)
+  }
+
   flight = @flights.swap_remove(number) else fail UnknownRequest {}
   if outcome is not :accepted {
     edit pace = if flight.suspect is none { @queue_pace } else { @suspect_pace }
@@ -147,10 +171,14 @@ pub fn Customer.report(edit self, number: Int, outcome: Outcome, now: Moment) ->
 }
 
 fn Customer.accept(edit self, number: Int, messages: [Message]) -> Settled {
+  claim only_delivers(old @ledger, @ledger)
+
   @newest_accepted = max(@newest_accepted, number)
   @queue_pace = Pace()
   @suspect_pace = Pace()
   for message in messages {
+    invariant only_delivers(old @ledger, @ledger)
+
     @ledger.deliver(message.object)
     if @ledger.stage(message.object) is not none { @queue.push(message.object) }
   }
@@ -203,10 +231,17 @@ fn Customer.pause(edit self, take flight: Flight, asked: Duration, now: Moment) 
 fn Customer.release(edit self, messages: [Message]) -> List<Message> {
   var superseded = List<Message>()
   for message in messages {
+    invariant only_folds(old @ledger, @ledger)
+
     if @ledger.release(message.object, @policy.folds_updates) is not none {
       superseded.push(message)
     }
   }
 
   superseded
+}
+
+// The message is its object's oldest unresolved event, and is neither in flight nor parked.
+pub spec fn may_go(ledger: Ledger, message: Message) -> Bool {
+  ledger.is_oldest(message.object, message.id) and ledger.stage(message.object) == :waiting
 }

@@ -19,26 +19,34 @@ pub data Counts {
 }
 
 pub fn Counts.add(edit self, other: Counts) {
-  @added += other.added
-  @pending += other.pending
-  @delivered += other.delivered
-  @superseded += other.superseded
-  @parked += other.parked
-  @skipped += other.skipped
+  claim if (old self).adds_up() and other.adds_up() { @adds_up() }
+
+  @added = total(@added, other.added)
+  @pending = total(@pending, other.pending)
+  @delivered = total(@delivered, other.delivered)
+  @superseded = total(@superseded, other.superseded)
+  @parked = total(@parked, other.parked)
+  @skipped = total(@skipped, other.skipped)
 }
+
+fn total(a: Size, b: Size) -> Size {
+  Size.of(a + b) else panic("there are fewer than 2^56 events")
+}
+
+pub spec fn Counts.adds_up(self) -> Bool { @added == @pending + @delivered + @superseded + @parked }
 
 // An event's id has to be greater than those of its object's unresolved events.
 pub data OutOfOrder {}
 
 pub type Ledger { lanes: Map<Text, Lane> = Map(), pub readonly counts: Counts = Counts {} }
-  claim @counts.added == @counts.pending + @counts.delivered + @counts.superseded + @counts.parked
+  claim @counts.adds_up()
 
   // The counts agree with the events that are really held.
   claim @counts.parked - @counts.skipped == @lanes.values().count(lane => lane.stage == :parked)
   claim @counts.pending + @counts.parked - @counts.skipped
     == @lanes.values().sum(lane => lane.entries.size)
 
-  claim every method except [deliver, skip] { keeps_all_but_obsolete_updates(old self, self) }
+  claim every method except [deliver, skip] { only_folds(old self, self) }
 
 pub fn Ledger.new() -> Ledger {
   claim result.counts == Counts {}
@@ -74,11 +82,12 @@ pub fn Ledger.is_obsolete(self, object: Str) -> Bool {
 pub fn Ledger.add(edit self, object: Str, entry: Entry, may_fold: Bool) -> Int? fails OutOfOrder {
   spec before = (old self).events(object)
 
-  claim fails == (before.size > 0 and entry.id <= before[before.size - 1].id)
+  claim fails == any earlier in before { entry.id <= earlier.id }
   claim if fails { identical(self, old self) }
   claim changes_only(old self, self, object)
   claim if succeeds { @stage(object) == ((old self).stage(object) else :waiting) }
   claim if succeeds { @counts.added == old @counts.added + 1 }
+  claim if succeeds { @events(object).has(entry) }
   claim if succeeds and result is none { @events(object) == before + [entry] }
   claim if succeeds and result is not none { may_fold }
 
@@ -187,26 +196,50 @@ pub spec fn Ledger.is_oldest(self, object: Str, id: Int) -> Bool {
     and every entry in @events(object) { id <= entry.id }
 }
 
-spec fn changes_only(before: Ledger, after: Ledger, object: Str) -> Bool {
+pub spec fn changes_only(before: Ledger, after: Ledger, object: Str) -> Bool {
   every other: Text {
     other == object or identical(after.lanes.get(other), before.lanes.get(other))
   }
 }
 
-spec fn drops_oldest(before: Ledger, after: Ledger, object: Str) -> Bool {
+pub spec fn drops_oldest(before: Ledger, after: Ledger, object: Str) -> Bool {
   before.events(object).size > 0
     and after.events(object) == before.events(object)[1..]
     and after.stage(object) is none | some(:waiting)
     and changes_only(before, after, object)
 }
 
-// Each event is still held, unless it's an update and a newer update of its object is held.
-spec fn keeps_all_but_obsolete_updates(before: Ledger, after: Ledger) -> Bool {
+pub spec fn only_folds(before: Ledger, after: Ledger) -> Bool {
   every object: Text {
-    every entry in before.events(object) {
-      after.events(object).has(entry)
-        or (entry.kind == :update
-          and any newer in after.events(object) { newer.kind == :update and newer.id > entry.id })
-    }
+    keeps_all_but_obsolete(before.events(object), after.events(object))
+  }
+}
+
+// Each event is still there, unless it's an update and a newer update is there.
+pub spec fn keeps_all_but_obsolete(before: [Entry], after: [Entry]) -> Bool {
+  every entry in before {
+    after.has(entry)
+      or (entry.kind == :update
+        and any newer in after { newer.kind == :update and newer.id > entry.id })
+  }
+}
+
+// No event comes or goes, and no stage changes except from waiting to in flight.
+pub spec fn only_sends(before: Ledger, after: Ledger) -> Bool {
+  after.counts == before.counts and every object: Text {
+    after.events(object) == before.events(object)
+      and (after.stage(object) == before.stage(object)
+        or (before.stage(object) == :waiting and after.stage(object) == :in_flight))
+  }
+}
+
+// An object's events are as they were, except that an oldest one that was in flight may have gone.
+pub spec fn only_delivers(before: Ledger, after: Ledger) -> Bool {
+  every object: Text {
+    (after.events(object) == before.events(object) and after.stage(object) == before.stage(object))
+      or (before.stage(object) == :in_flight
+        and after.stage(object) != :in_flight
+        and before.events(object).size > 0
+        and after.events(object) == before.events(object)[1..])
   }
 }
