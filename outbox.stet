@@ -25,6 +25,11 @@ pub type Problem = invalid_policy | out_of_order | unknown_request | not_parked
 
 pub type Outbox { default_policy: ValidPolicy, customers: Map<Text, Customer>, agenda: Agenda }
   claim every method except [report, skip] { only_folds(old self, self) }
+  claim every _, customer in @customers { customer.is_sound() }
+  claim @agenda.is_valid()
+  claim every name, customer in @customers {
+    if customer.next_start() is some(time) { @agenda.has((time, name)) }
+  }
 
 // The customers that have something to send, by when they may send it.
 type Agenda = sorted.SortedMap<(Moment, Text), ()>
@@ -64,8 +69,24 @@ export fn Outbox.poll(edit self, now: Moment) -> Plan {
   // No event is sent ahead of an unresolved earlier one, or while it's in flight or parked.
   claim every request in result.sends { (old self).may_send(request) }
 
+  // Nothing is left waiting for no reason. With no wake-up, and no request of its own to report, a
+  // customer has only parked events and those behind them.
+  claim if result.wake_at is some(time) { time > now }
+  claim every _, customer in @customers {
+    if customer.next_start() is some(start) {
+      result.wake_at is some(time) and time <= start
+    } else {
+      customer.is_busy_or_done()
+    }
+  }
+
   var sends = List<Request>()
   while @agenda.first() is some(first) and first.key.0 <= now {
+    invariant @agenda.is_valid()
+    invariant every other, known in @customers {
+      known.is_sound() and if known.next_start() is some(time) { @agenda.has((time, other)) }
+    }
+
     invariant has_only_sent(old self, self)
     invariant every request in sends { (old self).may_send(request) }
 

@@ -41,7 +41,6 @@ type Flight {
   newest_accepted: Int,  // As it was when the request started.
 }
 
-// An object whose oldest event is waiting is either in the queue or a suspect.
 pub type Customer {
   policy: ValidPolicy,
   pub readonly ledger: Ledger = Ledger(),
@@ -55,8 +54,15 @@ pub type Customer {
   newest_accepted: Int = 0,  // The highest request number that has been accepted.
 }
   claim every method except [report, accept, skip] { only_folds(old @ledger, @ledger) }
+  claim every pub method {
+    if (old self).is_sound() { @is_sound() }
+  }
 
-pub fn Customer.new(policy: ValidPolicy) -> Customer { Customer { policy } }
+pub fn Customer.new(policy: ValidPolicy) -> Customer {
+  claim result.is_sound()
+
+  Customer { policy }
+}
 
 pub fn Customer.set_policy(edit self, policy: ValidPolicy) { @policy = policy }
 
@@ -91,6 +97,8 @@ pub fn Customer.skip(edit self, object: Str, id: Int) fails NotParked {
 
 // Returns when the next request may start, or none if that takes an event or a report.
 pub fn Customer.next_start(self) -> Moment? {
+  claim if @is_sound() and result is none { @is_busy_or_done() }
+
   if @flights.size >= @policy.max_requests { return none }
   start = match (@queue_start(), @suspect_start()) {
     (some(a), some(b)) => min(a, b)
@@ -136,8 +144,14 @@ pub fn Customer.next_batch(edit self, now: Moment) -> Batch? {
   }
 
   var messages = List<Message>()
-  for object in take objects {
+  for at, object in objects {
     invariant only_sends(old @ledger, @ledger)
+    invariant messages.size == at and every i in 0..at { messages[i].object == objects[i] }
+    invariant every i in 0..at { @ledger.stage(objects[i]) == :in_flight }
+    invariant every other: Text {
+      @ledger.stage(other) == (old @ledger).stage(other) or is_about(messages, other)
+    }
+
     invariant every message in messages { may_go(old @ledger, message) }
 
     id = @ledger.send(object)
@@ -176,8 +190,19 @@ fn Customer.accept(edit self, number: Int, messages: [Message]) -> Settled {
   @newest_accepted = max(@newest_accepted, number)
   @queue_pace = Pace()
   @suspect_pace = Pace()
-  for message in messages {
+  for at, message in messages {
     invariant only_delivers(old @ledger, @ledger)
+    invariant every object: Text {
+      if is_about(messages[..at], object) {
+        @ledger.stage(object) is none or (@ledger.stage(object) == :waiting and @queue.has(object))
+      } else {
+        @ledger.stage(object) == (old @ledger).stage(object)
+      }
+    }
+
+    invariant every object: Text {
+      if (old @queue).has(object) { @queue.has(object) }
+    }
 
     @ledger.deliver(message.object)
     if @ledger.stage(message.object) is not none { @queue.push(message.object) }
@@ -221,7 +246,15 @@ fn Customer.pause(edit self, take flight: Flight, asked: Duration, now: Moment) 
     suspect.postpone(now)
     @suspects.push(suspect, is_due_sooner)
   } else {
-    for message in flight.messages { @queue.push(message.object) }
+    for at, message in flight.messages {
+      invariant every object: Text {
+        if (old @queue).has(object) or is_about(flight.messages[..at], object) {
+          @queue.has(object)
+        }
+      }
+
+      @queue.push(message.object)
+    }
   }
 
   Settled { superseded: @release(flight.messages) }
@@ -230,8 +263,12 @@ fn Customer.pause(edit self, take flight: Flight, asked: Duration, now: Moment) 
 // Puts messages back in the ledger, and returns those that newer updates have superseded.
 fn Customer.release(edit self, messages: [Message]) -> List<Message> {
   var superseded = List<Message>()
-  for message in messages {
+  for at, message in messages {
     invariant only_folds(old @ledger, @ledger)
+    invariant every object: Text {
+      @ledger.stage(object)
+        == if is_about(messages[..at], object) { :waiting } else { (old @ledger).stage(object) }
+    }
 
     if @ledger.release(message.object, @policy.folds_updates) is not none {
       superseded.push(message)
@@ -244,4 +281,44 @@ fn Customer.release(edit self, messages: [Message]) -> List<Message> {
 // The message is its object's oldest unresolved event, and is neither in flight nor parked.
 pub spec fn may_go(ledger: Ledger, message: Message) -> Bool {
   ledger.is_oldest(message.object, message.id) and ledger.stage(message.object) == :waiting
+}
+
+// A request has yet to be reported, or else every object with unresolved events is parked.
+pub spec fn Customer.is_busy_or_done(self) -> Bool {
+  @flights.size > 0 or every object: Text { @ledger.stage(object) is none | some(:parked) }
+}
+
+// Nothing has been forgotten, and nothing waits for a request that isn't in flight.
+pub spec fn Customer.is_sound(self) -> Bool {
+  (every object: Text {
+    if @ledger.stage(object) == :waiting { @is_lined_up(object) }
+  })
+    and (every object: Text {
+      if @ledger.stage(object) == :in_flight { @is_flying(object) }
+    })
+    and (every number, flight in @flights { number <= @requests_made and flight.is_sound() })
+    and (if @queue_pace.probe is some(number) {
+      @flights.get(number) is some(flight) and flight.suspect is none
+    })
+    and (if @suspect_pace.probe is some(number) {
+      @flights.get(number) is some(flight) and flight.suspect is not none
+    })
+}
+
+spec fn Customer.is_lined_up(self, object: Str) -> Bool {
+  @queue.has(object) or any suspect in @suspects.items() { suspect.object == object }
+}
+
+spec fn Customer.is_flying(self, object: Str) -> Bool {
+  any _, flight in @flights { is_about(flight.messages, object) }
+}
+
+spec fn Flight.is_sound(self) -> Bool {
+  if @suspect is some(suspect) {
+    @messages.size == 1 and @messages[0].object == suspect.object
+  }
+}
+
+spec fn is_about(messages: [Message], object: Str) -> Bool {
+  any message in messages { message.object == object }
 }

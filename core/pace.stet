@@ -11,7 +11,7 @@ pub const at_once = Moment.checked_from_micros(-(1 << 59)) else panic("that's a 
 pub type Pace {
   pub readonly failures: Size = 0,  // In a row.
   resume_at: Moment = at_once,
-  probe: Int? = none,  // The number of the probe that's in flight.
+  pub readonly probe: Int? = none,  // The number of the probe that's in flight.
 }
 
 pub fn Pace.new() -> Pace { Pace {} }
