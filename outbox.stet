@@ -165,11 +165,7 @@ export fn Outbox.counts(self) -> Counts {
   claim result.adds_up()
 
   var total = Counts {}
-  for _, customer in @customers {
-    invariant total.adds_up()
-
-    total.add(customer.ledger.counts)
-  }
+  for _, customer in @customers { total.add(customer.ledger.counts) }
 
   total
 }

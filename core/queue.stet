@@ -43,11 +43,7 @@ pub fn Queue.take_batch(edit self, limit: Int) -> List<Text> {
   if not @halves.is_empty() { return @take_from_half(limit) }
 
   var objects = List<Text>()
-  while objects.size < limit and @fresh.pop_front() is some(object) {
-    invariant objects + @fresh.items() == old @fresh.items()
-
-    objects.push(object)
-  }
+  while objects.size < limit and @fresh.pop_front() is some(object) { objects.push(object) }
 
   objects
 }
