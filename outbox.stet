@@ -156,13 +156,20 @@ export fn Outbox.skip(edit self, name: Str, object: Str, id: Int) fails Problem 
 
 export fn Outbox.customer_counts(self, name: Str) -> Counts {
   claim result.adds_up()
+  claim if @customers.get(name) is some(customer) { result == customer.ledger.counts }
 
   @customers.get(name)?.ledger.counts else Counts {}
 }
 
 // Adds up the counts of all customers.
 export fn Outbox.counts(self) -> Counts {
+  spec all = @customers.values()
+
   claim result.adds_up()
+  claim result.pending == all.sum(customer => customer.ledger.counts.pending)
+  claim result.delivered == all.sum(customer => customer.ledger.counts.delivered)
+  claim result.superseded == all.sum(customer => customer.ledger.counts.superseded)
+  claim result.parked == all.sum(customer => customer.ledger.counts.parked)
 
   var total = Counts {}
   for _, customer in @customers { total.add(customer.ledger.counts) }

@@ -76,6 +76,16 @@ test "probes of a broken server go one at a time, and back off" {
   }
 }
 
+test "probes come from each end of the queue in turn" {
+  var customer = customer_with(Policy { max_requests: 1 }, "a b c d e")
+
+  // At 1 s, the two suspects are retried first.
+  for (time, sent) in [(0s, "a1"), (0s, "e5"), (1s, "a1"), (1s, "e5"), (1s, "b2")] {
+    expect customer.next(time) == sent
+    customer.answer(:failed, time)
+  }
+}
+
 test "requests that fail together count as one failure" {
   var customer = customer_with(Policy { max_batch: 2 }, "a b c d e f g")
   for _ in 0..3 { _ = customer.next() }
