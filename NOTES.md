@@ -13,3 +13,14 @@
 4. Every event is counted once, as pending, delivered, superseded or parked.
 5. A server's outage doesn't get a good message parked.
 6. A broken server isn't flooded, and nothing waits without a wake-up time or a request to report.
+
+## Other rules
+- A server that asks to be left alone (`Unavailable`) pauses its customer for that long, but for at least `FirstDelay` and at most `MaxDelay`. Nothing is sent to it meanwhile, even if another request succeeds.
+- A request is accepted or fails as a whole, and has no time limit in the library. Its objects are blocked until it's reported.
+- There's no order between objects. Probes come from the newest and the oldest end of the queue in turn.
+- While a server fails, it gets at most two requests for each delay: one probe, and one retry of a message that has failed alone. Any success ends those delays, but not a message's own.
+- An update that's in flight isn't folded. If it then fails, the update behind it supersedes it, even where it would have been parked. The newer one keeps the delay but starts with no strikes.
+- Turning folding on doesn't go back over the events that are already waiting.
+- Events behind a parked one are counted as pending. A retried event is pending again, with no strikes.
+- Events aren't checked against an object's life, so an update needs no creation, and an object may be created again after its deletion.
+- Customers' and objects' names are any UTF-8 text, compared byte for byte. A customer's counts and policy are kept until the outbox is closed.

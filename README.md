@@ -1,3 +1,77 @@
 # Ordered Webhook Outbox
 
-A library, for a service in Go, that decides which webhooks to deliver next. See SPEC.md.
+A library for a Go service that sends webhooks. It decides what to deliver next: it keeps each object's events in order, batches and folds updates where a customer allows that, and parks a message that always fails, so that it blocks only its own object. Your service keeps the payloads, the connections and one timer.
+
+## Build and try it
+You need Stet, Go 1.22 or later, and a C compiler for cgo.
+
+    stet release outbox.stet --lib c -o go/lib
+    cd go
+    go run ./cmd/demo    # delivers past an outage and a bad message, to a local server
+    go test ./...
+
+To use it from your own module, add `require outbox v0.0.0` and `replace outbox => PATH/go` to its go.mod.
+
+## Use it
+Call `Add` for each event and `Report` for each request that ends. After any change, and at `plan.WakeAt`, call `Poll` and make the requests that it returns. Goroutines may share an outbox. [go/cmd/demo/service.go](go/cmd/demo/service.go) is a whole dispatcher to start from.
+
+```go
+policy := outbox.DefaultPolicy()
+policy.MaxBatch, policy.FoldsUpdates = 100, true
+box, err := outbox.New(policy)
+check(err)
+defer box.Close()
+
+for id, kind := range []outbox.Kind{outbox.Creation, outbox.Update, outbox.Update} {
+	settled, err := box.Add(outbox.Event{Customer: "acme", Object: "order-7", ID: int64(id), Kind: kind})
+	check(err)
+	for _, message := range settled.Superseded {
+		fmt.Println("drop", message)
+	}
+}
+
+for {
+	plan, err := box.Poll()
+	check(err)
+	if len(plan.Sends) == 0 {
+		break // A service waits here for an event, a report or plan.WakeAt.
+	}
+	for _, request := range plan.Sends {
+		fmt.Println("post", request.Messages, "to", request.Customer)
+		settled, err := box.Report(request, outbox.Accepted)
+		check(err)
+		fmt.Println("parked", settled.Parked)
+	}
+}
+```
+
+- **An event's ID gives its order,** so it has to grow for each object. Add each event once: the outbox forgets an object when its events are resolved, and can't spot a repeat after that.
+- **Only an `Update` is folded,** and it has to carry the object's whole state. Use `Notice` for a partial change.
+- **Report every request exactly once,** as `Accepted`, `Failed` or `Unavailable(retryAfter)`. The last is only for what can't be a message's fault, such as a refused connection or a 429.
+- **Delivery is at least once.** A request that timed out may still arrive, even late, so give receivers the ID.
+- **A parked event waits for you.** `Parked` lists them, `Retry` sends one again, and `Skip` gives it up.
+- **Nothing is saved.** After a restart, add your unresolved events again, in order. A million of them take up to about 230 MB.
+
+Each customer can have its own policy, from `SetPolicy`.
+
+| Policy | Default | |
+|-|-|-|
+| `MaxBatch` | 1 | Messages in one request, each about a different object |
+| `MaxRequests` | 4 | Requests in flight at once |
+| `FoldsUpdates` | false | Whether an update replaces a waiting update right before it |
+| `StrikesToPark` | 5 | See below |
+| `FirstDelay`, `MaxDelay` | 1 s, 10 min | Delays double from the first to the second |
+
+## A broken server, or a bad message?
+After a failure, the next request is a *probe* with one message, a different one if there is any. While probes fail, they go one at a time and back off. A batch that failed is sent again in halves. A message that fails by itself is retried alone, with a backoff of its own, while the others carry on. It gets a *strike* each time that it fails again after the server has accepted something else, and it's parked at `StrikesToPark`. So one outage, however long, gives no strikes.
+
+## What's proved and what's tested
+**Proved,** for the Stet library, in every call that returns:
+- Each event that `Poll` sends is its object's oldest unresolved event.
+- An event that was added is held until it's resolved. It leaves only as an update that a newer update replaces, by an accepted report while it's in flight, or by a skip while it's parked. So a creation, a deletion or a notice is never folded away.
+- Added = pending + delivered + superseded + parked, and the pending and parked counts agree with the events that are held.
+- No event is forgotten. If a plan has no wake-up and a customer has no request to report, then all that's left for it is parked events and those behind them.
+
+**Checked on every call:** that an event isn't sent while it's in flight or parked, and that the scheduler's lists agree with the events. A failed check, or a lack of memory, gives `ErrLost`, and the outbox has to be rebuilt.
+
+**Only tested:** which messages get parked, that an outage parks none, that the rest are delivered in the end, that a report settles just its own request's messages, the lists of superseded and parked events, the policy's limits and delays, and all of the Go code. Simulated services run against a plain log of events (tests/), and the Go tests use real HTTP, several goroutines and a million events.
