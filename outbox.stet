@@ -10,6 +10,7 @@ import sorted
 import ./core/customer { Customer, Message, Outcome, Settled, may_go }
 import ./core/lane { Entry, Kind }
 import ./core/ledger { Counts, drops_oldest, keeps_all_but_obsolete, only_delivers, only_sends }
+import ./core/pace { at_once }
 import ./core/policy { Policy, ValidPolicy }
 
 // An instruction to post these messages to the customer in one request, and to report the outcome.
@@ -25,6 +26,7 @@ pub type Problem = invalid_policy | out_of_order | unknown_request | not_parked
 
 pub type Outbox { default_policy: ValidPolicy, customers: Map<Text, Customer>, agenda: Agenda }
   claim every method except [report, skip] { only_folds(old self, self) }
+  claim every method except [report] { keeps_pauses(old self, self) }
   claim every _, customer in @customers { customer.is_sound() }
   claim @agenda.is_valid()
   claim every name, customer in @customers {
@@ -69,6 +71,9 @@ export fn Outbox.poll(edit self, now: Moment) -> Plan {
   // No event is sent ahead of an unresolved earlier one, or while it's in flight or parked.
   claim every request in result.sends { (old self).may_send(request) }
 
+  // A server that has asked to be left alone gets nothing.
+  claim every request in result.sends { now >= (old self).paused_until(request.customer) }
+
   // Nothing is left waiting for no reason. With no wake-up, and no request of its own to report, a
   // customer has only parked events and those behind them.
   claim if result.wake_at is some(time) { time > now }
@@ -88,7 +93,9 @@ export fn Outbox.poll(edit self, now: Moment) -> Plan {
     }
 
     invariant has_only_sent(old self, self)
+    invariant keeps_pauses(old self, self)
     invariant every request in sends { (old self).may_send(request) }
+    invariant every request in sends { now >= (old self).paused_until(request.customer) }
 
     (was_due, name) = first.key
     edit customer = @customers.get(name) else panic("the agenda only has known customers")
@@ -106,6 +113,13 @@ export fn Outbox.report(edit self, name: Str, number: Int, outcome: Outcome, now
   claim if outcome is not :accepted { only_folds(old self, self) }
   claim if outcome is :accepted and (old @customers).get(name) is some(before) {
     @customers.get(name) is some(after) and only_delivers(before.ledger, after.ledger)
+  }
+
+  // A pause lasts as long as the server asked, within the policy, and nothing cuts it short.
+  claim @paused_until(name) >= (old self).paused_until(name)
+  claim if succeeds {
+    (old @customers).get(name) is some(before)
+      and @paused_until(name) == before.pause_after(outcome, now)
   }
 
   claim changes_only(old self, self, name)
@@ -193,6 +207,14 @@ fn reschedule(edit agenda: Agenda, name: Str, was_due: Moment?, due: Moment?) {
 // An object's unresolved events, oldest first.
 spec fn Outbox.events(self, name: Str, object: Str) -> [Entry] {
   if @customers.get(name) is some(customer) { customer.ledger.events(object) } else { [] }
+}
+
+spec fn Outbox.paused_until(self, name: Str) -> Moment {
+  @customers.get(name)?.paused_until else at_once
+}
+
+spec fn keeps_pauses(before: Outbox, after: Outbox) -> Bool {
+  every name: Text { after.paused_until(name) == before.paused_until(name) }
 }
 
 spec fn Outbox.may_send(self, request: Request) -> Bool {

@@ -48,12 +48,13 @@ pub type Customer {
   queue_pace: Pace = Pace(),
   suspects: Heap<Suspect> = Heap(),
   suspect_pace: Pace = Pace(),
-  paused_until: Moment = at_once,
+  pub readonly paused_until: Moment = at_once,
   flights: Map<Int, Flight> = Map(),  // By request number.
   requests_made: Size = 0,
   newest_accepted: Int = 0,  // The highest request number that has been accepted.
 }
   claim every method except [report, accept, skip] { only_folds(old @ledger, @ledger) }
+  claim every method except [report, pause] { @paused_until == old @paused_until }
   claim every pub method {
     if (old self).is_sound() { @is_sound() }
   }
@@ -98,6 +99,7 @@ pub fn Customer.skip(edit self, object: Str, id: Int) fails NotParked {
 // Returns when the next request may start, or none if that takes an event or a report.
 pub fn Customer.next_start(self) -> Moment? {
   claim if @is_sound() and result is none { @is_busy_or_done() }
+  claim if result is some(time) { time >= @paused_until }
 
   if @flights.size >= @policy.max_requests { return none }
   start = match (@queue_start(), @suspect_start()) {
@@ -119,6 +121,7 @@ fn Customer.suspect_start(self) -> Moment? {
 // Starts a request, if one may start now.
 pub fn Customer.next_batch(edit self, now: Moment) -> Batch? {
   claim only_sends(old @ledger, @ledger)
+  claim if result is not none { now >= @paused_until }
   claim if result is some(batch) {
     every message in batch.messages { may_go(old @ledger, message) }
   }
@@ -165,6 +168,7 @@ pub fn Customer.next_batch(edit self, now: Moment) -> Batch? {
 pub fn Customer.report(edit self, number: Int, outcome: Outcome, now: Moment) -> Settled
     fails UnknownRequest {
   claim if fails { identical(self, old self) }
+  claim if succeeds { @paused_until == (old self).pause_after(outcome, now) }
   claim if outcome is :accepted {
     only_delivers(old @ledger, @ledger)
   } else {
@@ -281,6 +285,12 @@ fn Customer.release(edit self, messages: [Message]) -> List<Message> {
 // The message is its object's oldest unresolved event, and is neither in flight nor parked.
 pub spec fn may_go(ledger: Ledger, message: Message) -> Bool {
   ledger.is_oldest(message.object, message.id) and ledger.stage(message.object) == :waiting
+}
+
+// When the pause ends, once this outcome is reported. It's never sooner than it was.
+pub spec fn Customer.pause_after(self, outcome: Outcome, now: Moment) -> Moment {
+  :unavailable(asked) = outcome else return @paused_until
+  max(@paused_until, now + min(max(asked, @policy.first_delay), @policy.max_delay))
 }
 
 // A request has yet to be reported, or else every object with unresolved events is parked.

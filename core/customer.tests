@@ -102,6 +102,16 @@ test "a server is left alone for as long as it asks, within the policy's delays"
   expect customer.next_start() == at(pause)
 }
 
+test "the longest of several pauses holds, whichever is reported first" {
+  (first, second) = each((30s, 0s), (0s, 30s))
+  var customer = customer_with(Policy {}, "a b")
+  expect customer.next() == "a1" and customer.next() == "b2"
+  _ = customer.report(1, :unavailable(first), at(0s))
+  _ = customer.report(2, :unavailable(second), at(0s))
+  expect customer.next_start() == at(30s) and customer.next(30s - 1us) == ""
+  expect customer.next(30s) != ""
+}
+
 test "an update that fails gives way to one that arrived while it was in flight" {
   var customer = Customer(Policy { folds_updates: true })
   _ = customer.add("a", Entry { id: 1, kind: :update })

@@ -30,6 +30,7 @@ pub data Auditor {
   events: List<Event> = [],  // An event's id is its position.
   flights: List<Flight> = [],
   successes: List<(Text, Span)> = [],
+  pauses: List<(Text, Moment)> = [],  // Each time until which a server has asked to be left alone.
 }
 
 pub fn Auditor.new(policy: Policy) -> Auditor { Auditor { outbox: Outbox(policy), policy } }
@@ -72,6 +73,7 @@ pub fn Auditor.poll(edit self) {
   @step += 1
   for request in plan.sends {
     expect 1 <= request.messages.size <= @policy.max_batch
+    expect @pauses.all(((customer, end)) => customer != request.customer or end <= @now)
     for message in request.messages {
       expect @unresolved(request.customer, message.object).first() == message.id
       expect @events[message.id].status == :waiting
@@ -102,6 +104,9 @@ pub fn Auditor.report(edit self, index: Int, outcome: Outcome) {
   span = Span { start, end: @step }
   settled = @outbox.report(request.customer, request.number, outcome, @now)
   if outcome is :accepted { @successes.push((request.customer, span)) }
+  if outcome is :unavailable(asked) {
+    @pauses.push((request.customer, @now + min(max(asked, @policy.first_delay), @policy.max_delay)))
+  }
 
   var superseded = List<Message>()
   for message in request.messages {

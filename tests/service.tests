@@ -16,6 +16,14 @@ fn random_policy(edit rng: random.Rng) -> Policy {
   }
 }
 
+fn random_outcome(edit rng: random.Rng) -> Outcome {
+  match rng.below(6) {
+    0 | 1 => :accepted
+    2 | 3 | 4 => :failed
+    else => :unavailable([0s, 3s, 1h][rng.below(3)])
+  }
+}
+
 fn Auditor.add_random(edit self, edit rng: random.Rng) {
   kind = if rng.chance(0.5) { :update } else { Kind.all[rng.below(4)] }
   @add("customer {rng.below(2)}", "object {rng.below(7)}", kind)
@@ -45,7 +53,6 @@ fn Auditor.advance(edit self, edit rng: random.Rng, answer: fn(Auditor, Int) -> 
 
 test "every rule holds whatever the service and the servers do" (seed: u32) {
   var rng = random.new(seed), auditor = Auditor(random_policy(edit rng))
-  outcomes: List<Outcome> = [:accepted, :accepted, :failed, :failed, :failed, :unavailable(3s)]
   for _ in 0..300 {
     match rng.below(10) {
       0 | 1 => auditor.add_random(edit rng)
@@ -55,7 +62,7 @@ test "every rule holds whatever the service and the servers do" (seed: u32) {
         if rng.chance(0.5) { auditor.retry(id) } else { auditor.skip(id) }
       }
       else => if not auditor.flights.is_empty() {
-        auditor.report(rng.below(auditor.flights.size), outcomes[rng.below(outcomes.size)])
+        auditor.report(rng.below(auditor.flights.size), random_outcome(edit rng))
       }
     }
 
