@@ -93,6 +93,15 @@ test "requests that fail together count as one failure" {
   expect customer.next() == "g7"
 }
 
+test "a request from before a probe doesn't count as the probe's failure" {
+  var customer = customer_with(Policy { max_batch: 2 }, "a b c d e")
+  expect customer.next() == "a1 b2" and customer.next() == "c3 d4"
+  _ = customer.report(1, :failed, at(0s))
+  expect customer.next() == "e5"
+  _ = customer.report(2, :failed, at(0s))
+  expect customer.next_start() is none
+}
+
 test "a server is left alone for as long as it asks, within the policy's delays" {
   (asked, pause) = each((-5s, 1s), (0s, 1s), (30s, 30s), (100_000h, 10m))
   var customer = customer_with(Policy {}, "a b c")
@@ -217,6 +226,33 @@ test "a bad update gives way to a newer one, which starts with no strikes" {
   customer.show_server_works(1s)
   expect customer.next(3s) == "a2"
   expect customer.answer(:failed, 3s).parked is none
+}
+
+test "an update that replaces a failing one keeps its delay, which goes on doubling" {
+  arrives_in_flight = each(false, true)
+  var customer = Customer(Policy { folds_updates: true })
+  _ = customer.add("a", Entry { id: 1, kind: :update })
+  for (id, time, next_time) in [(1, 0s, 1s), (2, 1s, 3s), (3, 3s, 7s), (4, 7s, 15s)] {
+    newer = Entry { id: id + 1, kind: :update }
+    expect customer.next(time) == "a{id}"
+    if arrives_in_flight { _ = customer.add("a", newer) }
+    customer.answer(:failed, time)
+    if not arrives_in_flight { _ = customer.add("a", newer) }
+
+    // This ends the server's delays, and leaves only the message's own.
+    customer.show_server_works(time)
+    expect customer.next_start() == at(next_time)
+  }
+}
+
+test "suspects take turns while the server is unavailable" {
+  var customer = customer_with(Policy {}, "a b c")
+  expect customer.next() == "a1" and customer.next() == "b2" and customer.next() == "c3"
+  for number in 1..=3 { _ = customer.report(number, :failed, at(0s)) }
+  for hour, expected in ["a1", "b2", "c3", "a1", "b2"] {
+    expect customer.next((hour + 1) * 1h) == expected
+    customer.answer(:unavailable(0s), (hour + 1) * 1h)
+  }
 }
 
 test "a run of bad messages doesn't hold up the good ones behind it" {

@@ -34,6 +34,10 @@ pub fn Suspect.new(object: Str) -> Suspect {
 
 pub fn Suspect.record(edit self, attempt: Attempt, now: Moment, policy: Policy) {
   claim @object == old @object
+
+  // The delay grows with every failure of the object, whichever of its events was sent.
+  claim @failures == old @failures + 1 and @due == now + policy.delay_after(@failures)
+
   claim @strikes <= old @strikes + 1
   claim if @strikes > old @strikes {
     old @mark is some(mark)
@@ -59,7 +63,7 @@ pub fn Suspect.record(edit self, attempt: Attempt, now: Moment, policy: Policy) 
 
 // Moves the suspect behind the others that are due, after an attempt that showed nothing.
 pub fn Suspect.postpone(edit self, now: Moment) {
-  claim @object == old @object and @strikes == old @strikes
+  claim identical(self, Suspect { ..old self, due: now })
 
   @due = now
 }

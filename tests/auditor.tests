@@ -15,7 +15,10 @@ pub data Event {
   kind: Kind,
   status: Status = :waiting,
   lone_failures: List<Span> = [],
+  backoff: Backoff? = none,  // Its own, or that of the update which it replaced.
 }
+
+pub data Backoff { delay: Duration, until: Moment }
 
 // When a request was made and reported, counted in the auditor's steps.
 pub data Span { start: Int, end: Int }
@@ -63,6 +66,7 @@ fn Auditor.folds(edit self, id: Int) -> Bool {
     @unresolved(event.customer, event.object).first_where(later => later > id) else return false
   if not @policy.folds_updates or event.status != :waiting { return false }
   if event.kind != :update or @events[next].kind != :update { return false }
+  @events[next].backoff = event.backoff
   @events[id].status = :superseded
   true
 }
@@ -77,6 +81,10 @@ pub fn Auditor.poll(edit self) {
     for message in request.messages {
       expect @unresolved(request.customer, message.object).first() == message.id
       expect @events[message.id].status == :waiting
+      if @events[message.id].backoff is some(backoff) {
+        expect backoff.until <= @now and request.messages.size == 1
+      }
+
       @events[message.id].status = :in_flight
     }
 
@@ -110,9 +118,13 @@ pub fn Auditor.report(edit self, index: Int, outcome: Outcome) {
 
   var superseded = List<Message>()
   for message in request.messages {
-    @events[message.id].status = if outcome is :accepted { :delivered } else { :waiting }
+    edit event = @events[message.id]
+    event.status = if outcome is :accepted { :delivered } else { :waiting }
     if outcome is :failed and request.messages.size == 1 {
-      @events[message.id].lone_failures.push(span)
+      event.lone_failures.push(span)
+      delay =
+        event.backoff.map(last => min(last.delay * 2, @policy.max_delay)) else @policy.first_delay
+      event.backoff = Backoff { delay, until: @now + delay }
     }
 
     if @folds(message.id) { superseded.push(message) }
@@ -144,6 +156,7 @@ fn Auditor.strikes(self, id: Int) -> Int {
 pub fn Auditor.retry(edit self, id: Int) {
   @events[id].status = :waiting
   @events[id].lone_failures = []
+  @events[id].backoff = none
   is_superseded = @outbox.retry(@events[id].customer, @events[id].object, id)
   expect is_superseded == @folds(id)
 }
