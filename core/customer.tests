@@ -164,6 +164,19 @@ test "a message is parked once it has failed enough times between other messages
   expect customer.ledger.counts.pending == 1 and customer.ledger.counts.parked == 1
 }
 
+test "a message that's over a lowered limit on strikes is parked when it next fails" {
+  var customer = customer_with(Policy {}, "bad")
+  for time in [0s, 1s, 3s] {
+    expect customer.next(time) == "bad1"
+    expect customer.answer(:failed, time).parked is none
+    customer.show_server_works(time)
+  }
+
+  customer.set_policy(Policy { strikes_to_park: 1 })
+  expect customer.next(7s) == "bad1"
+  expect customer.answer(:failed, 7s).parked == Message { object: "bad", id: 1 }
+}
+
 test "a message with nothing to compare it with is never parked, and never delays a new one" {
   var customer = customer_with(Policy { strikes_to_park: 1 }, "bad")
   for hour in 0..100 {

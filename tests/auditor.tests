@@ -26,7 +26,8 @@ pub data Flight { request: Request, start: Int }
 
 pub data Auditor {
   outbox: Outbox,
-  policy: Policy,
+  default_policy: Policy,
+  policies: Map<Text, Policy> = Map(),
   now: Moment = Moment.epoch(),
   wake_at: Moment? = none,
   step: Int = 0,
@@ -36,7 +37,16 @@ pub data Auditor {
   pauses: List<(Text, Moment)> = [],  // Each time until which a server has asked to be left alone.
 }
 
-pub fn Auditor.new(policy: Policy) -> Auditor { Auditor { outbox: Outbox(policy), policy } }
+pub fn Auditor.new(policy: Policy) -> Auditor {
+  Auditor { outbox: Outbox(policy), default_policy: policy }
+}
+
+fn Auditor.policy(self, customer: Str) -> Policy { @policies.get(customer) else @default_policy }
+
+pub fn Auditor.set_policy(edit self, customer: Str, policy: Policy) {
+  @policies[customer] = policy
+  @outbox.set_policy(customer, policy)
+}
 
 pub fn Event.is_unresolved(self) -> Bool { @status is :waiting | :in_flight | :parked }
 
@@ -64,7 +74,7 @@ fn Auditor.folds(edit self, id: Int) -> Bool {
   event = @events[id]
   next =
     @unresolved(event.customer, event.object).first_where(later => later > id) else return false
-  if not @policy.folds_updates or event.status != :waiting { return false }
+  if not @policy(event.customer).folds_updates or event.status != :waiting { return false }
   if event.kind != :update or @events[next].kind != :update { return false }
   @events[next].backoff = event.backoff
   @events[id].status = :superseded
@@ -76,7 +86,8 @@ pub fn Auditor.poll(edit self) {
   @wake_at = plan.wake_at
   @step += 1
   for request in plan.sends {
-    expect 1 <= request.messages.size <= @policy.max_batch
+    policy = @policy(request.customer)
+    expect 1 <= request.messages.size <= policy.max_batch
     expect @pauses.all(((customer, end)) => customer != request.customer or end <= @now)
     for message in request.messages {
       expect @unresolved(request.customer, message.object).first() == message.id
@@ -90,11 +101,11 @@ pub fn Auditor.poll(edit self) {
 
     @flights.push(Flight { request, start: @step })
     expect @flights.count(flight => flight.request.customer == request.customer)
-      <= @policy.max_requests
+      <= policy.max_requests
   }
 
   if plan.wake_at is some(time) {
-    expect @now < time <= @now + @policy.max_delay
+    expect @now < time <= @now + @default_policy.max_delay  // No test changes that one.
     return
   }
 
@@ -108,22 +119,24 @@ pub fn Auditor.poll(edit self) {
 
 pub fn Auditor.report(edit self, index: Int, outcome: Outcome) {
   Flight { request, start } = @flights.remove(index)
+  policy = @policy(request.customer)
   @step += 1
   span = Span { start, end: @step }
   settled = @outbox.report(request.customer, request.number, outcome, @now)
   if outcome is :accepted { @successes.push((request.customer, span)) }
   if outcome is :unavailable(asked) {
-    @pauses.push((request.customer, @now + min(max(asked, @policy.first_delay), @policy.max_delay)))
+    @pauses.push((request.customer, @now + min(max(asked, policy.first_delay), policy.max_delay)))
   }
 
+  failed_alone = outcome is :failed and request.messages.size == 1
   var superseded = List<Message>()
   for message in request.messages {
     edit event = @events[message.id]
     event.status = if outcome is :accepted { :delivered } else { :waiting }
-    if outcome is :failed and request.messages.size == 1 {
+    if failed_alone {
       event.lone_failures.push(span)
       delay =
-        event.backoff.map(last => min(last.delay * 2, @policy.max_delay)) else @policy.first_delay
+        event.backoff.map(last => min(last.delay * 2, policy.max_delay)) else policy.first_delay
       event.backoff = Backoff { delay, until: @now + delay }
     }
 
@@ -132,8 +145,9 @@ pub fn Auditor.report(edit self, index: Int, outcome: Outcome) {
 
   expect settled.superseded == superseded
   first = request.messages[0]
-  should_park =
-    @events[first.id].status == :waiting and @strikes(first.id) >= @policy.strikes_to_park
+  should_park = failed_alone
+    and @events[first.id].status == :waiting
+    and @strikes(first.id) >= policy.strikes_to_park
   expect settled.parked == if should_park { first } else { none }
   if should_park { @events[first.id].status = :parked }
 }
@@ -177,4 +191,15 @@ pub fn Auditor.check_counts(self) {
     parked: @count(:parked) + @count(:skipped),
     skipped: @count(:skipped),
   }
+}
+
+pub fn Auditor.check_parked(self, customer: Str) {
+  var parked = List<Message>()
+  for id, event in @events {
+    if event.customer == customer and event.status == :parked {
+      parked.push(Message { object: event.object, id })
+    }
+  }
+
+  expect @outbox.parked(customer).sorted_by(message => message.id) == parked
 }

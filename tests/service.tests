@@ -66,7 +66,12 @@ test "every rule holds whatever the service and the servers do" (seed: u32) {
       }
     }
 
+    if rng.chance(0.02) {
+      auditor.set_policy("customer {rng.below(2)}", random_policy(edit rng))
+    }
+
     auditor.check_counts()
+    for customer in 0..2 { auditor.check_parked("customer {customer}") }
   }
 
   // Once the servers work, nothing is left but what's parked or behind it.
@@ -120,7 +125,7 @@ test "an outage parks nothing, and the server gets few requests while it lasts" 
     })
   }
 
-  expect failures <= 2 * 2 * (200 / 8 + 4 + auditor.policy.max_requests)
+  expect failures <= 2 * 2 * (200 / 8 + 4 + auditor.default_policy.max_requests)
   while auditor.advance(edit rng, (_, _) => :accepted) {}
   expect auditor.events.all(event => event.status is :delivered | :superseded)
   auditor.check_counts()
