@@ -7,10 +7,10 @@
 must only panic explicitly
 
 import sorted
+import ./core/changes { adds, is_parked, retries, skips }
 import ./core/customer { Customer, Message, Outcome, Settled, may_go }
 import ./core/lane { Entry, Kind }
-import ./core/ledger { Counts, drops_oldest, keeps_all_but_obsolete, only_delivers, only_sends }
-import ./core/pace { at_once }
+import ./core/ledger { Counts, keeps_all_but_obsolete, only_delivers, only_sends }
 import ./core/policy { Policy, ValidPolicy }
 
 // An instruction to post these messages to the customer in one request, and to report the outcome.
@@ -26,6 +26,8 @@ pub type Problem = invalid_policy | out_of_order | unknown_request | not_parked
 
 pub type Outbox { default_policy: ValidPolicy, customers: Map<Text, Customer>, agenda: Agenda }
   claim every method except [report, skip] { only_folds(old self, self) }
+  claim every method except [add, poll, report, retry, skip] { keeps_events(old self, self) }
+  claim every method except [set_policy] { keeps_policies(old self, self) }
   claim every method except [report] { keeps_pauses(old self, self) }
   claim every _, customer in @customers { customer.is_sound() }
   claim @agenda.is_valid()
@@ -40,11 +42,20 @@ export fn default_policy() -> Policy { Policy {} }
 
 // The policy applies to each customer that isn't given its own.
 export fn Outbox.new(policy: Policy) -> Outbox fails Problem {
+  claim fails == not policy.is_valid()
+  claim if succeeds {
+    result.default_policy == policy and result.customers.is_empty()
+  }
+
   Outbox { default_policy: validated(policy), customers: Map(), agenda: sorted.SortedMap.new() }
 }
 
 // Delays that have begun, and requests that are in flight, aren't affected.
 export fn Outbox.set_policy(edit self, name: Str, policy: Policy) fails Problem {
+  claim fails == not policy.is_valid()
+  claim if fails { identical(self, old self) } else { @customer(name).policy == policy }
+  claim changes_only(old self, self, name)
+
   valid = validated(policy)
   edit customer = @customers.get_or_insert_by(name, () => Customer(valid))
   was_due = customer.next_start()
@@ -56,8 +67,18 @@ export fn Outbox.set_policy(edit self, name: Str, policy: Policy) fails Problem 
 // any. Ids give the order, so each has to be greater than those of its object's earlier events.
 export fn Outbox.add(edit self, name: Str, object: Str, id: Int, kind: Kind) -> ignorable Int?
     fails Problem {
+  spec before = (old self).customer(name)
+  spec entry = Entry { id, kind }
+
   claim fails == any earlier in (old self).events(name, object) { id <= earlier.id }
-  claim if succeeds { @events(name, object).has(Entry { id, kind }) }
+  claim if succeeds { @events(name, object).has(entry) }
+  claim if fails {
+    identical(@customer(name), before)
+  } else {
+    adds(before.ledger, @customer(name).ledger, object, entry, before.policy.folds_updates, result)
+  }
+
+  claim changes_only(old self, self, name)
 
   edit customer = @customers.get_or_insert_by(name, () => Customer(@default_policy))
   was_due = customer.next_start()
@@ -70,6 +91,9 @@ export fn Outbox.add(edit self, name: Str, object: Str, id: Int, kind: Kind) -> 
 export fn Outbox.poll(edit self, now: Moment) -> Plan {
   // No event is sent ahead of an unresolved earlier one, or while it's in flight or parked.
   claim every request in result.sends { (old self).may_send(request) }
+
+  // Sending resolves nothing, and moves no count.
+  claim has_only_sent(old self, self)
 
   // A server that has asked to be left alone gets nothing.
   claim every request in result.sends { now >= (old self).paused_until(request.customer) }
@@ -93,6 +117,7 @@ export fn Outbox.poll(edit self, now: Moment) -> Plan {
     }
 
     invariant has_only_sent(old self, self)
+    invariant keeps_policies(old self, self)
     invariant keeps_pauses(old self, self)
     invariant every request in sends { (old self).may_send(request) }
     invariant every request in sends { now >= (old self).paused_until(request.customer) }
@@ -118,8 +143,7 @@ export fn Outbox.report(edit self, name: Str, number: Int, outcome: Outcome, now
   // A pause lasts as long as the server asked, within the policy, and nothing cuts it short.
   claim @paused_until(name) >= (old self).paused_until(name)
   claim if succeeds {
-    (old @customers).get(name) is some(before)
-      and @paused_until(name) == before.pause_after(outcome, now)
+    @paused_until(name) == (old self).customer(name).pause_after(outcome, now)
   }
 
   claim changes_only(old self, self, name)
@@ -134,6 +158,10 @@ export fn Outbox.report(edit self, name: Str, number: Int, outcome: Outcome, now
 // Lists the customer's events that are parked and still block their objects, in no particular
 // order.
 export fn Outbox.parked(self, name: Str) -> List<Message> {
+  claim every message: Message {
+    result.has(message) == is_parked(@customer(name).ledger, message.object, message.id)
+  }
+
   customer = @customers.get(name) else return []
   customer.ledger.parked().map(((object, id)) => Message { object, id })
 }
@@ -141,6 +169,17 @@ export fn Outbox.parked(self, name: Str) -> List<Message> {
 // Makes a parked event pending again, as after its payload or the server has been mended. Returns
 // true if a newer update supersedes it instead.
 export fn Outbox.retry(edit self, name: Str, object: Str, id: Int) -> Bool fails Problem {
+  spec before = (old self).customer(name)
+
+  claim succeeds == is_parked(before.ledger, object, id)
+  claim if fails {
+    identical(@customer(name), before)
+  } else {
+    retries(before.ledger, @customer(name).ledger, object, before.policy.folds_updates, result)
+  }
+
+  claim changes_only(old self, self, name)
+
   edit customer = @customers.get(name) else fail :not_parked
   was_due = customer.next_start()
   is_superseded = customer.retry(object, id) catch _ { fail :not_parked }
@@ -151,13 +190,13 @@ export fn Outbox.retry(edit self, name: Str, object: Str, id: Int) -> Bool fails
 // Gives up on a parked event, so that its object's later events can go. It's still counted as
 // parked.
 export fn Outbox.skip(edit self, name: Str, object: Str, id: Int) fails Problem {
+  spec before = (old self).customer(name)
+
+  claim succeeds == is_parked(before.ledger, object, id)
   claim if fails {
-    only_folds(old self, self)
+    identical(@customer(name), before)
   } else {
-    (old @customers).get(name) is some(before)
-      and @customers.get(name) is some(after)
-      and before.ledger.stage(object) == :parked
-      and drops_oldest(before.ledger, after.ledger, object)
+    skips(before.ledger, @customer(name).ledger, object)
   }
 
   claim changes_only(old self, self, name)
@@ -170,7 +209,7 @@ export fn Outbox.skip(edit self, name: Str, object: Str, id: Int) fails Problem 
 
 export fn Outbox.customer_counts(self, name: Str) -> Counts {
   claim result.adds_up()
-  claim if @customers.get(name) is some(customer) { result == customer.ledger.counts }
+  claim result == @customer(name).ledger.counts
 
   @customers.get(name)?.ledger.counts else Counts {}
 }
@@ -204,13 +243,26 @@ fn reschedule(edit agenda: Agenda, name: Str, was_due: Moment?, due: Moment?) {
 
 // The claims are written in these terms.
 
+// A customer that hasn't been named yet is just like a new one.
+spec fn Outbox.customer(self, name: Str) -> Customer {
+  @customers.get(name) else Customer(@default_policy)
+}
+
 // An object's unresolved events, oldest first.
 spec fn Outbox.events(self, name: Str, object: Str) -> [Entry] {
   if @customers.get(name) is some(customer) { customer.ledger.events(object) } else { [] }
 }
 
-spec fn Outbox.paused_until(self, name: Str) -> Moment {
-  @customers.get(name)?.paused_until else at_once
+spec fn Outbox.paused_until(self, name: Str) -> Moment { @customer(name).paused_until }
+
+spec fn keeps_events(before: Outbox, after: Outbox) -> Bool {
+  every name: Text {
+    identical(after.customer(name).ledger, before.customer(name).ledger)
+  }
+}
+
+spec fn keeps_policies(before: Outbox, after: Outbox) -> Bool {
+  every name: Text { after.customer(name).policy == before.customer(name).policy }
 }
 
 spec fn keeps_pauses(before: Outbox, after: Outbox) -> Bool {
@@ -240,7 +292,7 @@ spec fn has_only_sent(before: Outbox, after: Outbox) -> Bool {
 }
 
 spec fn changes_only(before: Outbox, after: Outbox, name: Str) -> Bool {
-  every other: Text {
+  after.default_policy == before.default_policy and every other: Text {
     other == name or identical(after.customers.get(other), before.customers.get(other))
   }
 }

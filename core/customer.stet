@@ -42,7 +42,7 @@ type Flight {
 }
 
 pub type Customer {
-  policy: ValidPolicy,
+  pub readonly policy: ValidPolicy,
   pub readonly ledger: Ledger = Ledger(),
   queue: Queue = Queue(),
   queue_pace: Pace = Pace(),

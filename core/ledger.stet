@@ -5,6 +5,7 @@
 
 must only panic explicitly
 
+import ./changes { Change, adds, change, gives_way, skips }
 import ./lane { Entry, Lane, Stage }
 
 // Every event that was added is in exactly one of pending, delivered, superseded and parked.
@@ -85,11 +86,8 @@ pub fn Ledger.add(edit self, object: Str, entry: Entry, may_fold: Bool) -> Int? 
   claim fails == any earlier in before { entry.id <= earlier.id }
   claim if fails { identical(self, old self) }
   claim changes_only(old self, self, object)
-  claim if succeeds { @stage(object) == ((old self).stage(object) else :waiting) }
-  claim if succeeds { @counts.added == old @counts.added + 1 }
   claim if succeeds { @events(object).has(entry) }
-  claim if succeeds and result is none { @events(object) == before + [entry] }
-  claim if succeeds and result is not none { may_fold }
+  claim if succeeds { adds(old self, self, object, entry, may_fold, result) }
 
   edit lane = @lanes.get(object) else {
     @lanes[object] = Lane(entry)
@@ -131,9 +129,19 @@ pub fn Ledger.deliver(edit self, object: Str) {
 
 // Puts back an event that wasn't delivered or was parked. Returns its id if it's now superseded.
 pub fn Ledger.release(edit self, object: Str, may_fold: Bool) -> Int? {
+  spec before = (old self).events(object)
+  spec unparked = if (old self).stage(object) == :parked { 1 } else { 0 }
+  spec superseded_count = if gives_way(old self, object, may_fold) { 1 } else { 0 }
+
   claim @stage(object) == :waiting
   claim changes_only(old self, self, object)
-  claim if result is none { @events(object) == (old self).events(object) } else { may_fold }
+  claim (result is not none) == gives_way(old self, object, may_fold)
+  claim @events(object) == if result is none { before } else { before[1..] }
+  claim change(old self, self) == Change {
+    pending: unparked - superseded_count,
+    superseded: superseded_count,
+    parked: -unparked,
+  }
 
   edit lane = lane_in(edit @lanes, object)
   was_parked = lane.stage == :parked
@@ -165,8 +173,7 @@ pub fn Ledger.park(edit self, object: Str) {
 // Gives up on a parked event, so that the ones behind it can go.
 pub fn Ledger.skip(edit self, object: Str) {
   claim (old self).stage(object) == :parked
-  claim drops_oldest(old self, self, object)
-  claim @counts == Counts { ..old @counts, skipped: @counts.skipped }
+  claim skips(old self, self, object)
 
   if @stage(object) != :parked { panic("only a parked event is skipped") }
   drop_oldest(edit @lanes, object)
