@@ -29,7 +29,9 @@ pub type Outbox { default_policy: ValidPolicy, customers: Map<Text, Customer>, a
   claim every method except [add, poll, report, retry, skip] { keeps_events(old self, self) }
   claim every method except [set_policy] { keeps_policies(old self, self) }
   claim every method except [report] { keeps_pauses(old self, self) }
+  claim every method except [poll, report] { keeps_requests(old self, self) }
   claim every _, customer in @customers { customer.is_sound() }
+  claim every _, customer in @customers { customer.knows_requests() }
   claim @agenda.is_valid()
   claim every name, customer in @customers {
     if customer.next_start() is some(time) { @agenda.has((time, name)) }
@@ -92,6 +94,10 @@ export fn Outbox.poll(edit self, now: Moment) -> Plan {
   // No event is sent ahead of an unresolved earlier one, or while it's in flight or parked.
   claim every request in result.sends { (old self).may_send(request) }
 
+  // The requests in the plan are just those that are newly in flight, each under a new number.
+  claim starts(old self, self, result.sends)
+  claim every request in result.sends { @is_within_policy(request) }
+
   // Sending resolves nothing, and moves no count.
   claim has_only_sent(old self, self)
 
@@ -116,6 +122,9 @@ export fn Outbox.poll(edit self, now: Moment) -> Plan {
       known.is_sound() and if known.next_start() is some(time) { @agenda.has((time, other)) }
     }
 
+    invariant every _, known in @customers { known.knows_requests() }
+    invariant starts(old self, self, sends)
+    invariant every request in sends { @is_within_policy(request) }
     invariant has_only_sent(old self, self)
     invariant keeps_policies(old self, self)
     invariant keeps_pauses(old self, self)
@@ -135,16 +144,19 @@ export fn Outbox.poll(edit self, now: Moment) -> Plan {
 // Records how a request ended.
 export fn Outbox.report(edit self, name: Str, number: Int, outcome: Outcome, now: Moment) -> Settled
     fails Problem {
+  spec before = (old self).customer(name)
+
+  // A request can be reported just once, and the others stay in flight.
+  claim fails == (before.request(number) is none)
+  claim if fails { identical(@customer(name), before) }
+  claim @customer(name).has_ended(before, number)
+
   claim if outcome is not :accepted { only_folds(old self, self) }
-  claim if outcome is :accepted and (old @customers).get(name) is some(before) {
-    @customers.get(name) is some(after) and only_delivers(before.ledger, after.ledger)
-  }
+  claim if outcome is :accepted { only_delivers(before.ledger, @customer(name).ledger) }
 
   // A pause lasts as long as the server asked, within the policy, and nothing cuts it short.
   claim @paused_until(name) >= (old self).paused_until(name)
-  claim if succeeds {
-    @paused_until(name) == (old self).customer(name).pause_after(outcome, now)
-  }
+  claim if succeeds { @paused_until(name) == before.pause_after(outcome, now) }
 
   claim changes_only(old self, self, name)
 
@@ -263,6 +275,35 @@ spec fn keeps_events(before: Outbox, after: Outbox) -> Bool {
 
 spec fn keeps_policies(before: Outbox, after: Outbox) -> Bool {
   every name: Text { after.customer(name).policy == before.customer(name).policy }
+}
+
+spec fn keeps_requests(before: Outbox, after: Outbox) -> Bool { starts(before, after, []) }
+
+spec fn starts(before: Outbox, after: Outbox, sends: [Request]) -> Bool {
+  (every request in sends {
+    request.number > before.customer(request.customer).requests_made
+      and after.customer(request.customer).request(request.number) == request.messages
+  })
+    and (every i in 0..sends.size {
+      every j in 0..i {
+        sends[j].customer != sends[i].customer or sends[j].number < sends[i].number
+      }
+    })
+    and (every name: Text {
+      after.customer(name).requests_made >= before.customer(name).requests_made
+    })
+    and every name: Text {
+      every number: Int {
+        after.customer(name).request(number) == before.customer(name).request(number)
+          or any request in sends { request.customer == name and request.number == number }
+      }
+    }
+}
+
+spec fn Outbox.is_within_policy(self, request: Request) -> Bool {
+  customer = @customer(request.customer)
+  1 <= request.messages.size <= customer.policy.max_batch
+    and customer.requests_in_flight() <= customer.policy.max_requests
 }
 
 spec fn keeps_pauses(before: Outbox, after: Outbox) -> Bool {

@@ -50,17 +50,22 @@ pub type Customer {
   suspect_pace: Pace = Pace(),
   pub readonly paused_until: Moment = at_once,
   flights: Map<Int, Flight> = Map(),  // By request number.
-  requests_made: Size = 0,
+  pub readonly requests_made: Size = 0,
   newest_accepted: Int = 0,  // The highest request number that has been accepted.
 }
   claim every method except [report, accept, skip] { only_folds(old @ledger, @ledger) }
   claim every method except [report, pause] { @paused_until == old @paused_until }
+  claim every pub method except [next_batch, report] { identical(@flights, old @flights) }
   claim every pub method {
     if (old self).is_sound() { @is_sound() }
   }
 
+  claim every pub method {
+    if (old self).knows_requests() { @knows_requests() }
+  }
+
 pub fn Customer.new(policy: ValidPolicy) -> Customer {
-  claim result.is_sound()
+  claim result.is_sound() and result.knows_requests()
 
   Customer { policy }
 }
@@ -126,6 +131,12 @@ pub fn Customer.next_batch(edit self, now: Moment) -> Batch? {
     every message in batch.messages { may_go(old @ledger, message) }
   }
 
+  claim if result is some(batch) {
+    @has_started(old self, batch)
+  } else {
+    identical(self, old self)
+  }
+
   if now < try @next_start() { return none }
 
   @requests_made += 1
@@ -156,6 +167,7 @@ pub fn Customer.next_batch(edit self, now: Moment) -> Batch? {
     }
 
     invariant every message in messages { may_go(old @ledger, message) }
+    invariant are_distinct(messages)
 
     id = @ledger.send(object)
     messages.push(Message { object, id })
@@ -167,7 +179,9 @@ pub fn Customer.next_batch(edit self, now: Moment) -> Batch? {
 
 pub fn Customer.report(edit self, number: Int, outcome: Outcome, now: Moment) -> Settled
     fails UnknownRequest {
+  claim fails == ((old self).request(number) is none)
   claim if fails { identical(self, old self) }
+  claim @has_ended(old self, number)
   claim if succeeds { @paused_until == (old self).pause_after(outcome, now) }
   claim if outcome is :accepted {
     only_delivers(old @ledger, @ledger)
@@ -190,6 +204,7 @@ pub fn Customer.report(edit self, number: Int, outcome: Outcome, now: Moment) ->
 
 fn Customer.accept(edit self, number: Int, messages: [Message]) -> Settled {
   claim only_delivers(old @ledger, @ledger)
+  claim @has_landed(old self, messages)
 
   @newest_accepted = max(@newest_accepted, number)
   @queue_pace = Pace()
@@ -217,6 +232,7 @@ fn Customer.accept(edit self, number: Int, messages: [Message]) -> Settled {
 
 fn Customer.split(edit self, messages: [Message]) -> Settled {
   proved require messages.size > 1
+  claim @has_landed(old self, messages)
 
   @queue.push_halves(messages.map(message => message.object))
   Settled { superseded: @release(messages) }
@@ -224,6 +240,8 @@ fn Customer.split(edit self, messages: [Message]) -> Settled {
 
 // Handles the failure of a request that had one message.
 fn Customer.blame(edit self, take flight: Flight, now: Moment) -> Settled {
+  claim if (old flight).is_sound() { @has_landed(old self, (old flight).messages) }
+
   [message] = flight.messages else panic("a request has a message")
   var suspect = flight.suspect else Suspect(message.object)
   attempt = Attempt {
@@ -244,6 +262,9 @@ fn Customer.blame(edit self, take flight: Flight, now: Moment) -> Settled {
 }
 
 fn Customer.pause(edit self, take flight: Flight, asked: Duration, now: Moment) -> Settled {
+  claim if (old flight).is_sound() { @has_landed(old self, (old flight).messages) }
+  claim @paused_until == (old self).pause_after(:unavailable(asked), now)
+
   @paused_until = max(@paused_until, now + asked.clamp(@policy.first_delay, @policy.max_delay))
   if flight.suspect is some(retried) {
     var suspect = retried
@@ -287,6 +308,55 @@ pub spec fn may_go(ledger: Ledger, message: Message) -> Bool {
   ledger.is_oldest(message.object, message.id) and ledger.stage(message.object) == :waiting
 }
 
+// The messages of a request that has been made, and has yet to be reported.
+pub spec fn Customer.request(self, number: Int) -> List<Message>? { @flights.get(number)?.messages }
+
+pub spec fn Customer.requests_in_flight(self) -> Int { @flights.size }
+
+// The batch has the next number, and is the only new request. It's within the policy's limits.
+pub spec fn Customer.has_started(self, before: Customer, batch: Batch) -> Bool {
+  batch.number == before.requests_made + 1
+    and @requests_made == batch.number
+    and @request(batch.number) == batch.messages
+    and (every other: Int {
+      other == batch.number or @request(other) == before.request(other)
+    })
+    and 1 <= batch.messages.size <= before.policy.max_batch
+    and @requests_in_flight() <= before.policy.max_requests
+}
+
+// That request isn't in flight, and the others are as they were.
+pub spec fn Customer.has_ended(self, before: Customer, number: Int) -> Bool {
+  @requests_made == before.requests_made and every other: Int {
+    @request(other) == if other == number { none } else { before.request(other) }
+  }
+}
+
+// Each message of a request is its object's oldest event, and is in flight in that request alone.
+pub spec fn Customer.knows_requests(self) -> Bool {
+  (every number, flight in @flights {
+    number <= @requests_made and are_in_flight(@ledger, flight.messages)
+  })
+    and every number, flight in @flights {
+      every other_number, other in @flights {
+        number == other_number
+          or every message in flight.messages { not is_about(other.messages, message.object) }
+      }
+    }
+}
+
+pub spec fn are_in_flight(ledger: Ledger, messages: [Message]) -> Bool {
+  are_distinct(messages) and every message in messages {
+    ledger.is_oldest(message.object, message.id) and ledger.stage(message.object) == :in_flight
+  }
+}
+
+spec fn are_distinct(messages: [Message]) -> Bool {
+  every i in 0..messages.size {
+    every j in 0..i { messages[j].object != messages[i].object }
+  }
+}
+
 // When the pause ends, once this outcome is reported. It's never sooner than it was.
 pub spec fn Customer.pause_after(self, outcome: Outcome, now: Moment) -> Moment {
   :unavailable(asked) = outcome else return @paused_until
@@ -313,6 +383,19 @@ pub spec fn Customer.is_sound(self) -> Bool {
     and (if @suspect_pace.probe is some(number) {
       @flights.get(number) is some(flight) and flight.suspect is not none
     })
+}
+
+// These messages' objects are no longer in flight, and are lined up if they have to be.
+spec fn Customer.has_landed(self, before: Customer, messages: [Message]) -> Bool {
+  every object: Text {
+    if is_about(messages, object) {
+      @ledger.stage(object) != :in_flight
+        and if @ledger.stage(object) == :waiting { @is_lined_up(object) }
+    } else {
+      @ledger.stage(object) == before.ledger.stage(object)
+        and if before.is_lined_up(object) { @is_lined_up(object) }
+    }
+  }
 }
 
 spec fn Customer.is_lined_up(self, object: Str) -> Bool {

@@ -39,6 +39,7 @@ pub fn Queue.push_halves(edit self, take objects: List<Text>) {
 pub fn Queue.take_batch(edit self, limit: Int) -> List<Text> {
   proved require limit >= 1
   claim result.size <= limit and loses_only(old self, self, result)
+  claim result.is_empty() == (old self).is_empty()
 
   if not @halves.is_empty() { return @take_from_half(limit) }
 
@@ -52,6 +53,7 @@ pub fn Queue.take_batch(edit self, limit: Int) -> List<Text> {
 // Bad messages tend to arrive together, so probes come from each end of the queue in turn.
 pub fn Queue.take_probe(edit self, failures: Size) -> List<Text> {
   claim result.size <= 1 and loses_only(old self, self, result)
+  claim result.is_empty() == (old self).is_empty()
 
   fresh = if failures % 2 == 1 { @fresh.pop_back() } else { @fresh.pop_front() }
   if fresh is some(object) { [object] } else { @take_from_half(1) }
