@@ -7,10 +7,10 @@
 must only panic explicitly
 
 import sorted
-import ./core/changes { adds, is_parked, retries, skips }
+import ./core/changes { adds, is_parked, retries, settles, skips }
 import ./core/customer { Customer, Message, Outcome, Settled, may_go }
 import ./core/lane { Entry, Kind }
-import ./core/ledger { Counts, keeps_all_but_obsolete, only_delivers, only_sends }
+import ./core/ledger { Counts, keeps_all_but_obsolete, only_sends }
 import ./core/policy { Policy, ValidPolicy }
 
 // An instruction to post these messages to the customer in one request, and to report the outcome.
@@ -151,8 +151,19 @@ export fn Outbox.report(edit self, name: Str, number: Int, outcome: Outcome, now
   claim if fails { identical(@customer(name), before) }
   claim @customer(name).has_ended(before, number)
 
+  // It settles that request's messages and no others, and the result says what became of them.
+  claim if succeeds and before.request(number) is some(sent) {
+    settles(
+      before.ledger,
+      @customer(name).ledger,
+      sent,
+      outcome,
+      before.policy.folds_updates,
+      result,
+    )
+  }
+
   claim if outcome is not :accepted { only_folds(old self, self) }
-  claim if outcome is :accepted { only_delivers(before.ledger, @customer(name).ledger) }
 
   // A pause lasts as long as the server asked, within the policy, and nothing cuts it short.
   claim @paused_until(name) >= (old self).paused_until(name)

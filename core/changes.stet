@@ -1,6 +1,7 @@
 // Says exactly what each call does to a customer's events and counts. Only claims use this module,
 // and it shares no test with the code that they're about.
 
+import ./customer { Message, Outcome, Settled, is_about }
 import ./lane { Entry }
 import ./ledger { Ledger, changes_only, drops_oldest }
 
@@ -86,4 +87,74 @@ pub spec fn retries(
 
 pub spec fn skips(before: Ledger, after: Ledger, object: Str) -> Bool {
   drops_oldest(before, after, object) and change(before, after) == Change { skipped: 1 }
+}
+
+// The messages of a request are delivered, and no other event is.
+pub spec fn delivers(before: Ledger, after: Ledger, sent: [Message]) -> Bool {
+  (every message in sent {
+    before.is_oldest(message.object, message.id)
+      and after.events(message.object) == before.events(message.object)[1..]
+      and after.stage(message.object) is none | some(:waiting)
+  })
+    and leaves_others(before, after, sent)
+    and change(before, after) == Change { pending: -sent.size, delivered: sent.size }
+}
+
+// The messages of a request that wasn't accepted are waiting again, except for those that give way.
+// `superseded` lists just those.
+pub spec fn puts_back(
+  before: Ledger,
+  after: Ledger,
+  sent: [Message],
+  may_fold: Bool,
+  superseded: [Message],
+) -> Bool {
+  (every message in sent {
+    held = before.events(message.object)
+    before.is_oldest(message.object, message.id)
+      and after.stage(message.object) == :waiting
+      and after.events(message.object)
+        == if gives_way(before, message.object, may_fold) { held[1..] } else { held }
+  })
+    and superseded == sent.filter(message => gives_way(before, message.object, may_fold))
+    and leaves_others(before, after, sent)
+    and change(before, after) == Change { pending: -superseded.size, superseded: superseded.size }
+}
+
+// The message is parked, and isn't one that could give way instead.
+pub spec fn parks(before: Ledger, after: Ledger, message: Message, may_fold: Bool) -> Bool {
+  is_parked(after, message.object, message.id)
+    and not gives_way(before, message.object, may_fold)
+    and after.events(message.object) == before.events(message.object)
+    and leaves_others(before, after, [message])
+    and change(before, after) == Change { pending: -1, parked: 1 }
+}
+
+// What a report does with the messages that were sent, and that `settled` tells the truth about it.
+pub spec fn settles(
+  before: Ledger,
+  after: Ledger,
+  sent: [Message],
+  outcome: Outcome,
+  may_fold: Bool,
+  settled: Settled,
+) -> Bool {
+  if outcome is :accepted {
+    delivers(before, after, sent) and settled == Settled {}
+  } else if settled.parked is some(message) {
+    outcome is :failed
+      and sent == [message]
+      and parks(before, after, message, may_fold)
+      and settled.superseded.is_empty()
+  } else {
+    puts_back(before, after, sent, may_fold, settled.superseded)
+  }
+}
+
+spec fn leaves_others(before: Ledger, after: Ledger, sent: [Message]) -> Bool {
+  every object: Text {
+    is_about(sent, object)
+      or (after.events(object) == before.events(object)
+        and after.stage(object) == before.stage(object))
+  }
 }

@@ -6,8 +6,9 @@
 
 must only panic explicitly
 
+import ./changes { delivers, puts_back, settles }
 import ./lane { Entry }
-import ./ledger { Ledger, OutOfOrder, drops_oldest, only_delivers, only_folds, only_sends }
+import ./ledger { Ledger, OutOfOrder, drops_oldest, only_folds, only_sends }
 import ./pace { Pace, at_once }
 import ./policy { ValidPolicy }
 import ./queue { Queue }
@@ -179,15 +180,16 @@ pub fn Customer.next_batch(edit self, now: Moment) -> Batch? {
 
 pub fn Customer.report(edit self, number: Int, outcome: Outcome, now: Moment) -> Settled
     fails UnknownRequest {
+  proved require @knows_requests()
+  claim if succeeds and (old self).request(number) is some(sent) {
+    settles(old @ledger, @ledger, sent, outcome, @policy.folds_updates, result)
+  }
+
   claim fails == ((old self).request(number) is none)
   claim if fails { identical(self, old self) }
   claim @has_ended(old self, number)
   claim if succeeds { @paused_until == (old self).pause_after(outcome, now) }
-  claim if outcome is :accepted {
-    only_delivers(old @ledger, @ledger)
-  } else {
-    only_folds(old @ledger, @ledger)
-  }
+  claim if outcome is not :accepted { only_folds(old @ledger, @ledger) }
 
   flight = @flights.swap_remove(number) else fail UnknownRequest {}
   if outcome is not :accepted {
@@ -203,14 +205,15 @@ pub fn Customer.report(edit self, number: Int, outcome: Outcome, now: Moment) ->
 }
 
 fn Customer.accept(edit self, number: Int, messages: [Message]) -> Settled {
-  claim only_delivers(old @ledger, @ledger)
+  proved require are_in_flight(@ledger, messages)
+  claim delivers(old @ledger, @ledger, messages) and result == Settled {}
   claim @has_landed(old self, messages)
 
   @newest_accepted = max(@newest_accepted, number)
   @queue_pace = Pace()
   @suspect_pace = Pace()
   for at, message in messages {
-    invariant only_delivers(old @ledger, @ledger)
+    invariant delivers(old @ledger, @ledger, messages[..at])
     invariant every object: Text {
       if is_about(messages[..at], object) {
         @ledger.stage(object) is none or (@ledger.stage(object) == :waiting and @queue.has(object))
@@ -231,7 +234,7 @@ fn Customer.accept(edit self, number: Int, messages: [Message]) -> Settled {
 }
 
 fn Customer.split(edit self, messages: [Message]) -> Settled {
-  proved require messages.size > 1
+  proved require messages.size > 1 and are_in_flight(@ledger, messages)
   claim @has_landed(old self, messages)
 
   @queue.push_halves(messages.map(message => message.object))
@@ -240,6 +243,7 @@ fn Customer.split(edit self, messages: [Message]) -> Settled {
 
 // Handles the failure of a request that had one message.
 fn Customer.blame(edit self, take flight: Flight, now: Moment) -> Settled {
+  proved require are_in_flight(@ledger, flight.messages)
   claim if (old flight).is_sound() { @has_landed(old self, (old flight).messages) }
 
   [message] = flight.messages else panic("a request has a message")
@@ -262,6 +266,7 @@ fn Customer.blame(edit self, take flight: Flight, now: Moment) -> Settled {
 }
 
 fn Customer.pause(edit self, take flight: Flight, asked: Duration, now: Moment) -> Settled {
+  proved require are_in_flight(@ledger, flight.messages)
   claim if (old flight).is_sound() { @has_landed(old self, (old flight).messages) }
   claim @paused_until == (old self).pause_after(:unavailable(asked), now)
 
@@ -287,8 +292,12 @@ fn Customer.pause(edit self, take flight: Flight, asked: Duration, now: Moment) 
 
 // Puts messages back in the ledger, and returns those that newer updates have superseded.
 fn Customer.release(edit self, messages: [Message]) -> List<Message> {
+  proved require are_in_flight(@ledger, messages)
+  claim puts_back(old @ledger, @ledger, messages, @policy.folds_updates, result)
+
   var superseded = List<Message>()
   for at, message in messages {
+    invariant puts_back(old @ledger, @ledger, messages[..at], @policy.folds_updates, superseded)
     invariant only_folds(old @ledger, @ledger)
     invariant every object: Text {
       @ledger.stage(object)
@@ -412,6 +421,6 @@ spec fn Flight.is_sound(self) -> Bool {
   }
 }
 
-spec fn is_about(messages: [Message], object: Str) -> Bool {
+pub spec fn is_about(messages: [Message], object: Str) -> Bool {
   any message in messages { message.object == object }
 }

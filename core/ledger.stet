@@ -118,8 +118,7 @@ pub fn Ledger.send(edit self, object: Str) -> Int {
 pub fn Ledger.deliver(edit self, object: Str) {
   claim (old self).stage(object) == :in_flight
   claim drops_oldest(old self, self, object)
-  claim @counts.delivered == old @counts.delivered + 1
-    and @counts.pending == old @counts.pending - 1
+  claim change(old self, self) == Change { pending: -1, delivered: 1 }
 
   if @stage(object) != :in_flight { panic("only an event in flight is delivered") }
   drop_oldest(edit @lanes, object)
@@ -161,6 +160,7 @@ pub fn Ledger.release(edit self, object: Str, may_fold: Bool) -> Int? {
 
 pub fn Ledger.park(edit self, object: Str) {
   claim @stage(object) == :parked and @events(object) == (old self).events(object)
+  claim change(old self, self) == Change { pending: -1, parked: 1 }
   claim changes_only(old self, self, object)
 
   edit lane = lane_in(edit @lanes, object)
@@ -237,16 +237,5 @@ pub spec fn only_sends(before: Ledger, after: Ledger) -> Bool {
     after.events(object) == before.events(object)
       and (after.stage(object) == before.stage(object)
         or (before.stage(object) == :waiting and after.stage(object) == :in_flight))
-  }
-}
-
-// An object's events are as they were, except that an oldest one that was in flight may have gone.
-pub spec fn only_delivers(before: Ledger, after: Ledger) -> Bool {
-  every object: Text {
-    (after.events(object) == before.events(object) and after.stage(object) == before.stage(object))
-      or (before.stage(object) == :in_flight
-        and after.stage(object) != :in_flight
-        and before.events(object).size > 0
-        and after.events(object) == before.events(object)[1..])
   }
 }
