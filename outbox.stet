@@ -9,6 +9,7 @@ must only panic explicitly
 import sorted
 import ./core/changes { adds, is_parked, retries, settles, skips }
 import ./core/customer { Customer, Message, Outcome, Settled, may_go }
+import ./core/history { Report }
 import ./core/lane { Entry, Kind }
 import ./core/ledger { Counts, keeps_all_but_obsolete, only_sends }
 import ./core/policy { Policy, ValidPolicy }
@@ -29,9 +30,11 @@ pub type Outbox { default_policy: ValidPolicy, customers: Map<Text, Customer>, a
   claim every method except [add, poll, report, retry, skip] { keeps_events(old self, self) }
   claim every method except [set_policy] { keeps_policies(old self, self) }
   claim every method except [report] { keeps_pauses(old self, self) }
+  claim every method except [report] { keeps_histories(old self, self) }
   claim every method except [poll, report] { keeps_requests(old self, self) }
   claim every _, customer in @customers { customer.is_sound() }
   claim every _, customer in @customers { customer.knows_requests() }
+  claim every _, customer in @customers { customer.has_evidence() }
   claim @agenda.is_valid()
   claim every name, customer in @customers {
     if customer.next_start() is some(time) { @agenda.has((time, name)) }
@@ -123,6 +126,8 @@ export fn Outbox.poll(edit self, now: Moment) -> Plan {
     }
 
     invariant every _, known in @customers { known.knows_requests() }
+    invariant every _, known in @customers { known.has_evidence() }
+    invariant keeps_histories(old self, self)
     invariant starts(old self, self, sends)
     invariant every request in sends { @is_within_policy(request) }
     invariant has_only_sent(old self, self)
@@ -164,6 +169,15 @@ export fn Outbox.report(edit self, name: Str, number: Int, outcome: Outcome, now
   }
 
   claim if outcome is not :accepted { only_folds(old self, self) }
+
+  // A message is parked only if it has failed alone once more than the policy's strikes, and the
+  // server has accepted a request between each two of those failures.
+  claim if succeeds and result.parked is some(message) { @customer(name).may_park(message) }
+  claim if succeeds and before.request(number) is some(messages) {
+    @customer(name).history
+      == before.history
+        + [Report { number, messages, outcome, requests_made: before.requests_made }]
+  }
 
   // A pause lasts as long as the server asked, within the policy, and nothing cuts it short.
   claim @paused_until(name) >= (old self).paused_until(name)
@@ -315,6 +329,12 @@ spec fn Outbox.is_within_policy(self, request: Request) -> Bool {
   customer = @customer(request.customer)
   1 <= request.messages.size <= customer.policy.max_batch
     and customer.requests_in_flight() <= customer.policy.max_requests
+}
+
+spec fn keeps_histories(before: Outbox, after: Outbox) -> Bool {
+  every name: Text {
+    after.customer(name).history == before.customer(name).history
+  }
 }
 
 spec fn keeps_pauses(before: Outbox, after: Outbox) -> Bool {

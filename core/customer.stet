@@ -7,12 +7,13 @@
 must only panic explicitly
 
 import ./changes { delivers, puts_back, settles }
+import ./history { Report, has_strikes, strikes_remain, was_accepted }
 import ./lane { Entry }
 import ./ledger { Ledger, OutOfOrder, drops_oldest, only_folds, only_sends }
 import ./pace { Pace, at_once }
 import ./policy { ValidPolicy }
 import ./queue { Queue }
-import ./suspect { Attempt, Suspect, is_due_sooner }
+import ./suspect { Attempt, Suspect, is_due_sooner, stays_backed }
 
 // Names one event, and so the payload that the service keeps for it.
 pub data Message { object: Text, id: Int }
@@ -53,6 +54,7 @@ pub type Customer {
   flights: Map<Int, Flight> = Map(),  // By request number.
   pub readonly requests_made: Size = 0,
   newest_accepted: Int = 0,  // The highest request number that has been accepted.
+  pub readonly history: ProofOnly<List<Report>> = proof_only([]),
 }
   claim every method except [report, accept, skip] { only_folds(old @ledger, @ledger) }
   claim every method except [report, pause] { @paused_until == old @paused_until }
@@ -65,8 +67,12 @@ pub type Customer {
     if (old self).knows_requests() { @knows_requests() }
   }
 
+  claim every pub method {
+    if (old self).has_evidence() { @has_evidence() }
+  }
+
 pub fn Customer.new(policy: ValidPolicy) -> Customer {
-  claim result.is_sound() and result.knows_requests()
+  claim result.is_sound() and result.knows_requests() and result.has_evidence()
 
   Customer { policy }
 }
@@ -180,7 +186,8 @@ pub fn Customer.next_batch(edit self, now: Moment) -> Batch? {
 
 pub fn Customer.report(edit self, number: Int, outcome: Outcome, now: Moment) -> Settled
     fails UnknownRequest {
-  proved require @knows_requests()
+  proved require @knows_requests() and @has_evidence()
+  claim if succeeds and result.parked is some(message) { @may_park(message) }
   claim if succeeds and (old self).request(number) is some(sent) {
     settles(old @ledger, @ledger, sent, outcome, @policy.folds_updates, result)
   }
@@ -192,6 +199,16 @@ pub fn Customer.report(edit self, number: Int, outcome: Outcome, now: Moment) ->
   claim if outcome is not :accepted { only_folds(old @ledger, @ledger) }
 
   flight = @flights.swap_remove(number) else fail UnknownRequest {}
+  spec report = Report { number, messages: flight.messages, outcome, requests_made: @requests_made }
+  @history = proof_only(@history + [report])
+  prove every suspect: Suspect {
+    if suspect.is_backed_by(old @history) { suspect.is_backed_by(@history) }
+  } by {
+    stays_backed(suspect, old @history, report)
+  }
+
+  prove @has_evidence() and flight.is_backed_by(@history, number)
+
   if outcome is not :accepted {
     edit pace = if flight.suspect is none { @queue_pace } else { @suspect_pace }
     pace.back_off(number, now, @policy)
@@ -206,6 +223,8 @@ pub fn Customer.report(edit self, number: Int, outcome: Outcome, now: Moment) ->
 
 fn Customer.accept(edit self, number: Int, messages: [Message]) -> Settled {
   proved require are_in_flight(@ledger, messages)
+  proved require @has_evidence() and was_accepted(@history, number, @requests_made + 1)
+  claim @has_evidence()
   claim delivers(old @ledger, @ledger, messages) and result == Settled {}
   claim @has_landed(old self, messages)
 
@@ -235,6 +254,8 @@ fn Customer.accept(edit self, number: Int, messages: [Message]) -> Settled {
 
 fn Customer.split(edit self, messages: [Message]) -> Settled {
   proved require messages.size > 1 and are_in_flight(@ledger, messages)
+  claim puts_back(old @ledger, @ledger, messages, @policy.folds_updates, result.superseded)
+  claim result.parked is none
   claim @has_landed(old self, messages)
 
   @queue.push_halves(messages.map(message => message.object))
@@ -243,6 +264,10 @@ fn Customer.split(edit self, messages: [Message]) -> Settled {
 
 // Handles the failure of a request that had one message.
 fn Customer.blame(edit self, take flight: Flight, now: Moment) -> Settled {
+  proved require @has_evidence() and @has_just_failed(flight)
+  claim @has_evidence()
+  claim if result.parked is some(parked) { @may_park(parked) }
+  claim settles(old @ledger, @ledger, (old flight).messages, :failed, @policy.folds_updates, result)
   proved require are_in_flight(@ledger, flight.messages)
   claim if (old flight).is_sound() { @has_landed(old self, (old flight).messages) }
 
@@ -255,8 +280,10 @@ fn Customer.blame(edit self, take flight: Flight, now: Moment) -> Settled {
   }
 
   suspect.record(attempt, now, @policy)
+  prove suspect.is_backed_by(@history)
   will_be_superseded = @policy.folds_updates and @ledger.is_obsolete(message.object)
   if suspect.strikes >= @policy.strikes_to_park and not will_be_superseded {
+    proof strikes_remain(@history, @history, message, suspect.strikes, @policy.strikes_to_park)
     @ledger.park(message.object)
     return Settled { parked: message }
   }
@@ -266,8 +293,19 @@ fn Customer.blame(edit self, take flight: Flight, now: Moment) -> Settled {
 }
 
 fn Customer.pause(edit self, take flight: Flight, asked: Duration, now: Moment) -> Settled {
+  proved require @has_evidence()
+  proved require if flight.suspect is some(retried) { retried.is_backed_by(@history) }
+  claim @has_evidence()
   proved require are_in_flight(@ledger, flight.messages)
   claim if (old flight).is_sound() { @has_landed(old self, (old flight).messages) }
+  claim puts_back(
+    old @ledger,
+    @ledger,
+    (old flight).messages,
+    @policy.folds_updates,
+    result.superseded,
+  )
+  claim result.parked is none
   claim @paused_until == (old self).pause_after(:unavailable(asked), now)
 
   @paused_until = max(@paused_until, now + asked.clamp(@policy.first_delay, @policy.max_delay))
@@ -364,6 +402,34 @@ spec fn are_distinct(messages: [Message]) -> Bool {
   every i in 0..messages.size {
     every j in 0..i { messages[j].object != messages[i].object }
   }
+}
+
+// The reports so far give the message as many strikes as the policy asks for.
+pub spec fn Customer.may_park(self, message: Message) -> Bool {
+  any next: Int {
+    has_strikes(@history, message, @policy.strikes_to_park, next)
+  }
+}
+
+// The reports bear out every strike, and every success that a strike could come to rest on.
+pub spec fn Customer.has_evidence(self) -> Bool {
+  (@newest_accepted == 0 or was_accepted(@history, @newest_accepted, @requests_made + 1))
+    and (every suspect in @suspects.items() { suspect.is_backed_by(@history) })
+    and every number, flight in @flights { flight.is_backed_by(@history, number) }
+}
+
+// The latest report is this request's failure.
+spec fn Customer.has_just_failed(self, flight: Flight) -> Bool {
+  @history.last() is some(report)
+    and report.outcome is :failed
+    and report.messages == flight.messages
+    and report.requests_made == @requests_made
+    and flight.is_backed_by(@history, report.number)
+}
+
+spec fn Flight.is_backed_by(self, history: [Report], number: Int) -> Bool {
+  (@newest_accepted == 0 or was_accepted(history, @newest_accepted, number))
+    and if @suspect is some(suspect) { @is_sound() and suspect.is_backed_by(history) }
 }
 
 // When the pause ends, once this outcome is reported. It's never sooner than it was.

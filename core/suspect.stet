@@ -6,6 +6,8 @@
 
 must only panic explicitly
 
+import ./customer { Message }
+import ./history { Report, has_strikes, strikes_remain }
 import ./policy { Policy }
 
 pub type Suspect {
@@ -17,13 +19,13 @@ pub type Suspect {
 }
 
 // An event's last strike or first failure. Requests numbered above `requests_made` came after it.
-data Mark { id: Int, requests_made: Int }
+data Mark { id: Int, requests_made: Size }
 
 // One failed attempt to send a suspect's object.
 pub data Attempt {
   id: Int,               // The event that was sent.
   newest_accepted: Int,  // The highest request number that had been accepted when it was sent.
-  requests_made: Int,    // When it failed.
+  requests_made: Size,   // When it failed.
 }
 
 pub fn Suspect.new(object: Str) -> Suspect {
@@ -70,4 +72,22 @@ pub fn Suspect.postpone(edit self, now: Moment) {
 
 pub fn is_due_sooner(a: Suspect, b: Suspect) -> Bool {
   (a.due, a.object[..]) < (b.due, b.object[..])
+}
+
+// The reports bear out its strikes.
+pub spec fn Suspect.is_backed_by(self, history: [Report]) -> Bool {
+  if @mark is some(mark) {
+    has_strikes(history, Message { object: @object, id: mark.id }, @strikes, mark.requests_made + 1)
+  }
+}
+
+pub proof fn stays_backed(suspect: Suspect, history: [Report], report: Report) {
+  require suspect.is_backed_by(history)
+
+  claim suspect.is_backed_by(history + [report])
+
+  if suspect.mark is some(mark) {
+    message = Message { object: suspect.object, id: mark.id }
+    strikes_remain(history, history + [report], message, suspect.strikes, suspect.strikes)
+  }
 }
