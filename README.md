@@ -50,7 +50,7 @@ for {
 - **Report every request exactly once,** as `Accepted`, `Failed` or `Unavailable(retryAfter)`. The last is only for what can't be a message's fault, such as a refused connection or a 429.
 - **Delivery is at least once.** A request that timed out may still arrive, even late, so give receivers the ID.
 - **A parked event waits for you.** `Parked` lists them, `Retry` sends one again, and `Skip` gives it up.
-- **Nothing is saved.** After a restart, add your unresolved events again, in order. A million of them take up to about 230 MB.
+- **Nothing is saved.** After a restart, add your unresolved events again, in order.
 
 Each customer can have its own policy, from `SetPolicy`.
 
@@ -64,6 +64,18 @@ Each customer can have its own policy, from `SetPolicy`.
 
 ## A broken server, or a bad message?
 After a failure, the next request is a *probe* with one message, a different one if there is any. While probes fail, they go one at a time and back off. A batch that failed is sent again in halves. A message that fails by itself is retried alone, with a backoff of its own, while the others carry on. It gets a *strike* each time that it fails again after the server has accepted something else, and it's parked at `StrikesToPark`. So one outage, however long, gives no strikes.
+
+## Memory
+It depends on the objects and customers, far more than on the events. These figures are for a million events, with names of 36 bytes and batches of 100.
+
+| Objects | Customers | Once added | At the peak, after every server has failed briefly |
+|-:|-:|-:|-:|
+| 1 | 1 | 14 MB | 14 MB |
+| 1,000,000 | 1 | 240 MB | 240 MB |
+| 1,000,000 | 10,000 | 320 MB | 410 MB |
+| 1,000,000 | 100,000 | 500 MB | 770 MB |
+
+They aren't limits. A million customers with one event each take 1.2 GB, and 2.2 GB at the peak. Longer names take more, and Go's copies of the plans come on top. A customer keeps most of its memory after its backlog drains, until the outbox is closed.
 
 ## What's proved and what's tested
 **Proved,** for the Stet library, in every call that returns:

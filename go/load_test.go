@@ -1,6 +1,7 @@
 package outbox
 
 import (
+	"fmt"
 	"slices"
 	"strconv"
 	"sync"
@@ -80,6 +81,48 @@ func TestAMillionEvents(t *testing.T) {
 			}
 
 			same(t, must(box.Counts()), Counts{Added: events, Delivered: events - shape.bad, Parked: shape.bad})
+		})
+	}
+}
+
+// These are the figures in README.md. Each may be up to a tenth more than what's measured.
+func TestAMillionEventsFitInMemory(t *testing.T) {
+	const events = 1_000_000
+	for _, shape := range []struct{ customers, objects, addedMB, peakMB int }{
+		{1, 1, 14, 14},
+		{1, events, 240, 240},
+		{10_000, events, 320, 410},
+		{100_000, events, 500, 770},
+	} {
+		t.Run(fmt.Sprintf("%d customers, %d objects", shape.customers, shape.objects), func(t *testing.T) {
+			box, now := open(t, Policy{100, 4, false, 5, time.Second, time.Minute})
+			uuidSized := func(n int) string { return fmt.Sprintf("%036d", n) }
+			for id := range events {
+				must(box.Add(Event{uuidSized(id % shape.customers), uuidSized(id % shape.objects), int64(id), Notice}))
+			}
+			added := int(box.heap.size)
+
+			// Every server is down for a few seconds, and then takes its backlog.
+			peak, recovery := added, now.Add(3*time.Second)
+			for plan := must(box.Poll()); len(plan.Sends) > 0 || !plan.WakeAt.IsZero(); plan = must(box.Poll()) {
+				peak = max(peak, int(box.heap.size))
+				if len(plan.Sends) == 0 {
+					*now = plan.WakeAt
+				}
+				outcome := Accepted
+				if now.Before(recovery) {
+					outcome = Failed
+				}
+				for _, request := range plan.Sends {
+					must(box.Report(request, outcome))
+				}
+			}
+
+			same(t, must(box.Counts()), Counts{Added: events, Delivered: events})
+			isNear := func(bytes, mb int) bool { return mb*900_000 <= bytes && bytes <= mb*1_000_000 }
+			if !isNear(added, shape.addedMB) || !isNear(peak, shape.peakMB) {
+				t.Errorf("took %d bytes once added and %d at the peak, want %+v", added, peak, shape)
+			}
 		})
 	}
 }

@@ -5,7 +5,10 @@ set -eu
 stet build --lib c outbox.stet -o go/lib
 cd go
 go vet ./...
-go test -race -count=1 ./...
+
+# The largest tests have one goroutine, so the race detector would only slow them down.
+go test -race -count=1 -skip AMillionEvents ./...
+go test -count=1 -run AMillionEvents .
 
 demo=$(go run ./cmd/demo)
 echo "$demo" | grep -x 'parked event 1, about order-1'
