@@ -26,12 +26,17 @@ pub data Plan {
 pub type Problem = invalid_policy | out_of_order | unknown_request | not_parked
 
 pub type Outbox { default_policy: ValidPolicy, customers: Map<Text, Customer>, agenda: Agenda }
+  // Whatever the rules on folding are, they never lose a creation, a deletion, a notice or an
+  // object's latest state. Each call's own claims say exactly which update may go.
   claim every method except [report, skip] { only_folds(old self, self) }
+
+  // Only the calls that are listed make these changes, and each of those claims what it does.
   claim every method except [add, poll, report, retry, skip] { keeps_events(old self, self) }
   claim every method except [set_policy] { keeps_policies(old self, self) }
   claim every method except [report] { keeps_pauses(old self, self) }
   claim every method except [report] { keeps_histories(old self, self) }
   claim every method except [poll, report] { keeps_requests(old self, self) }
+
   claim every _, customer in @customers { customer.is_sound() }
   claim every _, customer in @customers { customer.knows_requests() }
   claim every _, customer in @customers { customer.has_evidence() }
@@ -260,6 +265,7 @@ export fn Outbox.counts(self) -> Counts {
   claim result.delivered == all.sum(customer => customer.ledger.counts.delivered)
   claim result.superseded == all.sum(customer => customer.ledger.counts.superseded)
   claim result.parked == all.sum(customer => customer.ledger.counts.parked)
+  claim result.skipped == all.sum(customer => customer.ledger.counts.skipped)
 
   var total = Counts {}
   for _, customer in @customers { total.add(customer.ledger.counts) }
@@ -304,6 +310,8 @@ spec fn keeps_policies(before: Outbox, after: Outbox) -> Bool {
 
 spec fn keeps_requests(before: Outbox, after: Outbox) -> Bool { starts(before, after, []) }
 
+// Each of these requests is in flight under a number that its customer hasn't had before, and no
+// other request has begun or ended.
 spec fn starts(before: Outbox, after: Outbox, sends: [Request]) -> Bool {
   (every request in sends {
     request.number > before.customer(request.customer).requests_made

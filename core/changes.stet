@@ -1,5 +1,5 @@
 // Says exactly what each call does to a customer's events and counts. Only claims use this module,
-// and it shares no test with the code that they're about.
+// and its conditions are written apart from the code's, so that one slip can't change both.
 
 import ./customer { Message, Outcome, Settled, is_about }
 import ./lane { Entry }

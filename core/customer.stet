@@ -54,7 +54,7 @@ pub type Customer {
   flights: Map<Int, Flight> = Map(),  // By request number.
   pub readonly requests_made: Size = 0,
   newest_accepted: Int = 0,  // The highest request number that has been accepted.
-  pub readonly history: ProofOnly<List<Report>> = proof_only([]),
+  pub readonly history: ProofOnly<List<Report>> = proof_only([]),  // Every report so far.
 }
   claim every method except [report, accept, skip] { only_folds(old @ledger, @ledger) }
   claim every method except [report, pause] { @paused_until == old @paused_until }
@@ -264,12 +264,14 @@ fn Customer.split(edit self, messages: [Message]) -> Settled {
 
 // Handles the failure of a request that had one message.
 fn Customer.blame(edit self, take flight: Flight, now: Moment) -> Settled {
-  proved require @has_evidence() and @has_just_failed(flight)
-  claim @has_evidence()
-  claim if result.parked is some(parked) { @may_park(parked) }
-  claim settles(old @ledger, @ledger, (old flight).messages, :failed, @policy.folds_updates, result)
   proved require are_in_flight(@ledger, flight.messages)
-  claim if (old flight).is_sound() { @has_landed(old self, (old flight).messages) }
+  proved require @has_evidence() and @has_just_failed(flight)
+  spec sent = (old flight).messages
+
+  claim settles(old @ledger, @ledger, sent, :failed, @policy.folds_updates, result)
+  claim if result.parked is some(parked) { @may_park(parked) }
+  claim if (old flight).is_sound() { @has_landed(old self, sent) }
+  claim @has_evidence()
 
   [message] = flight.messages else panic("a request has a message")
   var suspect = flight.suspect else Suspect(message.object)
@@ -293,20 +295,15 @@ fn Customer.blame(edit self, take flight: Flight, now: Moment) -> Settled {
 }
 
 fn Customer.pause(edit self, take flight: Flight, asked: Duration, now: Moment) -> Settled {
-  proved require @has_evidence()
+  proved require are_in_flight(@ledger, flight.messages) and @has_evidence()
   proved require if flight.suspect is some(retried) { retried.is_backed_by(@history) }
-  claim @has_evidence()
-  proved require are_in_flight(@ledger, flight.messages)
-  claim if (old flight).is_sound() { @has_landed(old self, (old flight).messages) }
-  claim puts_back(
-    old @ledger,
-    @ledger,
-    (old flight).messages,
-    @policy.folds_updates,
-    result.superseded,
-  )
-  claim result.parked is none
+  spec sent = (old flight).messages
+
   claim @paused_until == (old self).pause_after(:unavailable(asked), now)
+  claim puts_back(old @ledger, @ledger, sent, @policy.folds_updates, result.superseded)
+  claim result.parked is none
+  claim if (old flight).is_sound() { @has_landed(old self, sent) }
+  claim @has_evidence()
 
   @paused_until = max(@paused_until, now + asked.clamp(@policy.first_delay, @policy.max_delay))
   if flight.suspect is some(retried) {
