@@ -1,6 +1,7 @@
 # Notes
 
 ## Open questions about the spec
+- **May a flaky server get a good message parked?** The spec has probes tell a broken server from a rejected message, but a server that fails at random can look just like a bad message. For now it may: see rule 5, and README.md for how often. The message waits for a person like any other. Retrying parked events on a slow timer would mend that, but a bad message would then be sent for ever.
 - **What ends a parking?** The spec doesn't say. A parked event waits for a person, who retries or skips it. A newer update doesn't replace it until it's retried. A skipped event stops blocking its object but is still counted as parked, since it was neither delivered nor superseded.
 - **What if there's no other message to probe with?** Then a bad message can't be told from a broken server, so it's retried for ever, with backoff, and isn't parked until other traffic shows that the server works.
 - **Who allows batching and folding?** Each customer's policy does, and both are off by default. Only an update that carries the object's whole state is folded, and only into the update right after it. A deletion doesn't fold the updates before it.
@@ -11,15 +12,17 @@
 2. A parked message blocks only its own object: everything else is still delivered.
 3. A creation or a deletion is never folded away, and an update only gives way to a newer update.
 4. Every event is counted once, as pending, delivered, superseded or parked.
-5. A server's outage doesn't get a good message parked.
+5. A server's outage doesn't get a good message parked, and nor do as many as `StrikesToPark` of them. A message is parked only after failing alone `StrikesToPark` + 1 times, with a request that began and was accepted between each two.
 6. A broken server isn't flooded, and nothing waits without a wake-up time or a request to report.
 
 ## Other rules
-- A server that asks to be left alone (`Unavailable`) pauses its customer for that long, but for at least `FirstDelay` and at most `MaxDelay`. Nothing is sent to it meanwhile, even if another request succeeds.
+- A server that asks to be left alone (`Unavailable`) pauses its customer for that long, but for at least `FirstDelay` and at most `MaxDelay`. Nothing is sent to it meanwhile, even if another request succeeds or asks for a shorter pause.
 - A request is accepted or fails as a whole, and has no time limit in the library. Its objects are blocked until it's reported.
 - There's no order between objects. Probes come from the newest and the oldest end of the queue in turn.
 - While a server fails, it gets at most two requests for each delay: one probe, and one retry of a message that has failed alone. Any success ends those delays, but not a message's own.
 - An update that's in flight isn't folded. If it then fails, the update behind it supersedes it, even where it would have been parked. The newer one keeps the delay but starts with no strikes.
+- Messages that have failed alone are retried in the order that they're due. One whose retry finds the server `Unavailable` goes behind the others that are due, and keeps its strikes.
+- Lowering `StrikesToPark` parks a message that's already at the new limit when it next fails.
 - Turning folding on doesn't go back over the events that are already waiting.
 - Events behind a parked one are counted as pending. A retried event is pending again, with no strikes.
 - Events aren't checked against an object's life, so an update needs no creation, and an object may be created again after its deletion.

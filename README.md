@@ -63,7 +63,17 @@ Each customer can have its own policy, from `SetPolicy`.
 | `FirstDelay`, `MaxDelay` | 1 s, 10 min | Delays double from the first to the second |
 
 ## A broken server, or a bad message?
-After a failure, the next request is a *probe* with one message, a different one if there is any. While probes fail, they go one at a time and back off. A batch that failed is sent again in halves. A message that fails by itself is retried alone, with a backoff of its own, while the others carry on. It gets a *strike* each time that it fails again after the server has accepted something else, and it's parked at `StrikesToPark`. So one outage, however long, gives no strikes.
+After a failure, the next request is a *probe* with one message, a different one if there is any. While probes fail, they go one at a time and back off. A batch that failed is sent again in halves. A message that fails by itself is retried alone, with a backoff of its own, while the others carry on. It gets a *strike* each time that it fails again after the server has accepted something else, and it's parked at `StrikesToPark`. So one outage, however long, gives no strikes, and it takes more than `StrikesToPark` separate outages to park a good message.
+
+**A server that keeps failing and recovering can get good messages parked,** because that looks just like a bad message. If it fails a share *p* of its requests at random, expect up to *p*^(`StrikesToPark` + 1) of its good messages to be parked. With the default policy and one event a second for three hours:
+
+| Requests that fail | Limit, on average | Parked in five simulations, of 10,800 |
+|-|-|-|
+| Half | 1 in 64 | 78 to 101 |
+| A third | 1 in 729 | 2 to 7 |
+| A tenth | 1 in 1,000,000 | 0 |
+
+Nothing is lost, but each blocks its object until you call `Retry`. For such a customer, raise `StrikesToPark`, and report `Unavailable` wherever it applies, since that's never a strike.
 
 ## Memory
 It depends on the objects and customers, far more than on the events. These figures are for a million events, with names of 36 bytes and batches of 100.
@@ -79,11 +89,24 @@ They aren't limits. A million customers with one event each take 1.2 GB, and 2.2
 
 ## What's proved and what's tested
 **Proved,** for the Stet library, in every call that returns:
-- Each event that `Poll` sends is its object's oldest unresolved event.
-- An event that was added is held until it's resolved. It leaves only as an update that a newer update replaces, by an accepted report while it's in flight, or by a skip while it's parked. So a creation, a deletion or a notice is never folded away.
-- Added = pending + delivered + superseded + parked, and the pending and parked counts agree with the events that are held.
-- No event is forgotten. If a plan has no wake-up and a customer has no request to report, then all that's left for it is parked events and those behind them.
+- **Order.** Each event that `Poll` sends is its object's oldest unresolved event.
+- **Delivery.** An accepted report delivers just the messages that `Poll` gave for that request. Any other report delivers none. Neither touches another object, and a request can be reported just once.
+- **Folding.** An update is superseded only if folding is on, the event right after it is an update too, and it's neither in flight nor parked. That happens just when the newer one is added, or when the older one comes back from a request that wasn't accepted or is retried. Otherwise an event is held until it's delivered, or skipped while it's parked. So a creation, a deletion or a notice is never folded away.
+- **What you're told.** The events that a call names as superseded or parked are just the ones that it superseded or parked, and `Parked` lists just the events that are parked and not yet skipped.
+- **Counts.** Each call moves just the counts of what it did. Added = pending + delivered + superseded + parked, and the pending and parked counts agree with the events that are held.
+- **Parking.** A message is parked only if it has been reported `Failed`, in a request of its own, at least `StrikesToPark` + 1 times, and between each two of those a request to the same customer began and was accepted. So a message that fails only while its server is down isn't parked by `StrikesToPark` outages or fewer, of any length. That assumes that a server accepts nothing while it's down. The proof counts all of a message's failures, even those before a `Retry`.
+- **Pauses.** After `Unavailable`, the customer is sent nothing for as long as its server asked, within `FirstDelay` and `MaxDelay`. No later report or other call cuts that short.
+- **Limits.** A new request has from 1 to `MaxBatch` messages, and never takes its customer over `MaxRequests`.
+- **No event is forgotten.** If a plan has no wake-up and a customer has no request to report, then all that's left for it is parked events and those behind them.
 
-**Checked on every call:** that an event isn't sent while it's in flight or parked, and that the scheduler's lists agree with the events. A failed check, or a lack of memory, gives `ErrLost`, and the outbox has to be rebuilt.
+The rules are written out in [outbox.stet](outbox.stet), [core/changes.stet](core/changes.stet) and [core/history.stet](core/history.stet).
 
-**Only tested:** which messages get parked, that an outage parks none, that the rest are delivered in the end, that a report settles just its own request's messages, the lists of superseded and parked events, the policy's limits and delays, and all of the Go code. Simulated services run against a plain log of events (tests/), and the Go tests use real HTTP, several goroutines and a million events.
+**Checked on every call:** that an event isn't sent while it's in flight or parked, and that the scheduler's lists agree with the events. The proofs rely on those checks. A failed check, or a lack of memory, gives `ErrLost`, and the outbox has to be rebuilt.
+
+**Only tested:**
+- That a bad message does get parked, that the rest are delivered in the end, and that `Retry` clears a message's strikes.
+- The order of probes, and the backoff of a failing server or message, so that a broken server isn't flooded and a replacing update keeps its delay.
+- The limit for a flaky server, the table of memory, and which policies are valid. The other figures above were measured by hand.
+- All of the Go code.
+
+Simulated services run against a plain log of events (tests/), and the Go tests use real HTTP, several goroutines and a million events.
