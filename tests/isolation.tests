@@ -1,10 +1,48 @@
 // Shows that good messages get past bad ones, on servers where one request affects the next.
 
+import random
 import /core/policy { Policy }
 import ./server { Server, Traffic, Undelivered, run }
+
+fn pick<T: Copy>(edit rng: random.Rng, choices: [T]) -> T { choices[rng.below(choices.size)] }
+
+fn random_policy(edit rng: random.Rng) -> Policy {
+  Policy {
+    max_batch: pick(edit rng, [1, 1, 2, 5, 20, 100]),
+    max_requests: 1 + rng.below(4),
+    strikes_to_park: 1 + rng.below(5),
+    max_delay: 2m,
+  }
+}
+
+// The server limits the rate, or crashes on a bad message, for less than the longest delay.
+fn random_server(edit rng: random.Rng) -> Server {
+  latencies = List.filled_by(1 + rng.below(3), _ => pick(edit rng, [1ms, 50ms, 300ms, 3s]))
+  spell = pick(edit rng, [200ms, 1s, 5s, 20s, 1m])
+  if rng.chance(0.5) {
+    Server { latencies, gap: spell, says_when: rng.chance(0.5) }
+  } else {
+    Server { latencies, downtime: spell, refuses_while_down: rng.chance(0.5) }
+  }
+}
+
+// New events come slowly enough for the server to take them one by one.
+fn random_traffic(edit rng: random.Rng, server: Server) -> Traffic {
+  interval = (server.gap + 3s) * pick(edit rng, [3, 10, 100])
+  Traffic { backlog: 1 + rng.below(100), interval, lasts: 48h }
+}
 
 test "a bad message that uses up a rate limit, or crashes the server, doesn't block the rest" {
   server = each(Server { gap: 1s }, Server { downtime: 1s, refuses_while_down: true })
   traffic = Traffic { backlog: 20, interval: 5m, lasts: 24h }
   expect run(Policy {}, server, traffic, id => id == 0) == Undelivered { pending: [], parked: [0] }
+}
+
+test "whatever a bad message does to its server, no message stays pending" (seed: u32) {
+  var rng = random.new(seed)
+  policy = random_policy(edit rng)
+  server = random_server(edit rng)
+  traffic = random_traffic(edit rng, server)
+  bad = rng.below(traffic.backlog)
+  expect run(policy, server, traffic, id => id == bad).pending == []
 }
