@@ -20,6 +20,7 @@
 - A request is accepted or fails as a whole, and has no time limit in the library. Its objects are blocked until it's reported.
 - There's no order between objects. Probes come from the newest and the oldest end of the queue in turn.
 - While a server fails, it gets at most two requests for each delay: one probe, and one retry of a message that has failed alone. Any success ends those delays, but not a message's own.
+- After a retry fails, no other starts until the server has accepted something, or failed a request from the queue, or the queue is empty. `Unavailable` doesn't count, so a bad message can't keep a rate limit to itself.
 - An update that's in flight isn't folded. If it then fails, the update behind it supersedes it, even where it would have been parked. The newer one keeps the delay but starts with no strikes.
 - Messages that have failed alone are retried in the order that they're due. One whose retry finds the server `Unavailable` goes behind the others that are due, and keeps its strikes.
 - Lowering `StrikesToPark` parks a message that's already at the new limit when it next fails.

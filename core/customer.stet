@@ -3,6 +3,10 @@
 // Requests form two streams, each with its own pace. A message that has failed in a request of its
 // own becomes a suspect, and is retried alone in the second stream. So however often it fails, it
 // doesn't slow the first, whose requests show whether the server works.
+//
+// A bad message can spoil the requests that follow it, by crashing the server or by using up its
+// rate limit. The streams back off in step, so it would spoil the same ones every time, unless they
+// were kept apart.
 
 must only panic explicitly
 
@@ -50,6 +54,7 @@ pub type Customer {
   queue_pace: Pace = Pace(),
   suspects: Heap<Suspect> = Heap(),
   suspect_pace: Pace = Pace(),
+  is_queues_turn: Bool = false,  // The last request that the server looked at was a failed retry.
   pub readonly paused_until: Moment = at_once,
   flights: Map<Int, Flight> = Map(),  // By request number.
   pub readonly requests_made: Size = 0,
@@ -127,6 +132,8 @@ fn Customer.queue_start(self) -> Moment? {
 }
 
 fn Customer.suspect_start(self) -> Moment? {
+  queue_has_work = not @queue.is_empty() or @queue_pace.probe is not none
+  if @is_queues_turn and queue_has_work { return none }
   max(try @suspects.peek()?.due, try @suspect_pace.next_start())
 }
 
@@ -208,6 +215,10 @@ pub fn Customer.report(edit self, number: Int, outcome: Outcome, now: Moment) ->
   }
 
   prove @has_evidence() and flight.is_backed_by(@history, number)
+
+  if outcome is not :unavailable(_) {
+    @is_queues_turn = outcome is :failed and flight.suspect is not none
+  }
 
   if outcome is not :accepted {
     edit pace = if flight.suspect is none { @queue_pace } else { @suspect_pace }

@@ -79,8 +79,8 @@ test "probes of a broken server go one at a time, and back off" {
 test "probes come from each end of the queue in turn" {
   var customer = customer_with(Policy { max_requests: 1 }, "a b c d e")
 
-  // At 1 s, the two suspects are retried first.
-  for (time, sent) in [(0s, "a1"), (0s, "e5"), (1s, "a1"), (1s, "e5"), (1s, "b2")] {
+  // At 1 s, a retry comes before the probe, and another after it.
+  for (time, sent) in [(0s, "a1"), (0s, "e5"), (1s, "a1"), (1s, "b2"), (1s, "e5")] {
     expect customer.next(time) == sent
     customer.answer(:failed, time)
   }
@@ -266,6 +266,22 @@ test "suspects take turns while the server is unavailable" {
     expect customer.next((hour + 1) * 1h) == expected
     customer.answer(:unavailable(0s), (hour + 1) * 1h)
   }
+}
+
+test "after a retry fails, the next waits until the server has looked at a probe" {
+  var customer = customer_with(Policy {}, "bad a")
+  expect customer.next() == "bad1"
+  customer.answer(:failed)
+  expect customer.next(1s) == "bad1"
+  customer.answer(:failed, 1s)
+  for time in [1h, 2h] {
+    expect customer.next(time) == "a2" and customer.next(time) == ""
+    customer.answer(:unavailable(0s), time)
+  }
+
+  expect customer.next(3h) == "a2"
+  customer.answer(each(:accepted, :failed), 3h)
+  expect customer.next(3h) == "bad1"
 }
 
 test "a run of bad messages doesn't hold up the good ones behind it" {
