@@ -46,3 +46,9 @@ test "whatever a bad message does to its server, no message stays pending" (seed
   bad = rng.below(traffic.backlog)
   expect run(policy, server, traffic, id => id == bad).pending == []
 }
+
+test "a server that takes one request a second keeps up with ten events a second, in batches" {
+  traffic = Traffic { backlog: 200, interval: 100ms, lasts: 10m }
+  left = run(Policy { max_batch: 100 }, Server { gap: 1s }, traffic, _ => false)
+  expect left.pending.size <= 100
+}
