@@ -52,3 +52,25 @@ test "a server that takes one request a second keeps up with ten events a second
   left = run(Policy { max_batch: 100 }, Server { gap: 1s }, traffic, _ => false)
   expect left.pending.size <= 100
 }
+
+test "a server with a rate limit keeps up with half of what its batches can carry" (seed: u32) {
+  var rng = random.new(seed)
+  policy = random_policy(edit rng)
+  server = Server {
+    latencies: List.filled_by(1 + rng.below(3), _ => pick(edit rng, [1ms, 50ms, 300ms])),
+    gap: pick(edit rng, [200ms, 1s, 5s, 1m]),
+  }
+
+  // This is time enough for a request, one that's turned away, and the pause after that.
+  round = server.gap + 2s
+  traffic = Traffic {
+    backlog: 5 * policy.max_batch,
+    interval: 2 * round / policy.max_batch,
+    lasts: 100 * round,
+  }
+
+  // A bad message costs a few rounds, and then the backlog is made up.
+  bad = if rng.chance(0.5) { rng.below(traffic.backlog) } else { -1 }
+  left = run(policy, server, traffic, id => id == bad)
+  expect left.pending.count(id => id != bad) <= 2 * policy.max_batch
+}
