@@ -63,7 +63,9 @@ Each customer can have its own policy, from `SetPolicy`.
 | `FirstDelay`, `MaxDelay` | 1 s, 10 min | Delays double from the first to the second |
 
 ## A broken server, or a bad message?
-After a failure, the next request is a *probe* with one message, a different one if there is any. While probes fail, they go one at a time and back off. A batch that failed is sent again in halves. A message that fails by itself is retried alone, with a backoff of its own, while the others carry on. It gets a *strike* each time that it fails again after the server has accepted something else, and it's parked at `StrikesToPark`. So one outage, however long, gives no strikes, and it takes more than `StrikesToPark` separate outages to park a good message.
+After a request has `Failed`, the next is a *probe* with one message, a different one if there is any. While probes fail, they go one at a time and back off. A batch that failed is sent again in halves. A message that fails by itself is retried alone, with a backoff of its own, while the others carry on. It gets a *strike* each time that it fails again after the server has accepted something else, and it's parked at `StrikesToPark`. So one outage, however long, gives no strikes, and it takes more than `StrikesToPark` separate outages to park a good message.
+
+`Unavailable` blames no message, so it's followed by a pause and then a whole batch. If the server doesn't say how long to wait, and turns that away too, the batches halve. Don't report it for something that one message always causes: that message would never be parked, and could hold up others.
 
 **A server that keeps failing and recovering can get good messages parked,** because that looks just like a bad message. If it fails a share *p* of its requests at random, expect up to *p*^(`StrikesToPark` + 1) of its good messages to be parked. With the default policy and one event a second for three hours:
 

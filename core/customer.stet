@@ -44,8 +44,10 @@ pub data NotParked {}
 type Flight {
   messages: List<Message>,
   suspect: Suspect?,     // Set if this is a suspect's retry.
+  is_narrowing: Bool,    // It's from the queue, which had halves of a failed batch to send.
   newest_accepted: Int,  // As it was when the request started.
 }
+  claim @messages.size >= 1
 
 pub type Customer {
   pub readonly policy: ValidPolicy,
@@ -161,15 +163,17 @@ pub fn Customer.next_batch(edit self, now: Moment) -> Batch? {
     none
   }
 
+  is_narrowing = suspect is none and @queue.has_halves()
   objects: List<Text> = if suspect is some(retried) {
-    @suspect_pace.start(number)
     [retried.object]
-  } else if @queue_pace.failures > 0 {
-    @queue_pace.start(number)
+  } else if @queue_pace.may_be_rejection {
     @queue.take_probe(@queue_pace.failures)
   } else {
-    @queue.take_batch(@policy.max_batch)
+    @queue.take_batch(@queue_pace.batch_limit(@policy))
   }
+
+  edit pace = if suspect is none { @queue_pace } else { @suspect_pace }
+  pace.start(number, objects.size)
 
   var messages = List<Message>()
   for at, object in objects {
@@ -187,7 +191,7 @@ pub fn Customer.next_batch(edit self, now: Moment) -> Batch? {
     messages.push(Message { object, id })
   }
 
-  @flights[number] = Flight { messages, suspect, newest_accepted: @newest_accepted }
+  @flights[number] = Flight { messages, suspect, is_narrowing, newest_accepted: @newest_accepted }
   Batch { number, messages }
 }
 
@@ -222,7 +226,7 @@ pub fn Customer.report(edit self, number: Int, outcome: Outcome, now: Moment) ->
 
   if outcome is not :accepted {
     edit pace = if flight.suspect is none { @queue_pace } else { @suspect_pace }
-    pace.back_off(number, now, @policy)
+    pace.back_off(number, outcome is :failed, now, @policy)
   }
 
   match outcome {
@@ -321,6 +325,10 @@ fn Customer.pause(edit self, take flight: Flight, asked: Duration, now: Moment) 
     var suspect = retried
     suspect.postpone(now)
     @suspects.push(suspect, is_due_sooner)
+  } else if flight.is_narrowing and (flight.messages.size > 1 or @queue_pace.failures <= 1) {
+    // Mixed with new messages, a bad one might never be narrowed down. But a single message goes to
+    // the back once probes fail too, so that one which is always turned away can't stay in front.
+    @queue.push_half(flight.messages.map(message => message.object))
   } else {
     for at, message in flight.messages {
       invariant every object: Text {

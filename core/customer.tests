@@ -86,6 +86,54 @@ test "probes come from each end of the queue in turn" {
   }
 }
 
+test "while the server only turns requests away, the first probe is a batch, and later ones halve" {
+  var customer = customer_with(Policy { max_batch: 100 }, "a b c d")
+  for hour, sent in ["a1 b2 c3 d4", "a1 b2 c3 d4", "a1 b2", "c3", "d4"] {
+    expect customer.next(hour * 1h) == sent
+    customer.answer(:unavailable(0s), hour * 1h)
+  }
+
+  expect customer.next(5h) == "a1"
+  customer.answer(:accepted, 5h)
+  expect customer.next(5h) == "b2 c3 d4"
+}
+
+test "a probe has one message if any of the failures may have been a message's fault" {
+  (first, second): (Outcome, Outcome) =
+    each((:failed, :unavailable(0s)), (:unavailable(0s), :failed))
+  var customer = customer_with(Policy { max_batch: 4 }, "a b c d e f g h i")
+  for _ in 0..2 { _ = customer.next() }
+  _ = customer.report(1, first, at(0s))
+  _ = customer.report(2, second, at(0s))
+  expect customer.next(1s).words().count() == 1
+}
+
+test "a half that's turned away stays a half, until it's a probe with one message" {
+  var customer = customer_with(Policy { max_batch: 4 }, "a b c d e f")
+  _ = customer.next()
+  customer.answer(:failed)
+  expect customer.next() == "f6"
+  customer.answer(:accepted)
+  for hour, sent in ["a1 b2", "c3 d4", "b2", "a1", "d4", "c3", "e5"] {
+    expect customer.next(hour * 1h) == sent
+    customer.answer(:unavailable(0s), hour * 1h)
+  }
+}
+
+test "a half with one message isn't mixed with others the first time that it's turned away" {
+  var customer = customer_with(Policy { max_batch: 2 }, "a b c d e")
+  _ = customer.next()
+  customer.answer(:failed)
+  expect customer.next() == "e5"
+  customer.answer(:accepted)
+  expect customer.next() == "a1"
+  customer.answer(:unavailable(0s))
+  for sent in ["b2", "a1", "c3 d4"] {
+    expect customer.next(1s) == sent
+    customer.answer(:accepted, 1s)
+  }
+}
+
 test "requests that fail together count as one failure" {
   var customer = customer_with(Policy { max_batch: 2 }, "a b c d e f g")
   for _ in 0..3 { _ = customer.next() }

@@ -3,15 +3,17 @@
 
 must only panic explicitly
 
-import ./policy { Policy }
+import ./policy { Policy, ValidPolicy }
 
 // The earliest Moment. What's due then is due whatever the service's clock says.
 pub const at_once = Moment.checked_from_micros(-(1 << 59)) else panic("that's a Moment")
 
 pub type Pace {
-  pub readonly failures: Size = 0,  // In a row.
+  pub readonly failures: Size = 0,              // In a row.
+  pub readonly may_be_rejection: Bool = false,  // One of those may have been a message's fault.
   resume_at: Moment = at_once,
   pub readonly probe: Int? = none,  // The number of the probe that's in flight.
+  last_probe_size: Size? = none,
 }
 
 pub fn Pace.new() -> Pace { Pace {} }
@@ -21,11 +23,23 @@ pub fn Pace.next_start(self) -> Moment? {
   if @probe is none { @resume_at } else { none }
 }
 
-pub fn Pace.start(edit self, request: Int) {
-  if @failures > 0 { @probe = request }
+// Returns the most messages to send, while none may be at fault. A server with a rate limit turns a
+// request away after nearly every success, so the first probe is a whole batch. Later ones halve,
+// in case what it limits is the number of messages.
+pub fn Pace.batch_limit(self, policy: ValidPolicy) -> Int {
+  size = @last_probe_size else return policy.max_batch
+  (size / 2).clamp(1, policy.max_batch)
 }
 
-pub fn Pace.back_off(edit self, request: Int, now: Moment, policy: Policy) {
+pub fn Pace.start(edit self, request: Int, size: Size) {
+  if @failures == 0 { return }
+  @probe = request
+  @last_probe_size = size
+}
+
+pub fn Pace.back_off(edit self, request: Int, may_be_rejection: Bool, now: Moment, policy: Policy) {
+  if may_be_rejection { @may_be_rejection = true }
+
   // Requests that were in flight together count as one failure.
   if @failures > 0 and @probe != request { return }
 

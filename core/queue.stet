@@ -20,6 +20,8 @@ pub fn Queue.is_empty(self) -> Bool {
   @fresh.is_empty() and @halves.is_empty()
 }
 
+pub fn Queue.has_halves(self) -> Bool { not @halves.is_empty() }
+
 pub fn Queue.push(edit self, take object: Text) {
   claim @has(old object) and loses_only(old self, self, [])
 
@@ -34,6 +36,14 @@ pub fn Queue.push_halves(edit self, take objects: List<Text>) {
   second = objects.split_off(objects.size / 2)
   @halves.push_back(objects)
   @halves.push_back(second)
+}
+
+pub fn Queue.push_half(edit self, take objects: List<Text>) {
+  proved require objects.size >= 1
+  claim every object in old objects { @has(object) }
+  claim loses_only(old self, self, [])
+
+  @halves.push_back(objects)
 }
 
 pub fn Queue.take_batch(edit self, limit: Int) -> List<Text> {
