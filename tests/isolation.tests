@@ -74,3 +74,9 @@ test "a server with a rate limit keeps up with half of what its batches can carr
   left = run(policy, server, traffic, id => id == bad)
   expect left.pending.count(id => id != bad) <= 2 * policy.max_batch
 }
+
+test "good messages in a failed batch are delivered, though only bad ones follow them" {
+  traffic = Traffic { backlog: 100, interval: 1m, lasts: 24h }
+  left = run(Policy { max_batch: 10 }, Server {}, traffic, id => id >= 9)
+  expect left.pending.filter(id => id < 9) == []
+}
