@@ -80,3 +80,13 @@ test "good messages in a failed batch are delivered, though only bad ones follow
   left = run(Policy { max_batch: 10 }, Server {}, traffic, id => id >= 9)
   expect left.pending.filter(id => id < 9) == []
 }
+
+test "a working server gets every good message, however many bad ones there are" (seed: u32) {
+  var rng = random.new(seed)
+  policy = random_policy(edit rng)
+  traffic = Traffic { backlog: 1 + rng.below(30), interval: 1m, lasts: 4h }
+  share = pick(edit rng, [0.1, 0.5, 0.9])
+  good = List.filled_by(traffic.backlog, id => id).filter(_ => rng.chance(share))
+  left = run(policy, Server {}, traffic, id => not good.has(id))
+  expect good.filter(id => left.pending.has(id) or left.parked.has(id)) == []
+}
