@@ -321,13 +321,14 @@ fn Customer.pause(edit self, take flight: Flight, asked: Duration, now: Moment) 
   claim @has_evidence()
 
   @paused_until = max(@paused_until, now + asked.clamp(@policy.first_delay, @policy.max_delay))
-  if flight.suspect is some(retried) {
-    var suspect = retried
+
+  // Mixed with new messages, a bad one might never be narrowed down, so a half stays apart. One
+  // with a single message joins the suspects, where it can't hold up the queue.
+  if flight.suspect is not none or (flight.is_narrowing and flight.messages.size == 1) {
+    var suspect = flight.suspect else Suspect(flight.messages[0].object)
     suspect.postpone(now)
     @suspects.push(suspect, is_due_sooner)
-  } else if flight.is_narrowing and (flight.messages.size > 1 or @queue_pace.failures <= 1) {
-    // Mixed with new messages, a bad one might never be narrowed down. But a single message goes to
-    // the back once probes fail too, so that one which is always turned away can't stay in front.
+  } else if flight.is_narrowing {
     @queue.push_half(flight.messages.map(message => message.object))
   } else {
     for at, message in flight.messages {

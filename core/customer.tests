@@ -108,19 +108,24 @@ test "a probe has one message if any of the failures may have been a message's f
   expect customer.next(1s).words().count() == 1
 }
 
-test "a half that's turned away stays a half, until it's a probe with one message" {
-  var customer = customer_with(Policy { max_batch: 4 }, "a b c d e f")
+test "a half that's turned away is never mixed with other messages" {
+  var customer = customer_with(Policy { max_batch: 4 }, "a b c d e f g")
   _ = customer.next()
   customer.answer(:failed)
-  expect customer.next() == "f6"
+  expect customer.next() == "g7"
   customer.answer(:accepted)
-  for hour, sent in ["a1 b2", "c3 d4", "b2", "a1", "d4", "c3", "e5"] {
+  for hour, sent in ["a1 b2", "c3 d4", "b2"] {
     expect customer.next(hour * 1h) == sent
     customer.answer(:unavailable(0s), hour * 1h)
   }
+
+  for sent in ["b2", "a1", "c3 d4", "e5 f6"] {
+    expect customer.next(3h) == sent
+    customer.answer(:accepted, 3h)
+  }
 }
 
-test "a half with one message isn't mixed with others the first time that it's turned away" {
+test "a half with one message that's always turned away doesn't hold up the queue" {
   var customer = customer_with(Policy { max_batch: 2 }, "a b c d e")
   _ = customer.next()
   customer.answer(:failed)
@@ -128,7 +133,8 @@ test "a half with one message isn't mixed with others the first time that it's t
   customer.answer(:accepted)
   expect customer.next() == "a1"
   customer.answer(:unavailable(0s))
-  for sent in ["b2", "a1", "c3 d4"] {
+  expect customer.next(1s) == "a1"
+  for sent in ["b2", "c3 d4"] {
     expect customer.next(1s) == sent
     customer.answer(:accepted, 1s)
   }
