@@ -140,6 +140,14 @@ test "a half with one message that's always turned away doesn't hold up the queu
   }
 }
 
+test "the oldest end of the queue is a failed batch, if there is one" {
+  var customer = customer_with(Policy { max_batch: 2 }, "a b c d e")
+  for (time, sent) in [(0s, "a1 b2"), (0s, "e5"), (1s, "e5"), (1s, "a1")] {
+    expect customer.next(time) == sent
+    customer.answer(:failed, time)
+  }
+}
+
 test "requests that fail together count as one failure" {
   var customer = customer_with(Policy { max_batch: 2 }, "a b c d e f g")
   for _ in 0..3 { _ = customer.next() }

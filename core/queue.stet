@@ -59,14 +59,13 @@ pub fn Queue.take_batch(edit self, limit: Int) -> List<Text> {
   objects
 }
 
-// Takes one object to test the server with, if possible one that wasn't in a batch that failed.
-// Bad messages tend to arrive together, so probes come from each end of the queue in turn.
+// Takes one object to test the server with. Bad messages tend to arrive together, so probes come
+// from each end of the queue in turn: first the newest, and then the oldest, where the halves are.
 pub fn Queue.take_probe(edit self, failures: Size) -> List<Text> {
   claim result.size <= 1 and loses_only(old self, self, result)
   claim result.is_empty() == (old self).is_empty()
 
-  fresh = if failures % 2 == 1 { @fresh.pop_back() } else { @fresh.pop_front() }
-  if fresh is some(object) { [object] } else { @take_from_half(1) }
+  if failures % 2 == 1 and @fresh.pop_back() is some(object) { [object] } else { @take_batch(1) }
 }
 
 fn Queue.take_from_half(edit self, limit: Int) -> List<Text> {

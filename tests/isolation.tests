@@ -90,3 +90,10 @@ test "a working server gets every good message, however many bad ones there are"
   left = run(policy, Server {}, traffic, id => not good.has(id))
   expect good.filter(id => left.pending.has(id) or left.parked.has(id)) == []
 }
+
+test "a bad message is found, though the server is down whenever it's the probe" {
+  policy = Policy { max_batch: 2, max_requests: 1, strikes_to_park: 4, max_delay: 2m }
+  server = Server { latencies: [3s], downtime: 1m, refuses_while_down: true }
+  traffic = Traffic { backlog: 13, interval: 30s, lasts: 48h }
+  expect run(policy, server, traffic, id => id == 4) == Undelivered { pending: [], parked: [4] }
+}
