@@ -97,3 +97,9 @@ test "a bad message is found, though the server is down whenever it's the probe"
   traffic = Traffic { backlog: 13, interval: 30s, lasts: 48h }
   expect run(policy, server, traffic, id => id == 4) == Undelivered { pending: [], parked: [4] }
 }
+
+test "a message that crashes the server for half a second doesn't get others parked" {
+  traffic = Traffic { backlog: 20, interval: 1s, lasts: 1h }
+  expect run(Policy {}, Server { downtime: 500ms }, traffic, id => id == 0)
+    == Undelivered { pending: [], parked: [0] }
+}
