@@ -38,13 +38,13 @@ test "a bad message that uses up a rate limit, or crashes the server, doesn't bl
   expect run(Policy {}, server, traffic, id => id == 0) == Undelivered { pending: [], parked: [0] }
 }
 
-test "whatever a bad message does to its server, no message stays pending" (seed: u32) {
+test "whatever a bad message does to its server, it's parked and the rest delivered" (seed: u32) {
   var rng = random.new(seed)
   policy = random_policy(edit rng)
   server = random_server(edit rng)
   traffic = random_traffic(edit rng, server)
   bad = rng.below(traffic.backlog)
-  expect run(policy, server, traffic, id => id == bad).pending == []
+  expect run(policy, server, traffic, id => id == bad) == Undelivered { pending: [], parked: [bad] }
 }
 
 test "a server that takes one request a second keeps up with ten events a second, in batches" {
