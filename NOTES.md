@@ -22,6 +22,7 @@
 - If a server has only turned the queue's requests away since its last success, the first probe is a whole batch, and each later one is half the size of the one before. What's turned away goes to the back of the queue, except that a failed batch's half stays a half. A single message that's turned away while there are halves is retried alone, like one that has failed alone.
 - While a server fails, it gets at most two requests for each delay: one probe, and one retry of a message that has failed alone. Any success ends those delays, but not a message's own.
 - After a retry fails, no other starts until the server has accepted something, or failed a request from the queue, or the queue is empty. `Unavailable` doesn't count, so a bad message can't keep a rate limit to itself.
+- A *last chance*, the retry that would park its message by failing, is never in flight with another retry or with a failed batch's half, and the queue waits for it if it has halves. After one of those has failed, it waits until a later request is accepted, or for `MaxDelay`. The retries that are due after it wait too.
 - An update that's in flight isn't folded. If it then fails, the update behind it supersedes it, even where it would have been parked. The newer one keeps the delay but starts with no strikes.
 - Messages that have failed alone are retried in the order that they're due. One whose retry finds the server `Unavailable` goes behind the others that are due, and keeps its strikes.
 - Lowering `StrikesToPark` parks a message that's already at the new limit when it next fails.

@@ -63,7 +63,7 @@ Each customer can have its own policy, from `SetPolicy`.
 | `FirstDelay`, `MaxDelay` | 1 s, 10 min | Delays double from the first to the second |
 
 ## A broken server, or a bad message?
-After a request has `Failed`, the next is a *probe* with one message, a different one if there is any. While probes fail, they go one at a time and back off. A batch that failed is sent again in halves. A message that fails by itself is retried alone, with a backoff of its own, while the others carry on. It gets a *strike* each time that it fails again after the server has accepted something else, and it's parked at `StrikesToPark`. So one outage, however long, gives no strikes, and it takes more than `StrikesToPark` separate outages to park a good message.
+After a request has `Failed`, the next is a *probe* with one message, a different one if there is any. While probes fail, they go one at a time and back off. A batch that failed is sent again in halves. A message that fails by itself is retried alone, with a backoff of its own, while the others carry on. It gets a *strike* each time that it fails again after the server has accepted something else, and it's parked at `StrikesToPark`. So one outage, however long, gives no strikes, and it takes more than `StrikesToPark` separate outages to park a good message. A bad message may crash the server or use up its rate limit, so a retry that fails is followed by a probe, and the retry that could park a message is kept apart from other messages that have failed.
 
 `Unavailable` blames no message, so it's followed by a pause and then a whole batch. If the server doesn't say how long to wait, and turns that away too, the batches halve. Don't report it for something that one message always causes: that message would never be parked, and could hold up others.
 
@@ -71,8 +71,8 @@ After a request has `Failed`, the next is a *probe* with one message, a differen
 
 | Requests that fail | Limit, on average | Parked in five simulations, of 10,800 |
 |-|-|-|
-| Half | 1 in 64 | 78 to 101 |
-| A third | 1 in 729 | 2 to 7 |
+| Half | 1 in 64 | 80 to 107 |
+| A third | 1 in 729 | 2 to 6 |
 | A tenth | 1 in 1,000,000 | 0 |
 
 Nothing is lost, but each blocks its object until you call `Retry`. For such a customer, raise `StrikesToPark`, and report `Unavailable` wherever it applies, since that's never a strike.
@@ -85,9 +85,9 @@ It depends on the objects and customers, far more than on the events. These figu
 | 1 | 1 | 14 MB | 14 MB |
 | 1,000,000 | 1 | 240 MB | 240 MB |
 | 1,000,000 | 10,000 | 320 MB | 410 MB |
-| 1,000,000 | 100,000 | 500 MB | 770 MB |
+| 1,000,000 | 100,000 | 510 MB | 770 MB |
 
-They aren't limits. A million customers with one event each take 1.2 GB, and 2.2 GB at the peak. Longer names take more, and Go's copies of the plans come on top. A customer keeps most of its memory after its backlog drains, until the outbox is closed.
+They aren't limits. A million customers with one event each take 1.3 GB, and 2.5 GB at the peak. Longer names take more, and Go's copies of the plans come on top. A customer keeps most of its memory after its backlog drains, until the outbox is closed.
 
 ## What's proved and what's tested
 **Proved,** for the Stet library, in every call that returns:

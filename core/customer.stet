@@ -17,6 +17,7 @@ import ./ledger { Ledger, OutOfOrder, drops_oldest, only_folds, only_sends }
 import ./pace { Pace, at_once }
 import ./policy { ValidPolicy }
 import ./queue { Queue }
+import ./resends { Resends }
 import ./suspect { Attempt, Suspect, is_due_sooner, stays_backed }
 
 // Names one event, and so the payload that the service keeps for it.
@@ -56,6 +57,7 @@ pub type Customer {
   queue_pace: Pace = Pace(),
   suspects: Heap<Suspect> = Heap(),
   suspect_pace: Pace = Pace(),
+  resends: Resends = Resends(),
   is_queues_turn: Bool = false,  // The last request that the server looked at was a failed retry.
   pub readonly paused_until: Moment = at_once,
   flights: Map<Int, Flight> = Map(),  // By request number.
@@ -130,13 +132,18 @@ pub fn Customer.next_start(self) -> Moment? {
 }
 
 fn Customer.queue_start(self) -> Moment? {
+  if @queue.has_halves() and @resends.last_chance is not none { return none }
   if @queue.is_empty() { none } else { @queue_pace.next_start() }
 }
 
 fn Customer.suspect_start(self) -> Moment? {
   queue_has_work = not @queue.is_empty() or @queue_pace.probe is not none
   if @is_queues_turn and queue_has_work { return none }
-  max(try @suspects.peek()?.due, try @suspect_pace.next_start())
+
+  suspect = try @suspects.peek()
+  is_last_chance = suspect.is_on_last_chance(@newest_accepted, @policy)
+  clear_at = try @resends.next_start(is_last_chance, @newest_accepted)
+  max(max(suspect.due, clear_at), try @suspect_pace.next_start())
 }
 
 // Starts a request, if one may start now.
@@ -174,6 +181,11 @@ pub fn Customer.next_batch(edit self, now: Moment) -> Batch? {
 
   edit pace = if suspect is none { @queue_pace } else { @suspect_pace }
   pace.start(number, objects.size)
+  if suspect is some(retried) {
+    @resends.start(number, retried.is_on_last_chance(@newest_accepted, @policy))
+  } else if is_narrowing {
+    @resends.start(number, is_last_chance: false)
+  }
 
   var messages = List<Message>()
   for at, object in objects {
@@ -219,6 +231,12 @@ pub fn Customer.report(edit self, number: Int, outcome: Outcome, now: Moment) ->
   }
 
   prove @has_evidence() and flight.is_backed_by(@history, number)
+
+  was_resend = @resends.end(number)
+  if was_resend and outcome is :failed { @resends.record_failure(@requests_made, now, @policy) }
+  prove if (old self).is_sound() {
+    every other in @resends.in_flight { @flights.has(other) }
+  }
 
   if outcome is not :unavailable(_) {
     @is_queues_turn = outcome is :failed and flight.suspect is not none
@@ -469,6 +487,7 @@ pub spec fn Customer.is_sound(self) -> Bool {
       if @ledger.stage(object) == :in_flight { @is_flying(object) }
     })
     and (every number, flight in @flights { number <= @requests_made and flight.is_sound() })
+    and (every number in @resends.in_flight { @flights.has(number) })
     and (if @queue_pace.probe is some(number) {
       @flights.get(number) is some(flight) and flight.suspect is none
     })

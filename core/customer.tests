@@ -275,8 +275,39 @@ test "a success that overlaps one retry is evidence for the next" {
   expect customer.next(1s) == "a1" and customer.next(1s) == "b2"
   customer.answer(:accepted, 1s)
   _ = customer.report(2, :failed, at(1s))
-  expect customer.next(3s) == "a1"
-  expect customer.answer(:failed, 3s).parked == Message { object: "a", id: 1 }
+
+  // That's its last chance, so it gives the server time to recover.
+  expect customer.next_start() == at(1s + 10m) and customer.next(1s + 10m) == "a1"
+  expect customer.answer(:failed, 1s + 10m).parked == Message { object: "a", id: 1 }
+}
+
+// Returns a customer whose a1 and b2 are both on their last chance, and due at 1 s.
+fn with_two_last_chances() -> Customer {
+  var customer = customer_with(Policy { strikes_to_park: 1 }, "a b")
+  expect customer.next() == "a1" and customer.next() == "b2"
+  for number in 1..=2 { _ = customer.report(number, :failed, at(0s)) }
+  customer.show_server_works(0s)
+  customer
+}
+
+test "no other retry is in flight with a last chance, but new messages are" {
+  var customer = with_two_last_chances()
+  expect customer.next(1s) == "a1" and customer.next(1s) == ""
+  customer.show_server_works(1s)
+  expect customer.next(1s) == ""
+  _ = customer.report(4, :accepted, at(1s))
+  expect customer.next(1s) == "b2"
+}
+
+test "after a retry fails, a last chance waits for a request that begins later to be accepted" {
+  var customer = with_two_last_chances()
+  _ = customer.add("c", Entry { id: 3, kind: :creation })
+  expect customer.next(1s) == "a1" and customer.next(1s) == "c3"
+  expect customer.report(4, :failed, at(1s)).parked == Message { object: "a", id: 1 }
+  customer.answer(:accepted, 1s)
+  expect customer.next_start() == at(1s + 10m)
+  customer.show_server_works(2s)
+  expect customer.next(2s) == "b2"
 }
 
 test "an unavailable server isn't held against a suspect" {

@@ -8,7 +8,7 @@ must only panic explicitly
 
 import ./customer { Message }
 import ./history { Report, has_strikes, strikes_remain }
-import ./policy { Policy }
+import ./policy { Policy, ValidPolicy }
 
 pub type Suspect {
   pub readonly object: Text,
@@ -61,6 +61,12 @@ pub fn Suspect.record(edit self, attempt: Attempt, now: Moment, policy: Policy) 
 
   @failures += 1
   @due = now + policy.delay_after(@failures)
+}
+
+// Returns true if an attempt that starts now could leave it with enough strikes to be parked.
+pub fn Suspect.is_on_last_chance(self, newest_accepted: Int, policy: ValidPolicy) -> Bool {
+  would_strike = @mark is some(mark) and newest_accepted > mark.requests_made
+  @strikes >= if would_strike { policy.strikes_to_park - 1 } else { policy.strikes_to_park }
 }
 
 // Moves the suspect behind the others that are due, after an attempt that showed nothing.

@@ -1,0 +1,45 @@
+// Keeps a *last chance* apart from other *resends*.
+//
+// A resend is a suspect's retry, or a request that's made while a failed batch is narrowed down. It
+// may have a bad message that takes the server down. A last chance is the retry that would park its
+// message by failing, so it mustn't fail for that reason.
+
+must only panic explicitly
+
+import ./pace { at_once }
+import ./policy { Policy }
+
+pub type Resends {
+  pub readonly in_flight: Set<Int> = Set(),  // By request number.
+  pub readonly last_chance: Int? = none,
+
+  // After one fails, the server is taken to have recovered at this time, or else once it accepts a
+  // request that's numbered above `failed_after`.
+  recovered_at: Moment = at_once,
+  failed_after: Size = 0,
+}
+  claim if @last_chance is some(request) { @in_flight.has(request) }
+
+pub fn Resends.new() -> Resends { Resends {} }
+
+// Returns when one may start, or none if it has to wait for another's result.
+pub fn Resends.next_start(self, is_last_chance: Bool, newest_accepted: Int) -> Moment? {
+  if @last_chance is not none or (is_last_chance and not @in_flight.is_empty()) { return none }
+  if is_last_chance and newest_accepted <= @failed_after { @recovered_at } else { at_once }
+}
+
+pub fn Resends.start(edit self, request: Int, is_last_chance: Bool) {
+  @in_flight.add(request)
+  if is_last_chance { @last_chance = request }
+}
+
+// Returns false if the request wasn't a resend.
+pub fn Resends.end(edit self, request: Int) -> Bool {
+  if @last_chance == request { @last_chance = none }
+  @in_flight.swap_remove(request)
+}
+
+pub fn Resends.record_failure(edit self, requests_made: Size, now: Moment, policy: Policy) {
+  @recovered_at = now + policy.max_delay
+  @failed_after = requests_made
+}
