@@ -139,6 +139,21 @@ func TestMistakesAreRefusedAndLoseNothing(t *testing.T) {
 	same(t, errorOf(box.Poll()), ErrClosed)
 }
 
+// A service rebuilds its outbox, as after ErrLost or a restart, while a request is still in flight.
+func TestAReportFromBeforeARebuildDeliversNothing(t *testing.T) {
+	lost, _ := open(t, DefaultPolicy())
+	must(lost.Add(Event{"ann", "b", 2, Creation}))
+	late := must(lost.Poll()).Sends[0]
+	lost.Close()
+
+	box, _ := open(t, DefaultPolicy())
+	must(box.Add(Event{"ann", "a", 1, Creation}))
+	must(box.Poll())
+	err := errorOf(box.Report(late, Accepted))
+	same(t, must(box.Counts()), Counts{Added: 1, Pending: 1})
+	same(t, err, ErrUnknownRequest)
+}
+
 func TestRunningOutOfMemoryIsAnError(t *testing.T) {
 	box, _ := open(t, DefaultPolicy())
 	box.heap.limit = 1
