@@ -3,7 +3,9 @@ package outbox
 import (
 	"errors"
 	"math"
+	"math/rand/v2"
 	"reflect"
+	"strconv"
 	"testing"
 	"time"
 )
@@ -152,6 +154,42 @@ func TestAReportFromBeforeARebuildDeliversNothing(t *testing.T) {
 	err := errorOf(box.Report(late, Accepted))
 	same(t, must(box.Counts()), Counts{Added: 1, Pending: 1})
 	same(t, err, ErrUnknownRequest)
+}
+
+func TestAReportCountsOnlyInItsOwnOutboxAndOnlyOnce(t *testing.T) {
+	type made struct {
+		by         *Outbox
+		request    Request
+		isReported bool
+	}
+	rng := rand.New(rand.NewPCG(1, 1))
+	for range 100 {
+		var boxes []*Outbox
+		var requests []*made
+		for range 3 {
+			box, _ := open(t, Policy{1 + rng.IntN(3), 4, false, 5, time.Second, time.Minute})
+			boxes = append(boxes, box)
+		}
+		for id := range int64(50) {
+			box := boxes[rng.IntN(len(boxes))]
+			must(box.Add(Event{strconv.Itoa(rng.IntN(2)), strconv.Itoa(rng.IntN(5)), id, Notice}))
+			for _, request := range must(box.Poll()).Sends {
+				requests = append(requests, &made{by: box, request: request})
+			}
+
+			r := requests[rng.IntN(len(requests))]
+			outcome := []Outcome{Accepted, Failed, Unavailable(0)}[rng.IntN(3)]
+			before := must(box.Counts())
+			err := errorOf(box.Report(r.request, outcome))
+			if r.by == box && !r.isReported {
+				same(t, err, nil)
+				r.isReported = true
+			} else {
+				same(t, err, ErrUnknownRequest)
+				same(t, must(box.Counts()), before)
+			}
+		}
+	}
 }
 
 func TestRunningOutOfMemoryIsAnError(t *testing.T) {
