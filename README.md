@@ -50,7 +50,7 @@ for {
 - **Report every request exactly once,** as `Accepted`, `Failed` or `Unavailable(retryAfter)`. The last is only for what can't be a message's fault, such as a refused connection or a 429.
 - **Delivery is at least once.** A request that timed out may still arrive, even late, so give receivers the ID.
 - **A parked event waits for you.** `Parked` lists them, `Retry` sends one again, and `Skip` gives it up.
-- **Nothing is saved.** After a restart, add your unresolved events again, in order.
+- **Nothing is saved.** After a restart, add your unresolved events again, in order. A report of a request from before then gives `ErrUnknownRequest`, and changes nothing.
 
 Each customer can have its own policy, from `SetPolicy`.
 

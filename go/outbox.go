@@ -11,6 +11,7 @@ import "C"
 import (
 	_ "embed"
 	"fmt"
+	"math/rand/v2"
 	"runtime"
 	"sync"
 	"time"
@@ -28,6 +29,10 @@ type Outbox struct {
 	clock  func() time.Time
 	origin time.Time // The library's times count from here, so setting the wall clock doesn't move them.
 
+	// The library numbers requests from 1. This random offset keeps a request from another outbox,
+	// such as the one before a restart, from being taken for one of this one's.
+	numberOffset int64
+
 	mutex  sync.Mutex
 	heap   *C.outbox_Heap // In C's memory, since the library keeps pointers to it. Nil once closed.
 	handle *C.outbox_Outbox
@@ -42,10 +47,11 @@ func New(policy Policy) (*Outbox, error) { return NewWithClock(policy, time.Now)
 // NewWithClock is New for tests that control the time.
 func NewWithClock(policy Policy, clock func() time.Time) (*Outbox, error) {
 	o := &Outbox{
-		clock:  clock,
-		origin: clock(),
-		heap:   (*C.outbox_Heap)(C.calloc(1, C.sizeof_outbox_Heap)),
-		handle: (*C.outbox_Outbox)(C.calloc(1, C.sizeof_outbox_Outbox)),
+		clock:        clock,
+		origin:       clock(),
+		numberOffset: rand.Int64N(1 << 62),
+		heap:         (*C.outbox_Heap)(C.calloc(1, C.sizeof_outbox_Heap)),
+		handle:       (*C.outbox_Outbox)(C.calloc(1, C.sizeof_outbox_Outbox)),
 	}
 	err := o.call(func() error {
 		var result C.outbox_OutboxOrProblem
@@ -119,7 +125,8 @@ func (o *Outbox) Poll() (plan Plan, err error) {
 			return err
 		}
 		for _, r := range unsafe.Slice(result.sends.data, result.sends.size) {
-			plan.Sends = append(plan.Sends, Request{fromText(r.customer), int64(r.number), fromMessages(r.messages)})
+			number := o.numberOffset + int64(r.number)
+			plan.Sends = append(plan.Sends, Request{fromText(r.customer), number, fromMessages(r.messages)})
 		}
 		if result.wake_at.is_some {
 			// This can be more than a time.Duration after the origin, so it's added in two parts.
@@ -138,13 +145,14 @@ func (o *Outbox) Report(request Request, outcome Outcome) (settled Settled, err 
 	if !ok {
 		return settled, ErrInvalidOutcome
 	}
+	number := C.int64_t(request.Number - o.numberOffset)
 	reported := C.outbox_Outcome{kind: kind}
 	*member[C.outbox_Duration](&reported.anon0) = toMicros(outcome.retryAfter)
 
 	err = o.call(func() error {
 		var result C.outbox_SettledOrProblem
 		status := C.outbox_try_Outbox_report(
-			o.heap, o.handle, borrow(request.Customer), C.int64_t(request.Number), &reported, o.now(), &result)
+			o.heap, o.handle, borrow(request.Customer), number, &reported, o.now(), &result)
 		if err := stopped(status); err != nil {
 			return err
 		}

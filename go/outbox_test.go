@@ -118,7 +118,7 @@ func TestMistakesAreRefusedAndLoseNothing(t *testing.T) {
 		{errorOf(box.Add(Event{"ann", "a", 1, Update})), ErrOutOfOrder},
 		{errorOf(box.Add(Event{"ann", "a", 2, 0})), ErrInvalidEvent},
 		{errorOf(box.Report(request, Outcome{})), ErrInvalidOutcome},
-		{errorOf(box.Report(Request{Customer: "ann", Number: 2}, Accepted)), ErrUnknownRequest},
+		{errorOf(box.Report(Request{Customer: "ann", Number: request.Number + 1}, Accepted)), ErrUnknownRequest},
 		{errorOf(box.Retry("ann", Message{"a", 1})), ErrNotParked},
 		{box.Skip("ann", Message{"a", 1}), ErrNotParked},
 		{box.SetPolicy("\xff", DefaultPolicy()), ErrInvalidName},

@@ -59,7 +59,7 @@ type Event struct {
 // Request is an instruction to post these messages in one request, and to report the outcome.
 type Request struct {
 	Customer string
-	Number   int64
+	Number   int64 // Means something only to the outbox that made the request.
 	Messages []Message
 }
 
