@@ -29,4 +29,5 @@
 - Turning folding on doesn't go back over the events that are already waiting.
 - Events behind a parked one are counted as pending. A retried event is pending again, with no strikes.
 - Events aren't checked against an object's life, so an update needs no creation, and an object may be created again after its deletion.
+- Times are kept in whole microseconds, so `FirstDelay` has to be at least one.
 - Customers' and objects' names are any UTF-8 text, compared byte for byte. A customer's counts and policy are kept until the outbox is closed.

@@ -115,6 +115,8 @@ func TestMistakesAreRefusedAndLoseNothing(t *testing.T) {
 	for i, c := range []struct{ got, want error }{
 		{errorOf(New(Policy{})), ErrInvalidPolicy},
 		{box.SetPolicy("ann", Policy{1, 1, false, 1, math.MinInt64, 0}), ErrInvalidPolicy},
+		{box.SetPolicy("ann", Policy{1, 1, false, 1, time.Microsecond - 1, time.Second}), ErrInvalidPolicy},
+		{box.SetPolicy("bob", Policy{1, 1, false, 1, time.Microsecond, time.Microsecond}), nil},
 		{errorOf(box.Add(Event{"ann", "a", 1, Update})), ErrOutOfOrder},
 		{errorOf(box.Add(Event{"ann", "a", 2, 0})), ErrInvalidEvent},
 		{errorOf(box.Report(request, Outcome{})), ErrInvalidOutcome},

@@ -7,7 +7,7 @@ import (
 
 // A call that returns one of these errors has changed nothing.
 var (
-	ErrInvalidPolicy  = errors.New("outbox: a policy needs counts of at least 1, and 0 < FirstDelay <= MaxDelay")
+	ErrInvalidPolicy  = errors.New("outbox: a policy needs counts of at least 1, and 1µs <= FirstDelay <= MaxDelay")
 	ErrInvalidEvent   = errors.New("outbox: the event has no valid kind")
 	ErrInvalidName    = errors.New("outbox: a customer's or an object's name isn't UTF-8")
 	ErrInvalidOutcome = errors.New("outbox: the outcome isn't Accepted, Failed or Unavailable")
