@@ -310,6 +310,38 @@ test "after a retry fails, a last chance waits for a request that begins later t
   expect customer.next(2s) == "b2"
 }
 
+test "a last chance and a failed batch's half aren't in flight together" {
+  var customer = customer_with(Policy { max_batch: 2, strikes_to_park: 1 }, "a")
+  expect customer.next() == "a1"
+  customer.answer(:failed)
+  customer.show_server_works(0s)
+  for object in ["b", "c", "d"] { _ = customer.add(object, Entry { id: 2, kind: :creation }) }
+  for (sent, outcome) in [("b2 c2", Outcome.failed), ("d2", Outcome.accepted)] {
+    expect customer.next() == sent
+    customer.answer(outcome)
+  }
+
+  // The retry is due at 1 s, but waits for the first half. The second half then waits for it.
+  expect customer.next() == "b2"
+  expect customer.suspect_start() is none
+  customer.answer(:accepted, 1s)
+  expect customer.next(1s) == "a1" and customer.next(1s) == ""
+  customer.answer(:accepted, 1s)
+  expect customer.next(1s) == "c2"
+}
+
+test "a message that's over a lowered limit is on its last chance" {
+  var customer = customer_with(Policy {}, "bad")
+  expect customer.next() == "bad1"
+  customer.answer(:failed)
+  customer.show_server_works(0s)
+  expect customer.next(1s) == "bad1"
+  customer.answer(:failed, 1s)
+  expect customer.next_start() == at(3s)
+  customer.set_policy(Policy { strikes_to_park: 1 })
+  expect customer.next_start() == at(1s + 10m)
+}
+
 test "an unavailable server isn't held against a suspect" {
   var customer = customer_with(Policy { strikes_to_park: 1 }, "a")
   expect customer.next() == "a1"
