@@ -2,14 +2,17 @@
 
 ## Open questions about the spec
 - **May a flaky server get a good message parked?** The spec has probes tell a broken server from a rejected message, but a server that fails at random can look just like a bad message. For now it may: see rule 5, and README.md for how often. The message waits for a person like any other. Retrying parked events on a slow timer would mend that, but a bad message would then be sent for ever.
+- **Should an object whose every update is rejected be parked?** With folding on, each newer update starts with no strikes, since it may be the one that mends the object. So one that's updated every minute is retried for ever, and nobody is told. Passing strikes on would park it, but could park a good update after one failure.
+- **How long may many bad messages delay good ones?** A run of them looks like an outage, so probes back off. With the default policy, good messages wait up to half an hour if half of the traffic is bad, and over seven hours if there are 30 bad ones at each end of the queue. A lower `MaxDelay` shortens that. The alternative is to probe with several untried messages for each delay, which a broken server would get too.
 - **What ends a parking?** The spec doesn't say. A parked event waits for a person, who retries or skips it. A newer update doesn't replace it until it's retried. A skipped event stops blocking its object but is still counted as parked, since it was neither delivered nor superseded.
 - **What if there's no other message to probe with?** Then a bad message can't be told from a broken server, so it's retried for ever, with backoff, and isn't parked until other traffic shows that the server works.
 - **Who allows batching and folding?** Each customer's policy does, and both are off by default. Only an update that carries the object's whole state is folded, and only into the update right after it. A deletion doesn't fold the updates before it.
 - **What survives a restart?** Nothing in the library. The service already stores the payloads, so it adds its unresolved events again. Counts start from zero, and a parked event is tried afresh.
+- **Should the outbox remember delivered objects, or give memory back?** It does neither. An event that's added again after its object's events are resolved is sent again, even after a newer one. Refusing it would take memory for every object ever seen. And a customer keeps the room that its largest backlog took, which shrinking would trade for copying.
 
 ## Rules that must always hold
 1. An event is never sent while an earlier event about the same object is unresolved.
-2. A parked message blocks only its own object: everything else is still delivered.
+2. A bad message, parked or not, blocks only its own object: everything else is still delivered, even if the message crashes the server or uses up its rate limit.
 3. A creation or a deletion is never folded away, and an update only gives way to a newer update.
 4. Every event is counted once, as pending, delivered, superseded or parked.
 5. A server's outage doesn't get a good message parked, and nor do as many as `StrikesToPark` of them. A message is parked only after failing alone `StrikesToPark` + 1 times, with a request that began and was accepted between each two.

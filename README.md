@@ -99,7 +99,7 @@ They aren't limits. A million customers with one event each take 1.3 GB, and 2.5
 - **Parking.** A message is parked only if it has been reported `Failed`, in a request of its own, at least `StrikesToPark` + 1 times, and between each two of those a request to the same customer began and was accepted. So a message that fails only while its server is down isn't parked by `StrikesToPark` outages or fewer, of any length. That assumes that a server accepts nothing while it's down. The proof counts all of a message's failures, even those before a `Retry`.
 - **Pauses.** After `Unavailable`, the customer is sent nothing for as long as its server asked, within `FirstDelay` and `MaxDelay`. No later report or other call cuts that short.
 - **Limits.** A new request has from 1 to `MaxBatch` messages, and never takes its customer over `MaxRequests`.
-- **No event is forgotten.** If a plan has no wake-up and a customer has no request to report, then all that's left for it is parked events and those behind them.
+- **No event is forgotten.** If a plan has no wake-up and a customer has no request to report, then all that's left for it is parked events and those behind them. That doesn't say how soon a wake-up comes, or that each event gets its turn.
 
 The rules are written out in [outbox.stet](outbox.stet), [core/changes.stet](core/changes.stet) and [core/history.stet](core/history.stet).
 
@@ -107,8 +107,10 @@ The rules are written out in [outbox.stet](outbox.stet), [core/changes.stet](cor
 
 **Only tested:**
 - That a bad message does get parked, that the rest are delivered in the end, and that `Retry` clears a message's strikes.
+- That one bad message which crashes the server for less than `MaxDelay`, or uses up its rate limit, gets no other message parked or held for good. The first attempt of a second one may still spoil a good message's last retry.
+- That a server with a rate limit gets whole batches, if it says how long to wait.
 - The order of probes, and the backoff of a failing server or message, so that a broken server isn't flooded and a replacing update keeps its delay.
 - The limit for a flaky server, the table of memory, and which policies are valid. The other figures above were measured by hand.
 - All of the Go code.
 
-Simulated services run against a plain log of events (tests/), and the Go tests use real HTTP, several goroutines and a million events.
+Simulated services run against a plain log of events, and against servers that crash or limit the rate (tests/). The Go tests use real HTTP, several goroutines and a million events.

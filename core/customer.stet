@@ -5,8 +5,9 @@
 // doesn't slow the first, whose requests show whether the server works.
 //
 // A bad message can spoil the requests that follow it, by crashing the server or by using up its
-// rate limit. The streams back off in step, so it would spoil the same ones every time, unless they
-// were kept apart.
+// rate limit. Delays double in step, so it would spoil the same ones every time. That's why the
+// queue gets a turn after each retry that fails, and why a last chance is kept apart
+// (resends.stet).
 
 must only panic explicitly
 
