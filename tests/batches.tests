@@ -1,7 +1,8 @@
 // Shows how large the batches are for a server that turns requests away.
 
+import random
 import /core/policy { Policy }
-import ./timeline { RateLimit, creations, play, ticks }
+import ./timeline { RateLimit, Sent, creations, latency, play, ticks }
 
 test "a server with a rate limit of several seconds keeps up, though it doesn't say when" {
   (gap, longest_wait) = each((10s, 20s), (60s, 70s))
@@ -21,4 +22,54 @@ test "a server that turns a batch away for its size gets halves, after the longe
   expect timeline.requests.all(sent => sent.time > 10m or sent.messages.size == 20)
   accepted = timeline.requests.filter(sent => sent.outcome is :accepted)
   expect accepted.map(sent => sent.messages.size) == [10, 10] and timeline.longest_wait() <= 20m
+}
+
+fn random_policy(edit rng: random.Rng) -> Policy {
+  Policy {
+    max_batch: 2 + rng.below(30),
+    max_requests: 1 + rng.below(4),
+    first_delay: (1 + rng.below(3)) * 1s,
+    max_delay: (1 + rng.below(10)) * 1m,
+  }
+}
+
+test "a rate limit costs an event just one round of backoff, if a batch can carry it" (seed: u32) {
+  var rng = random.new(seed)
+  policy = random_policy(edit rng)
+
+  // Delays double, so a probe may come twice as late as it had to. That's within the longest delay.
+  var limit = RateLimit { gap: policy.max_delay * (1 + rng.below(40)) / 100 }
+  round = 2 * limit.gap + policy.first_delay + 2s
+  arrivals = creations(ticks(20 * policy.max_batch, round / policy.max_batch))
+  timeline = play(policy, arrivals, 100h, (now, _) => limit.answer(now, :accepted))
+  expect timeline.longest_wait() <= round
+}
+
+test "batches are whole for the longest delay after each success, and then halve" (seed: u32) {
+  var rng = random.new(seed)
+  policy = Policy { ..random_policy(edit rng), max_requests: 1 }
+  arrivals = creations(ticks(20 * policy.max_batch, 0s))
+  var successes = 0
+  timeline = play(policy, arrivals, 10 * policy.max_delay, (_, _) => {
+    if successes == 10 or rng.chance(0.9) {
+      return :unavailable(if rng.chance(0.8) { 0s } else { rng.below(700) * 1s })
+    }
+
+    successes += 1
+    :accepted
+  })
+
+  // The first probe is whole even if the server has asked for the longest pause.
+  var turned_away = List<Sent>()
+  for sent in timeline.requests {
+    halves = turned_away is [first, _, ..] and sent.time >= first.time + latency + policy.max_delay
+    expect sent.messages.size
+      == if halves and turned_away.last() is some(last) {
+        max(last.messages.size / 2, 1)
+      } else {
+        policy.max_batch
+      }
+
+    if sent.outcome is :accepted { turned_away.clear() } else { turned_away.push(sent) }
+  }
 }
