@@ -65,7 +65,7 @@ Each customer can have its own policy, from `SetPolicy`.
 ## A broken server, or a bad message?
 After a request has `Failed`, the next is a *probe* with one message, a different one if there is any. While probes fail, they go one at a time and back off. A batch that failed is sent again in halves. A message that fails by itself is retried alone, with a backoff of its own, while the others carry on. It gets a *strike* each time that it fails again after the server has accepted something else, and it's parked at `StrikesToPark`. So one outage, however long, gives no strikes, and it takes more than `StrikesToPark` separate outages to park a good message. A bad message may crash the server or use up its rate limit, so a retry that fails is followed by a probe, and the retry that could park a message is kept apart from other messages that have failed.
 
-`Unavailable` blames no message, so it's followed by a pause and then a whole batch. If the server doesn't say how long to wait, and turns that away too, the batches halve. Don't report it for something that one message always causes: that message would never be parked, and could hold up others.
+`Unavailable` blames no message, so it's followed by a pause and then a whole batch. Batches halve only once the server has done nothing but turn them away for `MaxDelay`, and are whole again after a success. So **a server that turns batches away for their size is served slowly until its `MaxBatch` is lowered:** each batch that's too large holds it up for at least `MaxDelay`. Don't report `Unavailable` for something that one message always causes: that message would never be parked, and could hold up others.
 
 **A server that keeps failing and recovering can get good messages parked,** because that looks just like a bad message. If it fails a share *p* of its requests at random, expect up to *p*^(`StrikesToPark` + 1) of its good messages to be parked. With the default policy and one event a second for three hours:
 
@@ -85,7 +85,7 @@ It depends on the objects and customers, far more than on the events. These figu
 | 1 | 1 | 14 MB | 14 MB |
 | 1,000,000 | 1 | 240 MB | 240 MB |
 | 1,000,000 | 10,000 | 320 MB | 410 MB |
-| 1,000,000 | 100,000 | 510 MB | 770 MB |
+| 1,000,000 | 100,000 | 510 MB | 780 MB |
 
 They aren't limits. A million customers with one event each take 1.3 GB, and 2.5 GB at the peak. Longer names take more, and Go's copies of the plans come on top. A customer keeps most of its memory after its backlog drains, until the outbox is closed.
 
@@ -108,7 +108,7 @@ The rules are written out in [outbox.stet](outbox.stet), [core/changes.stet](cor
 **Only tested:**
 - That a bad message does get parked, that the rest are delivered in the end, and that `Retry` clears a message's strikes.
 - That one bad message which crashes the server for less than `MaxDelay`, or uses up its rate limit, gets no other message parked or held for good. The first attempt of a second one may still spoil a good message's last retry.
-- That a server with a rate limit gets whole batches, if it says how long to wait.
+- That a server with a rate limit gets whole batches, and that they halve after `MaxDelay`.
 - The order of probes, and the backoff of a failing server or message, so that a broken server isn't flooded and a replacing update keeps its delay.
 - The limit for a flaky server, the table of memory, and which policies are valid. The other figures above were measured by hand.
 - All of the Go code.

@@ -177,7 +177,7 @@ pub fn Customer.next_batch(edit self, now: Moment) -> Batch? {
   } else if @queue_pace.may_be_rejection {
     @queue.take_probe(@queue_pace.failures)
   } else {
-    @queue.take_batch(@queue_pace.batch_limit(@policy))
+    @queue.take_batch(@queue_pace.batch_limit(is_narrowing, now, @policy))
   }
 
   edit pace = if suspect is none { @queue_pace } else { @suspect_pace }

@@ -125,6 +125,19 @@ test "a half that's turned away is never mixed with other messages" {
   }
 }
 
+test "halves that are turned away go on halving, without waiting for the longest delay" {
+  var customer = customer_with(Policy { max_batch: 8 }, "a b c d e f g h i")
+  for (sent, outcome) in [("a1 b2 c3 d4 e5 f6 g7 h8", Outcome.failed), ("i9", Outcome.accepted)] {
+    expect customer.next() == sent
+    customer.answer(outcome)
+  }
+
+  for minute, sent in ["a1 b2 c3 d4", "e5 f6 g7 h8", "c3 d4"] {
+    expect customer.next(minute * 1m) == sent
+    customer.answer(:unavailable(0s), minute * 1m)
+  }
+}
+
 test "a half with one message that's always turned away doesn't hold up the queue" {
   var customer = customer_with(Policy { max_batch: 2 }, "a b c d e")
   _ = customer.next()

@@ -11,6 +11,7 @@ pub const at_once = Moment.checked_from_micros(-(1 << 59)) else panic("that's a 
 pub type Pace {
   pub readonly failures: Size = 0,              // In a row.
   pub readonly may_be_rejection: Bool = false,  // One of those may have been a message's fault.
+  failing_since: Moment = at_once,              // When the first of those was reported.
   resume_at: Moment = at_once,
   pub readonly probe: Int? = none,  // The number of the probe that's in flight.
   last_probe_size: Size? = none,
@@ -23,11 +24,13 @@ pub fn Pace.next_start(self) -> Moment? {
   if @probe is none { @resume_at } else { none }
 }
 
-// Returns the most messages to send, while none may be at fault. A server with a rate limit turns a
-// request away after nearly every success, so the first probe is a whole batch. Later ones halve,
-// in case what it limits is the number of messages.
-pub fn Pace.batch_limit(self, policy: ValidPolicy) -> Int {
+// Returns the most messages to send, while none may be at fault. A server with a rate limit turns
+// requests away after nearly every success, so batches stay whole for the longest delay. Then they
+// halve, in case what it limits is the number of messages. The first probe is always whole, and
+// a failed batch's halves don't wait, since they're being narrowed down anyway.
+pub fn Pace.batch_limit(self, is_narrowing: Bool, now: Moment, policy: ValidPolicy) -> Int {
   size = @last_probe_size else return policy.max_batch
+  if not is_narrowing and now < @failing_since + policy.max_delay { return policy.max_batch }
   (size / 2).clamp(1, policy.max_batch)
 }
 
@@ -43,6 +46,7 @@ pub fn Pace.back_off(edit self, request: Int, may_be_rejection: Bool, now: Momen
   // Requests that were in flight together count as one failure.
   if @failures > 0 and @probe != request { return }
 
+  if @failures == 0 { @failing_since = now }
   @resume_at = if @failures == 0 { at_once } else { now + policy.delay_after(@failures) }
   @failures += 1
   @probe = none

@@ -92,7 +92,7 @@ func TestAMillionEventsFitInMemory(t *testing.T) {
 		{1, 1, 14, 14},
 		{1, events, 240, 240},
 		{10_000, events, 320, 410},
-		{100_000, events, 510, 770},
+		{100_000, events, 510, 780},
 	} {
 		t.Run(fmt.Sprintf("%d customers, %d objects", shape.customers, shape.objects), func(t *testing.T) {
 			box, now := open(t, Policy{100, 4, false, 5, time.Second, time.Minute})
