@@ -1,0 +1,31 @@
+// Shows that a good message which has failed gets its retry, among bad ones that keep failing.
+
+import /core/customer { Message, Outcome }
+import /core/policy { Policy }
+import ./timeline { creations, play, ticks }
+
+fn verdict(messages: [Message], is_bad: fn(Int) -> Bool) -> Outcome {
+  if messages.any(message => is_bad(message.id)) { :failed } else { :accepted }
+}
+
+test "a good message that fails once doesn't wait for twenty bad ones to be parked" {
+  arrivals = creations(ticks(20, 0s) + ticks(14, 1m)[1..])
+  unlucky = arrivals.size - 1
+  var has_failed = false
+  timeline = play(Policy {}, arrivals, 24h, (_, messages) => {
+    if messages[0].id == unlucky and not replace(edit has_failed, true) { return :failed }
+    verdict(messages, id => id < 20)
+  })
+
+  expect timeline.wait(unlucky) <= 21m
+  expect timeline.parked.all((id, _) => id < 20)
+}
+
+test "a good message that has failed several times gets its turn, though new ones keep failing" {
+  timeline = play(Policy {}, creations(ticks(1 + 24 * 60, 1m)), 24h, (now, messages) => {
+    if now < 20m { :failed } else { verdict(messages, id => id > 0) }
+  })
+
+  expect timeline.requests.count(sent => sent.messages[0].id == 0 and sent.outcome is :failed) > 1
+  expect timeline.delivered.has(0)
+}
