@@ -18,7 +18,7 @@ pub data Event {
   backoff: Backoff? = none,  // Its own, or that of the update which it replaced.
 }
 
-pub data Backoff { delay: Duration, until: Moment }
+pub data Backoff { failures: Int, delay: Duration, until: Moment }
 
 // When a request was made and reported, counted in the auditor's steps.
 pub data Span { start: Int, end: Int }
@@ -35,6 +35,7 @@ pub data Auditor {
   flights: List<Flight> = [],
   successes: List<(Text, Span)> = [],
   pauses: List<(Text, Moment)> = [],  // Each time until which a server has asked to be left alone.
+  last_retried: Map<Text, Backoff> = Map(),  // By customer.
 }
 
 pub fn Auditor.new(policy: Policy) -> Auditor {
@@ -94,6 +95,7 @@ pub fn Auditor.poll(edit self) {
       expect @events[message.id].status == :waiting
       if @events[message.id].backoff is some(backoff) {
         expect backoff.until <= @now and request.messages.size == 1
+        @check_turn(request.customer, backoff)
       }
 
       @events[message.id].status = :in_flight
@@ -117,6 +119,22 @@ pub fn Auditor.poll(edit self) {
   }
 }
 
+// Messages that have failed alone just once get at least every other retry while one is due. They
+// go earliest first, and so do the others.
+fn Auditor.check_turn(edit self, customer: Str, retried: Backoff) {
+  for event in @events {
+    if event.customer != customer or event.status != :waiting { continue }
+    passed = event.backoff else continue
+    if (passed.failures == 1) == (retried.failures == 1) {
+      expect retried.until <= passed.until
+    } else if passed.failures == 1 and passed.until <= @now {
+      expect @last_retried[customer].failures == 1
+    }
+  }
+
+  @last_retried[customer] = retried
+}
+
 pub fn Auditor.report(edit self, index: Int, outcome: Outcome) {
   Flight { request, start } = @flights.remove(index)
   policy = @policy(request.customer)
@@ -137,7 +155,10 @@ pub fn Auditor.report(edit self, index: Int, outcome: Outcome) {
       event.lone_failures.push(span)
       delay =
         event.backoff.map(last => min(last.delay * 2, policy.max_delay)) else policy.first_delay
-      event.backoff = Backoff { delay, until: @now + delay }
+      failures = (event.backoff?.failures else 0) + 1
+      event.backoff = Backoff { failures, delay, until: @now + delay }
+    } else if edit event.backoff is some(backoff) {
+      backoff.until = @now  // A retry that's turned away goes behind those that are due.
     }
 
     if @folds(message.id) { superseded.push(message) }

@@ -1,5 +1,6 @@
 // Shows that a good message which has failed gets its retry, among bad ones that keep failing.
 
+import random
 import /core/customer { Message, Outcome }
 import /core/policy { Policy }
 import ./timeline { creations, play, ticks }
@@ -28,4 +29,22 @@ test "a good message that has failed several times gets its turn, though new one
 
   expect timeline.requests.count(sent => sent.messages[0].id == 0 and sent.outcome is :failed) > 1
   expect timeline.delivered.has(0)
+}
+
+test "a good message gets through after any few failures, while bad ones keep coming" (seed: u32) {
+  var rng = random.new(seed)
+  policy = Policy { max_requests: 1 + rng.below(4), max_delay: 1m }
+
+  // Each of the first few messages is good, but fails this often. All the rest are bad.
+  var hiccups = List.filled_by(1 + rng.below(8), _ => rng.below(policy.strikes_to_park + 1))
+  good = hiccups.size
+  backlog = ticks(rng.below(30), 0s)
+  timeline = play(policy, creations(backlog + ticks(24 * 60, 1m)), 24h, (_, messages) => {
+    id = messages[0].id
+    outcome: Outcome = if id < good and hiccups[id] == 0 { :accepted } else { :failed }
+    if id < good and outcome is :failed { hiccups[id] -= 1 }
+    outcome
+  })
+
+  expect timeline.delivered.size == good
 }
