@@ -63,7 +63,7 @@ Each customer can have its own policy, from `SetPolicy`.
 | `FirstDelay`, `MaxDelay` | 1 s, 10 min | Delays double from the first to the second |
 
 ## A broken server, or a bad message?
-After a request has `Failed`, the next is a *probe* with one message, a different one if there is any. While probes fail, they go one at a time and back off. A batch that failed is sent again in halves. A message that fails by itself is retried alone, with a backoff of its own, while the others carry on. It gets a *strike* each time that it fails again after the server has accepted something else, and it's parked at `StrikesToPark`. So one outage, however long, gives no strikes, and it takes more than `StrikesToPark` separate outages to park a good message. A bad message may crash the server or use up its rate limit, so a retry that fails is followed by a probe, and the retry that could park a message is kept apart from other messages that have failed.
+After a request has `Failed`, the next is a *probe* with one message, a different one if there is any. While probes fail, they go one at a time and back off. A batch that failed is sent again in halves. A message that fails by itself is retried alone, with a backoff of its own, while the others carry on. Those that have failed alone just once get at least every other retry, so a good one that met a hiccup doesn't wait for all the bad ones. A message gets a *strike* each time that it fails again after the server has accepted something else, and it's parked at `StrikesToPark`. So one outage, however long, gives no strikes, and it takes more than `StrikesToPark` separate outages to park a good message. A bad message may crash the server or use up its rate limit, so a retry that fails is followed by a probe, and the retry that could park a message is kept apart from other messages that have failed.
 
 `Unavailable` blames no message, so it's followed by a pause and then a whole batch. Batches halve only once the server has done nothing but turn them away for `MaxDelay`, and are whole again after a success. So **a server that turns batches away for their size is served slowly until its `MaxBatch` is lowered:** each batch that's too large holds it up for at least `MaxDelay`. Don't report `Unavailable` for something that one message always causes: that message would never be parked, and could hold up others.
 
@@ -109,7 +109,7 @@ The rules are written out in [outbox.stet](outbox.stet), [core/changes.stet](cor
 - That a bad message does get parked, that the rest are delivered in the end, and that `Retry` clears a message's strikes.
 - That one bad message which crashes the server for less than `MaxDelay`, or uses up its rate limit, gets no other message parked or held for good. The first attempt of a second one may still spoil a good message's last retry.
 - That a server with a rate limit gets whole batches, and that they halve after `MaxDelay`.
-- The order of probes, and the backoff of a failing server or message, so that a broken server isn't flooded and a replacing update keeps its delay.
+- The order of probes and retries, and the backoff of a failing server or message, so that a broken server isn't flooded and a replacing update keeps its delay.
 - The limit for a flaky server, the table of memory, and which policies are valid. The other figures above were measured by hand.
 - All of the Go code.
 

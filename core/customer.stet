@@ -19,7 +19,8 @@ import ./pace { Pace, at_once }
 import ./policy { ValidPolicy }
 import ./queue { Queue }
 import ./resends { Resends }
-import ./suspect { Attempt, Suspect, is_due_sooner, stays_backed }
+import ./suspect { Attempt, Suspect, stays_backed }
+import ./suspects { Line, Suspects }
 
 // Names one event, and so the payload that the service keeps for it.
 pub data Message { object: Text, id: Int }
@@ -56,7 +57,7 @@ pub type Customer {
   pub readonly ledger: Ledger = Ledger(),
   queue: Queue = Queue(),
   queue_pace: Pace = Pace(),
-  suspects: Heap<Suspect> = Heap(),
+  suspects: Suspects = Suspects(),
   suspect_pace: Pace = Pace(),
   resends: Resends = Resends(),
   is_queues_turn: Bool = false,  // The last request that the server looked at was a failed retry.
@@ -124,12 +125,11 @@ pub fn Customer.next_start(self) -> Moment? {
   claim if result is some(time) { time >= @paused_until }
 
   if @flights.size >= @policy.max_requests { return none }
-  start = match (@queue_start(), @suspect_start()) {
-    (some(a), some(b)) => min(a, b)
-    (a, b) => try (a else b)
-  }
+  max(try sooner(@queue_start(), @suspect_start()), @paused_until)
+}
 
-  max(start, @paused_until)
+fn sooner(a: Moment?, b: Moment?) -> Moment? {
+  if a is some(first) and b is some(second) { min(first, second) } else { a else b }
 }
 
 fn Customer.queue_start(self) -> Moment? {
@@ -141,10 +141,27 @@ fn Customer.suspect_start(self) -> Moment? {
   queue_has_work = not @queue.is_empty() or @queue_pace.probe is not none
   if @is_queues_turn and queue_has_work { return none }
 
-  suspect = try @suspects.peek()
-  is_last_chance = suspect.is_on_last_chance(@newest_accepted, @policy)
-  clear_at = try @resends.next_start(is_last_chance, @newest_accepted)
-  max(max(suspect.due, clear_at), try @suspect_pace.next_start())
+  start = try sooner(@line_start(:failed_once), @line_start(:others))
+  max(start, try @suspect_pace.next_start())
+}
+
+// Returns when the line's first suspect may be retried.
+fn Customer.line_start(self, line: Line) -> Moment? {
+  suspect = try @suspects.first(line)
+  start = max(suspect.due, try @clear_at(suspect))
+  if line == @suspects.turn { return start }
+
+  // It goes out of turn only if it's due sooner. Otherwise a last chance could be put off for ever.
+  rival = @suspects.first(@suspects.turn) else return start
+  if rival.due <= suspect.due { return none }
+
+  // A rival that has failed once may be due by the time of the poll, and must then be free to go.
+  if line is :others { max(start, try @clear_at(rival)) } else { start }
+}
+
+// Returns when other resends are out of the suspect's way.
+fn Customer.clear_at(self, suspect: Suspect) -> Moment? {
+  @resends.next_start(suspect.is_on_last_chance(@newest_accepted, @policy), @newest_accepted)
 }
 
 // Starts a request, if one may start now.
@@ -166,7 +183,9 @@ pub fn Customer.next_batch(edit self, now: Moment) -> Batch? {
   @requests_made += 1
   number = @requests_made
   suspect = if @suspect_start() is some(start) and start <= now {
-    @suspects.pop(is_due_sooner)
+    turn = @suspects.turn
+    is_ready = @line_start(turn) is some(ready_at) and ready_at <= now
+    @suspects.pop(if is_ready { turn } else { turn.opposite() })
   } else {
     none
   }
@@ -324,7 +343,7 @@ fn Customer.blame(edit self, take flight: Flight, now: Moment) -> Settled {
     return Settled { parked: message }
   }
 
-  @suspects.push(suspect, is_due_sooner)
+  @suspects.push(suspect)
   Settled { superseded: @release(flight.messages) }
 }
 
@@ -344,9 +363,8 @@ fn Customer.pause(edit self, take flight: Flight, asked: Duration, now: Moment) 
   // Mixed with new messages, a bad one might never be narrowed down, so a half stays apart. One
   // with a single message joins the suspects, where it can't hold up the queue.
   if flight.suspect is not none or (flight.is_narrowing and flight.messages.size == 1) {
-    var suspect = flight.suspect else Suspect(flight.messages[0].object)
-    suspect.postpone(now)
-    @suspects.push(suspect, is_due_sooner)
+    suspect = flight.suspect else Suspect(flight.messages[0].object)
+    @suspects.postpone(suspect, now, @requests_made)
   } else if flight.is_narrowing {
     @queue.push_half(flight.messages.map(message => message.object))
   } else {

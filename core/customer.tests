@@ -406,6 +406,50 @@ test "suspects take turns while the server is unavailable" {
   }
 }
 
+// Has a new message about this object fail at that time.
+fn Customer.fail_once(edit self, object: Str, time: Duration) {
+  _ = @add(object, Entry { id: 1, kind: :creation })
+  expect @next(time) == "{object}1"
+  @answer(:failed, time)
+}
+
+test "messages that have failed once take turns with the others, whichever were due first" {
+  var customer = customer_with(Policy {}, "a b c")
+  for time in [0s, 1s] {
+    for _ in 0..3 { _ = customer.next(time) }
+    for ago in 0..3 {
+      _ = customer.report(customer.requests_made - ago, :failed, at(time))
+    }
+  }
+
+  customer.show_server_works(1s)
+  customer.fail_once("y", 1s)
+  customer.fail_once("x", 1.5s)
+  for sent in ["a1", "y1", "b2", "x1", "c3"] {
+    expect customer.next(1h) == sent
+    customer.answer(:accepted, 1h)
+  }
+}
+
+test "a last chance that's waiting for its turn isn't put off by newer failures" {
+  var customer = customer_with(Policy { strikes_to_park: 2 }, "a")
+  for time in [0s, 1s] {
+    expect customer.next(time) == "a1"
+    customer.answer(:failed, time)
+    if time == 0s { customer.show_server_works(time) }
+  }
+
+  // It's due at 3 s, but b's retry has failed since the last success.
+  customer.show_server_works(1s)
+  customer.fail_once("b", 1s)
+  expect customer.next(2s) == "b1"
+  customer.answer(:failed, 2s)
+  customer.fail_once("c", 1m)
+  expect customer.next_start() == at(2s + 10m) and customer.next(2s + 10m) == "a1"
+  customer.answer(:accepted, 2s + 10m)
+  expect customer.next(2s + 10m) == "c1"
+}
+
 test "after a retry fails, the next waits until the server has looked at a probe" {
   var customer = customer_with(Policy {}, "bad a")
   expect customer.next() == "bad1"

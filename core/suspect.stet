@@ -14,7 +14,7 @@ pub type Suspect {
   pub readonly object: Text,
   pub readonly due: Moment = Moment.epoch(),  // When it may be tried again.
   pub readonly strikes: Size = 0,
-  failures: Size = 0,
+  pub readonly failures: Size = 0,
   mark: Mark? = none,
 }
 

@@ -3,7 +3,7 @@
 import random
 import /core/customer { Message, Outcome }
 import /core/policy { Policy }
-import ./timeline { creations, play, ticks }
+import ./timeline { RateLimit, creations, play, ticks }
 
 fn verdict(messages: [Message], is_bad: fn(Int) -> Bool) -> Outcome {
   if messages.any(message => is_bad(message.id)) { :failed } else { :accepted }
@@ -47,4 +47,18 @@ test "a good message gets through after any few failures, while bad ones keep co
   })
 
   expect timeline.delivered.size == good
+}
+
+test "a rate limit that turns every other retry away doesn't keep falling on the same message" {
+  unlucky = each(700, 730, 731)
+  var limit = RateLimit { gap: 1s }, failed_at: Duration? = none
+  arrivals = creations(ticks(200, 0s) + ticks(1800, 2s))
+  timeline = play(Policy { max_requests: 1 }, arrivals, 1h, (now, messages) => {
+    has_hiccup = messages[0].id == unlucky and failed_at is none
+    outcome = limit.answer(now, verdict(messages, id => id < 200 or has_hiccup))
+    if has_hiccup and outcome is :failed { failed_at = now }
+    outcome
+  })
+
+  expect failed_at is some(time) and timeline.delivered[unlucky] <= time + 1m
 }
