@@ -62,3 +62,12 @@ test "a rate limit that turns every other retry away doesn't keep falling on the
 
   expect failed_at is some(time) and timeline.delivered[unlucky] <= time + 1m
 }
+
+test "a good message is retried, though only bad ones follow it and they use up a rate limit" {
+  var limit = RateLimit { gap: 5m }
+  timeline = play(Policy {}, creations(ticks(24 * 60, 1m)), 24h, (now, messages) => {
+    limit.answer(now, if now == 0s { :failed } else { verdict(messages, id => id > 0) })
+  })
+
+  expect timeline.delivered.has(0)
+}
