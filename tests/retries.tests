@@ -71,3 +71,26 @@ test "a good message is retried, though only bad ones follow it and they use up 
 
   expect timeline.delivered.has(0)
 }
+
+test "probes and retries share any rate limit that's within the longest delay" (seed: u32) {
+  var rng = random.new(seed)
+  policy = Policy { max_requests: 1 + rng.below(4), max_delay: (1 + rng.below(10)) * 1m }
+  var limit = RateLimit { gap: policy.max_delay * rng.below(100) / 100 }
+  arrivals = creations(ticks(1 + rng.below(10), 0s) + ticks(200, policy.max_delay / 2))
+  lasts = 100 * policy.max_delay
+  timeline = play(policy, arrivals, lasts, (now, _) => limit.answer(now, :failed))
+
+  // The server never goes for long without looking at a new message, or at one that has failed.
+  var failed = Set<Int>(), probed_at = 0s, retried_at = 0s
+  for sent in timeline.requests {
+    if sent.outcome is :failed {
+      id = sent.messages[0].id
+      if failed.has(id) { retried_at = sent.time } else { probed_at = sent.time }
+      failed.add(id)
+    }
+
+    expect sent.time - min(probed_at, retried_at) <= 10 * policy.max_delay
+  }
+
+  expect timeline.requests.any(sent => sent.time >= lasts - 2 * policy.max_delay)
+}
