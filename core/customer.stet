@@ -360,6 +360,9 @@ fn Customer.pause(edit self, take flight: Flight, asked: Duration, now: Moment) 
 
   @paused_until = max(@paused_until, now + asked.clamp(@policy.first_delay, @policy.max_delay))
 
+  // The last probe may have used up a rate limit, and at the same pace it would do so every time.
+  if flight.suspect is not none { @queue_pace.wait_for(@suspect_pace, now, @policy) }
+
   // Mixed with new messages, a bad one might never be narrowed down, so a half stays apart. One
   // with a single message joins the suspects, where it can't hold up the queue.
   if flight.suspect is not none or (flight.is_narrowing and flight.messages.size == 1) {

@@ -51,3 +51,12 @@ pub fn Pace.back_off(edit self, request: Int, may_be_rejection: Bool, now: Momen
   @failures += 1
   @probe = none
 }
+
+// Puts off the next probe until the other stream resumes, if probes are failing at the longest
+// delay. One that's already due isn't put off, so the other stream can't hold it up for ever.
+pub fn Pace.wait_for(edit self, other: Pace, now: Moment, policy: Policy) {
+  is_slowest = policy.delay_after(@failures - 1) == policy.max_delay
+  if @may_be_rejection and is_slowest and now < @resume_at {
+    @resume_at = max(@resume_at, other.resume_at)
+  }
+}

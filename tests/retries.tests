@@ -94,3 +94,19 @@ test "probes and retries share any rate limit that's within the longest delay" (
 
   expect timeline.requests.any(sent => sent.time >= lasts - 2 * policy.max_delay)
 }
+
+test "a retry that's always turned away doesn't stop the probes" {
+  policy = Policy { max_requests: each(1, 4) }
+  timeline = play(policy, creations(ticks(200, 0s)), 10h, (now, messages) => {
+    if now > 0s and messages[0].id == 0 { :unavailable(0s) } else { :failed }
+  })
+
+  var tried = Set<Int>(), probed_at = 0s
+  for sent in timeline.requests {
+    if not tried.has(sent.messages[0].id) { probed_at = sent.time }
+    tried.add(sent.messages[0].id)
+    expect sent.time - probed_at <= 2 * policy.max_delay + 2s
+  }
+
+  expect probed_at >= 10h - 2 * policy.max_delay
+}
