@@ -1,0 +1,90 @@
+// Shows what becomes of an object whose updates keep replacing each other while they fail.
+
+import /core/customer { Message }
+import /core/policy { Policy }
+import ./timeline { Arrival, Sent, Timeline, creations, play, ticks }
+
+const folding = Policy { folds_updates: true }
+
+// One object gets an update in each interval, and there's an event about another every second.
+fn traffic(lasts: Duration, interval: Duration = 10s) -> List<Arrival> {
+  updates = ticks(lasts.ms() / interval.ms(), interval)
+    .map(time => Arrival { time, object: "busy", kind: :update })
+  (updates + creations(ticks(lasts.seconds(), 1s))).sorted_by(arrival => arrival.time)
+}
+
+fn has_update(messages: [Message]) -> Bool { messages.any(message => message.object == "busy") }
+
+// Returns the ids of the updates that had been added by then.
+fn Timeline.updates(self, by: Duration = 1000h) -> List<Int> {
+  List
+    .filled_by(@arrivals.size, id => id)
+    .filter(id => @arrivals[id].kind is :update and @arrivals[id].time <= by)
+}
+
+fn Timeline.newest_update(self, by: Duration = 1000h) -> Int {
+  @updates(by).last() else panic("there's an update at the start")
+}
+
+fn Timeline.attempts(self) -> List<Sent> { @requests.filter(sent => has_update(sent.messages)) }
+
+fn Timeline.lone_failures(self, id: Int) -> Int {
+  @requests.count(sent => {
+    sent.outcome is :failed and sent.messages == [Message { object: "busy", id }]
+  })
+}
+
+test "an object whose every update is bad has one parked, with the newest behind it" {
+  var timeline = play(folding, traffic(1h), 1h, (_, messages) => {
+    if has_update(messages) { :failed } else { :accepted }
+  })
+
+  expect timeline.parked.size == 1
+  parked = timeline.parked.keys()[0]
+  newest = timeline.newest_update()
+  expect timeline.lone_failures(parked) >= 6
+  expect timeline.updates().filter(id => not timeline.superseded.has(id)) == [parked, newest]
+  expect timeline.outbox.counts().pending == 1
+
+  expect timeline.outbox.retry("ann", "busy", parked)
+  expect timeline.outbox.poll(Moment.epoch() + 1h).sends.map(request => request.messages)
+    == [[Message { object: "busy", id: newest }]]
+}
+
+test "a bad update that's mended by the next is superseded, and nothing is parked" {
+  timeline = play(folding, traffic(10m), 10m, (_, messages) => {
+    if messages[0].id == 0 { :failed } else { :accepted }
+  })
+
+  expect timeline.parked.is_empty() and timeline.superseded.has(0)
+  expect timeline.delivered.has(timeline.newest_update())
+}
+
+test "a kept update is delivered if the server relents, and then the newest" {
+  // The object has five strikes after six attempts, so the seventh is kept.
+  var failures = 0
+  timeline = play(folding, traffic(1h), 1h, (_, messages) => {
+    if failures == 7 or not has_update(messages) { return :accepted }
+    failures += 1
+    :failed
+  })
+
+  attempts = timeline.attempts()
+  kept = attempts[6].messages[0].id
+  expect attempts[7].messages[0].id == kept and timeline.delivered.has(kept)
+  newest = attempts[8].messages[0].id
+  expect newest == timeline.newest_update(attempts[8].time) and timeline.delivered.has(newest)
+  expect timeline.parked.is_empty()
+}
+
+test "an outage keeps no update, so each attempt carries the newest" {
+  timeline = play(folding, traffic(3h), 3h, (now, _) => {
+    if 10m <= now < 130m { :failed } else { :accepted }
+  })
+
+  expect timeline.parked.is_empty() and timeline.delivered.has(timeline.newest_update())
+  updates = timeline.updates()
+  for sent in timeline.attempts() {
+    expect sent.messages[0].id == updates.last_where(id => timeline.arrivals[id].time <= sent.time)
+  }
+}
