@@ -15,6 +15,8 @@ pub data Event {
   kind: Kind,
   status: Status = :waiting,
   lone_failures: List<Span> = [],
+  replaced_failures: List<Span> = [],  // The lone failures of the updates that it replaced.
+  is_kept: Bool = false,
   backoff: Backoff? = none,  // Its own, or that of the update which it replaced.
 }
 
@@ -76,7 +78,8 @@ fn Auditor.folds(edit self, id: Int) -> Bool {
   next =
     @unresolved(event.customer, event.object).first_where(later => later > id) else return false
   if not @policy(event.customer).folds_updates or event.status != :waiting { return false }
-  if event.kind != :update or @events[next].kind != :update { return false }
+  if event.kind != :update or @events[next].kind != :update or event.is_kept { return false }
+  @events[next].replaced_failures = event.replaced_failures + event.lone_failures
   @events[next].backoff = event.backoff
   @events[id].status = :superseded
   true
@@ -96,6 +99,11 @@ pub fn Auditor.poll(edit self) {
       if @events[message.id].backoff is some(backoff) {
         expect backoff.until <= @now and request.messages.size == 1
         @check_turn(request.customer, backoff)
+      }
+
+      failures = @events[message.id].replaced_failures + @events[message.id].lone_failures
+      if @strikes(request.customer, failures) >= policy.strikes_to_park {
+        @events[message.id].is_kept = true
       }
 
       @events[message.id].status = :in_flight
@@ -168,17 +176,16 @@ pub fn Auditor.report(edit self, index: Int, outcome: Outcome) {
   first = request.messages[0]
   should_park = failed_alone
     and @events[first.id].status == :waiting
-    and @strikes(first.id) >= policy.strikes_to_park
+    and @strikes(request.customer, @events[first.id].lone_failures) >= policy.strikes_to_park
   expect settled.parked == if should_park { first } else { none }
   if should_park { @events[first.id].status = :parked }
 }
 
-// Counts how often an event failed again after a whole request to its server had succeeded.
-fn Auditor.strikes(self, id: Int) -> Int {
-  event = @events[id]
-  successes = @successes.filter(((customer, _)) => customer == event.customer)
-  var strikes = 0, since = event.lone_failures.first() else return 0
-  for failure in event.lone_failures {
+// Counts how often one of these failures came again after a whole request had succeeded.
+fn Auditor.strikes(self, customer: Str, failures: [Span]) -> Int {
+  successes = @successes.filter(((name, _)) => name == customer)
+  var strikes = 0, since = failures.first() else return 0
+  for failure in failures {
     if successes.any(((_, span)) => since.end < span.start and span.end < failure.start) {
       strikes += 1
       since = failure
@@ -191,6 +198,8 @@ fn Auditor.strikes(self, id: Int) -> Int {
 pub fn Auditor.retry(edit self, id: Int) {
   @events[id].status = :waiting
   @events[id].lone_failures = []
+  @events[id].replaced_failures = []
+  @events[id].is_kept = false
   @events[id].backoff = none
   is_superseded = @outbox.retry(@events[id].customer, @events[id].object, id)
   expect is_superseded == @folds(id)

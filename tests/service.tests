@@ -81,6 +81,29 @@ test "every rule holds whatever the service and the servers do" (seed: u32) {
   }
 }
 
+test "every rule holds while updates keep replacing others that have failed" (seed: u32) {
+  var rng = random.new(seed)
+  var auditor = Auditor(Policy { ..random_policy(edit rng), folds_updates: true })
+  for step in 0..200 {
+    auditor.poll()
+    if rng.chance(0.5) { auditor.add("ann", "object {rng.below(2)}", :update) }
+    if rng.chance(0.3) { auditor.add("ann", "other {step}", :creation) }
+    if rng.chance(0.01) { auditor.set_policy("ann", random_policy(edit rng)) }
+    if rng.chance(0.2) and auditor.events.find_where(event => event.status == :parked) is some(id) {
+      if rng.chance(0.5) { auditor.retry(id) } else { auditor.skip(id) }
+    }
+
+    auditor.now += rng.below(4000) * 1ms
+    if auditor.flights.is_empty() { continue }
+    index = rng.below(auditor.flights.size)
+    messages = auditor.flights[index].request.messages
+    has_update = messages.any(message => auditor.events[message.id].kind == :update)
+    auditor.report(index, if has_update { random_outcome(edit rng) } else { :accepted })
+  }
+
+  auditor.check_counts()
+}
+
 test "bad messages are parked, and block only their own objects" (seed: u32) {
   var rng = random.new(seed), auditor = Auditor(random_policy(edit rng))
   for _ in 0..40 { auditor.add_random(edit rng) }

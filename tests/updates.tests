@@ -1,5 +1,6 @@
 // Shows what becomes of an object whose updates keep replacing each other while they fail.
 
+import random
 import /core/customer { Message }
 import /core/policy { Policy }
 import ./timeline { Arrival, Sent, Timeline, creations, play, ticks }
@@ -86,5 +87,33 @@ test "an outage keeps no update, so each attempt carries the newest" {
   updates = timeline.updates()
   for sent in timeline.attempts() {
     expect sent.messages[0].id == updates.last_where(id => timeline.arrivals[id].time <= sent.time)
+  }
+}
+
+test "however fast bad updates come, one is parked, unless a good one gets through" (seed: u32) {
+  var rng = random.new(seed)
+  policy = Policy {
+    ..folding,
+    max_batch: [1, 2, 100][rng.below(3)],
+    max_requests: 1 + rng.below(4),
+    strikes_to_park: 1 + rng.below(5),
+    max_delay: 4s,
+  }
+
+  // The updates are good from some point on, or never.
+  arrivals = traffic(2m, [50ms, 300ms, 1s, 10s][rng.below(4)])
+  first_good = if rng.chance(0.5) { rng.below(arrivals.size / 2) } else { arrivals.size }
+  timeline = play(policy, arrivals, 1h, (_, messages) => {
+    is_bad = messages.any(message => message.object == "busy" and message.id < first_good)
+    if is_bad { :failed } else { :accepted }
+  })
+
+  newest = timeline.newest_update()
+  if timeline.parked.keys() is [parked] {
+    expect parked < first_good and timeline.lone_failures(parked) > policy.strikes_to_park
+    expect parked < newest and timeline.outbox.counts().pending == 1
+  } else {
+    expect timeline.parked.is_empty() and timeline.delivered.has(newest)
+    expect timeline.outbox.counts().pending == 0
   }
 }
