@@ -2,7 +2,6 @@
 
 ## Open questions about the spec
 - **May a flaky server get a good message parked?** The spec has probes tell a broken server from a rejected message, but a server that fails at random can look just like a bad message. For now it may: see rule 5, and README.md for how often. The message waits for a person like any other. Retrying parked events on a slow timer would mend that, but a bad message would then be sent for ever.
-- **Should an object whose every update is rejected be parked?** With folding on, each newer update starts with no strikes, since it may be the one that mends the object. So one that's updated every minute is retried for ever, and nobody is told. Passing strikes on would park it, but could park a good update after one failure.
 - **How long may many bad messages delay good ones?** A run of them looks like an outage, so probes back off. With the default policy, good messages wait up to half an hour if half of the traffic is bad, and over seven hours if there are 30 bad ones at each end of the queue. A lower `MaxDelay` shortens that. The alternative is to probe with several untried messages for each delay, which a broken server would get too.
 - **What ends a parking?** The spec doesn't say. A parked event waits for a person, who retries or skips it. A newer update doesn't replace it until it's retried. A skipped event stops blocking its object but is still counted as parked, since it was neither delivered nor superseded.
 - **What if there's no other message to probe with?** Then a bad message can't be told from a broken server, so it's retried for ever, with backoff, and isn't parked until other traffic shows that the server works.
@@ -15,7 +14,7 @@
 2. A bad message, parked or not, blocks only its own object: everything else is still delivered, even if the message crashes the server or uses up its rate limit.
 3. A creation or a deletion is never folded away, and an update only gives way to a newer update.
 4. Every event is counted once, as pending, delivered, superseded or parked.
-5. A server's outage doesn't get a good message parked, and nor do as many as `StrikesToPark` of them. A message is parked only after failing alone `StrikesToPark` + 1 times, with a request that began and was accepted between each two.
+5. A server's outage doesn't get a good message parked, and nor do as many as `StrikesToPark` of them. A message is parked only after failing alone `StrikesToPark` + 1 times, with a request that began and was accepted between each two. The failures of updates that it replaced don't count.
 6. A broken server isn't flooded, and nothing waits without a wake-up time or a request to report.
 
 ## Other rules
@@ -27,7 +26,8 @@
 - After a retry fails, no other starts until the server has accepted something, or failed a request from the queue, or the queue is empty. `Unavailable` doesn't count, so a bad message can't keep a rate limit to itself.
 - Once `Failed` probes have backed off to `MaxDelay`, a retry that's turned away puts off the next probe until the next retry may start, so that the probes can't keep a rate limit to themselves.
 - A *last chance*, the retry that would park its message by failing, is never in flight with another retry or with a failed batch's half, and the queue waits for it if it has halves. After one of those has failed, it waits until a later request is accepted, or for `MaxDelay`. The retries that are due after it wait too, except when it's the other line's turn.
-- An update that's in flight isn't folded. If it then fails, the update behind it supersedes it, even where it would have been parked. The newer one keeps the delay but starts with no strikes.
+- An update that's in flight isn't folded. If it then fails and isn't kept, the update behind it supersedes it, even where it would have been parked. The newer one keeps the delay but starts with no strikes of its own.
+- An object's strikes are counted across the updates that replace one another, as if they were one message. Once that count reaches `StrikesToPark`, the next update that's sent is *kept*: from then on nothing supersedes it, even if it's turned away or the policy changes. It's retried until it's delivered, or parked on its own strikes. Newer updates wait behind it, and fold into each other. A delivery, `Retry` or `Skip` clears the count, and `Retry` lets a newer update supersede the parked one.
 - Retries come from two lines in turn: messages that have failed alone just once, and the others. Each line goes in the order that it's due, and one goes out of turn only if it's due sooner and the other can't go yet. The first line gets at least every other retry while one of its messages is due. An update counts the failures of those that it replaced.
 - A message whose retry finds the server `Unavailable` goes behind those in its line that are due, and keeps its strikes. The first line then sometimes gets an extra turn, so that a rate limit can't always fall on the same line.
 - Lowering `StrikesToPark` parks a message that's already at the new limit when it next fails.

@@ -65,6 +65,8 @@ Each customer can have its own policy, from `SetPolicy`.
 ## A broken server, or a bad message?
 After a request has `Failed`, the next is a *probe* with one message, a different one if there is any. While probes fail, they go one at a time and back off. A batch that failed is sent again in halves. A message that fails by itself is retried alone, with a backoff of its own, while the others carry on. Those that have failed alone just once get at least every other retry, so a good one that met a hiccup doesn't wait for all the bad ones. A message gets a *strike* each time that it fails again after the server has accepted something else, and it's parked at `StrikesToPark`. So one outage, however long, gives no strikes, and it takes more than `StrikesToPark` separate outages to park a good message. A bad message may crash the server or use up its rate limit, so a retry that fails is followed by a probe, and the retry that could park a message is kept apart from other messages that have failed.
 
+With folding on, a newer update replaces one that's failing, and may mend the object. But once the object's updates have `StrikesToPark` strikes between them, the next one that's sent is *kept*. Nothing supersedes it, so it's delivered or else parked on its own strikes, and newer updates wait behind it. With the default delays, an object whose every update is bad is parked in about half an hour, if there's other traffic.
+
 `Unavailable` blames no message, so it's followed by a pause and then a whole batch. Batches halve only once the server has done nothing but turn them away for `MaxDelay`, and are whole again after a success. So **a server that turns batches away for their size is served slowly until its `MaxBatch` is lowered:** each batch that's too large holds it up for at least `MaxDelay`. Don't report `Unavailable` for something that one message always causes: that message would never be parked, and could hold up others.
 
 **A server that keeps failing and recovering can get good messages parked,** because that looks just like a bad message. If it fails a share *p* of its requests at random, expect up to *p*^(`StrikesToPark` + 1) of its good messages to be parked. With the default policy and one event a second for three hours:

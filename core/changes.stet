@@ -27,7 +27,7 @@ pub spec fn change(before: Ledger, after: Ledger) -> Change {
 }
 
 // The entry becomes its object's newest event. It replaces the event right before it if folding is
-// on, both are updates, and that one is neither in flight nor parked. `superseded` says so.
+// on, both are updates, and that one isn't in flight, parked or kept. `superseded` says so.
 pub spec fn adds(
   before: Ledger,
   after: Ledger,
@@ -37,13 +37,15 @@ pub spec fn adds(
   superseded: Int?,
 ) -> Bool {
   held = before.events(object)
+  is_free = before.stage(object) == :waiting and not before.is_kept(object)
   folds = may_fold
     and entry.kind == :update
-    and (held.size > 1 or (held.size == 1 and before.stage(object) == :waiting))
+    and (held.size > 1 or (held.size == 1 and is_free))
     and held[held.size - 1].kind == :update
 
   changes_only(before, after, object)
     and after.stage(object) == (before.stage(object) else :waiting)
+    and after.is_kept(object) == before.is_kept(object)
     and if folds {
       superseded == held[held.size - 1].id
         and after.events(object) == held[..held.size - 1] + [entry]
@@ -55,17 +57,23 @@ pub spec fn adds(
     }
 }
 
-// Folding is on, and the object's oldest event and the one right after it are both updates.
+// Folding is on, the object's oldest event isn't kept, and it and the one right after it are both
+// updates.
 pub spec fn gives_way(ledger: Ledger, object: Str, may_fold: Bool) -> Bool {
   held = ledger.events(object)
-  may_fold and held.size > 1 and held[0].kind == :update and held[1].kind == :update
+  may_fold
+    and not ledger.is_kept(object)
+    and held.size > 1
+    and held[0].kind == :update
+    and held[1].kind == :update
 }
 
 pub spec fn is_parked(ledger: Ledger, object: Str, id: Int) -> Bool {
   ledger.stage(object) == :parked and ledger.is_oldest(object, id)
 }
 
-// A parked event is pending again, or else it gives way, and `is_superseded` says which.
+// A parked event is pending again, or else it gives way, and `is_superseded` says which. Having
+// been kept doesn't stop it from giving way.
 pub spec fn retries(
   before: Ledger,
   after: Ledger,
@@ -75,6 +83,8 @@ pub spec fn retries(
 ) -> Bool {
   changes_only(before, after, object)
     and after.stage(object) == :waiting
+    and not before.is_kept(object)
+    and not after.is_kept(object)
     and is_superseded == gives_way(before, object, may_fold)
     and if gives_way(before, object, may_fold) {
       after.events(object) == before.events(object)[1..]
@@ -95,6 +105,7 @@ pub spec fn delivers(before: Ledger, after: Ledger, sent: [Message]) -> Bool {
     before.is_oldest(message.object, message.id)
       and after.events(message.object) == before.events(message.object)[1..]
       and after.stage(message.object) is none | some(:waiting)
+      and not after.is_kept(message.object)
   })
     and leaves_others(before, after, sent)
     and change(before, after) == Change { pending: -sent.size, delivered: sent.size }
@@ -113,6 +124,7 @@ pub spec fn puts_back(
     held = before.events(message.object)
     before.is_oldest(message.object, message.id)
       and after.stage(message.object) == :waiting
+      and after.is_kept(message.object) == before.is_kept(message.object)
       and after.events(message.object)
         == if gives_way(before, message.object, may_fold) { held[1..] } else { held }
   })
@@ -155,6 +167,7 @@ spec fn leaves_others(before: Ledger, after: Ledger, sent: [Message]) -> Bool {
   every object: Text {
     is_about(sent, object)
       or (after.events(object) == before.events(object)
-        and after.stage(object) == before.stage(object))
+        and after.stage(object) == before.stage(object)
+        and after.is_kept(object) == before.is_kept(object))
   }
 }

@@ -207,6 +207,7 @@ pub fn Customer.next_batch(edit self, now: Moment) -> Batch? {
     @resends.start(number, is_last_chance: false)
   }
 
+  keeps = suspect is some(retried) and retried.must_keep(@policy)
   var messages = List<Message>()
   for at, object in objects {
     invariant only_sends(old @ledger, @ledger)
@@ -219,7 +220,7 @@ pub fn Customer.next_batch(edit self, now: Moment) -> Batch? {
     invariant every message in messages { may_go(old @ledger, message) }
     invariant are_distinct(messages)
 
-    id = @ledger.send(object)
+    id = @ledger.send(object, keeps)
     messages.push(Message { object, id })
   }
 

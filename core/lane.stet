@@ -13,14 +13,21 @@ pub data Entry { id: Int, kind: Kind }
 // What's happening to a lane's oldest event. The others are always waiting.
 pub type Stage = waiting | in_flight | parked
 
-pub type Lane { pub readonly entries: Deque<Entry>, pub readonly stage: Stage }
+pub type Lane {
+  pub readonly entries: Deque<Entry>,
+  pub readonly stage: Stage,
+
+  // Nothing supersedes the oldest event, until it's delivered or parked.
+  pub readonly is_kept: Bool = false,
+}
   claim @entries.size > 0
+  claim not (@is_kept and @stage == :parked)
   claim every i in 0..@entries.size {
     every j in 0..i { @entries[j].id < @entries[i].id }
   }
 
 pub fn Lane.new(entry: Entry) -> Lane {
-  claim result.entries.items() == [entry] and result.stage == :waiting
+  claim result.entries.items() == [entry] and result.stage == :waiting and not result.is_kept
 
   Lane { entries: Deque.of([entry]), stage: :waiting }
 }
@@ -39,12 +46,12 @@ pub fn Lane.push(edit self, entry: Entry, may_fold: Bool) -> Int? {
   spec before = old @entries.items()
   spec last = before[before.size - 1]
 
-  claim @stage == old @stage
+  claim @stage == old @stage and @is_kept == old @is_kept
   claim (result is not none)
     == (may_fold
       and last.kind == :update
       and entry.kind == :update
-      and (before.size > 1 or @stage == :waiting))
+      and (before.size > 1 or (@stage == :waiting and not @is_kept)))
 
   claim if result is some(id) {
     id == last.id and @entries.items() == before[..before.size - 1] + [entry]
@@ -53,8 +60,8 @@ pub fn Lane.push(edit self, entry: Entry, may_fold: Bool) -> Int? {
   }
 
   newest = @newest()
-  is_waiting = @entries.size > 1 or @stage == :waiting
-  if may_fold and is_waiting and supersedes(entry, newest) {
+  is_free = @entries.size > 1 or (@stage == :waiting and not @is_kept)
+  if may_fold and is_free and supersedes(entry, newest) {
     @entries.set(@entries.size - 1, entry)
     return newest.id
   }
@@ -63,24 +70,30 @@ pub fn Lane.push(edit self, entry: Entry, may_fold: Bool) -> Int? {
   none
 }
 
-// Returns the id of the event to send.
-pub fn Lane.send(edit self) -> Int {
+// Returns the id of the event to send, which is kept from now on if `keeps` is true.
+pub fn Lane.send(edit self, keeps: Bool = false) -> Int {
   proved require @stage == :waiting
   claim result == @oldest().id and @stage == :in_flight
   claim @entries.items() == old @entries.items()
+  claim @is_kept == (old @is_kept or keeps)
 
   @stage = :in_flight
+  if keeps { @is_kept = true }
   @oldest().id
 }
 
-// Lets the oldest event be sent again. If a newer update arrived in the meantime, that takes its
-// place, and the result is the id that was superseded.
+// Lets the oldest event be sent again. Unless it's kept, an update that arrived in the meantime
+// takes its place, and the result is the id that was superseded.
 pub fn Lane.release(edit self, may_fold: Bool) -> Int? {
   spec before = old @entries.items()
 
-  claim @stage == :waiting
+  claim @stage == :waiting and @is_kept == old @is_kept
   claim (result is not none)
-    == (may_fold and before.size > 1 and before[0].kind == :update and before[1].kind == :update)
+    == (may_fold
+      and not @is_kept
+      and before.size > 1
+      and before[0].kind == :update
+      and before[1].kind == :update)
 
   claim if result is some(id) {
     id == before[0].id and @entries.items() == before[1..]
@@ -96,23 +109,25 @@ pub fn Lane.release(edit self, may_fold: Bool) -> Int? {
 }
 
 pub fn Lane.is_oldest_obsolete(self) -> Bool {
-  @entries.size > 1 and supersedes(@entries[1], @entries[0])
+  not @is_kept and @entries.size > 1 and supersedes(@entries[1], @entries[0])
 }
 
 pub fn Lane.park(edit self) {
   claim @stage == :parked and @entries.items() == old @entries.items()
 
+  @is_kept = false
   @stage = :parked
 }
 
 // Drops the oldest event, which has been resolved. A lane's last event is dropped with the lane.
 pub fn Lane.advance(edit self) {
   proved require @entries.size > 1
-  claim @stage == :waiting and @entries.items() == (old @entries.items())[1..]
+  claim @stage == :waiting and @entries.items() == (old @entries.items())[1..] and not @is_kept
 
   @entries.pop_front()
   prove every i in 0..@entries.size { @entries[i] == (old @entries)[i + 1] }
   @stage = :waiting
+  @is_kept = false
 }
 
 fn supersedes(newer: Entry, older: Entry) -> Bool {

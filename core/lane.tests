@@ -29,6 +29,17 @@ test "updates aren't folded across another event" {
   expect lane.ids() == [1, 2, 3]
 }
 
+test "a kept update isn't folded until it has been parked, but those behind it are" {
+  var lane = Lane(update(1))
+  _ = lane.send(keeps: true)
+  expect lane.release(true) is none and lane.push(update(2), true) is none
+  expect lane.push(update(3), true) == 2
+  expect lane.send() == 1 and lane.release(true) is none
+  _ = lane.send()
+  lane.park()
+  expect lane.release(true) == 1 and lane.push(update(4), true) == 3
+}
+
 test "an update that's in flight or parked isn't folded until it's released" {
   var lane = Lane(update(1))
   _ = lane.send()

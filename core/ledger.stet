@@ -103,16 +103,17 @@ pub fn Ledger.add(edit self, object: Str, entry: Entry, may_fold: Bool) -> Int? 
   superseded
 }
 
-// Returns the id of the object's event that's to be sent.
-pub fn Ledger.send(edit self, object: Str) -> Int {
+// Returns the id of the object's event that's to be sent, and kept if `keeps` is true.
+pub fn Ledger.send(edit self, object: Str, keeps: Bool = false) -> Int {
   claim (old self).is_oldest(object, result)
   claim (old self).stage(object) == :waiting and @stage(object) == :in_flight
   claim @events(object) == (old self).events(object) and @counts == old @counts
+  claim @is_kept(object) == ((old self).is_kept(object) or keeps)
   claim changes_only(old self, self, object)
 
   edit lane = lane_in(edit @lanes, object)
   if lane.stage != :waiting { panic("only a waiting event is sent") }
-  lane.send()
+  lane.send(keeps)
 }
 
 pub fn Ledger.deliver(edit self, object: Str) {
@@ -132,7 +133,7 @@ pub fn Ledger.release(edit self, object: Str, may_fold: Bool) -> Int? {
   spec unparked = if (old self).stage(object) == :parked { 1 } else { 0 }
   spec superseded_count = if gives_way(old self, object, may_fold) { 1 } else { 0 }
 
-  claim @stage(object) == :waiting
+  claim @stage(object) == :waiting and @is_kept(object) == (old self).is_kept(object)
   claim changes_only(old self, self, object)
   claim (result is not none) == gives_way(old self, object, may_fold)
   claim @events(object) == if result is none { before } else { before[1..] }
@@ -196,6 +197,11 @@ pub spec fn Ledger.events(self, object: Str) -> [Entry] {
   if @lanes.get(object) is some(lane) { lane.entries.items() } else { [] }
 }
 
+// Nothing may supersede the object's oldest event.
+pub spec fn Ledger.is_kept(self, object: Str) -> Bool {
+  @lanes.get(object) is some(lane) and lane.is_kept
+}
+
 // The event is unresolved, and no earlier one about its object is.
 pub spec fn Ledger.is_oldest(self, object: Str, id: Int) -> Bool {
   @events(object).size > 0
@@ -213,6 +219,7 @@ pub spec fn drops_oldest(before: Ledger, after: Ledger, object: Str) -> Bool {
   before.events(object).size > 0
     and after.events(object) == before.events(object)[1..]
     and after.stage(object) is none | some(:waiting)
+    and not after.is_kept(object)
     and changes_only(before, after, object)
 }
 
@@ -231,11 +238,17 @@ pub spec fn keeps_all_but_obsolete(before: [Entry], after: [Entry]) -> Bool {
   }
 }
 
-// No event comes or goes, and no stage changes except from waiting to in flight.
+// No event comes or goes, and no stage changes except from waiting to in flight. An event may
+// become kept just then, and one that's kept stays so.
 pub spec fn only_sends(before: Ledger, after: Ledger) -> Bool {
   after.counts == before.counts and every object: Text {
     after.events(object) == before.events(object)
-      and (after.stage(object) == before.stage(object)
-        or (before.stage(object) == :waiting and after.stage(object) == :in_flight))
+      and if after.stage(object) == before.stage(object) {
+        after.is_kept(object) == before.is_kept(object)
+      } else {
+        before.stage(object) == :waiting
+          and after.stage(object) == :in_flight
+          and (after.is_kept(object) or not before.is_kept(object))
+      }
   }
 }

@@ -3,6 +3,9 @@
 // A failure alone shows nothing, since the server may be broken. It's a *strike* only if the server
 // accepted another request between this message's last strike (or first failure) and this attempt.
 // An outage that caused that earlier failure was over by then.
+//
+// An update is parked only on its own strikes, but newer ones may replace it before it has enough.
+// So the object has a count too, as if its updates were one message, which says when to keep one.
 
 must only panic explicitly
 
@@ -16,6 +19,8 @@ pub type Suspect {
   pub readonly strikes: Size = 0,
   pub readonly failures: Size = 0,
   mark: Mark? = none,
+  object_strikes: Size = 0,
+  object_mark: Size = 0,  // The requests that had been made by its last strike or first failure.
 }
 
 // An event's last strike or first failure. Requests numbered above `requests_made` came after it.
@@ -59,9 +64,19 @@ pub fn Suspect.record(edit self, attempt: Attempt, now: Moment, policy: Policy) 
     @mark = this_failure
   }
 
+  if @failures == 0 {
+    @object_mark = attempt.requests_made
+  } else if attempt.newest_accepted > @object_mark {
+    @object_strikes += 1
+    @object_mark = attempt.requests_made
+  }
+
   @failures += 1
   @due = now + policy.delay_after(@failures)
 }
+
+// Returns true if the update that's sent next has to be kept.
+pub fn Suspect.must_keep(self, policy: Policy) -> Bool { @object_strikes >= policy.strikes_to_park }
 
 // Returns true if an attempt that starts now could leave it with enough strikes to be parked.
 pub fn Suspect.is_on_last_chance(self, newest_accepted: Int, policy: ValidPolicy) -> Bool {
