@@ -472,7 +472,9 @@ pub spec fn Customer.may_park(self, message: Message) -> Bool {
 // The reports bear out every strike, and every success that a strike could come to rest on.
 pub spec fn Customer.has_evidence(self) -> Bool {
   (@newest_accepted == 0 or was_accepted(@history, @newest_accepted, @requests_made + 1))
-    and (every suspect in @suspects.items() { suspect.is_backed_by(@history) })
+    and (every suspect: Suspect {
+      if @suspects.has(suspect) { suspect.is_backed_by(@history) }
+    })
     and every number, flight in @flights { flight.is_backed_by(@history, number) }
 }
 
@@ -533,7 +535,7 @@ spec fn Customer.has_landed(self, before: Customer, messages: [Message]) -> Bool
 }
 
 spec fn Customer.is_lined_up(self, object: Str) -> Bool {
-  @queue.has(object) or any suspect in @suspects.items() { suspect.object == object }
+  @queue.has(object) or any suspect: Suspect { @suspects.has(suspect) and suspect.object == object }
 }
 
 spec fn Customer.is_flying(self, object: Str) -> Bool {

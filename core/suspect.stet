@@ -85,10 +85,11 @@ pub fn Suspect.is_on_last_chance(self, newest_accepted: Int, policy: ValidPolicy
 }
 
 // Moves the suspect behind the others that are due, after an attempt that showed nothing.
-pub fn Suspect.postpone(edit self, now: Moment) {
-  claim identical(self, Suspect { ..old self, due: now })
+pub fn Suspect.postponed(take self, now: Moment) -> Suspect {
+  claim identical(result, Suspect { ..old self, due: now })
 
   @due = now
+  self
 }
 
 pub fn is_due_sooner(a: Suspect, b: Suspect) -> Bool {

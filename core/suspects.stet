@@ -29,6 +29,8 @@ pub fn Suspects.first(self, line: Line) -> read Suspect? {
 }
 
 pub fn Suspects.push(edit self, take suspect: Suspect) {
+  claim gains(old self, self, old suspect)
+
   edit heap = if suspect.failures == 1 { @failed_once } else { @others }
   heap.push(suspect, is_due_sooner)
 }
@@ -38,8 +40,9 @@ pub fn Suspects.push(edit self, take suspect: Suspect) {
 // A rate limit turns requests away in a rhythm, which could fall on the same line's turn every
 // time. Any fixed pattern of turns has such a rhythm, so extra turns are drawn, from `seed`.
 pub fn Suspects.postpone(edit self, take suspect: Suspect, now: Moment, seed: Size) {
-  suspect.postpone(now)
-  @push(suspect)
+  claim gains(old self, self, (old suspect).postponed(now))
+
+  @push(suspect.postponed(now))
   var rng = random.new(seed)
   @has_extra_turn = rng.chance(0.5)
 }
@@ -52,4 +55,12 @@ pub fn Suspects.pop(edit self, line: Line) -> Suspect? {
   heap.pop(is_due_sooner)
 }
 
-pub spec fn Suspects.items(self) -> [Suspect] { @failed_once.items() + @others.items() }
+pub spec fn Suspects.has(self, suspect: Suspect) -> Bool {
+  @failed_once.items().has(suspect) or @others.items().has(suspect)
+}
+
+spec fn gains(before: Suspects, after: Suspects, gained: Suspect) -> Bool {
+  after.has(gained) and every suspect: Suspect {
+    after.has(suspect) == (before.has(suspect) or suspect == gained)
+  }
+}
