@@ -109,6 +109,10 @@ export fn Outbox.poll(edit self, now: Moment) -> Plan {
   // Sending resolves nothing, and moves no count.
   claim has_only_sent(old self, self)
 
+  // An update is kept from newer ones only if its object has failed as much as would park a
+  // message.
+  claim keeps_fairly(old self, self)
+
   // A server that has asked to be left alone gets nothing.
   claim every request in result.sends { now >= (old self).paused_until(request.customer) }
 
@@ -136,6 +140,7 @@ export fn Outbox.poll(edit self, now: Moment) -> Plan {
     invariant starts(old self, self, sends)
     invariant every request in sends { @is_within_policy(request) }
     invariant has_only_sent(old self, self)
+    invariant keeps_fairly(old self, self)
     invariant keeps_policies(old self, self)
     invariant keeps_pauses(old self, self)
     invariant every request in sends { (old self).may_send(request) }
@@ -369,6 +374,10 @@ spec fn has_only_sent(before: Outbox, after: Outbox) -> Bool {
       (earlier, later) => earlier is none and later is none
     }
   }
+}
+
+spec fn keeps_fairly(before: Outbox, after: Outbox) -> Bool {
+  every name: Text { after.customer(name).keeps_fairly(before.customer(name)) }
 }
 
 spec fn changes_only(before: Outbox, after: Outbox, name: Str) -> Bool {

@@ -12,14 +12,14 @@
 must only panic explicitly
 
 import ./changes { delivers, puts_back, settles }
-import ./history { Report, has_strikes, strikes_remain, was_accepted }
+import ./history { Report, Subject, has_strikes, strikes_remain, subject_of, was_accepted }
 import ./lane { Entry }
 import ./ledger { Ledger, OutOfOrder, drops_oldest, only_folds, only_sends }
 import ./pace { Pace, at_once }
 import ./policy { ValidPolicy }
 import ./queue { Queue }
 import ./resends { Resends }
-import ./suspect { Attempt, Suspect, stays_backed }
+import ./suspect { Attempt, Suspect, earns_keeping, stays_backed }
 import ./suspects { Line, Suspects }
 
 // Names one event, and so the payload that the service keeps for it.
@@ -167,6 +167,7 @@ fn Customer.clear_at(self, suspect: Suspect) -> Moment? {
 // Starts a request, if one may start now.
 pub fn Customer.next_batch(edit self, now: Moment) -> Batch? {
   claim only_sends(old @ledger, @ledger)
+  claim if (old self).has_evidence() { @keeps_fairly(old self) }
   claim if result is not none { now >= @paused_until }
   claim if result is some(batch) {
     every message in batch.messages { may_go(old @ledger, message) }
@@ -208,9 +209,11 @@ pub fn Customer.next_batch(edit self, now: Moment) -> Batch? {
   }
 
   keeps = suspect is some(retried) and retried.must_keep(@policy)
+  proof if suspect is some(retried) { earns_keeping(retried, @history, @policy) }
   var messages = List<Message>()
   for at, object in objects {
     invariant only_sends(old @ledger, @ledger)
+    invariant if (old self).has_evidence() { @keeps_fairly(old self) }
     invariant messages.size == at and every i in 0..at { messages[i].object == objects[i] }
     invariant every i in 0..at { @ledger.stage(objects[i]) == :in_flight }
     invariant every other: Text {
@@ -339,7 +342,13 @@ fn Customer.blame(edit self, take flight: Flight, now: Moment) -> Settled {
   prove suspect.is_backed_by(@history)
   will_be_superseded = @policy.folds_updates and @ledger.is_obsolete(message.object)
   if suspect.strikes >= @policy.strikes_to_park and not will_be_superseded {
-    proof strikes_remain(@history, @history, message, suspect.strikes, @policy.strikes_to_park)
+    proof strikes_remain(
+      @history,
+      @history,
+      subject_of(message),
+      suspect.strikes,
+      @policy.strikes_to_park,
+    )
     @ledger.park(message.object)
     return Settled { parked: message }
   }
@@ -465,7 +474,21 @@ spec fn are_distinct(messages: [Message]) -> Bool {
 // The reports so far give the message as many strikes as the policy asks for.
 pub spec fn Customer.may_park(self, message: Message) -> Bool {
   any next: Int {
-    has_strikes(@history, message, @policy.strikes_to_park, next)
+    has_strikes(@history, subject_of(message), @policy.strikes_to_park, next)
+  }
+}
+
+// They give that many to the object, if its events are taken as one.
+pub spec fn Customer.may_keep(self, object: Str) -> Bool {
+  any next: Int {
+    has_strikes(@history, Subject { object }, @policy.strikes_to_park, next)
+  }
+}
+
+// Each update that has become kept was one that could be.
+pub spec fn Customer.keeps_fairly(self, before: Customer) -> Bool {
+  every object: Text {
+    if @ledger.is_kept(object) { before.ledger.is_kept(object) or before.may_keep(object) }
   }
 }
 

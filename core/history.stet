@@ -1,13 +1,23 @@
-// Says what it takes to be parked, in terms of the reports that the service has made. Only claims
-// use this module, and no history is kept at run time.
+// Says what it takes to be parked or kept, in terms of the reports that the service has made. Only
+// claims use this module, and no history is kept at run time.
 
 import ./customer { Message, Outcome }
 
 // One request and its report. Requests numbered above `requests_made` began after the report.
 pub data Report { number: Int, messages: List<Message>, outcome: Outcome, requests_made: Int }
 
-pub spec fn Report.is_lone_failure(self, message: Message) -> Bool {
-  @outcome is :failed and @messages == [message]
+// What strikes are counted against: one event, or with no id, an object's events taken as one.
+pub data Subject { object: Text, id: Int? = none }
+
+pub spec fn subject_of(message: Message) -> Subject {
+  Subject { object: message.object, id: message.id }
+}
+
+pub spec fn Report.is_lone_failure(self, subject: Subject) -> Bool {
+  @outcome is :failed
+    and @messages.size == 1
+    and @messages[0].object == subject.object
+    and if subject.id is some(id) { @messages[0].id == id }
 }
 
 // Request `number` was reported as accepted before request `next` began.
@@ -17,18 +27,18 @@ pub spec fn was_accepted(history: [Report], number: Int, next: Int) -> Bool {
   }
 }
 
-// Before request `next` began, the message had failed alone `strikes + 1` times. Between each two
+// Before request `next` began, the subject had failed alone `strikes + 1` times. Between each two
 // of those failures, another request began and was accepted.
-pub spec fn has_strikes(history: [Report], message: Message, strikes: Int, next: Int) -> Bool {
+pub spec fn has_strikes(history: [Report], subject: Subject, strikes: Int, next: Int) -> Bool {
   decreases strikes
 
   any failure in history {
-    failure.is_lone_failure(message)
+    failure.is_lone_failure(subject)
       and failure.requests_made < next
       and (strikes <= 0 or any success in history {
         success.outcome is :accepted
           and success.requests_made < failure.number
-          and has_strikes(history, message, strikes - 1, success.number)
+          and has_strikes(history, subject, strikes - 1, success.number)
       })
   }
 }
@@ -37,7 +47,7 @@ pub spec fn has_strikes(history: [Report], message: Message, strikes: Int, next:
 pub proof fn strikes_remain(
   history: [Report],
   longer: [Report],
-  message: Message,
+  subject: Subject,
   strikes: Int,
   fewer: Int,
 ) {
@@ -45,15 +55,15 @@ pub proof fn strikes_remain(
   decreases strikes
 
   claim every next: Int {
-    if has_strikes(history, message, strikes, next) {
+    if has_strikes(history, subject, strikes, next) {
       every later: Int {
-        if later >= next { has_strikes(longer, message, fewer, later) }
+        if later >= next { has_strikes(longer, subject, fewer, later) }
       }
     }
   }
 
   if fewer > 0 {
-    strikes_remain(history, longer, message, strikes - 1, fewer - 1)
+    strikes_remain(history, longer, subject, strikes - 1, fewer - 1)
   }
 }
 
@@ -74,12 +84,12 @@ spec fn Server.explains(self, history: [Report]) -> Bool {
   }
 }
 
-// A good message is one that fails alone only while the server is down. However long each outage
-// lasts, it takes more of them than `strikes` to give a good message that many.
+// A good message or object is one that fails alone only while the server is down. However long each
+// outage lasts, it takes more of them than `strikes` to give it that many.
 pub proof fn needs_more_outages_than_strikes(
   server: Server,
   history: [Report],
-  good: Message,
+  good: Subject,
   strikes: Int,
   next: Int,
 ) {

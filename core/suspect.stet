@@ -9,8 +9,7 @@
 
 must only panic explicitly
 
-import ./customer { Message }
-import ./history { Report, has_strikes, strikes_remain }
+import ./history { Report, Subject, has_strikes, strikes_remain }
 import ./policy { Policy, ValidPolicy }
 
 pub type Suspect {
@@ -98,9 +97,14 @@ pub fn is_due_sooner(a: Suspect, b: Suspect) -> Bool {
 
 // The reports bear out its strikes.
 pub spec fn Suspect.is_backed_by(self, history: [Report]) -> Bool {
-  if @mark is some(mark) {
-    has_strikes(history, Message { object: @object, id: mark.id }, @strikes, mark.requests_made + 1)
-  }
+  (if @mark is some(mark) {
+    has_strikes(history, Subject { object: @object, id: mark.id }, @strikes, mark.requests_made + 1)
+  })
+    and if @failures == 0 {
+      @object_strikes == 0
+    } else {
+      has_strikes(history, Subject { object: @object }, @object_strikes, @object_mark + 1)
+    }
 }
 
 pub proof fn stays_backed(suspect: Suspect, history: [Report], report: Report) {
@@ -109,7 +113,28 @@ pub proof fn stays_backed(suspect: Suspect, history: [Report], report: Report) {
   claim suspect.is_backed_by(history + [report])
 
   if suspect.mark is some(mark) {
-    message = Message { object: suspect.object, id: mark.id }
-    strikes_remain(history, history + [report], message, suspect.strikes, suspect.strikes)
+    event = Subject { object: suspect.object, id: mark.id }
+    strikes_remain(history, history + [report], event, suspect.strikes, suspect.strikes)
+  }
+
+  object = Subject { object: suspect.object }
+  strikes_remain(
+    history,
+    history + [report],
+    object,
+    suspect.object_strikes,
+    suspect.object_strikes,
+  )
+}
+
+pub proof fn earns_keeping(suspect: Suspect, history: [Report], policy: ValidPolicy) {
+  spec object = Subject { object: suspect.object }
+
+  claim if suspect.is_backed_by(history) and suspect.must_keep(policy) {
+    has_strikes(history, object, policy.strikes_to_park, suspect.object_mark + 1)
+  }
+
+  if suspect.must_keep(policy) {
+    strikes_remain(history, history, object, suspect.object_strikes, policy.strikes_to_park)
   }
 }
