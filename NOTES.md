@@ -1,23 +1,29 @@
 # Notes
 
 ## Open questions about the spec
-- **May a flaky server get a good message parked?** The spec has probes tell a broken server from a rejected message, but a server that fails at random can look just like a bad message. For now it may: see rule 5, and README.md for how often. The message waits for a person like any other. Retrying parked events on a slow timer would mend that, but a bad message would then be sent for ever.
-- **How long may many bad messages delay good ones?** A run of them looks like an outage, so probes back off. With the default policy, good messages wait up to half an hour if half of the traffic is bad, and over seven hours if there are 30 bad ones at each end of the queue. A lower `MaxDelay` shortens that. The alternative is to probe with several untried messages for each delay, which a broken server would get too.
-- **What ends a parking?** The spec doesn't say. A parked event waits for a person, who retries or skips it. A newer update doesn't replace it until it's retried. A skipped event stops blocking its object but is still counted as parked, since it was neither delivered nor superseded.
-- **What if there's no other message to probe with?** Then a bad message can't be told from a broken server, so it's retried for ever, with backoff, and isn't parked until other traffic shows that the server works.
-- **Who allows batching and folding?** Each customer's policy does, and both are off by default. Only an update that carries the object's whole state is folded, and only into the update right after it. A deletion doesn't fold the updates before it.
-- **What survives a restart?** Nothing in the library. The service already stores the payloads, so it adds its unresolved events again. Counts start from zero, and a parked event is tried afresh.
-- **Should the outbox remember delivered objects, or give memory back?** It does neither. An event that's added again after its object's events are resolved is sent again, even after a newer one. Refusing it would take memory for every object ever seen. And a customer keeps the room that its largest backlog took, which shrinking would trade for copying.
+- **Does a server count as working while nothing but bad messages arrive, without end, and each one crashes it or uses up a slow rate limit?** A good message that has failed may then wait for as long as that lasts. Its retry can meet the crash that the last probe caused every time, which looks just like an outage. And a message that's turned away goes to the back of a line that keeps growing. With the default policy and a bad message each minute, one was still waiting after three days of 5-minute crashes, or of one request in 500 s. Crashes of up to a minute, or rate limits of up to 5 minutes, held it for a few hours at most. Mending that would change the delays, or let a message that's always turned away hold up the rest, so for now it waits until a request is accepted.
 
 ## Rules that must always hold
 1. An event is never sent while an earlier event about the same object is unresolved.
-2. A bad message, parked or not, blocks only its own object: everything else is still delivered, even if the message crashes the server or uses up its rate limit.
+2. A bad message, parked or not, blocks only its own object: a working server gets every good message in the end, even if the bad one crashes the server or uses up its rate limit.
 3. A creation or a deletion is never folded away, and an update only gives way to a newer update.
 4. Every event is counted once, as pending, delivered, superseded or parked.
 5. A server's outage doesn't get a good message parked, and nor do as many as `StrikesToPark` of them. A message is parked only after failing alone `StrikesToPark` + 1 times, with a request that began and was accepted between each two. The failures of updates that it replaced don't count.
 6. A broken server isn't flooded, and nothing waits without a wake-up time or a request to report.
 
 ## Other rules
+The owner has settled these:
+- A flaky server may get a good message parked, within README.md's limit.
+- A parked event waits for a person, with no timer, until it's retried or skipped. A newer update doesn't replace it until it's retried. A skipped event stops blocking its object but is still counted as parked.
+- A run of messages that are reported as `Failed` may slow the probes as an outage does. README.md says how long good ones can then wait.
+- A bad message with no other traffic is retried for ever, with backoff. It isn't parked until other traffic shows that the server works.
+- A second bad message's first attempt may spoil a last chance.
+- Each customer's policy allows batching and folding, and both are off by default. Only an update that carries the object's whole state is folded, and only into the update right after it. A deletion doesn't fold the updates before it.
+- Nothing in the library survives a restart, so the service adds its unresolved events again. Counts start from zero, and a parked event is tried afresh.
+- The outbox doesn't remember delivered objects. An event that's added again after its object's events are resolved is sent again, even after a newer one.
+- A customer keeps the memory that its largest backlog took.
+
+And in detail:
 - A server that asks to be left alone (`Unavailable`) pauses its customer for that long, but for at least `FirstDelay` and at most `MaxDelay`. Nothing is sent to it meanwhile, even if another request succeeds or asks for a shorter pause.
 - A request is accepted or fails as a whole, and has no time limit in the library. Its objects are blocked until it's reported.
 - There's no order between objects. After a request has `Failed`, probes come from the newest and the oldest end of the queue in turn. The halves of failed batches are at the oldest end.

@@ -69,6 +69,17 @@ With folding on, a newer update replaces one that's failing, and may mend the ob
 
 `Unavailable` blames no message, so it's followed by a pause and then a whole batch. Batches halve only once the server has done nothing but turn them away for `MaxDelay`, and are whole again after a success. So **a server that turns batches away for their size is served slowly until its `MaxBatch` is lowered:** each batch that's too large holds it up for at least `MaxDelay`. Don't report `Unavailable` for something that one message always causes: that message would never be parked, and could hold up others.
 
+**A run of bad messages slows the probes as an outage does,** so good ones behind it wait. Probes back off to one for each `MaxDelay`, and come from each end of the queue in turn. So a good message can wait two `MaxDelay`s for each bad one ahead of it, and longer behind a rate limit. With the default policy:
+
+| Bad messages | A good one waits |
+|-|-|
+| Half of the traffic, at random | Up to an hour, in five simulations of one event a second for three hours |
+| 10 at each end of the queue | 47 minutes |
+| 30 at each end | 7.5 hours |
+| 100 at each end | 31 hours |
+
+Any success ends the wait, and a lower `MaxDelay` shortens it.
+
 **A server that keeps failing and recovering can get good messages parked,** because that looks just like a bad message. If it fails a share *p* of its requests at random, expect up to *p*^(`StrikesToPark` + 1) of its good messages to be parked. With the default policy and one event a second for three hours:
 
 | Requests that fail | Limit, on average | Parked in five simulations, of 10,800 |
@@ -95,7 +106,8 @@ They aren't limits. A million customers with one event each take 1.3 GB, and 2.5
 **Proved,** for the Stet library, in every call that returns:
 - **Order.** Each event that `Poll` sends is its object's oldest unresolved event.
 - **Delivery.** An accepted report delivers just the messages that `Poll` gave for that request. Any other report delivers none. Neither touches another object, and a request can be reported just once.
-- **Folding.** An update is superseded only if folding is on, the event right after it is an update too, and it's neither in flight nor parked. That happens just when the newer one is added, or when the older one comes back from a request that wasn't accepted or is retried. Otherwise an event is held until it's delivered, or skipped while it's parked. So a creation, a deletion or a notice is never folded away.
+- **Folding.** An update is superseded only if folding is on, the event right after it is an update too, and it isn't in flight, parked or kept. That happens just when the newer one is added, or when the older one comes back from a request that wasn't accepted or is retried. Otherwise an event is held until it's delivered, or skipped while it's parked. So a creation, a deletion or a notice is never folded away.
+- **Keeping.** An update becomes kept only as it's sent, and only if its object's events, taken as one message, meet the rule for parking below. It stays kept until it's delivered or parked. The proof counts all of the object's failures, even those before a delivery, a `Retry` or a `Skip`.
 - **What you're told.** The events that a call names as superseded or parked are just the ones that it superseded or parked, and `Parked` lists just the events that are parked and not yet skipped.
 - **Counts.** Each call moves just the counts of what it did. Added = pending + delivered + superseded + parked, and the pending and parked counts agree with the events that are held.
 - **Parking.** A message is parked only if it has been reported `Failed`, in a request of its own, at least `StrikesToPark` + 1 times, and between each two of those a request to the same customer began and was accepted. So a message that fails only while its server is down isn't parked by `StrikesToPark` outages or fewer, of any length. That assumes that a server accepts nothing while it's down. The proof counts all of a message's failures, even those before a `Retry`.
@@ -109,10 +121,12 @@ The rules are written out in [outbox.stet](outbox.stet), [core/changes.stet](cor
 
 **Only tested:**
 - That a bad message does get parked, that the rest are delivered in the end, and that `Retry` clears a message's strikes.
+- That an update does get kept once its object has the strikes, and that a delivery, `Retry` or `Skip` clears that count.
 - That one bad message which crashes the server for less than `MaxDelay`, or uses up its rate limit, gets no other message parked or held for good. The first attempt of a second one may still spoil a good message's last retry.
 - That a server with a rate limit gets whole batches, and that they halve after `MaxDelay`.
 - The order of probes and retries, and the backoff of a failing server or message, so that a broken server isn't flooded and a replacing update keeps its delay.
-- The limit for a flaky server, the table of memory, and which policies are valid. The other figures above were measured by hand.
+- That probes and retries share a rate limit, if it allows a request in each `MaxDelay`.
+- The waits behind bad messages at each end of the queue, the limit for a flaky server, the table of memory, and which policies are valid. The other figures above were measured by hand.
 - All of the Go code.
 
 Simulated services run against a plain log of events, and against servers that crash or limit the rate (tests/). The Go tests use real HTTP, several goroutines and a million events.

@@ -3,6 +3,7 @@
 import random
 import /core/policy { Policy }
 import ./server { Server, Traffic, Undelivered, run }
+import ./timeline { creations, play, ticks }
 
 fn pick<T: Copy>(edit rng: random.Rng, choices: [T]) -> T { choices[rng.below(choices.size)] }
 
@@ -102,4 +103,16 @@ test "a message that crashes the server for half a second doesn't get others par
   traffic = Traffic { backlog: 20, interval: 1s, lasts: 1h }
   expect run(Policy {}, Server { downtime: 500ms }, traffic, id => id == 0)
     == Undelivered { pending: [], parked: [0] }
+}
+
+// These are the figures in README.md.
+test "a good message waits under two of the longest delays for each bad one ahead of it" {
+  (ahead, minutes) = each((10, 47), (30, 447), (100, 1847))
+  policy = Policy { max_batch: each(1, 100) }
+  timeline = play(policy, creations(ticks(2 * ahead + 1, 0s)), 48h, (_, messages) => {
+    if messages.all(message => message.id == ahead) { :accepted } else { :failed }
+  })
+
+  expect timeline.wait(ahead) < 2 * ahead * policy.max_delay
+  if policy.max_batch == 1 { expect timeline.wait(ahead).seconds() / 60 == minutes }
 }
