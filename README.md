@@ -84,8 +84,8 @@ Any success ends the wait, and a lower `MaxDelay` shortens it.
 
 | Requests that fail | Limit, on average | Parked in five simulations, of 10,800 |
 |-|-|-|
-| Half | 1 in 64 | 80 to 107 |
-| A third | 1 in 729 | 2 to 6 |
+| Half | 1 in 64 | 90 to 104 |
+| A third | 1 in 729 | 3 to 4 |
 | A tenth | 1 in 1,000,000 | 0 |
 
 Nothing is lost, but each blocks its object until you call `Retry`. For such a customer, raise `StrikesToPark`, and report `Unavailable` wherever it applies, since that's never a strike.
@@ -100,7 +100,7 @@ It depends on the objects and customers, far more than on the events. These figu
 | 1,000,000 | 10,000 | 320 MB | 410 MB |
 | 1,000,000 | 100,000 | 510 MB | 780 MB |
 
-They aren't limits. A million customers with one event each take 1.3 GB, and 2.5 GB at the peak. Longer names take more, and Go's copies of the plans come on top. A customer keeps most of its memory after its backlog drains, until the outbox is closed.
+They aren't limits. A million customers with one event each take 1.4 GB, and 3.2 GB at the peak. Longer names take more, and Go's copies of the plans come on top. A customer keeps most of its memory after its backlog drains, until the outbox is closed.
 
 ## What's proved and what's tested
 **Proved,** for the Stet library, in every call that returns:

@@ -127,6 +127,7 @@ pub proof fn stays_backed(suspect: Suspect, history: [Report], report: Report) {
   )
 }
 
+// The reports bear out the strikes that it takes to keep an update.
 pub proof fn earns_keeping(suspect: Suspect, history: [Report], policy: ValidPolicy) {
   spec object = Subject { object: suspect.object }
 
