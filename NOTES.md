@@ -1,21 +1,24 @@
 # Notes
 
 ## Open questions about the spec
-- **Does a server count as working while nothing but bad messages arrive, without end, and each one crashes it or uses up a slow rate limit?** A good message that has failed may then wait for as long as that lasts. Its retry can meet the crash that the last probe caused every time, which looks just like an outage. And a message that's turned away goes to the back of a line that keeps growing. With the default policy and a bad message each minute, one was still waiting after three days of 5-minute crashes, or of one request in 500 s. Crashes of up to a minute, or rate limits of up to 5 minutes, held it for a few hours at most. Mending that would change the delays, or let a message that's always turned away hold up the rest, so for now it waits until a request is accepted.
+None.
 
 ## Rules that must always hold
 1. An event is never sent while an earlier event about the same object is unresolved.
-2. A bad message, parked or not, blocks only its own object: a working server gets every good message in the end, even if the bad one crashes the server or uses up its rate limit.
+2. A bad message, whether it fails, is rejected or is parked, blocks only its own object: a working server gets every good message in the end, even if the bad one crashes the server or uses up its rate limit.
 3. A creation or a deletion is never folded away, and an update only gives way to a newer update.
 4. Every event is counted once, as pending, delivered, superseded or parked.
-5. A server's outage doesn't get a good message parked, and nor do as many as `StrikesToPark` of them. A message is parked only after failing alone `StrikesToPark` + 1 times, with a request that began and was accepted between each two. The failures of updates that it replaced don't count.
-6. A broken server isn't flooded, and nothing waits without a wake-up time or a request to report.
+5. A server's outage doesn't get a good message parked, and nor do as many as `StrikesToPark` of them, if they're reported as `Failed` or `Unavailable`. One spell of rejecting everything, however long, can't by itself park one.
+6. No message is parked on one answer. It has to fail alone `StrikesToPark` + 1 times, with a request that began and succeeded between each two, or be rejected again after the server has been shown to work. The failures and rejections of updates that it replaced don't count.
+7. A broken server isn't flooded, and nor is one that rejects everything, after `MaxRejections`. Nothing waits without a wake-up time or a request to report.
+8. A report delivers just the messages that it says were accepted, and those are never sent again.
 
 ## Other rules
 The owner has settled these:
 - A flaky server may get a good message parked, within README.md's limit.
 - A parked event waits for a person, with no timer, until it's retried or skipped. A newer update doesn't replace it until it's retried. A skipped event stops blocking its object but is still counted as parked.
 - A run of messages that are reported as `Failed` may slow the probes as an outage does. README.md says how long good ones can then wait.
+- While only bad messages arrive, and each crashes the server or uses up its rate limit, it doesn't count as working. README.md gives that limit.
 - A bad message with no other traffic is retried for ever, with backoff. It isn't parked until other traffic shows that the server works.
 - A second bad message's first attempt may spoil a last chance.
 - Each customer's policy allows batching and folding, and both are off by default. Only an update that carries the object's whole state is folded, and only into the update right after it. A deletion doesn't fold the updates before it.
@@ -25,11 +28,11 @@ The owner has settled these:
 
 And in detail:
 - A server that asks to be left alone (`Unavailable`) pauses its customer for that long, but for at least `FirstDelay` and at most `MaxDelay`. Nothing is sent to it meanwhile, even if another request succeeds or asks for a shorter pause.
-- A request is accepted or fails as a whole, and has no time limit in the library. Its objects are blocked until it's reported.
+- A request has no time limit in the library. Its objects are blocked until it's reported.
 - There's no order between objects. After a request has `Failed`, probes come from the newest and the oldest end of the queue in turn. The halves of failed batches are at the oldest end.
-- If a server has only turned the queue's requests away since its last success, batches stay whole until `MaxDelay` after the first of those reports. Each probe from then on is half the size of the one before, but the first probe is whole however late it comes. What's turned away goes to the back of the queue, except that a failed batch's half stays a half. Those don't wait for `MaxDelay`, and halve from the second probe. A single message that's turned away while there are halves is retried alone, like one that has failed alone.
+- If a server has only turned the queue's requests away since its probing last ended, batches stay whole until `MaxDelay` after the first of those reports. Each probe from then on is half the size of the one before, but the first probe is whole however late it comes. What's turned away goes to the back of the queue, except that a failed batch's half stays a half. Those don't wait for `MaxDelay`, and halve from the second probe. A single message that's turned away while there are halves is retried alone, like one that has failed alone.
 - While a server fails, it gets at most two requests for each delay: one probe, and one retry of a message that has failed alone. Any success ends those delays, but not a message's own.
-- After a retry fails, no other starts until the server has accepted something, or failed a request from the queue, or the queue is empty. `Unavailable` doesn't count, so a bad message can't keep a rate limit to itself.
+- After a retry fails, no other starts until the server has accepted something, or failed or rejected a request from the queue, or the queue is empty. `Unavailable` doesn't count, so a bad message can't keep a rate limit to itself.
 - Once `Failed` probes have backed off to `MaxDelay`, a retry that's turned away puts off the next probe until the next retry may start, so that the probes can't keep a rate limit to themselves.
 - A *last chance*, the retry that would park its message by failing, is never in flight with another retry or with a failed batch's half, and the queue waits for it if it has halves. After one of those has failed, it waits until a later request is accepted, or for `MaxDelay`. The retries that are due after it wait too, except when it's the other line's turn.
 - An update that's in flight isn't folded. If it then fails and isn't kept, the update behind it supersedes it, even where it would have been parked. The newer one keeps the delay but starts with no strikes of its own.
@@ -42,3 +45,11 @@ And in detail:
 - Events aren't checked against an object's life, so an update needs no creation, and an object may be created again after its deletion.
 - Times are kept in whole microseconds, so `FirstDelay` has to be at least one.
 - Customers' and objects' names are any UTF-8 text, compared byte for byte. A customer's counts and policy are kept until the outbox is closed.
+
+On rejections:
+- A batch that's `Rejected` is sent again in halves, like a failed one, and none of its messages is blamed. A single message is *rejected*, which counts as failing alone: for its delay, its line, its strikes and its object's strikes. A rejection is never a success.
+- With a result for each message, the accepted ones are delivered, and each of the others is treated as if it had been sent alone. The request is a success if any was accepted, else `Failed` if any failed, else `Rejected`, and only that sets the pace. The wrong number of results, or any other result, is refused, and the request stays in flight.
+- The server is *shown to work* by an accepted message, either in the report that first rejected a message, or in a request that began after that report and was reported before the new attempt began. A newer update still supersedes one that isn't kept, and `Retry` clears a message's rejections.
+- A retry that only a rejection would park isn't a last chance. One that `Failed` would park too is still kept apart.
+- A rejected request from the queue ends the queue's probing and delay, but not the retries' delay or a pause. Once `MaxRejections` of them have been rejected since the last success, further ones slow the queue as `Failed` does. Batches and halves count as one each, and retries don't count. A rejected half doesn't make a last chance wait.
+- A rejected retry slows the retries in each way that a failed one does, even if a newer update saves it from being parked. One that parks its message neither slows them nor ends their delay, so a run of those goes ahead of the queue.
