@@ -194,7 +194,7 @@ pub fn Customer.next_batch(edit self, now: Moment) -> Batch? {
   is_narrowing = suspect is none and @queue.has_halves()
   objects: List<Text> = if suspect is some(retried) {
     [retried.object]
-  } else if @queue_pace.may_be_rejection {
+  } else if @queue_pace.may_be_bad_message {
     @queue.take_probe(@queue_pace.failures)
   } else {
     @queue.take_batch(@queue_pace.batch_limit(is_narrowing, now, @policy))
@@ -256,25 +256,39 @@ pub fn Customer.report(edit self, number: Int, outcome: Outcome, now: Moment) ->
 
   prove @has_evidence() and flight.is_backed_by(@history, number)
 
-  was_resend = @resends.end(number)
-  if was_resend and outcome is :failed { @resends.record_failure(@requests_made, now, @policy) }
-  prove if (old self).is_sound() {
-    every other in @resends.in_flight { @flights.has(other) }
-  }
-
-  if outcome is not :unavailable(_) {
-    @is_queues_turn = outcome is :failed and flight.suspect is not none
-  }
-
-  if outcome is not :accepted {
-    edit pace = if flight.suspect is none { @queue_pace } else { @suspect_pace }
-    pace.back_off(number, outcome is :failed, now, @policy)
-  }
-
-  match outcome {
+  is_retry = flight.suspect is not none
+  settled = match outcome {
     :accepted => @accept(number, flight.messages)
     :failed => if flight.messages.size > 1 { @split(flight.messages) } else { @blame(flight, now) }
     :unavailable(asked) => @pause(flight, asked, now)
+  }
+
+  @adjust_pace(number, is_retry, outcome, now)
+  settled
+}
+
+// Decides how soon other requests may follow one that has ended.
+fn Customer.adjust_pace(edit self, number: Int, is_retry: Bool, outcome: Outcome, now: Moment) {
+  was_resend = @resends.end(number)
+  match outcome {
+    :accepted => {
+      @is_queues_turn = false
+      @queue_pace = Pace()
+      @suspect_pace = Pace()
+    }
+    :failed => {
+      if was_resend { @resends.record_failure(@requests_made, now, @policy) }
+      @is_queues_turn = is_retry
+      edit pace = if is_retry { @suspect_pace } else { @queue_pace }
+      pace.back_off(number, true, now, @policy)
+    }
+    :unavailable(_) => {
+      edit pace = if is_retry { @suspect_pace } else { @queue_pace }
+      pace.back_off(number, false, now, @policy)
+
+      // The last probe may have used up a rate limit, and at the same pace it would every time.
+      if is_retry { @queue_pace.wait_for(@suspect_pace, now, @policy) }
+    }
   }
 }
 
@@ -286,8 +300,6 @@ fn Customer.accept(edit self, number: Int, messages: [Message]) -> Settled {
   claim @has_landed(old self, messages)
 
   @newest_accepted = max(@newest_accepted, number)
-  @queue_pace = Pace()
-  @suspect_pace = Pace()
   for at, message in messages {
     invariant delivers(old @ledger, @ledger, messages[..at])
     invariant every object: Text {
@@ -369,9 +381,6 @@ fn Customer.pause(edit self, take flight: Flight, asked: Duration, now: Moment) 
   claim @has_evidence()
 
   @paused_until = max(@paused_until, now + asked.clamp(@policy.first_delay, @policy.max_delay))
-
-  // The last probe may have used up a rate limit, and at the same pace it would do so every time.
-  if flight.suspect is not none { @queue_pace.wait_for(@suspect_pace, now, @policy) }
 
   // Mixed with new messages, a bad one might never be narrowed down, so a half stays apart. One
   // with a single message joins the suspects, where it can't hold up the queue.

@@ -9,9 +9,9 @@ import ./policy { Policy, ValidPolicy }
 pub const at_once = Moment.checked_from_micros(-(1 << 59)) else panic("that's a Moment")
 
 pub type Pace {
-  pub readonly failures: Size = 0,              // In a row.
-  pub readonly may_be_rejection: Bool = false,  // One of those may have been a message's fault.
-  failing_since: Moment = at_once,              // When the first of those was reported.
+  pub readonly failures: Size = 0,                // In a row.
+  pub readonly may_be_bad_message: Bool = false,  // One of those may have been a message's fault.
+  failing_since: Moment = at_once,                // When the first of those was reported.
   resume_at: Moment = at_once,
   pub readonly probe: Int? = none,  // The number of the probe that's in flight.
   last_probe_size: Size? = none,
@@ -40,8 +40,14 @@ pub fn Pace.start(edit self, request: Int, size: Size) {
   @last_probe_size = size
 }
 
-pub fn Pace.back_off(edit self, request: Int, may_be_rejection: Bool, now: Moment, policy: Policy) {
-  if may_be_rejection { @may_be_rejection = true }
+pub fn Pace.back_off(
+  edit self,
+  request: Int,
+  may_be_bad_message: Bool,
+  now: Moment,
+  policy: Policy,
+) {
+  if may_be_bad_message { @may_be_bad_message = true }
 
   // Requests that were in flight together count as one failure.
   if @failures > 0 and @probe != request { return }
@@ -56,7 +62,7 @@ pub fn Pace.back_off(edit self, request: Int, may_be_rejection: Bool, now: Momen
 // delay. One that's already due isn't put off, so the other stream can't hold it up for ever.
 pub fn Pace.wait_for(edit self, other: Pace, now: Moment, policy: Policy) {
   is_slowest = policy.delay_after(@failures - 1) == policy.max_delay
-  if @may_be_rejection and is_slowest and now < @resume_at {
+  if @may_be_bad_message and is_slowest and now < @resume_at {
     @resume_at = max(@resume_at, other.resume_at)
   }
 }
