@@ -51,6 +51,7 @@ test "a caller's mistakes are refused" {
     Policy { max_batch: 0 },
     Policy { max_requests: -1 },
     Policy { strikes_to_park: 0 },
+    Policy { max_rejections: -1 },
     Policy { first_delay: 0s },
     Policy { first_delay: 2s, max_delay: 1s },
   )

@@ -8,6 +8,9 @@
 // rate limit. Delays double in step, so it would spoil the same ones every time. That's why the
 // queue gets a turn after each retry that fails, and why a last chance is kept apart
 // (resends.stet).
+//
+// A rejection is a failure of its message. But the server has answered, so the queue isn't slowed
+// until there have been so many that it may be rejecting everything.
 
 must only panic explicitly
 
@@ -31,6 +34,7 @@ pub data Batch { number: Int, messages: List<Message> }
 pub type Outcome =
   | accepted  // The server took every message.
   | failed    // An error or a timeout, which may be the server's fault or a message's.
+  | rejected  // The server read the request, refused it and took nothing.
 
   // The server can't have looked at the messages, as when it refuses a connection or limits the
   // rate. This holds how long it asked to be left alone, or zero.
@@ -57,6 +61,7 @@ pub type Customer {
   pub readonly ledger: Ledger = Ledger(),
   queue: Queue = Queue(),
   queue_pace: Pace = Pace(),
+  rejections: Size = 0,  // Of the queue's requests, since the last success.
   suspects: Suspects = Suspects(),
   suspect_pace: Pace = Pace(),
   resends: Resends = Resends(),
@@ -259,7 +264,11 @@ pub fn Customer.report(edit self, number: Int, outcome: Outcome, now: Moment) ->
   is_retry = flight.suspect is not none
   settled = match outcome {
     :accepted => @accept(number, flight.messages)
-    :failed => if flight.messages.size > 1 { @split(flight.messages) } else { @blame(flight, now) }
+    :failed | :rejected => if flight.messages.size > 1 {
+      @split(flight.messages)
+    } else {
+      @blame(flight, now)
+    }
     :unavailable(asked) => @pause(flight, asked, now)
   }
 
@@ -275,8 +284,19 @@ fn Customer.adjust_pace(edit self, number: Int, is_retry: Bool, outcome: Outcome
       @is_queues_turn = false
       @queue_pace = Pace()
       @suspect_pace = Pace()
+      @rejections = 0
     }
-    :failed => {
+    :rejected if not is_retry => {
+      @is_queues_turn = false
+      if @rejections < @policy.max_rejections {
+        @queue_pace = Pace()
+      } else {
+        @queue_pace.back_off(number, true, now, @policy)
+      }
+
+      @rejections += 1
+    }
+    :failed | :rejected => {
       if was_resend { @resends.record_failure(@requests_made, now, @policy) }
       @is_queues_turn = is_retry
       edit pace = if is_retry { @suspect_pace } else { @queue_pace }
@@ -331,7 +351,7 @@ fn Customer.split(edit self, messages: [Message]) -> Settled {
   Settled { superseded: @release(messages) }
 }
 
-// Handles the failure of a request that had one message.
+// Handles the failure or rejection of a request that had one message.
 fn Customer.blame(edit self, take flight: Flight, now: Moment) -> Settled {
   proved require are_in_flight(@ledger, flight.messages)
   proved require @has_evidence() and @has_just_failed(flight)

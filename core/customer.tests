@@ -475,3 +475,63 @@ test "a run of bad messages doesn't hold up the good ones behind it" {
     customer.answer(:accepted)
   }
 }
+
+test "a rejected batch is followed at once by its halves, with no probe" {
+  var customer = customer_with(Policy { max_batch: 4 }, "a b c d e f g")
+  expect customer.next() == "a1 b2 c3 d4"
+  customer.answer(:rejected)
+  for sent in ["a1 b2", "c3 d4", "e5 f6 g7"] { expect customer.next() == sent }
+}
+
+test "a rejected probe ends the queue's probing, but not the retries' delay" {
+  var customer = customer_with(Policy {}, "a b c")
+  for _ in 0..3 { _ = customer.next() }
+  for number in 1..=3 { _ = customer.report(number, :failed, at(0s)) }
+  for sent in ["a1", "b2"] {
+    expect customer.next(1s) == sent
+    customer.answer(each(:failed, :rejected), 1s)
+  }
+
+  for object in ["x", "y", "z"] { _ = customer.add(object, Entry { id: 1, kind: :creation }) }
+  expect customer.next(1s) == "z1" and customer.next(1s) == ""
+  customer.answer(:rejected, 1s)
+  expect customer.next(1s) == "x1" and customer.next(1s) == "y1"
+  expect customer.next_start() == at(2s) and customer.next(2s) == "c3"
+}
+
+test "a rejection doesn't end a pause" {
+  var customer = customer_with(Policy { max_requests: 2 }, "a b c")
+  expect customer.next() == "a1" and customer.next() == "b2"
+  _ = customer.report(1, :unavailable(60s), at(0s))
+  _ = customer.report(2, :rejected, at(0s))
+  expect customer.next_start() == at(60s) and customer.next(60s - 1us) == ""
+  expect customer.next(60s) != ""
+}
+
+test "rejections slow the queue once they're over the limit, until a success clears the count" {
+  max_rejections = each(0..=3)
+  var customer = customer_with(Policy { max_rejections }, "a b c d e f g h i j k l")
+  for _ in 0..2 {
+    for count in 0..=max_rejections {
+      expect customer.next() != ""
+      customer.answer(:rejected)
+      expect customer.queue_pace.failures == if count < max_rejections { 0 } else { 1 }
+    }
+
+    expect customer.next() != "" and customer.next() == ""
+    customer.answer(:accepted)
+  }
+}
+
+test "rejected retries don't count toward the limit" {
+  var customer = customer_with(Policy { max_rejections: 2 }, "a")
+  for hour in 0..5 {
+    expect customer.next(hour * 1h) == "a1"
+    customer.answer(:rejected, hour * 1h)
+  }
+
+  for object in ["x", "y", "z"] { _ = customer.add(object, Entry { id: 1, kind: :creation }) }
+  expect customer.next(4h) == "x1"
+  customer.answer(:rejected, 4h)
+  expect customer.next(4h) == "y1" and customer.next(4h) == "z1"
+}

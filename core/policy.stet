@@ -9,6 +9,9 @@ pub data Policy {
   strikes_to_park: Int = 5,    // How often a message has to fail on a server that's shown to work.
   first_delay: Duration = 1s,  // Delays double from here,
   max_delay: Duration = 10m,   // and nothing waits for longer than this.
+
+  // After this many of the queue's requests are rejected with no success, more slow it down.
+  max_rejections: Int = 1000,
 }
 
 pub type ValidPolicy = Policy where it.is_valid()
@@ -18,6 +21,7 @@ pub fn Policy.is_valid(self) -> Bool {
     and @max_requests >= 1
     and @strikes_to_park >= 1
     and 0s < @first_delay <= @max_delay
+    and @max_rejections >= 0
 }
 
 pub fn Policy.delay_after(self, failures: Int) -> Duration {

@@ -154,7 +154,7 @@ pub fn Auditor.report(edit self, index: Int, outcome: Outcome) {
     @pauses.push((request.customer, @now + min(max(asked, policy.first_delay), policy.max_delay)))
   }
 
-  failed_alone = outcome is :failed and request.messages.size == 1
+  failed_alone = outcome is :failed | :rejected and request.messages.size == 1
   var superseded = List<Message>()
   for message in request.messages {
     edit event = @events[message.id]

@@ -13,10 +13,13 @@ fn random_policy(edit rng: random.Rng) -> Policy {
     folds_updates: rng.chance(0.5),
     strikes_to_park: 1 + rng.below(2),
     max_delay: 8s,
+    max_rejections: [0, 3, 1000][rng.below(3)],
   }
 }
 
-fn random_outcome(edit rng: random.Rng) -> Outcome {
+// Only some servers say what they reject.
+fn random_outcome(edit rng: random.Rng, says_what: Bool) -> Outcome {
+  if says_what and rng.chance(0.3) { return :rejected }
   match rng.below(6) {
     0 | 1 => :accepted
     2 | 3 | 4 => :failed
@@ -53,6 +56,7 @@ fn Auditor.advance(edit self, edit rng: random.Rng, answer: fn(Auditor, Int) -> 
 
 test "every rule holds whatever the service and the servers do" (seed: u32) {
   var rng = random.new(seed), auditor = Auditor(random_policy(edit rng))
+  says_what = each(false, true)
   for _ in 0..300 {
     match rng.below(10) {
       0 | 1 => auditor.add_random(edit rng)
@@ -62,7 +66,7 @@ test "every rule holds whatever the service and the servers do" (seed: u32) {
         if rng.chance(0.5) { auditor.retry(id) } else { auditor.skip(id) }
       }
       else => if not auditor.flights.is_empty() {
-        auditor.report(rng.below(auditor.flights.size), random_outcome(edit rng))
+        auditor.report(rng.below(auditor.flights.size), random_outcome(edit rng, says_what))
       }
     }
 
@@ -84,6 +88,7 @@ test "every rule holds whatever the service and the servers do" (seed: u32) {
 test "every rule holds while updates keep replacing others that have failed" (seed: u32) {
   var rng = random.new(seed)
   var auditor = Auditor(Policy { ..random_policy(edit rng), folds_updates: true })
+  says_what = each(false, true)
   for step in 0..200 {
     auditor.poll()
     if rng.chance(0.5) { auditor.add("ann", "object {rng.below(2)}", :update) }
@@ -98,7 +103,7 @@ test "every rule holds while updates keep replacing others that have failed" (se
     index = rng.below(auditor.flights.size)
     messages = auditor.flights[index].request.messages
     has_update = messages.any(message => auditor.events[message.id].kind == :update)
-    auditor.report(index, if has_update { random_outcome(edit rng) } else { :accepted })
+    auditor.report(index, if has_update { random_outcome(edit rng, says_what) } else { :accepted })
   }
 
   auditor.check_counts()
