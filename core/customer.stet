@@ -267,17 +267,24 @@ pub fn Customer.report(edit self, number: Int, outcome: Outcome, now: Moment) ->
     :failed | :rejected => if flight.messages.size > 1 {
       @split(flight.messages)
     } else {
-      @blame(flight, now)
+      @blame(flight, outcome is :rejected, now)
     }
     :unavailable(asked) => @pause(flight, asked, now)
   }
 
-  @adjust_pace(number, is_retry, outcome, now)
+  @adjust_pace(number, is_retry, outcome, settled.parked is not none, now)
   settled
 }
 
 // Decides how soon other requests may follow one that has ended.
-fn Customer.adjust_pace(edit self, number: Int, is_retry: Bool, outcome: Outcome, now: Moment) {
+fn Customer.adjust_pace(
+  edit self,
+  number: Int,
+  is_retry: Bool,
+  outcome: Outcome,
+  has_parked: Bool,
+  now: Moment,
+) {
   was_resend = @resends.end(number)
   match outcome {
     :accepted => {
@@ -296,6 +303,7 @@ fn Customer.adjust_pace(edit self, number: Int, is_retry: Bool, outcome: Outcome
 
       @rejections += 1
     }
+    :rejected if has_parked => @suspect_pace.pass_over(number)
     :failed | :rejected => {
       if was_resend { @resends.record_failure(@requests_made, now, @policy) }
       @is_queues_turn = is_retry
@@ -352,7 +360,7 @@ fn Customer.split(edit self, messages: [Message]) -> Settled {
 }
 
 // Handles the failure or rejection of a request that had one message.
-fn Customer.blame(edit self, take flight: Flight, now: Moment) -> Settled {
+fn Customer.blame(edit self, take flight: Flight, is_rejection: Bool, now: Moment) -> Settled {
   proved require are_in_flight(@ledger, flight.messages)
   proved require @has_evidence() and @has_just_failed(flight)
   spec sent = (old flight).messages
@@ -368,12 +376,14 @@ fn Customer.blame(edit self, take flight: Flight, now: Moment) -> Settled {
     id: message.id,
     newest_accepted: flight.newest_accepted,
     requests_made: @requests_made,
+    is_rejection,
   }
 
+  is_confirmed = suspect.is_confirmed_by(attempt)
   suspect.record(attempt, now, @policy)
   prove suspect.is_backed_by(@history)
   will_be_superseded = @policy.folds_updates and @ledger.is_obsolete(message.object)
-  if suspect.strikes >= @policy.strikes_to_park and not will_be_superseded {
+  if (is_confirmed or suspect.strikes >= @policy.strikes_to_park) and not will_be_superseded {
     proof strikes_remain(
       @history,
       @history,

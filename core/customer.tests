@@ -535,3 +535,79 @@ test "rejected retries don't count toward the limit" {
   customer.answer(:rejected, 4h)
   expect customer.next(4h) == "y1" and customer.next(4h) == "z1"
 }
+
+// Has the server reject the next request, which has that one message. Returns true if it's parked.
+fn Customer.reject(edit self, sent: Str, time: Duration) -> Bool {
+  expect @next(time) == sent
+  @answer(:rejected, time).parked is not none
+}
+
+test "only a message's own rejections park it, and only those since it was retried" {
+  var customer = Customer(Policy { folds_updates: true })
+  _ = customer.add("x", Entry { id: 1, kind: :update })
+  expect not customer.reject("x1", 0s)
+  customer.show_server_works(0s)
+  expect customer.add("x", Entry { id: 2, kind: :update }) == 1
+  for time in [1s, 3s] { expect not customer.reject("x2", time) }
+  customer.show_server_works(3s)
+  expect customer.reject("x2", 7s)
+  expect not customer.retry("x", 2)
+  expect not customer.reject("x2", 7s)
+}
+
+test "a newer update supersedes one that its second rejection would have parked" {
+  var customer = Customer(Policy { folds_updates: true })
+  _ = customer.add("x", Entry { id: 1, kind: :update })
+  expect not customer.reject("x1", 0s)
+  customer.show_server_works(0s)
+  expect customer.next(1s) == "x1"
+  _ = customer.add("x", Entry { id: 2, kind: :update })
+  expect customer.answer(:rejected, 1s) == Settled { superseded: [Message { object: "x", id: 1 }] }
+}
+
+test "a success that overlaps either rejection doesn't show that the server works" {
+  var customer = customer_with(Policy {}, "a b c")
+  expect customer.next() == "a1" and customer.next() == "b2"
+  _ = customer.report(1, :rejected, at(0s))
+  _ = customer.report(2, :accepted, at(0s))
+  expect customer.next() == "c3" and customer.next(1s) == "a1"
+  _ = customer.report(3, :accepted, at(1s))
+  expect customer.answer(:rejected, 1s).parked is none
+
+  // The later one did come between the first rejection and the third.
+  expect customer.reject("a1", 3s)
+}
+
+test "a failure doesn't stand in for either rejection" {
+  var customer = customer_with(Policy {}, "a")
+  (first, second): (Outcome, Outcome) = each((:failed, :rejected), (:rejected, :failed))
+  for (time, outcome) in [(0s, first), (1s, second)] {
+    expect customer.next(time) == "a1"
+    expect customer.answer(outcome, time).parked is none
+    customer.show_server_works(time)
+  }
+
+  expect customer.reject("a1", 3s)
+}
+
+test "retries that rejections will park go together, and don't slow the next" {
+  var customer = customer_with(Policy {}, "a b c d")
+  for sent in ["a1", "b2", "c3", "d4"] { expect not customer.reject(sent, 0s) }
+  customer.show_server_works(0s)
+  for (first, second) in [("a1", "b2"), ("c3", "d4")] {
+    expect customer.next(1s) == first and customer.reject(second, 1s)
+    expect customer.report(customer.requests_made - 1, :rejected, at(1s)).parked is not none
+  }
+}
+
+test "a retry that parks its message leaves slowed retries going one at a time" {
+  var customer = customer_with(Policy {}, "a b c d")
+  expect customer.next() == "a1" and customer.next() == "b2"
+  _ = customer.report(1, :failed, at(0s))
+  customer.answer(:rejected)
+  for sent in ["c3", "d4"] { expect not customer.reject(sent, 0s) }
+  customer.show_server_works(0s)
+  expect not customer.reject("a1", 1s)
+  expect customer.reject("b2", 1s)
+  expect customer.next(1s) == "c3" and customer.next(1s) == ""
+}

@@ -40,6 +40,11 @@ pub fn Pace.start(edit self, request: Int, size: Size) {
   @last_probe_size = size
 }
 
+// Ends a request that says nothing about the pace. If it was the probe, the next may go at once.
+pub fn Pace.pass_over(edit self, request: Int) {
+  if @probe == request { @probe = none }
+}
+
 pub fn Pace.back_off(
   edit self,
   request: Int,

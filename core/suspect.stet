@@ -6,6 +6,9 @@
 //
 // An update is parked only on its own strikes, but newer ones may replace it before it has enough.
 // So the object has a count too, as if its updates were one message, which says when to keep one.
+//
+// A rejection is a failure too, but says more. A second one is enough to park the message, if the
+// server has been shown to work since the first.
 
 must only panic explicitly
 
@@ -23,13 +26,20 @@ pub type Suspect {
 }
 
 // An event's last strike or first failure. Requests numbered above `requests_made` came after it.
-data Mark { id: Int, requests_made: Size }
+data Mark {
+  id: Int,
+  requests_made: Size,
+
+  // Set by its first rejection. A success that's numbered above this shows that the server works.
+  rejection: Size? = none,
+}
 
 // One failed attempt to send a suspect's object.
 pub data Attempt {
   id: Int,               // The event that was sent.
   newest_accepted: Int,  // The highest request number that had been accepted when it was sent.
   requests_made: Size,   // When it failed.
+  is_rejection: Bool = false,
 }
 
 pub fn Suspect.new(object: Str) -> Suspect {
@@ -51,16 +61,17 @@ pub fn Suspect.record(edit self, attempt: Attempt, now: Moment, policy: Policy) 
       and attempt.newest_accepted > mark.requests_made
   }
 
-  this_failure = Mark { id: attempt.id, requests_made: attempt.requests_made }
-  if @mark is some(mark) and mark.id == attempt.id {
+  rejection = attempt.rejection()
+  if edit @mark is some(mark) and mark.id == attempt.id {
+    if mark.rejection is none { mark.rejection = rejection }
     if attempt.newest_accepted > mark.requests_made {
       @strikes += 1
-      @mark = this_failure
+      mark.requests_made = attempt.requests_made
     }
   } else {
-    // An update that has replaced the suspect keeps its delay, but doesn't inherit its strikes.
+    // An update that has replaced the suspect keeps its delay, but not its strikes or rejections.
     @strikes = 0
-    @mark = this_failure
+    @mark = Mark { id: attempt.id, requests_made: attempt.requests_made, rejection }
   }
 
   if @failures == 0 {
@@ -72,6 +83,21 @@ pub fn Suspect.record(edit self, attempt: Attempt, now: Moment, policy: Policy) 
 
   @failures += 1
   @due = now + policy.delay_after(@failures)
+}
+
+// Returns what its event's mark is to hold, if this is the first rejection.
+fn Attempt.rejection(self) -> Size? {
+  if @is_rejection { @requests_made } else { none }
+}
+
+// Returns true if the attempt, which has yet to be recorded, is its event's rejection by a server
+// that has been shown to work since it first rejected that event.
+pub fn Suspect.is_confirmed_by(self, attempt: Attempt) -> Bool {
+  attempt.is_rejection
+    and @mark is some(mark)
+    and mark.id == attempt.id
+    and mark.rejection is some(number)
+    and attempt.newest_accepted > number
 }
 
 // Returns true if the update that's sent next has to be kept.

@@ -15,6 +15,7 @@ pub data Event {
   kind: Kind,
   status: Status = :waiting,
   lone_failures: List<Span> = [],
+  rejections: List<Span> = [],         // These are among its lone failures.
   replaced_failures: List<Span> = [],  // The lone failures of the updates that it replaced.
   is_kept: Bool = false,
   backoff: Backoff? = none,  // Its own, or that of the update which it replaced.
@@ -161,6 +162,7 @@ pub fn Auditor.report(edit self, index: Int, outcome: Outcome) {
     event.status = if outcome is :accepted { :delivered } else { :waiting }
     if failed_alone {
       event.lone_failures.push(span)
+      if outcome is :rejected { event.rejections.push(span) }
       delay =
         event.backoff.map(last => min(last.delay * 2, policy.max_delay)) else policy.first_delay
       failures = (event.backoff?.failures else 0) + 1
@@ -176,9 +178,19 @@ pub fn Auditor.report(edit self, index: Int, outcome: Outcome) {
   first = request.messages[0]
   should_park = failed_alone
     and @events[first.id].status == :waiting
-    and @strikes(request.customer, @events[first.id].lone_failures) >= policy.strikes_to_park
+    and (@strikes(request.customer, @events[first.id].lone_failures) >= policy.strikes_to_park
+      or @is_rejected_again(@events[first.id], span))
   expect settled.parked == if should_park { first } else { none }
   if should_park { @events[first.id].status = :parked }
+}
+
+// Returns true if this attempt was rejected, after a rejection and then a whole request's success.
+fn Auditor.is_rejected_again(self, event: Event, attempt: Span) -> Bool {
+  event.rejections is [first, _, ..]
+    and event.rejections.has(attempt)
+    and @successes.any(((name, span)) => {
+      name == event.customer and first.end < span.start and span.end < attempt.start
+    })
 }
 
 // Counts how often one of these failures came again after a whole request had succeeded.
@@ -198,6 +210,7 @@ fn Auditor.strikes(self, customer: Str, failures: [Span]) -> Int {
 pub fn Auditor.retry(edit self, id: Int) {
   @events[id].status = :waiting
   @events[id].lone_failures = []
+  @events[id].rejections = []
   @events[id].replaced_failures = []
   @events[id].is_kept = false
   @events[id].backoff = none

@@ -1,8 +1,13 @@
 // Shows what becomes of good and bad messages when the server says what it rejects.
 
 import random
+import /core/customer { Message, Outcome }
 import /core/policy { Policy }
 import ./timeline { Sent, creations, play, ticks }
+
+fn verdict(messages: [Message], is_bad: fn(Int) -> Bool) -> Outcome {
+  if messages.any(message => is_bad(message.id)) { :rejected } else { :accepted }
+}
 
 fn random_policy(edit rng: random.Rng) -> Policy {
   Policy {
@@ -57,4 +62,47 @@ test "with no rejections allowed, rejecting everything is paced just as failing 
   failed = play(policy, arrivals, 1h, (_, _) => :failed).requests
   rejected = play(policy, arrivals, 1h, (_, _) => :rejected).requests
   expect rejected == failed.map(sent => Sent { ..sent, outcome: :rejected })
+}
+
+test "good messages get past runs of bad ones, which are parked once the server is shown to work" {
+  timeline = play(Policy {}, creations(ticks(110, 0s) + [1m]), 2m, (_, messages) => {
+    verdict(messages, id => id < 50 or 60 <= id < 110)
+  })
+
+  for id in 50..60 { expect timeline.wait(id) <= 5s }
+  expect timeline.parked.size == 100 and timeline.delivered.size == 11
+  for id in 70..110 { expect timeline.parked[id] > 1m }
+}
+
+test "when four events in five are bad, the good ones don't wait and the bad are soon parked" {
+  timeline = play(Policy {}, creations(ticks(3600, 1s)), 2h, (_, messages) => {
+    verdict(messages, id => id % 5 < 4)
+  })
+
+  expect timeline.delivered.size == 720 and timeline.parked.size == 2880
+  for id, arrival in timeline.arrivals {
+    expect if id % 5 < 4 {
+      timeline.parked[id] <= arrival.time + 30s
+    } else {
+      timeline.wait(id) <= 1s
+    }
+  }
+}
+
+test "a second spell of rejecting everything can park the good messages that met the first" {
+  spells = each(1, 2)
+  timeline = play(Policy {}, creations(ticks(3, 0s) + [500ms]), 1h, (now, _) => {
+    if now < 500ms or (spells == 2 and 1s <= now < 2s) { :rejected } else { :accepted }
+  })
+
+  expect timeline.parked.keys() == if spells == 2 { [0, 1, 2] } else { [] }
+}
+
+test "a good message waits behind bad ones only if they're over the limit on rejections" {
+  bad = each(1000, 1030)
+  timeline = play(Policy {}, creations(ticks(bad + 31, 0s)), 24h, (_, messages) => {
+    verdict(messages, id => id != bad)
+  })
+
+  expect if bad == 1000 { timeline.wait(bad) <= 26s } else { timeline.wait(bad) > 1h }
 }
