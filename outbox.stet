@@ -8,7 +8,9 @@ must only panic explicitly
 
 import sorted
 import ./core/changes { adds, is_parked, retries, settles, skips }
-import ./core/customer { Customer, Message, Outcome, Settled, may_go }
+import ./core/customer {
+  Customer, InvalidOutcome, Message, Outcome, Settled, UnknownRequest, may_go,
+}
 import ./core/history { Report }
 import ./core/lane { Entry, Kind }
 import ./core/ledger { Counts, keeps_all_but_obsolete, only_sends }
@@ -23,7 +25,7 @@ pub data Plan {
 }
 
 // A call that fails changes nothing.
-pub type Problem = invalid_policy | out_of_order | unknown_request | not_parked
+pub type Problem = invalid_policy | out_of_order | unknown_request | not_parked | invalid_outcome
 
 pub type Outbox { default_policy: ValidPolicy, customers: Map<Text, Customer>, agenda: Agenda }
   // Whatever the rules on folding are, they never lose a creation, a deletion, a notice or an
@@ -197,7 +199,13 @@ export fn Outbox.report(edit self, name: Str, number: Int, outcome: Outcome, now
 
   edit customer = @customers.get(name) else fail :unknown_request
   was_due = customer.next_start()
-  settled = customer.report(number, outcome, now) catch _ { fail :unknown_request }
+  settled = customer.report(number, outcome, now) catch problem {
+    match problem {
+      UnknownRequest(_) => fail :unknown_request
+      InvalidOutcome(_) => fail :invalid_outcome
+    }
+  }
+
   reschedule(edit @agenda, name, was_due, customer.next_start())
   settled
 }

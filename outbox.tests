@@ -63,6 +63,9 @@ test "a caller's mistakes are refused" {
   outbox.add("ann", "a", 1, :creation)
   expect outbox.add("ann", "a", 1, :creation) fails :out_of_order
   expect outbox.report("ann", 1, :accepted, at(0s)) fails :unknown_request
+  expect outbox.report("ann", 1, :per_message([]), at(0s)) fails :unknown_request
+  _ = outbox.poll(at(0s))
+  expect outbox.report("ann", 1, :per_message([]), at(0s)) fails :invalid_outcome
   expect outbox.counts() == Counts { added: 1, pending: 1 }
 }
 

@@ -40,11 +40,33 @@ pub type Outcome =
   // rate. This holds how long it asked to be left alone, or zero.
   | unavailable(Duration)
 
+  // The server gave a result for each message, in the request's order.
+  | per_message(List<Verdict>)
+
+// What a server made of a message, or of a request that it may have looked at.
+pub type Verdict = accepted | failed | rejected
+
+// Returns what the request counts as, or none if the server was unavailable.
+fn Outcome.overall(self) -> Verdict? {
+  match self {
+    :accepted => :accepted
+    :failed => :failed
+    :rejected => :rejected
+    :unavailable(_) => none
+    :per_message(verdicts) if verdicts.has(:accepted) => :accepted
+    :per_message(verdicts) if verdicts.has(:failed) => :failed
+    :per_message(_) => :rejected
+  }
+}
+
 // What a report did, apart from delivering messages or leaving them to be sent again.
 pub data Settled { superseded: List<Message> = [], parked: Message? = none }
 
 // The request was never made, or has been reported already.
 pub data UnknownRequest {}
+
+// There isn't one result for each of the request's messages.
+pub data InvalidOutcome {}
 
 pub data NotParked {}
 
@@ -237,7 +259,7 @@ pub fn Customer.next_batch(edit self, now: Moment) -> Batch? {
 }
 
 pub fn Customer.report(edit self, number: Int, outcome: Outcome, now: Moment) -> Settled
-    fails UnknownRequest {
+    fails UnknownRequest | InvalidOutcome {
   proved require @knows_requests() and @has_evidence()
   claim if succeeds and result.parked is some(message) { @may_park(message) }
   claim if succeeds and (old self).request(number) is some(sent) {
@@ -249,6 +271,10 @@ pub fn Customer.report(edit self, number: Int, outcome: Outcome, now: Moment) ->
   claim @has_ended(old self, number)
   claim if succeeds { @paused_until == (old self).pause_after(outcome, now) }
   claim if outcome is not :accepted { only_folds(old @ledger, @ledger) }
+
+  if outcome is :per_message(verdicts) and @flights.get(number) is some(reported) {
+    if verdicts.size != reported.messages.size { fail InvalidOutcome {} }
+  }
 
   flight = @flights.swap_remove(number) else fail UnknownRequest {}
   spec report = Report { number, messages: flight.messages, outcome, requests_made: @requests_made }
@@ -262,17 +288,17 @@ pub fn Customer.report(edit self, number: Int, outcome: Outcome, now: Moment) ->
   prove @has_evidence() and flight.is_backed_by(@history, number)
 
   is_retry = flight.suspect is not none
+  overall = outcome.overall()
+  if overall == :accepted { @newest_accepted = max(@newest_accepted, number) }
   settled = match outcome {
-    :accepted => @accept(number, flight.messages)
-    :failed | :rejected => if flight.messages.size > 1 {
-      @split(flight.messages)
-    } else {
-      @blame(flight, outcome is :rejected, now)
-    }
     :unavailable(asked) => @pause(flight, asked, now)
+    :per_message(verdicts) if verdicts.size > 1 => @sort_out(flight, verdicts, now)
+    _ if overall == :accepted => @accept(flight.messages)
+    _ if flight.messages.size > 1 => @split(flight.messages)
+    else => @blame(flight, overall == :rejected, now)
   }
 
-  @adjust_pace(number, is_retry, outcome, settled.parked is not none, now)
+  @adjust_pace(number, is_retry, overall, settled.parked is not none, now)
   settled
 }
 
@@ -281,12 +307,21 @@ fn Customer.adjust_pace(
   edit self,
   number: Int,
   is_retry: Bool,
-  outcome: Outcome,
+  overall: Verdict?,
   has_parked: Bool,
   now: Moment,
 ) {
   was_resend = @resends.end(number)
-  match outcome {
+  verdict = overall else {
+    edit pace = if is_retry { @suspect_pace } else { @queue_pace }
+    pace.back_off(number, false, now, @policy)
+
+    // The last probe may have used up a rate limit, and at the same pace it would do so every time.
+    if is_retry { @queue_pace.wait_for(@suspect_pace, now, @policy) }
+    return
+  }
+
+  match verdict {
     :accepted => {
       @is_queues_turn = false
       @queue_pace = Pace()
@@ -310,24 +345,16 @@ fn Customer.adjust_pace(
       edit pace = if is_retry { @suspect_pace } else { @queue_pace }
       pace.back_off(number, true, now, @policy)
     }
-    :unavailable(_) => {
-      edit pace = if is_retry { @suspect_pace } else { @queue_pace }
-      pace.back_off(number, false, now, @policy)
-
-      // The last probe may have used up a rate limit, and at the same pace it would every time.
-      if is_retry { @queue_pace.wait_for(@suspect_pace, now, @policy) }
-    }
   }
 }
 
-fn Customer.accept(edit self, number: Int, messages: [Message]) -> Settled {
+fn Customer.accept(edit self, messages: [Message]) -> Settled {
   proved require are_in_flight(@ledger, messages)
-  proved require @has_evidence() and was_accepted(@history, number, @requests_made + 1)
+  proved require @has_evidence()
   claim @has_evidence()
   claim delivers(old @ledger, @ledger, messages) and result == Settled {}
   claim @has_landed(old self, messages)
 
-  @newest_accepted = max(@newest_accepted, number)
   for at, message in messages {
     invariant delivers(old @ledger, @ledger, messages[..at])
     invariant every object: Text {
@@ -397,6 +424,36 @@ fn Customer.blame(edit self, take flight: Flight, is_rejection: Bool, now: Momen
 
   @suspects.push(suspect)
   Settled { superseded: @release(flight.messages) }
+}
+
+// Handles a batch that has a verdict for each message. A suspect is never in a batch, so these are
+// first failures, which park nothing.
+fn Customer.sort_out(edit self, flight: Flight, verdicts: [Verdict], now: Moment) -> Settled {
+  proved require verdicts.size == flight.messages.size
+
+  is_in_success = verdicts.has(:accepted)
+  var superseded = List<Message>()
+  for at, message in flight.messages {
+    if verdicts[at] is :accepted {
+      _ = @accept([message])
+      continue
+    }
+
+    var suspect = Suspect(message.object)
+    attempt = Attempt {
+      id: message.id,
+      newest_accepted: flight.newest_accepted,
+      requests_made: @requests_made,
+      is_rejection: verdicts[at] is :rejected,
+      is_in_success,
+    }
+
+    suspect.record(attempt, now, @policy)
+    @suspects.push(suspect)
+    superseded.append(@release([message]))
+  }
+
+  Settled { superseded }
 }
 
 fn Customer.pause(edit self, take flight: Flight, asked: Duration, now: Moment) -> Settled {

@@ -1,3 +1,4 @@
+import ./ledger { Counts }
 import ./policy { Policy }
 
 fn at(time: Duration) -> Moment { Moment.epoch() + time }
@@ -610,4 +611,46 @@ test "a retry that parks its message leaves slowed retries going one at a time" 
   expect not customer.reject("a1", 1s)
   expect customer.reject("b2", 1s)
   expect customer.next(1s) == "c3" and customer.next(1s) == ""
+}
+
+test "a result for each message delivers the accepted ones, and has the others retried alone" {
+  var customer = customer_with(Policy { max_batch: 3 }, "a b c")
+  for object in ["a", "b", "c"] { _ = customer.add(object, Entry { id: 9, kind: :deletion }) }
+  expect customer.next() == "a1 b2 c3"
+  wrong_size = each(0, 2, 4)
+  expect customer.answer(:per_message(List.filled(wrong_size, :accepted))) fails InvalidOutcome {}
+  expect customer.ledger.counts == Counts { added: 6, pending: 6 }
+
+  expect customer.answer(:per_message([:accepted, :rejected, :failed])) == Settled {}
+  expect customer.next() == "a9"
+  customer.answer(:accepted)
+  expect customer.next_start() == at(1s)
+  expect customer.reject("b2", 1s)
+  for sent in ["c3", "c9"] {
+    expect customer.next(1s) == sent
+    customer.answer(:accepted, 1s)
+  }
+
+  expect customer.next_start() is none
+  expect customer.ledger.counts == Counts { added: 6, pending: 1, delivered: 4, parked: 1 }
+}
+
+test "results count as a success if any was accepted, and else as failed if any failed" {
+  verdicts: List<Verdict> = [each(Verdict.all), each(Verdict.all)]
+  max_rejections = each(0, 1)
+  var customer = customer_with(Policy { max_batch: 2, max_rejections }, "a b c d")
+  expect customer.next() == "a1 b2"
+  customer.answer(:per_message(verdicts))
+  is_probed = not verdicts.has(:accepted) and (verdicts.has(:failed) or max_rejections == 0)
+  expect customer.next() == if is_probed { "d4" } else { "c3 d4" }
+}
+
+test "a first rejection beside an accepted message is evidence enough for the second" {
+  beside = each(Verdict.all)
+  var customer = customer_with(Policy { max_batch: 2 }, "a b")
+  expect customer.next() == "a1 b2"
+  customer.answer(:per_message([:rejected, beside]))
+  expect customer.next(1s) == "a1"
+  settled = customer.answer(each(:rejected, :per_message([:rejected])), 1s)
+  expect (settled.parked is not none) == (beside is :accepted)
 }

@@ -40,6 +40,7 @@ pub data Attempt {
   newest_accepted: Int,  // The highest request number that had been accepted when it was sent.
   requests_made: Size,   // When it failed.
   is_rejection: Bool = false,
+  is_in_success: Bool = false,  // The same report accepted another message.
 }
 
 pub fn Suspect.new(object: Str) -> Suspect {
@@ -85,9 +86,11 @@ pub fn Suspect.record(edit self, attempt: Attempt, now: Moment, policy: Policy) 
   @due = now + policy.delay_after(@failures)
 }
 
-// Returns what its event's mark is to hold, if this is the first rejection.
+// Returns what its event's mark is to hold, if this is the first rejection. One that's part of a
+// success needs no later one.
 fn Attempt.rejection(self) -> Size? {
-  if @is_rejection { @requests_made } else { none }
+  if not @is_rejection { return none }
+  if @is_in_success { 0 } else { @requests_made }
 }
 
 // Returns true if the attempt, which has yet to be recorded, is its event's rejection by a server

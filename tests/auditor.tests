@@ -1,7 +1,7 @@
 // Stands between a test and an outbox, keeps a plain log of every event, and checks each answer
 // against the rules in NOTES.md. It shares none of the library's logic.
 
-import /core/customer { Message, Outcome }
+import /core/customer { Message, Outcome, Verdict }
 import /core/lane { Kind }
 import /core/ledger { Counts }
 import /core/policy { Policy }
@@ -150,19 +150,19 @@ pub fn Auditor.report(edit self, index: Int, outcome: Outcome) {
   @step += 1
   span = Span { start, end: @step }
   settled = @outbox.report(request.customer, request.number, outcome, @now)
-  if outcome is :accepted { @successes.push((request.customer, span)) }
+  verdicts = verdicts_of(outcome, request.messages.size)
+  if verdicts.has(:accepted) { @successes.push((request.customer, span)) }
   if outcome is :unavailable(asked) {
     @pauses.push((request.customer, @now + min(max(asked, policy.first_delay), policy.max_delay)))
   }
 
-  failed_alone = outcome is :failed | :rejected and request.messages.size == 1
   var superseded = List<Message>()
-  for message in request.messages {
+  for at, message in request.messages {
     edit event = @events[message.id]
-    event.status = if outcome is :accepted { :delivered } else { :waiting }
-    if failed_alone {
+    event.status = if verdicts[at] == :accepted { :delivered } else { :waiting }
+    if verdicts[at] is some(:failed | :rejected) {
       event.lone_failures.push(span)
-      if outcome is :rejected { event.rejections.push(span) }
+      if verdicts[at] == :rejected { event.rejections.push(span) }
       delay =
         event.backoff.map(last => min(last.delay * 2, policy.max_delay)) else policy.first_delay
       failures = (event.backoff?.failures else 0) + 1
@@ -175,21 +175,40 @@ pub fn Auditor.report(edit self, index: Int, outcome: Outcome) {
   }
 
   expect settled.superseded == superseded
-  first = request.messages[0]
-  should_park = failed_alone
-    and @events[first.id].status == :waiting
-    and (@strikes(request.customer, @events[first.id].lone_failures) >= policy.strikes_to_park
-      or @is_rejected_again(@events[first.id], span))
-  expect settled.parked == if should_park { first } else { none }
-  if should_park { @events[first.id].status = :parked }
+  parked = request.messages.filter(message => @should_park(@events[message.id], span))
+  expect parked.size <= 1 and settled.parked == parked.first()
+  for message in parked { @events[message.id].status = :parked }
 }
 
-// Returns true if this attempt was rejected, after a rejection and then a whole request's success.
+// Returns what the report says of each message by itself.
+pub fn verdicts_of(outcome: Outcome, size: Size) -> List<Verdict?> {
+  List.filled_by(size, at => verdict_of(outcome, size, at))
+}
+
+fn verdict_of(outcome: Outcome, size: Size, at: Int) -> Verdict? {
+  match outcome {
+    :per_message(verdicts) => verdicts[at]
+    :accepted => :accepted
+    :failed if size == 1 => :failed
+    :rejected if size == 1 => :rejected
+    else => none
+  }
+}
+
+fn Auditor.should_park(self, event: Event, attempt: Span) -> Bool {
+  if event.status != :waiting or not event.lone_failures.has(attempt) { return false }
+  @strikes(event.customer, event.lone_failures) >= @policy(event.customer).strikes_to_park
+    or @is_rejected_again(event, attempt)
+}
+
+// Returns true if this attempt was rejected, and the first rejection was part of a success or was
+// followed by one.
 fn Auditor.is_rejected_again(self, event: Event, attempt: Span) -> Bool {
   event.rejections is [first, _, ..]
     and event.rejections.has(attempt)
     and @successes.any(((name, span)) => {
-      name == event.customer and first.end < span.start and span.end < attempt.start
+      name == event.customer
+        and (span == first or (first.end < span.start and span.end < attempt.start))
     })
 }
 

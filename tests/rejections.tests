@@ -2,6 +2,7 @@
 
 import random
 import /core/customer { Message, Outcome }
+import /core/ledger { Counts }
 import /core/policy { Policy }
 import ./timeline { Sent, creations, play, ticks }
 
@@ -44,14 +45,16 @@ test "one spell of rejecting everything parks nothing, and gets few requests" (s
   arrivals = creations(ticks(rng.below(100), 0s) + ticks(200, (1 + rng.below(5000)) * 1ms))
   start = rng.below(3000) * 1ms
   minutes = 1 + rng.below(30)
-  timeline = play(policy, arrivals, 2h, (now, _) => {
-    if start <= now < start + minutes * 1m { :rejected } else { :accepted }
+  says_which = each(false, true)
+  timeline = play(policy, arrivals, 2h, (now, messages) => {
+    if not (start <= now < start + minutes * 1m) { return :accepted }
+    if says_which { :per_message(List.filled(messages.size, :rejected)) } else { :rejected }
   })
 
   expect timeline.parked.is_empty() and timeline.delivered.size == arrivals.size
 
   // Probes and retries each take seven tries to back off to one a minute.
-  expect timeline.requests.count(sent => sent.outcome is :rejected)
+  expect timeline.requests.count(sent => sent.outcome is not :accepted)
     <= policy.max_rejections + 2 * (policy.max_requests + 7 + minutes)
 }
 
@@ -105,4 +108,25 @@ test "a good message waits behind bad ones only if they're over the limit on rej
   })
 
   expect if bad == 1000 { timeline.wait(bad) <= 26s } else { timeline.wait(bad) > 1h }
+}
+
+test "with a result for each message, a good one is sent once and a bad one twice" {
+  timeline = play(Policy { max_batch: 100 }, creations(ticks(10_000, 0s)), 10s, (_, messages) => {
+    :per_message(messages.map(message => if message.id % 100 == 99 {
+      :rejected
+    } else {
+      :accepted
+    }))
+  })
+
+  expect timeline.requests.size == 200
+  expect timeline.outbox.counts() == Counts { added: 10_000, delivered: 9900, parked: 100 }
+  var sends = List.filled(10_000, 0)
+  for sent in timeline.requests {
+    for message in sent.messages { sends[message.id] += 1 }
+  }
+
+  for id, count in sends {
+    expect count == if id % 100 == 99 { 2 } else { 1 }
+  }
 }

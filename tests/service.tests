@@ -1,10 +1,10 @@
 // Runs a simulated service under the auditor.
 
 import random
-import /core/customer { Outcome }
+import /core/customer { Outcome, Verdict }
 import /core/lane { Kind }
 import /core/policy { Policy }
-import ./auditor { Auditor }
+import ./auditor { Auditor, Flight }
 
 fn random_policy(edit rng: random.Rng) -> Policy {
   Policy {
@@ -18,7 +18,11 @@ fn random_policy(edit rng: random.Rng) -> Policy {
 }
 
 // Only some servers say what they reject.
-fn random_outcome(edit rng: random.Rng, says_what: Bool) -> Outcome {
+fn random_outcome(edit rng: random.Rng, flight: Flight, says_what: Bool) -> Outcome {
+  if says_what and rng.chance(0.3) {
+    return :per_message(flight.request.messages.map(_ => Verdict.all[rng.below(3)]))
+  }
+
   if says_what and rng.chance(0.3) { return :rejected }
   match rng.below(6) {
     0 | 1 => :accepted
@@ -66,7 +70,8 @@ test "every rule holds whatever the service and the servers do" (seed: u32) {
         if rng.chance(0.5) { auditor.retry(id) } else { auditor.skip(id) }
       }
       else => if not auditor.flights.is_empty() {
-        auditor.report(rng.below(auditor.flights.size), random_outcome(edit rng, says_what))
+        index = rng.below(auditor.flights.size)
+        auditor.report(index, random_outcome(edit rng, auditor.flights[index], says_what))
       }
     }
 
@@ -103,7 +108,13 @@ test "every rule holds while updates keep replacing others that have failed" (se
     index = rng.below(auditor.flights.size)
     messages = auditor.flights[index].request.messages
     has_update = messages.any(message => auditor.events[message.id].kind == :update)
-    auditor.report(index, if has_update { random_outcome(edit rng, says_what) } else { :accepted })
+    outcome: Outcome = if has_update {
+      random_outcome(edit rng, auditor.flights[index], says_what)
+    } else {
+      :accepted
+    }
+
+    auditor.report(index, outcome)
   }
 
   auditor.check_counts()

@@ -5,6 +5,7 @@ import /core/customer { Message, Outcome }
 import /core/lane { Kind }
 import /core/policy { Policy }
 import /outbox { Outbox }
+import ./auditor { verdicts_of }
 
 pub const latency = 100ms  // Every request takes this long.
 
@@ -83,8 +84,8 @@ fn Timeline.report(edit self, sent: Sent, now: Duration) {
   settled = @outbox.report("ann", sent.number, sent.outcome, Moment.epoch() + now)
   for message in settled.superseded { @superseded[message.id] = now }
   if settled.parked is some(message) { @parked[message.id] = now }
-  if sent.outcome is :accepted {
-    for message in sent.messages { @delivered[message.id] = now }
+  for at, verdict in verdicts_of(sent.outcome, sent.messages.size) {
+    if verdict == :accepted { @delivered[sent.messages[at].id] = now }
   }
 }
 
