@@ -98,7 +98,7 @@ It depends on the objects and customers, far more than on the events. These figu
 | 1 | 1 | 14 MB | 14 MB |
 | 1,000,000 | 1 | 240 MB | 240 MB |
 | 1,000,000 | 10,000 | 320 MB | 410 MB |
-| 1,000,000 | 100,000 | 510 MB | 780 MB |
+| 1,000,000 | 100,000 | 520 MB | 780 MB |
 
 They aren't limits. A million customers with one event each take 1.4 GB, and 3.2 GB at the peak. Longer names take more, and Go's copies of the plans come on top. A customer keeps most of its memory after its backlog drains, until the outbox is closed.
 

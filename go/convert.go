@@ -4,6 +4,7 @@ package outbox
 import "C"
 
 import (
+	"runtime"
 	"time"
 	"unsafe"
 )
@@ -13,6 +14,7 @@ var problems = map[C.outbox_Problem]error{
 	C.outbox_Problem_out_of_order:    ErrOutOfOrder,
 	C.outbox_Problem_unknown_request: ErrUnknownRequest,
 	C.outbox_Problem_not_parked:      ErrNotParked,
+	C.outbox_Problem_invalid_outcome: ErrInvalidOutcome,
 }
 
 var kinds = map[Kind]C.outbox_Kind{
@@ -26,6 +28,14 @@ var outcomeKinds = map[outcomeKind]C.uint8_t{
 	accepted:    C.outbox_Outcome_accepted,
 	failed:      C.outbox_Outcome_failed,
 	unavailable: C.outbox_Outcome_unavailable,
+	rejected:    C.outbox_Outcome_rejected,
+	perMessage:  C.outbox_Outcome_per_message,
+}
+
+var verdicts = map[outcomeKind]C.outbox_Verdict{
+	accepted: C.outbox_Verdict_accepted,
+	failed:   C.outbox_Verdict_failed,
+	rejected: C.outbox_Verdict_rejected,
 }
 
 // member reads a C union, which cgo shows as an array of bytes, as one of its members.
@@ -54,6 +64,7 @@ func toPolicy(p Policy) *C.outbox_Policy {
 		strikes_to_park: C.int64_t(p.StrikesToPark),
 		first_delay:     toMicros(p.FirstDelay),
 		max_delay:       toMicros(p.MaxDelay),
+		max_rejections:  C.int64_t(p.MaxRejections),
 	}
 }
 
@@ -65,7 +76,23 @@ func fromPolicy(p C.outbox_Policy) Policy {
 		StrikesToPark: int(p.strikes_to_park),
 		FirstDelay:    fromMicros(p.first_delay),
 		MaxDelay:      fromMicros(p.max_delay),
+		MaxRejections: int(p.max_rejections),
 	}
+}
+
+// toOutcome lends the outcome's verdicts to the library, until they're unpinned.
+func toOutcome(o Outcome, pinner *runtime.Pinner) (C.outbox_Outcome, bool) {
+	kind, ok := outcomeKinds[o.kind]
+	outcome := C.outbox_Outcome{kind: kind}
+	switch o.kind {
+	case unavailable:
+		*member[C.outbox_Duration](&outcome.anon0) = toMicros(o.retryAfter)
+	case perMessage:
+		data := (*C.outbox_Verdict)(unsafe.StringData(o.verdicts))
+		pinner.Pin(data)
+		*member[C.outbox_VerdictList](&outcome.anon0) = C.outbox_VerdictList{data: data, size: C.size_t(len(o.verdicts))}
+	}
+	return outcome, ok
 }
 
 func fromMessage(m C.outbox_Message) Message {

@@ -5,3 +5,4 @@
 #undef outbox_Text
 #undef outbox_MessageList
 #undef outbox_RequestList
+#undef outbox_VerdictList

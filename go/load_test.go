@@ -12,7 +12,7 @@ import (
 
 func TestGoroutinesShareAnOutbox(t *testing.T) {
 	const workers, objects, versions = 8, 10, 200
-	box := must(New(Policy{3, 4, false, 5, time.Second, time.Minute}))
+	box := must(New(Policy{3, 4, false, 5, time.Second, time.Minute, 1000}))
 	defer box.Close()
 
 	// Each worker adds its own objects' events, and delivers anyone's.
@@ -56,7 +56,7 @@ func TestAMillionEvents(t *testing.T) {
 		"many customers": {10_000, events, 0},
 	} {
 		t.Run(name, func(t *testing.T) {
-			box, now := open(t, Policy{100, 4, false, 1, time.Millisecond, time.Hour})
+			box, now := open(t, Policy{100, 4, false, 1, time.Millisecond, time.Hour, 1000})
 			for id := range events {
 				must(box.Add(Event{strconv.Itoa(id % shape.customers), strconv.Itoa(id % shape.objects), int64(id), Notice}))
 			}
@@ -85,6 +85,43 @@ func TestAMillionEvents(t *testing.T) {
 	}
 }
 
+// A tenth of them are bad, and the server says which.
+func TestAMillionEventsWithAResultForEach(t *testing.T) {
+	const events = 1_000_000
+	for _, maxBatch := range []int{100, events} {
+		t.Run(fmt.Sprint("batches of ", maxBatch), func(t *testing.T) {
+			policy := DefaultPolicy()
+			policy.MaxBatch = maxBatch
+			box, now := open(t, policy)
+			for id := range events {
+				must(box.Add(Event{"ann", strconv.Itoa(id), int64(id), Notice}))
+			}
+
+			sent := 0
+			for plan := must(box.Poll()); len(plan.Sends) > 0 || !plan.WakeAt.IsZero(); plan = must(box.Poll()) {
+				if len(plan.Sends) == 0 {
+					*now = plan.WakeAt
+				}
+				for _, request := range plan.Sends {
+					results := make([]Outcome, len(request.Messages))
+					for i, message := range request.Messages {
+						results[i] = Accepted
+						if message.ID%10 == 0 {
+							results[i] = Rejected
+						}
+					}
+					must(box.Report(request, PerMessage(results...)))
+					if sent += len(results); sent > events+events/10 {
+						t.Fatalf("sent too many, at %+v", must(box.Counts()))
+					}
+				}
+			}
+
+			same(t, must(box.Counts()), Counts{Added: events, Delivered: events - events/10, Parked: events / 10})
+		})
+	}
+}
+
 // These are the figures in README.md. Each may be up to a tenth more than what's measured.
 func TestAMillionEventsFitInMemory(t *testing.T) {
 	const events = 1_000_000
@@ -92,10 +129,10 @@ func TestAMillionEventsFitInMemory(t *testing.T) {
 		{1, 1, 14, 14},
 		{1, events, 240, 240},
 		{10_000, events, 320, 410},
-		{100_000, events, 510, 780},
+		{100_000, events, 520, 780},
 	} {
 		t.Run(fmt.Sprintf("%d customers, %d objects", shape.customers, shape.objects), func(t *testing.T) {
-			box, now := open(t, Policy{100, 4, false, 5, time.Second, time.Minute})
+			box, now := open(t, Policy{100, 4, false, 5, time.Second, time.Minute, 1000})
 			uuidSized := func(n int) string { return fmt.Sprintf("%036d", n) }
 			for id := range events {
 				must(box.Add(Event{uuidSized(id % shape.customers), uuidSized(id % shape.objects), int64(id), Notice}))

@@ -138,16 +138,16 @@ func (o *Outbox) Poll() (plan Plan, err error) {
 	return plan, err
 }
 
-// Report records how a request ended. Unless it was Accepted, each of its messages will be sent
-// again, or is listed in the result.
+// Report records how a request ended. Each message that wasn't accepted will be sent again,
+// or is listed in the result.
 func (o *Outbox) Report(request Request, outcome Outcome) (settled Settled, err error) {
-	kind, ok := outcomeKinds[outcome.kind]
+	var pinner runtime.Pinner
+	defer pinner.Unpin()
+	reported, ok := toOutcome(outcome, &pinner)
 	if !ok {
 		return settled, ErrInvalidOutcome
 	}
 	number := C.int64_t(request.Number - o.numberOffset)
-	reported := C.outbox_Outcome{kind: kind}
-	*member[C.outbox_Duration](&reported.anon0) = toMicros(outcome.retryAfter)
 
 	err = o.call(func() error {
 		var result C.outbox_SettledOrProblem

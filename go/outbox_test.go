@@ -44,12 +44,12 @@ func answer(t *testing.T, box *Outbox, outcome Outcome, messages ...Message) Set
 }
 
 func TestDefaultPolicy(t *testing.T) {
-	same(t, DefaultPolicy(), Policy{1, 4, false, 5, time.Second, 10 * time.Minute})
+	same(t, DefaultPolicy(), Policy{1, 4, false, 5, time.Second, 10 * time.Minute, 1000})
 }
 
 func TestBatchesAndFolds(t *testing.T) {
 	box, _ := open(t, DefaultPolicy())
-	same(t, box.SetPolicy("zoë", Policy{10, 1, true, 5, time.Second, time.Minute}), nil)
+	same(t, box.SetPolicy("zoë", Policy{10, 1, true, 5, time.Second, time.Minute, 1000}), nil)
 	for id, kind := range []Kind{Creation, Update, Notice, Update, Update, Deletion} {
 		var want Settled
 		if id == 4 {
@@ -69,7 +69,7 @@ func TestBatchesAndFolds(t *testing.T) {
 
 func TestParksAndThenRetriesOrSkips(t *testing.T) {
 	for _, skips := range []bool{false, true} {
-		box, now := open(t, Policy{1, 1, true, 1, time.Second, time.Minute})
+		box, now := open(t, Policy{1, 1, true, 1, time.Second, time.Minute, 1000})
 		bad := Message{"bad", 1}
 		must(box.Add(Event{"ann", "bad", 1, Update}))
 		must(box.Add(Event{"ann", "good", 2, Update}))
@@ -95,9 +95,59 @@ func TestParksAndThenRetriesOrSkips(t *testing.T) {
 	}
 }
 
+func TestAResultForEachMessage(t *testing.T) {
+	policy := DefaultPolicy()
+	policy.MaxBatch = 3
+	box, now := open(t, policy)
+	for _, object := range []string{"a", "b", "c"} {
+		must(box.Add(Event{"ann", object, 1, Creation}))
+		must(box.Add(Event{"ann", object, 2, Deletion}))
+	}
+	request := must(box.Poll()).Sends[0]
+	for _, invalid := range []Outcome{
+		PerMessage(),
+		PerMessage(Accepted, Accepted),
+		PerMessage(Accepted, Accepted, Accepted, Accepted),
+		PerMessage(Accepted, Unavailable(0), Accepted),
+		PerMessage(Accepted, Accepted, Outcome{}),
+		PerMessage(Accepted, Accepted, PerMessage(Accepted)),
+	} {
+		same(t, errorOf(box.Report(request, invalid)), ErrInvalidOutcome)
+		same(t, must(box.Counts()), Counts{Added: 6, Pending: 6})
+	}
+
+	same(t, must(box.Report(request, PerMessage(Accepted, Rejected, Failed))), Settled{})
+	answer(t, box, Accepted, Message{"a", 2})
+	same(t, must(box.Poll()), Plan{WakeAt: now.Add(time.Second)})
+	*now = now.Add(time.Second)
+	retries := must(box.Poll()).Sends
+	same(t, len(retries), 2)
+	same(t, retries[1].Messages, []Message{{"c", 1}})
+	same(t, must(box.Report(retries[0], Rejected)), Settled{Parked: []Message{{"b", 1}}})
+	must(box.Report(retries[1], Accepted))
+	answer(t, box, PerMessage(Accepted), Message{"c", 2})
+	same(t, must(box.Poll()), Plan{})
+	same(t, must(box.Counts()), Counts{Added: 6, Pending: 1, Delivered: 4, Parked: 1})
+}
+
+func TestARejectedBatchIsHalvedOrElseProbed(t *testing.T) {
+	for maxRejections, want := range map[int][]int{0: {1}, 1: {2, 2}} {
+		box, _ := open(t, Policy{4, 4, false, 5, time.Second, time.Minute, maxRejections})
+		for id := range 4 {
+			must(box.Add(Event{"ann", strconv.Itoa(id), 1, Creation}))
+		}
+		must(box.Report(must(box.Poll()).Sends[0], Rejected))
+		var sizes []int
+		for _, request := range must(box.Poll()).Sends {
+			sizes = append(sizes, len(request.Messages))
+		}
+		same(t, sizes, want)
+	}
+}
+
 func TestWaitsAsLongAsTheServerAsks(t *testing.T) {
 	for _, wait := range []time.Duration{30 * time.Second, time.Duration(math.MaxInt64).Truncate(time.Microsecond)} {
-		box, now := open(t, Policy{1, 1, true, 1, time.Second, math.MaxInt64})
+		box, now := open(t, Policy{1, 1, true, 1, time.Second, math.MaxInt64, 1000})
 		*now = now.Add(time.Hour)
 		must(box.Add(Event{"ann", "a", 1, Update}))
 		request := must(box.Poll()).Sends[0]
@@ -114,9 +164,11 @@ func TestMistakesAreRefusedAndLoseNothing(t *testing.T) {
 
 	for i, c := range []struct{ got, want error }{
 		{errorOf(New(Policy{})), ErrInvalidPolicy},
-		{box.SetPolicy("ann", Policy{1, 1, false, 1, math.MinInt64, 0}), ErrInvalidPolicy},
-		{box.SetPolicy("ann", Policy{1, 1, false, 1, time.Microsecond - 1, time.Second}), ErrInvalidPolicy},
-		{box.SetPolicy("bob", Policy{1, 1, false, 1, time.Microsecond, time.Microsecond}), nil},
+		{box.SetPolicy("ann", Policy{1, 1, false, 1, math.MinInt64, 0, 1000}), ErrInvalidPolicy},
+		{box.SetPolicy("ann", Policy{1, 1, false, 1, time.Microsecond - 1, time.Second, 1000}), ErrInvalidPolicy},
+		{box.SetPolicy("bob", Policy{1, 1, false, 1, time.Microsecond, time.Microsecond, 1000}), nil},
+		{box.SetPolicy("ann", Policy{1, 1, false, 1, time.Second, time.Second, -1}), ErrInvalidPolicy},
+		{box.SetPolicy("bob", Policy{1, 1, false, 1, time.Second, time.Second, 0}), nil},
 		{errorOf(box.Add(Event{"ann", "a", 1, Update})), ErrOutOfOrder},
 		{errorOf(box.Add(Event{"ann", "a", 2, 0})), ErrInvalidEvent},
 		{errorOf(box.Report(request, Outcome{})), ErrInvalidOutcome},
@@ -169,7 +221,7 @@ func TestAReportCountsOnlyInItsOwnOutboxAndOnlyOnce(t *testing.T) {
 		var boxes []*Outbox
 		var requests []*made
 		for range 3 {
-			box, _ := open(t, Policy{1 + rng.IntN(3), 4, false, 5, time.Second, time.Minute})
+			box, _ := open(t, Policy{1 + rng.IntN(3), 4, false, 5, time.Second, time.Minute, 1000})
 			boxes = append(boxes, box)
 		}
 		for id := range int64(50) {

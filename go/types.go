@@ -7,10 +7,10 @@ import (
 
 // A call that returns one of these errors has changed nothing.
 var (
-	ErrInvalidPolicy  = errors.New("outbox: a policy needs counts of at least 1, and 1µs <= FirstDelay <= MaxDelay")
+	ErrInvalidPolicy  = errors.New("outbox: a policy needs counts of at least 1 (0 for MaxRejections), and 1µs <= FirstDelay <= MaxDelay")
 	ErrInvalidEvent   = errors.New("outbox: the event has no valid kind")
 	ErrInvalidName    = errors.New("outbox: a customer's or an object's name isn't UTF-8")
-	ErrInvalidOutcome = errors.New("outbox: the outcome isn't Accepted, Failed or Unavailable")
+	ErrInvalidOutcome = errors.New("outbox: the outcome is unset, or doesn't give Accepted, Rejected or Failed for each message")
 	ErrOutOfOrder     = errors.New("outbox: the object has an unresolved event with this id or a later one")
 	ErrUnknownRequest = errors.New("outbox: the request isn't in flight")
 	ErrNotParked      = errors.New("outbox: the event isn't parked")
@@ -29,6 +29,7 @@ type Policy struct {
 	StrikesToPark int           // How often a message has to fail on a server that's shown to work.
 	FirstDelay    time.Duration // Delays double from here,
 	MaxDelay      time.Duration // and none is longer than this.
+	MaxRejections int           // Rejected requests, since the last success, before more slow the queue.
 }
 
 // Kind says whether an event may be folded. Only an Update ever is.
@@ -69,10 +70,11 @@ type Plan struct {
 	WakeAt time.Time // Replaces any earlier plan's. It's zero if there's no need to wake up.
 }
 
-// Outcome is how a request ended: Accepted, Failed or Unavailable.
+// Outcome is how a request ended: Accepted, Rejected, Failed, Unavailable or PerMessage.
 type Outcome struct {
 	kind       outcomeKind
 	retryAfter time.Duration
+	verdicts   string // A byte for each message. With a slice, callers couldn't compare Outcomes.
 }
 
 type outcomeKind int
@@ -81,6 +83,8 @@ const (
 	accepted outcomeKind = iota + 1
 	failed
 	unavailable
+	rejected
+	perMessage
 )
 
 var (
@@ -88,6 +92,8 @@ var (
 	Accepted = Outcome{kind: accepted}
 	// Failed is any error or timeout that may be either the server's fault or a message's.
 	Failed = Outcome{kind: failed}
+	// Rejected means that the server read the request, refused it and took nothing, as with a 422.
+	Rejected = Outcome{kind: rejected}
 )
 
 // Unavailable means that the server can't have looked at the messages, as when it refuses the
@@ -95,6 +101,20 @@ var (
 // long the server asked to be left alone, or 0.
 func Unavailable(retryAfter time.Duration) Outcome {
 	return Outcome{kind: unavailable, retryAfter: retryAfter}
+}
+
+// PerMessage gives a result for each message, in the request's order. Each has to be Accepted,
+// Rejected or Failed. Otherwise Report returns ErrInvalidOutcome, and the request stays in flight.
+func PerMessage(results ...Outcome) Outcome {
+	encoded := make([]byte, len(results))
+	for i, result := range results {
+		verdict, ok := verdicts[result.kind]
+		if !ok {
+			return Outcome{}
+		}
+		encoded[i] = byte(verdict)
+	}
+	return Outcome{kind: perMessage, verdicts: string(encoded)}
 }
 
 // Settled lists the events that a call has taken out of the running.
