@@ -80,17 +80,24 @@ func fromPolicy(p C.outbox_Policy) Policy {
 	}
 }
 
+// cgo sees only bytes in a C outcome, so Go wouldn't align it for the pointer that it may hold.
+type alignedOutcome struct {
+	_     [0]uint64
+	value C.outbox_Outcome
+}
+
 // toOutcome lends the outcome's verdicts to the library, until they're unpinned.
-func toOutcome(o Outcome, pinner *runtime.Pinner) (C.outbox_Outcome, bool) {
+func toOutcome(o Outcome, pinner *runtime.Pinner) (alignedOutcome, bool) {
 	kind, ok := outcomeKinds[o.kind]
-	outcome := C.outbox_Outcome{kind: kind}
+	outcome := alignedOutcome{value: C.outbox_Outcome{kind: kind}}
+	union := &outcome.value.anon0
 	switch o.kind {
 	case unavailable:
-		*member[C.outbox_Duration](&outcome.anon0) = toMicros(o.retryAfter)
+		*member[C.outbox_Duration](union) = toMicros(o.retryAfter)
 	case perMessage:
 		data := (*C.outbox_Verdict)(unsafe.StringData(o.verdicts))
 		pinner.Pin(data)
-		*member[C.outbox_VerdictList](&outcome.anon0) = C.outbox_VerdictList{data: data, size: C.size_t(len(o.verdicts))}
+		*member[C.outbox_VerdictList](union) = C.outbox_VerdictList{data: data, size: C.size_t(len(o.verdicts))}
 	}
 	return outcome, ok
 }

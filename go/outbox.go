@@ -152,7 +152,7 @@ func (o *Outbox) Report(request Request, outcome Outcome) (settled Settled, err 
 	err = o.call(func() error {
 		var result C.outbox_SettledOrProblem
 		status := C.outbox_try_Outbox_report(
-			o.heap, o.handle, borrow(request.Customer), number, &reported, o.now(), &result)
+			o.heap, o.handle, borrow(request.Customer), number, &reported.value, o.now(), &result)
 		if err := stopped(status); err != nil {
 			return err
 		}
