@@ -7,6 +7,7 @@ import (
 	"errors"
 	"net"
 	"net/http"
+	"slices"
 	"strconv"
 	"sync"
 	"time"
@@ -92,6 +93,9 @@ type webhook struct {
 	Payload string `json:"payload"`
 }
 
+// rejections are the statuses which say that the server read a request and refused it.
+var rejections = []int{http.StatusBadRequest, http.StatusRequestEntityTooLarge, http.StatusUnprocessableEntity}
+
 func (s *service) post(request outbox.Request) outbox.Outcome {
 	var body []webhook
 	s.mutex.Lock()
@@ -115,8 +119,10 @@ func (s *service) post(request outbox.Request) outbox.Outcome {
 		return outbox.Accepted
 	case response.StatusCode == http.StatusTooManyRequests:
 		return outbox.Unavailable(retryAfter(response.Header.Get("Retry-After")))
+	case slices.Contains(rejections, response.StatusCode):
+		return outbox.Rejected
 	default:
-		// A broken server may answer 400, and a bad message may cause a 500. The probes will tell.
+		// A broken server may answer 404, and a bad message may cause a 500. The probes will tell.
 		return outbox.Failed
 	}
 }

@@ -7,6 +7,7 @@ import (
 	"net/http"
 	"net/http/httptest"
 	"slices"
+	"strconv"
 	"sync"
 	"testing"
 	"time"
@@ -14,8 +15,13 @@ import (
 	"outbox"
 )
 
-// Several goroutines publish while others deliver, to a server that starts out broken.
 func TestBadMessageBlocksOnlyItsObject(t *testing.T) {
+	t.Run("rejected", func(t *testing.T) { deliverPastABadMessage(t, http.StatusBadRequest) })
+	t.Run("failed", func(t *testing.T) { deliverPastABadMessage(t, http.StatusInternalServerError) })
+}
+
+// Several goroutines publish while others deliver, to a server that starts out broken.
+func deliverPastABadMessage(t *testing.T, errorStatus int) {
 	var mutex sync.Mutex
 	requests, received := 0, map[string][]string{}
 	server := httptest.NewServer(http.HandlerFunc(func(w http.ResponseWriter, r *http.Request) {
@@ -26,7 +32,7 @@ func TestBadMessageBlocksOnlyItsObject(t *testing.T) {
 		mutex.Lock()
 		defer mutex.Unlock()
 		if requests++; requests <= 10 || hasPoison(batch) {
-			w.WriteHeader(http.StatusBadRequest)
+			w.WriteHeader(errorStatus)
 			return
 		}
 		for _, hook := range batch {
@@ -103,6 +109,8 @@ func TestResponsesBecomeOutcomes(t *testing.T) {
 			w.WriteHeader(http.StatusTooManyRequests)
 		case "/moved":
 			http.Redirect(w, r, "/ok", http.StatusFound)
+		case "/status":
+			w.WriteHeader(must(strconv.Atoi(r.URL.RawQuery)))
 		case "/crash":
 			panic(http.ErrAbortHandler)
 		}
@@ -115,6 +123,13 @@ func TestResponsesBecomeOutcomes(t *testing.T) {
 		server.URL + "/moved": outbox.Failed,
 		server.URL + "/crash": outbox.Failed,
 		"http://127.0.0.1:0":  outbox.Unavailable(0),
+
+		server.URL + "/status?400": outbox.Rejected,
+		server.URL + "/status?413": outbox.Rejected,
+		server.URL + "/status?422": outbox.Rejected,
+		server.URL + "/status?401": outbox.Failed,
+		server.URL + "/status?404": outbox.Failed,
+		server.URL + "/status?500": outbox.Failed,
 	} {
 		s := newService(nil, map[string]string{"acme": url}, nil)
 		if got := s.post(outbox.Request{Customer: "acme"}); got != want {
