@@ -7,7 +7,7 @@
 must only panic explicitly
 
 import sorted
-import ./core/changes { adds, is_parked, retries, settles, skips }
+import ./core/changes { adds, fits, is_parked, is_success, retries, settles, skips }
 import ./core/customer {
   Customer, InvalidOutcome, Message, Outcome, Settled, UnknownRequest, may_go,
 }
@@ -163,10 +163,15 @@ export fn Outbox.report(edit self, name: Str, number: Int, outcome: Outcome, now
     fails Problem {
   spec before = (old self).customer(name)
 
-  // A request can be reported just once, and the others stay in flight.
-  claim fails == (before.request(number) is none)
-  claim if fails { identical(@customer(name), before) }
-  claim @customer(name).has_ended(before, number)
+  // A request can be reported just once, and the others stay in flight. So does one whose report
+  // has the wrong number of results.
+  claim succeeds == (before.request(number) is some(sent) and fits(outcome, sent))
+  claim (fails :unknown_request) == (before.request(number) is none)
+  claim if fails {
+    identical(@customer(name), before)
+  } else {
+    @customer(name).has_ended(before, number)
+  }
 
   // It settles that request's messages and no others, and the result says what became of them.
   claim if succeeds and before.request(number) is some(sent) {
@@ -180,10 +185,11 @@ export fn Outbox.report(edit self, name: Str, number: Int, outcome: Outcome, now
     )
   }
 
-  claim if outcome is not :accepted { only_folds(old self, self) }
+  claim if not is_success(outcome) { only_folds(old self, self) }
 
   // A message is parked only if it has failed alone once more than the policy's strikes, and the
-  // server has accepted a request between each two of those failures.
+  // server has accepted a message between each two of those failures. Or else it has been rejected
+  // again, after the server was shown to work. It's never parked on one answer.
   claim if succeeds and result.parked is some(message) { @customer(name).may_park(message) }
   claim if succeeds and before.request(number) is some(messages) {
     @customer(name).history

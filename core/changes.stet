@@ -1,7 +1,7 @@
 // Says exactly what each call does to a customer's events and counts. Only claims use this module,
 // and its conditions are written apart from the code's, so that one slip can't change both.
 
-import ./customer { Message, Outcome, Settled, is_about }
+import ./customer { Message, Outcome, Settled, Verdict, is_about }
 import ./lane { Entry }
 import ./ledger { Ledger, changes_only, drops_oldest }
 
@@ -99,14 +99,25 @@ pub spec fn skips(before: Ledger, after: Ledger, object: Str) -> Bool {
   drops_oldest(before, after, object) and change(before, after) == Change { skipped: 1 }
 }
 
+spec fn is_delivered(before: Ledger, after: Ledger, message: Message) -> Bool {
+  before.is_oldest(message.object, message.id)
+    and after.events(message.object) == before.events(message.object)[1..]
+    and after.stage(message.object) is none | some(:waiting)
+    and not after.is_kept(message.object)
+}
+
+spec fn is_put_back(before: Ledger, after: Ledger, message: Message, may_fold: Bool) -> Bool {
+  held = before.events(message.object)
+  before.is_oldest(message.object, message.id)
+    and after.stage(message.object) == :waiting
+    and after.is_kept(message.object) == before.is_kept(message.object)
+    and after.events(message.object)
+      == if gives_way(before, message.object, may_fold) { held[1..] } else { held }
+}
+
 // The messages of a request are delivered, and no other event is.
 pub spec fn delivers(before: Ledger, after: Ledger, sent: [Message]) -> Bool {
-  (every message in sent {
-    before.is_oldest(message.object, message.id)
-      and after.events(message.object) == before.events(message.object)[1..]
-      and after.stage(message.object) is none | some(:waiting)
-      and not after.is_kept(message.object)
-  })
+  (every message in sent { is_delivered(before, after, message) })
     and leaves_others(before, after, sent)
     and change(before, after) == Change { pending: -sent.size, delivered: sent.size }
 }
@@ -120,17 +131,43 @@ pub spec fn puts_back(
   may_fold: Bool,
   superseded: [Message],
 ) -> Bool {
-  (every message in sent {
-    held = before.events(message.object)
-    before.is_oldest(message.object, message.id)
-      and after.stage(message.object) == :waiting
-      and after.is_kept(message.object) == before.is_kept(message.object)
-      and after.events(message.object)
-        == if gives_way(before, message.object, may_fold) { held[1..] } else { held }
-  })
+  (every message in sent { is_put_back(before, after, message, may_fold) })
     and superseded == sent.filter(message => gives_way(before, message.object, may_fold))
     and leaves_others(before, after, sent)
     and change(before, after) == Change { pending: -superseded.size, superseded: superseded.size }
+}
+
+// The messages whose verdict is accepted are delivered, and the others are put back. `superseded`
+// lists just those of the others that give way.
+pub spec fn sorts_out(
+  before: Ledger,
+  after: Ledger,
+  sent: [Message],
+  verdicts: [Verdict],
+  may_fold: Bool,
+  superseded: [Message],
+) -> Bool {
+  delivered = verdicts.count(verdict => verdict is :accepted)
+  verdicts.size == sent.size
+    and (every at in 0..sent.size {
+      if verdicts[at] is :accepted {
+        is_delivered(before, after, sent[at])
+      } else {
+        is_put_back(before, after, sent[at], may_fold)
+      }
+    })
+    and superseded
+      == not_accepted(sent, verdicts).filter(message => gives_way(before, message.object, may_fold))
+    and leaves_others(before, after, sent)
+    and change(before, after)
+      == Change { pending: -delivered - superseded.size, delivered, superseded: superseded.size }
+}
+
+pub spec fn not_accepted(sent: [Message], verdicts: [Verdict]) -> [Message] {
+  if sent.size == 0 or verdicts.size != sent.size { return [] }
+  last = sent.size - 1
+  earlier = not_accepted(sent[..last], verdicts[..last])
+  if verdicts[last] is :accepted { earlier } else { earlier + [sent[last]] }
 }
 
 // The message is parked, and isn't one that could give way instead.
@@ -142,6 +179,16 @@ pub spec fn parks(before: Ledger, after: Ledger, message: Message, may_fold: Boo
     and change(before, after) == Change { pending: -1, parked: 1 }
 }
 
+// If the outcome has verdicts, it has one for each message.
+pub spec fn fits(outcome: Outcome, sent: [Message]) -> Bool {
+  if outcome is :per_message(verdicts) { verdicts.size == sent.size }
+}
+
+// The outcome says that a message was accepted.
+pub spec fn is_success(outcome: Outcome) -> Bool {
+  outcome is :accepted or (outcome is :per_message(verdicts) and verdicts.has(:accepted))
+}
+
 // What a report does with the messages that were sent, and that `settled` tells the truth about it.
 pub spec fn settles(
   before: Ledger,
@@ -151,10 +198,13 @@ pub spec fn settles(
   may_fold: Bool,
   settled: Settled,
 ) -> Bool {
-  if outcome is :accepted {
+  if outcome is :per_message(verdicts) and sent.size > 1 {
+    sorts_out(before, after, sent, verdicts, may_fold, settled.superseded)
+      and settled.parked is none
+  } else if is_success(outcome) {
     delivers(before, after, sent) and settled == Settled {}
   } else if settled.parked is some(message) {
-    outcome is :failed
+    outcome is not :unavailable(_)
       and sent == [message]
       and parks(before, after, message, may_fold)
       and settled.superseded.is_empty()

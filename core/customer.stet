@@ -14,8 +14,11 @@
 
 must only panic explicitly
 
-import ./changes { delivers, puts_back, settles }
-import ./history { Report, Subject, has_strikes, strikes_remain, subject_of, was_accepted }
+import ./changes { delivers, fits, is_success, puts_back, settles, sorts_out }
+import ./history {
+  Report, Subject, earlier, gives_verdict, has_strikes, is_rejected_again, strikes_remain,
+  subject_of, was_accepted,
+}
 import ./lane { Entry }
 import ./ledger { Ledger, OutOfOrder, drops_oldest, only_folds, only_sends }
 import ./pace { Pace, at_once }
@@ -94,7 +97,7 @@ pub type Customer {
   newest_accepted: Int = 0,  // The highest request number that has been accepted.
   pub readonly history: ProofOnly<List<Report>> = proof_only([]),  // Every report so far.
 }
-  claim every method except [report, accept, skip] { only_folds(old @ledger, @ledger) }
+  claim every method except [report, accept, sort_out, skip] { only_folds(old @ledger, @ledger) }
   claim every method except [report, pause] { @paused_until == old @paused_until }
   claim every pub method except [next_batch, report] { identical(@flights, old @flights) }
   claim every pub method {
@@ -266,11 +269,11 @@ pub fn Customer.report(edit self, number: Int, outcome: Outcome, now: Moment) ->
     settles(old @ledger, @ledger, sent, outcome, @policy.folds_updates, result)
   }
 
-  claim fails == ((old self).request(number) is none)
-  claim if fails { identical(self, old self) }
-  claim @has_ended(old self, number)
+  claim (fails UnknownRequest) == ((old self).request(number) is none)
+  claim succeeds == ((old self).request(number) is some(sent) and fits(outcome, sent))
+  claim if fails { identical(self, old self) } else { @has_ended(old self, number) }
   claim if succeeds { @paused_until == (old self).pause_after(outcome, now) }
-  claim if outcome is not :accepted { only_folds(old @ledger, @ledger) }
+  claim if not is_success(outcome) { only_folds(old @ledger, @ledger) }
 
   if outcome is :per_message(verdicts) and @flights.get(number) is some(reported) {
     if verdicts.size != reported.messages.size { fail InvalidOutcome {} }
@@ -286,6 +289,7 @@ pub fn Customer.report(edit self, number: Int, outcome: Outcome, now: Moment) ->
   }
 
   prove @has_evidence() and flight.is_backed_by(@history, number)
+  prove earlier(@history) == old @history
 
   is_retry = flight.suspect is not none
   overall = outcome.overall()
@@ -389,7 +393,8 @@ fn Customer.split(edit self, messages: [Message]) -> Settled {
 // Handles the failure or rejection of a request that had one message.
 fn Customer.blame(edit self, take flight: Flight, is_rejection: Bool, now: Moment) -> Settled {
   proved require are_in_flight(@ledger, flight.messages)
-  proved require @has_evidence() and @has_just_failed(flight)
+  proved require @has_evidence()
+    and @has_just_judged(flight, [if is_rejection { :rejected } else { :failed }])
   spec sent = (old flight).messages
 
   claim settles(old @ledger, @ledger, sent, :failed, @policy.folds_updates, result)
@@ -408,16 +413,25 @@ fn Customer.blame(edit self, take flight: Flight, is_rejection: Bool, now: Momen
 
   is_confirmed = suspect.is_confirmed_by(attempt)
   suspect.record(attempt, now, @policy)
+  proof gives_verdict(
+    @history[@history.size - 1],
+    0,
+    if is_rejection { :rejected } else { :failed },
+  )
+  prove if is_confirmed { is_rejected_again(@history, subject_of(message)) }
   prove suspect.is_backed_by(@history)
   will_be_superseded = @policy.folds_updates and @ledger.is_obsolete(message.object)
   if (is_confirmed or suspect.strikes >= @policy.strikes_to_park) and not will_be_superseded {
-    proof strikes_remain(
-      @history,
-      @history,
-      subject_of(message),
-      suspect.strikes,
-      @policy.strikes_to_park,
-    )
+    proof if not is_confirmed {
+      strikes_remain(
+        @history,
+        @history,
+        subject_of(message),
+        suspect.strikes,
+        @policy.strikes_to_park,
+      )
+    }
+
     @ledger.park(message.object)
     return Settled { parked: message }
   }
@@ -429,11 +443,25 @@ fn Customer.blame(edit self, take flight: Flight, is_rejection: Bool, now: Momen
 // Handles a batch that has a verdict for each message. A suspect is never in a batch, so these are
 // first failures, which park nothing.
 fn Customer.sort_out(edit self, flight: Flight, verdicts: [Verdict], now: Moment) -> Settled {
-  proved require verdicts.size == flight.messages.size
+  proved require are_in_flight(@ledger, flight.messages)
+  proved require @has_evidence() and @has_just_judged(flight, verdicts)
+  spec sent = flight.messages
+  spec may_fold = (old @policy).folds_updates
+
+  claim sorts_out(old @ledger, @ledger, sent, verdicts, may_fold, result.superseded)
+  claim if not verdicts.has(:accepted) { only_folds(old @ledger, @ledger) }
+  claim result.parked is none
+  claim @has_landed(old self, sent)
+  claim @has_evidence()
 
   is_in_success = verdicts.has(:accepted)
   var superseded = List<Message>()
   for at, message in flight.messages {
+    invariant sorts_out(old @ledger, @ledger, sent[..at], verdicts[..at], may_fold, superseded)
+    invariant if not is_in_success { only_folds(old @ledger, @ledger) }
+    invariant @has_landed(old self, sent[..at])
+    invariant @has_evidence()
+
     if verdicts[at] is :accepted {
       _ = @accept([message])
       continue
@@ -449,6 +477,8 @@ fn Customer.sort_out(edit self, flight: Flight, verdicts: [Verdict], now: Moment
     }
 
     suspect.record(attempt, now, @policy)
+    proof gives_verdict(@history[@history.size - 1], at, verdicts[at])
+    prove suspect.is_backed_by(@history)
     @suspects.push(suspect)
     superseded.append(@release([message]))
   }
@@ -567,11 +597,13 @@ spec fn are_distinct(messages: [Message]) -> Bool {
   }
 }
 
-// The reports so far give the message as many strikes as the policy asks for.
+// The latest report isn't the message's first failure. The reports give it as many strikes as the
+// policy asks for, or else it has been rejected again by a server that was shown to work.
 pub spec fn Customer.may_park(self, message: Message) -> Bool {
-  any next: Int {
-    has_strikes(@history, subject_of(message), @policy.strikes_to_park, next)
-  }
+  event = subject_of(message)
+  (any report in earlier(@history) { report.is_lone_failure(event) })
+    and (is_rejected_again(@history, event)
+      or any next: Int { has_strikes(@history, event, @policy.strikes_to_park, next) })
 }
 
 // They give that many to the object, if its events are taken as one.
@@ -597,12 +629,14 @@ pub spec fn Customer.has_evidence(self) -> Bool {
     and every number, flight in @flights { flight.is_backed_by(@history, number) }
 }
 
-// The latest report is this request's failure.
-spec fn Customer.has_just_failed(self, flight: Flight) -> Bool {
+// The latest report is this request's, and gives its messages these verdicts.
+spec fn Customer.has_just_judged(self, flight: Flight, verdicts: [Verdict]) -> Bool {
   @history.last() is some(report)
-    and report.outcome is :failed
+    and verdicts.size == flight.messages.size
+    and (every at in 0..verdicts.size { report.verdict_on(at) == verdicts[at] })
     and report.messages == flight.messages
     and report.requests_made == @requests_made
+    and flight.is_backed_by(earlier(@history), report.number)
     and flight.is_backed_by(@history, report.number)
 }
 

@@ -1,7 +1,8 @@
 // Says what it takes to be parked or kept, in terms of the reports that the service has made. Only
 // claims use this module, and no history is kept at run time.
 
-import ./customer { Message, Outcome }
+import ./changes { is_success }
+import ./customer { Message, Outcome, Verdict }
 
 // One request and its report. Requests numbered above `requests_made` began after the report.
 pub data Report { number: Int, messages: List<Message>, outcome: Outcome, requests_made: Int }
@@ -13,22 +14,48 @@ pub spec fn subject_of(message: Message) -> Subject {
   Subject { object: message.object, id: message.id }
 }
 
-pub spec fn Report.is_lone_failure(self, subject: Subject) -> Bool {
-  @outcome is :failed
-    and @messages.size == 1
-    and @messages[0].object == subject.object
-    and if subject.id is some(id) { @messages[0].id == id }
+spec fn Subject.covers(self, message: Message) -> Bool {
+  message.object == @object and if @id is some(id) { message.id == id }
 }
 
-// Request `number` was reported as accepted before request `next` began.
+// What the report says of one of its messages. A batch that fails as a whole blames none.
+pub spec fn Report.verdict_on(self, at: Int) -> Verdict? {
+  match @outcome {
+    :accepted => :accepted
+    :failed if @messages.size == 1 => :failed
+    :rejected if @messages.size == 1 => :rejected
+    :per_message(verdicts) => verdicts.get(at)
+    else => none
+  }
+}
+
+pub spec fn Report.gives(self, subject: Subject, verdict: Verdict) -> Bool {
+  opaque
+
+  any at in 0..@messages.size { subject.covers(@messages[at]) and @verdict_on(at) == verdict }
+}
+
+pub spec fn Report.is_lone_failure(self, subject: Subject) -> Bool {
+  @gives(subject, :failed) or @gives(subject, :rejected)
+}
+
+// A verdict on a message is one on its event, and on its object.
+pub proof fn gives_verdict(report: Report, at: Int, verdict: Verdict) {
+  require 0 <= at < report.messages.size and report.verdict_on(at) == verdict
+
+  claim report.gives(subject_of(report.messages[at]), verdict)
+  claim report.gives(Subject { object: report.messages[at].object }, verdict)
+}
+
+// Request `number` was reported as a success before request `next` began.
 pub spec fn was_accepted(history: [Report], number: Int, next: Int) -> Bool {
   any report in history {
-    report.number == number and report.outcome is :accepted and report.requests_made < next
+    report.number == number and is_success(report.outcome) and report.requests_made < next
   }
 }
 
 // Before request `next` began, the subject had failed alone `strikes + 1` times. Between each two
-// of those failures, another request began and was accepted.
+// of those failures, another request began and succeeded.
 pub spec fn has_strikes(history: [Report], subject: Subject, strikes: Int, next: Int) -> Bool {
   decreases strikes
 
@@ -36,9 +63,33 @@ pub spec fn has_strikes(history: [Report], subject: Subject, strikes: Int, next:
     failure.is_lone_failure(subject)
       and failure.requests_made < next
       and (strikes <= 0 or any success in history {
-        success.outcome is :accepted
+        is_success(success.outcome)
           and success.requests_made < failure.number
           and has_strikes(history, subject, strikes - 1, success.number)
+      })
+  }
+}
+
+// The subject was rejected before request `next` began, or else beside an accepted message.
+pub spec fn was_rejected(history: [Report], subject: Subject, next: Int) -> Bool {
+  any report in history {
+    report.gives(subject, :rejected) and (report.requests_made < next or is_success(report.outcome))
+  }
+}
+
+// The reports before the latest.
+pub spec fn earlier(history: [Report]) -> [Report] { history[..max(history.size - 1, 0)] }
+
+// The latest report rejects the subject, and so did an earlier one. That one accepted another
+// message, or else a request began after it, and had succeeded before the latest began.
+pub spec fn is_rejected_again(history: [Report], subject: Subject) -> Bool {
+  again = history.last() else return false
+  again.gives(subject, :rejected) and any first in earlier(history) {
+    first.gives(subject, :rejected)
+      and (is_success(first.outcome) or any success in history {
+        is_success(success.outcome)
+          and first.requests_made < success.number
+          and success.requests_made < again.number
       })
   }
 }
@@ -67,7 +118,8 @@ pub proof fn strikes_remain(
   }
 }
 
-// A server that starts up, and then goes down and comes back any number of times.
+// A server that starts up, and then goes down and comes back any number of times. A spell of
+// rejecting everything counts as an outage.
 // `turns[n]` is how often it had done either when it handled request n.
 pub spec data Server { turns: List<Int> }
 
@@ -78,7 +130,7 @@ spec fn Server.outages_by(self, report: Report) -> Int { (@turns_at(report) + 1)
 // Its time runs forward, and it accepts nothing while it's down.
 spec fn Server.explains(self, history: [Report]) -> Bool {
   every report in history {
-    (if @is_down(report) { report.outcome is not :accepted }) and every later in history {
+    (if @is_down(report) { not is_success(report.outcome) }) and every later in history {
       if report.requests_made < later.number { @turns_at(report) <= @turns_at(later) }
     }
   }
@@ -118,6 +170,24 @@ pub proof fn needs_more_outages_than_strikes(
       }
     } by {
       needs_more_outages_than_strikes(server, history, good, strikes - 1, success.number)
+    }
+  }
+}
+
+// And it takes a second outage for it to be rejected again by a server that's shown to work.
+pub proof fn needs_two_outages(server: Server, history: [Report], good: Subject) {
+  require server.explains(history)
+  require every report in history {
+    if report.gives(good, :rejected) { server.is_down(report) }
+  }
+
+  require is_rejected_again(history, good)
+
+  claim any first in history {
+    any again in history {
+      first.gives(good, :rejected)
+        and again.gives(good, :rejected)
+        and 1 <= server.outages_by(first) < server.outages_by(again)
     }
   }
 }

@@ -12,7 +12,7 @@
 
 must only panic explicitly
 
-import ./history { Report, Subject, has_strikes, strikes_remain }
+import ./history { Report, Subject, has_strikes, strikes_remain, was_rejected }
 import ./policy { Policy, ValidPolicy }
 
 pub type Suspect {
@@ -124,10 +124,12 @@ pub fn is_due_sooner(a: Suspect, b: Suspect) -> Bool {
   (a.due, a.object[..]) < (b.due, b.object[..])
 }
 
-// The reports bear out its strikes.
+// The reports bear out its strikes and its rejection.
 pub spec fn Suspect.is_backed_by(self, history: [Report]) -> Bool {
   (if @mark is some(mark) {
-    has_strikes(history, Subject { object: @object, id: mark.id }, @strikes, mark.requests_made + 1)
+    event = Subject { object: @object, id: mark.id }
+    has_strikes(history, event, @strikes, mark.requests_made + 1)
+      and if mark.rejection is some(number) { was_rejected(history, event, number + 1) }
   })
     and if @failures == 0 {
       @object_strikes == 0
