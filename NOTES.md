@@ -48,7 +48,7 @@ And in detail:
 
 On rejections:
 - A batch that's `Rejected` is sent again in halves, like a failed one, and none of its messages is blamed. A single message is *rejected*, which counts as failing alone: for its delay, its line, its strikes and its object's strikes. A rejection is never a success.
-- With a result for each message, the accepted ones are delivered, and each of the others is treated as if it had been sent alone. The request is a success if any was accepted, else `Failed` if any failed, else `Rejected`, and only that sets the pace. The wrong number of results, or any other result, is refused, and the request stays in flight.
+- With a result for each message, the accepted ones are delivered, and each of the others is treated as if it had been sent alone. The request is a success if any was accepted, else `Failed` if any failed, else `Rejected`, and that sets the pace. But if any message of a half failed, a last chance waits as it does after a failed half, since that message may have crashed the server. The wrong number of results, or any other result, is refused, and the request stays in flight.
 - The server is *shown to work* by an accepted message, either in the report that first rejected a message, or in a request that began after that report and was reported before the new attempt began. A newer update still supersedes one that isn't kept, and `Retry` clears a message's rejections.
 - A retry that only a rejection would park isn't a last chance. One that `Failed` would park too is still kept apart.
 - A rejected request from the queue ends the queue's probing and delay, but not the retries' delay or a pause. Once `MaxRejections` of them have been rejected since the last success, further ones slow the queue as `Failed` does. Batches and halves count as one each, and retries don't count. A rejected half doesn't make a last chance wait.

@@ -62,6 +62,10 @@ fn Outcome.overall(self) -> Verdict? {
   }
 }
 
+fn Outcome.has_failure(self) -> Bool {
+  self is :failed or (self is :per_message(verdicts) and verdicts.has(:failed))
+}
+
 // What a report did, apart from delivering messages or leaving them to be sent again.
 pub data Settled { superseded: List<Message> = [], parked: Message? = none }
 
@@ -302,7 +306,7 @@ pub fn Customer.report(edit self, number: Int, outcome: Outcome, now: Moment) ->
     else => @blame(flight, overall == :rejected, now)
   }
 
-  @adjust_pace(number, is_retry, overall, settled.parked is not none, now)
+  @adjust_pace(number, is_retry, outcome, settled.parked is not none, now)
   settled
 }
 
@@ -311,12 +315,15 @@ fn Customer.adjust_pace(
   edit self,
   number: Int,
   is_retry: Bool,
-  overall: Verdict?,
+  outcome: Outcome,
   has_parked: Bool,
   now: Moment,
 ) {
+  // A message that failed may have crashed the server, even if others were accepted first.
   was_resend = @resends.end(number)
-  verdict = overall else {
+  if was_resend and outcome.has_failure() { @resends.record_failure(@requests_made, now, @policy) }
+
+  verdict = outcome.overall() else {
     edit pace = if is_retry { @suspect_pace } else { @queue_pace }
     pace.back_off(number, false, now, @policy)
 
@@ -344,7 +351,8 @@ fn Customer.adjust_pace(
     }
     :rejected if has_parked => @suspect_pace.pass_over(number)
     :failed | :rejected => {
-      if was_resend { @resends.record_failure(@requests_made, now, @policy) }
+      // A rejected retry slows the others as a failed one does, so a last chance waits too.
+      if verdict is :rejected { @resends.record_failure(@requests_made, now, @policy) }
       @is_queues_turn = is_retry
       edit pace = if is_retry { @suspect_pace } else { @queue_pace }
       pace.back_off(number, true, now, @policy)

@@ -654,3 +654,24 @@ test "a first rejection beside an accepted message is evidence enough for the se
   settled = customer.answer(each(:rejected, :per_message([:rejected])), 1s)
   expect (settled.parked is not none) == (beside is :accepted)
 }
+
+test "a last chance waits after a message of a half has failed, though another was accepted" {
+  var customer = customer_with(Policy { max_batch: 4, strikes_to_park: 1 }, "a b c d e f")
+  for sent in ["a1 b2 c3 d4", "f6"] {
+    expect customer.next() == sent
+    customer.answer(:failed)
+  }
+
+  // The retry is due at 1 s too, and isn't a last chance until b2 is accepted.
+  expect customer.next(1s) == "f6"
+  customer.answer(:failed, 1s)
+  for sent in ["b2", "a1"] {
+    expect customer.next(1s) == sent
+    customer.answer(:accepted, 1s)
+  }
+
+  verdict = each(Verdict.failed, Verdict.rejected)
+  expect customer.next(1s) == "c3 d4"
+  customer.answer(:per_message([:accepted, verdict]), 1s)
+  expect customer.line_start(:others) == at(if verdict is :failed { 1s + 10m } else { 3s })
+}

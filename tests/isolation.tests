@@ -48,6 +48,25 @@ test "whatever a bad message does to its server, it's parked and the rest delive
   expect run(policy, server, traffic, id => id == bad) == Undelivered { pending: [], parked: [bad] }
 }
 
+test "that holds too if the server says which message is bad" (seed: u32) {
+  check_one_named_message(seed)
+}
+
+test "a half that's partly accepted, and crashes the server, doesn't get others parked" {
+  check_one_named_message(4_082_043_692)
+}
+
+fn check_one_named_message(seed: u32) {
+  var rng = random.new(seed)
+  policy = Policy { ..random_policy(edit rng), max_rejections: pick(edit rng, [0, 3, 1000]) }
+  var server = random_server(edit rng)
+  server.says_which = List.filled_by(1 + rng.below(3), _ => rng.chance(0.5))
+  server.rejects = server.downtime == 0s and rng.chance(0.8)  // A crash isn't a rejection.
+  traffic = random_traffic(edit rng, server)
+  bad = rng.below(traffic.backlog)
+  expect run(policy, server, traffic, id => id == bad) == Undelivered { pending: [], parked: [bad] }
+}
+
 test "a server that takes one request a second keeps up with ten events a second, in batches" {
   traffic = Traffic { backlog: 200, interval: 100ms, lasts: 10m }
   left = run(Policy { max_batch: 100 }, Server { gap: 1s }, traffic, _ => false)
@@ -89,6 +108,17 @@ test "a working server gets every good message, however many bad ones there are"
   share = pick(edit rng, [0.1, 0.5, 0.9])
   good = List.filled_by(traffic.backlog, id => id).filter(_ => rng.chance(share))
   left = run(policy, Server {}, traffic, id => not good.has(id))
+  expect good.filter(id => left.pending.has(id) or left.parked.has(id)) == []
+}
+
+test "and so does one that rejects the bad ones" (seed: u32) {
+  var rng = random.new(seed)
+  policy = Policy { ..random_policy(edit rng), max_rejections: pick(edit rng, [0, 3, 1000]) }
+  server = Server { rejects: true, says_which: List.filled_by(2, _ => rng.chance(0.5)) }
+  traffic = Traffic { backlog: 1 + rng.below(30), interval: 1m, lasts: 4h }
+  share = pick(edit rng, [0.1, 0.5, 0.9])
+  good = List.filled_by(traffic.backlog, id => id).filter(_ => rng.chance(share))
+  left = run(policy, server, traffic, id => not good.has(id))
   expect good.filter(id => left.pending.has(id) or left.parked.has(id)) == []
 }
 

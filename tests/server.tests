@@ -1,8 +1,9 @@
 // Runs an outbox against a simulated server, whose requests take time and can spoil each other.
 
-import /core/customer { Outcome }
+import /core/customer { Outcome, Verdict }
 import /core/policy { Policy }
 import /outbox { Outbox, Request }
+import ./auditor { verdicts_of }
 
 pub data Server {
   latencies: List<Duration> = [50ms],  // Requests take each of these in turn.
@@ -14,6 +15,10 @@ pub data Server {
   // A bad message crashes it for this long. It then refuses requests, or else a proxy fails them.
   downtime: Duration = 0s,
   refuses_while_down: Bool = false,
+
+  // What it says of a bad message, and whether it has a result for each message of that request.
+  rejects: Bool = false,
+  says_which: List<Bool> = [false],  // Requests take each of these in turn.
 }
 
 // There's a backlog, and then one event in each interval. Each event is about its own object, and
@@ -56,7 +61,7 @@ pub fn run(
       } else {
         free_at = now + server.gap
         if request.messages.any(message => is_bad(message.id)) {
-          outcome = :failed
+          outcome = server.refuse(request, is_bad)
           up_at = now + server.downtime
           if server.downtime > 0s { cut_off(edit flights) }
         }
@@ -75,13 +80,27 @@ pub fn run(
         _ = pending.swap_remove(message.id)
       }
 
-      if outcome is :accepted {
-        for message in request.messages { _ = pending.swap_remove(message.id) }
+      for at, verdict in verdicts_of(outcome, request.messages.size) {
+        if verdict == :accepted { _ = pending.swap_remove(request.messages[at].id) }
       }
     }
   }
 
   Undelivered { pending: pending.keys().sorted(), parked }
+}
+
+// Returns its answer to a request that has a bad message.
+fn Server.refuse(self, request: Request, is_bad: fn(Int) -> Bool) -> Outcome {
+  if not @says_which[request.number % @says_which.size] {
+    return if @rejects { :rejected } else { :failed }
+  }
+
+  refusal: Verdict = if @rejects { :rejected } else { :failed }
+  :per_message(request.messages.map(message => if is_bad(message.id) {
+    refusal
+  } else {
+    :accepted
+  }))
 }
 
 // A crash fails the requests that the server was working on.
