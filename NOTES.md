@@ -1,7 +1,7 @@
 # Notes
 
 ## Open questions about the spec
-None.
+- **Should a message that has only `Failed` be retried ahead of rejected ones?** A rejection counts as a lone failure for its turn, and a rejected retry slows the retries, so for now it isn't. A good message that fails once behind 100 rejected ones then waits 30 hours, if there's no other traffic. Successes shorten that, since they get the rejected ones parked.
 
 ## Rules that must always hold
 1. An event is never sent while an earlier event about the same object is unresolved.

@@ -47,7 +47,7 @@ for {
 
 - **An event's ID gives its order,** so it has to grow for each object. Add each event once: the outbox forgets an object when its events are resolved, and can't spot a repeat after that.
 - **Only an `Update` is folded,** and it has to carry the object's whole state. Use `Notice` for a partial change.
-- **Report every request exactly once,** as `Accepted`, `Failed` or `Unavailable(retryAfter)`. The last is only for what can't be a message's fault, such as a refused connection or a 429.
+- **Report every request exactly once,** as `Accepted`, `Rejected`, `Failed`, `PerMessage(results...)` or `Unavailable(retryAfter)`. The last is only for what can't be a message's fault, such as a refused connection or a 429.
 - **Delivery is at least once.** A request that timed out may still arrive, even late, so give receivers the ID.
 - **A parked event waits for you.** `Parked` lists them, `Retry` sends one again, and `Skip` gives it up.
 - **Nothing is saved.** After a restart, add your unresolved events again, in order. A report of a request from before then gives `ErrUnknownRequest`, and changes nothing.
@@ -61,15 +61,38 @@ Each customer can have its own policy, from `SetPolicy`.
 | `FoldsUpdates` | false | Whether an update replaces a waiting update right before it |
 | `StrikesToPark` | 5 | See below |
 | `FirstDelay`, `MaxDelay` | 1 s, 10 min | Delays double from the first to the second |
+| `MaxRejections` | 1,000 | Requests from the queue that may be rejected, since the last success, before more slow it. It may be 0 |
+
+## When the server says what's wrong
+Report **`Rejected`** if the server read the request, refused it and took nothing. The sample dispatcher does so for 400, 413 and 422. Keep `Failed` for a 500, a timeout or anything else that may mean that the server is down.
+
+Report **`PerMessage`** if the server gives a result for each message. Pass one for each, in the request's order: `Accepted`, `Rejected` or `Failed`. Anything else gives `ErrInvalidOutcome`, and the request stays in flight until you report it properly.
+
+```go
+// The server answered 422.
+settled, err := box.Report(request, outbox.Rejected)
+
+// It took the first message of three, refused the second, and met an error on the third.
+settled, err = box.Report(request, outbox.PerMessage(outbox.Accepted, outbox.Rejected, outbox.Failed))
+```
+
+- **A rejected batch** is sent again in halves, and none of its messages is blamed. That also gets past a limit on a request's size.
+- **With a result for each message,** the accepted ones are delivered, so you can drop their payloads. Each of the others is treated as if it had been sent alone. The request counts as a success if any was accepted, else as `Failed` if any failed, else as `Rejected`.
+- **A rejected message** is retried alone, like one that has failed alone (see below), but doesn't slow the queue. It's parked when it's rejected again after the server has been *shown to work*. That takes an accepted message, either in the report that first rejected it, or in a request that began after that report and was reported before the new attempt began.
+
+Their limits:
+- **Two separate spells of rejecting everything can park a good message,** whatever `StrikesToPark` is. That goes for each one that the first spell rejected and whose retry meets the second, so there may be many. One spell, however long, can't do that by itself. Outages that are reported as `Failed` or `Unavailable` keep their limit of `StrikesToPark`.
+- **More than `MaxRejections` bad requests in a row still delay good ones.** A broken server may reject everything, so from then on rejections slow the queue as `Failed` does, until a success. Halves count too, so a batch of 100 bad messages is 199 requests. A good message with 1,030 bad ones ahead of it and 30 behind waits nearly 8 hours.
+- **A good message that has failed waits among the rejected ones' retries,** which back off until something is accepted. Behind 100 of them, with no other traffic, that takes 30 hours.
 
 ## A broken server, or a bad message?
 After a request has `Failed`, the next is a *probe* with one message, a different one if there is any. While probes fail, they go one at a time and back off. A batch that failed is sent again in halves. A message that fails by itself is retried alone, with a backoff of its own, while the others carry on. Those that have failed alone just once get at least every other retry, so a good one that met a hiccup doesn't wait for all the bad ones. A message gets a *strike* each time that it fails again after the server has accepted something else, and it's parked at `StrikesToPark`. So one outage, however long, gives no strikes, and it takes more than `StrikesToPark` separate outages to park a good message. A bad message may crash the server or use up its rate limit, so a retry that fails is followed by a probe, and the retry that could park a message is kept apart from other messages that have failed.
 
 With folding on, a newer update replaces one that's failing, and may mend the object. But once the object's updates have `StrikesToPark` strikes between them, the next one that's sent is *kept*. Nothing supersedes it, so it's delivered or else parked on its own strikes, and newer updates wait behind it. With the default delays, an object whose every update is bad is parked in about half an hour, if there's other traffic.
 
-`Unavailable` blames no message, so it's followed by a pause and then a whole batch. Batches halve only once the server has done nothing but turn them away for `MaxDelay`, and are whole again after a success. So **a server that turns batches away for their size is served slowly until its `MaxBatch` is lowered:** each batch that's too large holds it up for at least `MaxDelay`. Don't report `Unavailable` for something that one message always causes: that message would never be parked, and could hold up others.
+`Unavailable` blames no message, so it's followed by a pause and then a whole batch. Batches halve only once the server has done nothing but turn them away for `MaxDelay`, and are whole again after a success. So **a server that turns batches away for their size is served slowly until its `MaxBatch` is lowered:** each batch that's too large holds it up for at least `MaxDelay`. Report those as `Rejected` if you can tell. Don't report `Unavailable` for something that one message always causes: that message would never be parked, and could hold up others.
 
-**A run of bad messages slows the probes as an outage does,** so good ones behind it wait. Probes back off to one for each `MaxDelay`, and come from each end of the queue in turn. So a good message can wait two `MaxDelay`s for each bad one ahead of it, and longer behind a rate limit. With the default policy:
+**A run of bad messages that are reported as `Failed` slows the probes as an outage does,** so good ones behind it wait. Probes back off to one for each `MaxDelay`, and come from each end of the queue in turn. So a good message can wait two `MaxDelay`s for each bad one ahead of it, and longer behind a rate limit. With the default policy:
 
 | Bad messages | A good one waits |
 |-|-|
@@ -79,6 +102,8 @@ With folding on, a newer update replaces one that's failing, and may mend the ob
 | 100 at each end | 31 hours |
 
 Any success ends the wait, and a lower `MaxDelay` shortens it.
+
+**While only bad messages arrive, and each crashes the server or uses up its rate limit, the server doesn't count as working.** A good message that has failed may wait for as long as that lasts. With the default policy and a bad message each minute, one was still waiting after three days of 5-minute crashes, or of one request in 500 s.
 
 **A server that keeps failing and recovering can get good messages parked,** because that looks just like a bad message. If it fails a share *p* of its requests at random, expect up to *p*^(`StrikesToPark` + 1) of its good messages to be parked. With the default policy and one event a second for three hours:
 
@@ -105,12 +130,14 @@ They aren't limits. A million customers with one event each take 1.4 GB, and 3.2
 ## What's proved and what's tested
 **Proved,** for the Stet library, in every call that returns:
 - **Order.** Each event that `Poll` sends is its object's oldest unresolved event.
-- **Delivery.** An accepted report delivers just the messages that `Poll` gave for that request. Any other report delivers none. Neither touches another object, and a request can be reported just once.
-- **Folding.** An update is superseded only if folding is on, the event right after it is an update too, and it isn't in flight, parked or kept. That happens just when the newer one is added, or when the older one comes back from a request that wasn't accepted or is retried. Otherwise an event is held until it's delivered, or skipped while it's parked. So a creation, a deletion or a notice is never folded away.
-- **Keeping.** An update becomes kept only as it's sent, and only if its object's events, taken as one message, meet the rule for parking below. It stays kept until it's delivered or parked. The proof counts all of the object's failures, even those before a delivery, a `Retry` or a `Skip`.
+- **Delivery.** A report delivers just the messages that it says were accepted, of those that `Poll` gave for that request: all for `Accepted`, those with that result for `PerMessage`, and otherwise none. They're no longer held, so they aren't sent again unless you add them again. No report touches another object, and a request can be reported just once. A report with the wrong number of results is refused, and changes nothing.
+- **Folding.** An update is superseded only if folding is on, the event right after it is an update too, and it isn't in flight, parked or kept. That happens just when the newer one is added, or when the older one comes back from a request without being accepted, or is retried. Otherwise an event is held until it's delivered, or skipped while it's parked. So a creation, a deletion or a notice is never folded away.
+- **Keeping.** An update becomes kept only as it's sent, and only if its object's events, taken as one message, meet the rule on strikes below. It stays kept until it's delivered or parked. The proof counts all of the object's failures, even those before a delivery, a `Retry` or a `Skip`.
 - **What you're told.** The events that a call names as superseded or parked are just the ones that it superseded or parked, and `Parked` lists just the events that are parked and not yet skipped.
 - **Counts.** Each call moves just the counts of what it did. Added = pending + delivered + superseded + parked, and the pending and parked counts agree with the events that are held.
-- **Parking.** A message is parked only if it has been reported `Failed`, in a request of its own, at least `StrikesToPark` + 1 times, and between each two of those a request to the same customer began and was accepted. So a message that fails only while its server is down isn't parked by `StrikesToPark` outages or fewer, of any length. That assumes that a server accepts nothing while it's down. The proof counts all of a message's failures, even those before a `Retry`.
+- **Parking.** No message is parked on one answer. It takes one of the two things below. The proofs count all of a message's failures and rejections, even those before a `Retry`, and what they say of outages and spells assumes that a server accepts nothing during one.
+  - *Strikes.* It has failed or been rejected, in a request of its own or by its own result, at least `StrikesToPark` + 1 times, and between each two of those a request to the same customer began and had a message accepted. So a message that fails only while its server is down isn't parked by `StrikesToPark` outages or fewer, of any length, if it's never rejected.
+  - *A second rejection,* after the server has been shown to work. So one spell of rejecting everything, of any length, can't by itself park a message in either way.
 - **Pauses.** After `Unavailable`, the customer is sent nothing for as long as its server asked, within `FirstDelay` and `MaxDelay`. No later report or other call cuts that short.
 - **Limits.** A new request has from 1 to `MaxBatch` messages, and never takes its customer over `MaxRequests`.
 - **No event is forgotten.** If a plan has no wake-up and a customer has no request to report, then all that's left for it is parked events and those behind them. That doesn't say how soon a wake-up comes, or that each event gets its turn.
@@ -120,13 +147,14 @@ The rules are written out in [outbox.stet](outbox.stet), [core/changes.stet](cor
 **Checked on every call:** that an event isn't sent while it's in flight or parked, and that the scheduler's lists agree with the events. The proofs rely on those checks. A failed check, or a lack of memory, gives `ErrLost`, and the outbox has to be rebuilt.
 
 **Only tested:**
-- That a bad message does get parked, that the rest are delivered in the end, and that `Retry` clears a message's strikes.
+- That a bad message does get parked, that the rest are delivered in the end, and that `Retry` clears a message's strikes and rejections.
 - That an update does get kept once its object has the strikes, and that a delivery, `Retry` or `Skip` clears that count.
-- That one bad message which crashes the server for less than `MaxDelay`, or uses up its rate limit, gets no other message parked or held for good. The first attempt of a second one may still spoil a good message's last retry.
+- That one bad message which crashes the server for less than `MaxDelay`, or uses up its rate limit, gets no other message parked or held for good, if its crashes aren't reported as `Rejected`. The first attempt of a second one may still spoil a good message's last retry.
 - That a server with a rate limit gets whole batches, and that they halve after `MaxDelay`.
 - The order of probes and retries, and the backoff of a failing server or message, so that a broken server isn't flooded and a replacing update keeps its delay.
+- How rejections set the pace: that a rejected batch is halved, that the queue isn't slowed until `MaxRejections`, and that a server which rejects everything is then slowed as a broken one is.
 - That probes and retries share a rate limit, if it allows a request in each `MaxDelay`.
 - The waits behind bad messages at each end of the queue, the limit for a flaky server, the table of memory, and which policies are valid. The other figures above were measured by hand.
-- All of the Go code.
+- All of the Go code, which includes refusing a result that isn't one of the three.
 
 Simulated services run against a plain log of events, and against servers that crash or limit the rate (tests/). The Go tests use real HTTP, several goroutines and a million events.

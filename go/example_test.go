@@ -44,6 +44,35 @@ func Example() {
 	// parked []
 }
 
+// These are the reports under "When the server says what's wrong" in README.md.
+func ExamplePerMessage() {
+	policy := outbox.DefaultPolicy()
+	policy.MaxBatch, policy.MaxRequests = 6, 1
+	box, err := outbox.New(policy)
+	check(err)
+	defer box.Close()
+
+	for _, object := range []string{"a", "b", "c", "d", "e", "f"} {
+		_, err := box.Add(outbox.Event{Customer: "acme", Object: object, ID: 1, Kind: outbox.Creation})
+		check(err)
+	}
+	for _, outcome := range []outbox.Outcome{
+		outbox.Rejected,
+		outbox.PerMessage(outbox.Accepted, outbox.Rejected, outbox.Failed),
+	} {
+		plan, err := box.Poll()
+		check(err)
+		_, err = box.Report(plan.Sends[0], outcome)
+		check(err)
+		counts, err := box.Counts()
+		check(err)
+		fmt.Println("sent", len(plan.Sends[0].Messages), "and delivered", counts.Delivered)
+	}
+	// Output:
+	// sent 6 and delivered 0
+	// sent 3 and delivered 1
+}
+
 func check(err error) {
 	if err != nil {
 		log.Fatal(err)
