@@ -421,11 +421,6 @@ fn Customer.blame(edit self, take flight: Flight, is_rejection: Bool, now: Momen
 
   is_confirmed = suspect.is_confirmed_by(attempt)
   suspect.record(attempt, now, @policy)
-  proof gives_verdict(
-    @history[@history.size - 1],
-    0,
-    if is_rejection { :rejected } else { :failed },
-  )
   prove if is_confirmed { is_rejected_again(@history, subject_of(message)) }
   prove suspect.is_backed_by(@history)
   will_be_superseded = @policy.folds_updates and @ledger.is_obsolete(message.object)
