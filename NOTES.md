@@ -1,27 +1,30 @@
 # Notes
 
 ## Open questions about the spec
-- **Should a message that has only `Failed` be retried ahead of rejected ones?** A rejection counts as a lone failure for its turn, and a rejected retry slows the retries, so for now it isn't. A good message that fails once behind 100 rejected ones then waits 30 hours, if there's no other traffic. Successes shorten that, since they get the rejected ones parked.
+- **Should an update free an object whose parked event is a creation, a deletion or a notice?** The ticket for `UpdatesUnpark` says "a parked event", but superseding one of those would break rule 3. So for now only a parked update is superseded, and the others wait for `Retry` or `Skip`.
+- **Should a parked update be superseded when a notice, a deletion or a creation waits between it and the new update?** That ticket makes no exception, so for now it is, though folding never reaches past another event. The events between are still sent, in order, so a receiver may get a partial change without the update that came before it, and then the whole state.
 
 ## Rules that must always hold
 1. An event is never sent while an earlier event about the same object is unresolved.
 2. A bad message, whether it fails, is rejected or is parked, blocks only its own object: a working server gets every good message in the end, even if the bad one crashes the server or uses up its rate limit.
-3. A creation or a deletion is never folded away, and an update only gives way to a newer update.
+3. A creation, a deletion or a notice is never folded away, even while it's parked, and an update only gives way to a newer update.
 4. Every event is counted once, as pending, delivered, superseded or parked.
 5. A server's outage doesn't get a good message parked, and nor do as many as `StrikesToPark` of them, if they're reported as `Failed` or `Unavailable`. One spell of rejecting everything, however long, can't by itself park one.
 6. No message is parked on one answer. It has to fail alone `StrikesToPark` + 1 times, with a request that began and succeeded between each two, or be rejected again after the server has been shown to work. The failures and rejections of updates that it replaced don't count.
 7. A broken server isn't flooded, and nor is one that rejects everything, after `MaxRejections`. Nothing waits without a wake-up time or a request to report.
 8. A report delivers just the messages that it says were accepted, and those are never sent again.
+9. Each event that's superseded is named once, by the call that superseded it, and is never sent afterwards.
 
 ## Other rules
 The owner has settled these:
 - A flaky server may get a good message parked, within README.md's limit.
-- A parked event waits for a person, with no timer, until it's retried or skipped. A newer update doesn't replace it until it's retried. A skipped event stops blocking its object but is still counted as parked.
+- A parked event waits for a person, with no timer, until it's retried or skipped. A newer update doesn't replace it until it's retried, except under `UpdatesUnpark`. A skipped event stops blocking its object but is still counted as parked.
 - A run of messages that are reported as `Failed` may slow the probes as an outage does. README.md says how long good ones can then wait.
+- A message that has only `Failed` takes its turn among the rejected ones, within README.md's limit.
 - While only bad messages arrive, and each crashes the server or uses up its rate limit, it doesn't count as working. README.md gives that limit.
 - A bad message with no other traffic is retried for ever, with backoff. It isn't parked until other traffic shows that the server works.
 - A second bad message's first attempt may spoil a last chance.
-- Each customer's policy allows batching and folding, and both are off by default. Only an update that carries the object's whole state is folded, and only into the update right after it. A deletion doesn't fold the updates before it.
+- Each customer's policy allows batching and folding, and both are off by default. Only an update that carries the object's whole state is folded, and only into the update right after it, except under `UpdatesUnpark`. A deletion doesn't fold the updates before it.
 - Nothing in the library survives a restart, so the service adds its unresolved events again. Counts start from zero, and a parked event is tried afresh.
 - The outbox doesn't remember delivered objects. An event that's added again after its object's events are resolved is sent again, even after a newer one.
 - A customer keeps the memory that its largest backlog took.
@@ -36,7 +39,7 @@ And in detail:
 - Once `Failed` probes have backed off to `MaxDelay`, a retry that's turned away puts off the next probe until the next retry may start, so that the probes can't keep a rate limit to themselves.
 - A *last chance*, the retry that would park its message by failing, is never in flight with another retry or with a failed batch's half, and the queue waits for it if it has halves. After one of those has failed, it waits until a later request is accepted, or for `MaxDelay`. The retries that are due after it wait too, except when it's the other line's turn.
 - An update that's in flight isn't folded. If it then fails and isn't kept, the update behind it supersedes it, even where it would have been parked. The newer one keeps the delay but starts with no strikes of its own.
-- An object's strikes are counted across the updates that replace one another, as if they were one message. Once that count reaches `StrikesToPark`, the next update that's sent is *kept*: from then on nothing supersedes it, even if it's turned away or the policy changes. It's retried until it's delivered, or parked on its own strikes. Newer updates wait behind it, and fold into each other. A delivery, `Retry` or `Skip` clears the count, and `Retry` lets a newer update supersede the parked one.
+- An object's strikes are counted across the updates that replace one another, as if they were one message. Once that count reaches `StrikesToPark`, the next update that's sent is *kept*: from then on nothing supersedes it until it's parked, even if it's turned away or the policy changes. It's retried until it's delivered, or parked on its own strikes. Newer updates wait behind it, and fold into each other. A delivery, `Retry`, `Skip` or an update that frees the object clears the count, and `Retry` lets a newer update supersede the parked one.
 - Retries come from two lines in turn: messages that have failed alone just once, and the others. Each line goes in the order that it's due, and one goes out of turn only if it's due sooner and the other can't go yet. The first line gets at least every other retry while one of its messages is due. An update counts the failures of those that it replaced.
 - A message whose retry finds the server `Unavailable` goes behind those in its line that are due, and keeps its strikes. The first line then sometimes gets an extra turn, so that a rate limit can't always fall on the same line.
 - Lowering `StrikesToPark` parks a message that's already at the new limit when it next fails.
@@ -53,3 +56,9 @@ On rejections:
 - A retry that only a rejection would park isn't a last chance. One that `Failed` would park too is still kept apart.
 - A rejected request from the queue ends the queue's probing and delay, but not the retries' delay or a pause. Once `MaxRejections` of them have been rejected since the last success, further ones slow the queue as `Failed` does. Batches and halves count as one each, and retries don't count. A rejected half doesn't make a last chance wait.
 - A rejected retry slows the retries in each way that a failed one does, even if a newer update saves it from being parked. One that parks its message neither slows them nor ends their delay, so a run of those goes ahead of the queue.
+
+On `UpdatesUnpark`:
+- It's off by default. It's valid without `FoldsUpdates`, but has an effect only with it.
+- With both on, adding an update supersedes the object's parked update, which is then counted as superseded and can't be retried or skipped. If it also folds a waiting update, `Add` lists both, oldest first. Any other events that were waiting stay, and go first.
+- The object starts afresh at the back of the queue, with no delay, strikes or rejections. The customer's pause and delays stay as they are.
+- That happens only as an update is added. Turning a setting on frees nothing, and nor does an update that was already waiting when the event was parked, or an `Add` that's refused. A skipped event is never superseded.
