@@ -13,7 +13,7 @@ import ./core/customer {
 }
 import ./core/history { Report }
 import ./core/lane { Entry, Kind }
-import ./core/ledger { Counts, keeps_all_but_obsolete, only_sends }
+import ./core/ledger { Counts, Superseded, keeps_all_but_obsolete, only_sends }
 import ./core/policy { Policy, ValidPolicy }
 
 // An instruction to post these messages to the customer in one request, and to report the outcome.
@@ -75,9 +75,9 @@ export fn Outbox.set_policy(edit self, name: Str, policy: Policy) fails Problem 
   reschedule(edit @agenda, name, was_due, customer.next_start())
 }
 
-// Adds an event for the named customer, and returns the id of the update that it supersedes, if
-// any. Ids give the order, so each has to be greater than those of its object's earlier events.
-export fn Outbox.add(edit self, name: Str, object: Str, id: Int, kind: Kind) -> ignorable Int?
+// Adds an event for the named customer, and returns the updates that it supersedes. Ids give the
+// order, so each has to be greater than those of its object's earlier events.
+export fn Outbox.add(edit self, name: Str, object: Str, id: Int, kind: Kind) -> ignorable Superseded
     fails Problem {
   spec before = (old self).customer(name)
   spec entry = Entry { id, kind }
@@ -87,7 +87,7 @@ export fn Outbox.add(edit self, name: Str, object: Str, id: Int, kind: Kind) -> 
   claim if fails {
     identical(@customer(name), before)
   } else {
-    adds(before.ledger, @customer(name).ledger, object, entry, before.policy.folds_updates, result)
+    adds(before.ledger, @customer(name).ledger, object, entry, before.policy, result)
   }
 
   claim changes_only(old self, self, name)

@@ -14,7 +14,8 @@ test "each customer's policy decides whether its events are batched and folded" 
   for name in ["ann", "bob"] {
     outbox.add(name, "a", 1, :update)
     outbox.add(name, "b", 2, :creation)
-    expect outbox.add(name, "a", 3, :update) == if name == "bob" { 1 } else { none }
+    expect outbox.add(name, "a", 3, :update)
+      == if name == "bob" { Superseded { waiting: 1 } } else { Superseded {} }
   }
 
   plan = outbox.poll(at(0s))

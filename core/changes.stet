@@ -3,7 +3,8 @@
 
 import ./customer { Message, Outcome, Settled, Verdict, is_about }
 import ./lane { Entry }
-import ./ledger { Ledger, changes_only, drops_oldest }
+import ./ledger { Ledger, Superseded, changes_only, drops_oldest }
+import ./policy { Policy }
 
 // How far each count has moved.
 pub spec data Change {
@@ -26,35 +27,39 @@ pub spec fn change(before: Ledger, after: Ledger) -> Change {
   }
 }
 
-// The entry becomes its object's newest event. It replaces the event right before it if folding is
-// on, both are updates, and that one isn't in flight, parked or kept. `superseded` says so.
+// The entry becomes its object's newest event. If it's an update and folding is on, it replaces an
+// update right before it that isn't in flight, parked or kept. If updates unpark too, it replaces a
+// parked update, whatever waits between them. `superseded` says which.
 pub spec fn adds(
   before: Ledger,
   after: Ledger,
   object: Str,
   entry: Entry,
-  may_fold: Bool,
-  superseded: Int?,
+  policy: Policy,
+  superseded: Superseded,
 ) -> Bool {
   held = before.events(object)
+  may_replace = policy.folds_updates and entry.kind == :update
   is_free = before.stage(object) == :waiting and not before.is_kept(object)
-  folds = may_fold
-    and entry.kind == :update
+  folds = may_replace
     and (held.size > 1 or (held.size == 1 and is_free))
     and held[held.size - 1].kind == :update
 
+  unparks = may_replace
+    and policy.updates_unpark
+    and before.stage(object) == :parked
+    and held[0].kind == :update
+
+  folded = if folds { 1 } else { 0 }
+  unparked = if unparks { 1 } else { 0 }
   changes_only(before, after, object)
-    and after.stage(object) == (before.stage(object) else :waiting)
+    and after.stage(object) == (if unparks { :waiting } else { before.stage(object) else :waiting })
     and after.is_kept(object) == before.is_kept(object)
-    and if folds {
-      superseded == held[held.size - 1].id
-        and after.events(object) == held[..held.size - 1] + [entry]
-        and change(before, after) == Change { added: 1, superseded: 1 }
-    } else {
-      superseded is none
-        and after.events(object) == held + [entry]
-        and change(before, after) == Change { added: 1, pending: 1 }
-    }
+    and superseded.parked == (if unparks { held[0].id } else { none })
+    and superseded.waiting == (if folds { held[held.size - 1].id } else { none })
+    and after.events(object) == held[unparked..held.size - folded] + [entry]
+    and change(before, after)
+      == Change { added: 1, pending: 1 - folded, superseded: folded + unparked, parked: -unparked }
 }
 
 // Folding is on, the object's oldest event isn't kept, and it and the one right after it are both

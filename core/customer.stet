@@ -20,7 +20,7 @@ import ./history {
   subject_of, was_accepted,
 }
 import ./lane { Entry }
-import ./ledger { Ledger, OutOfOrder, drops_oldest, only_folds, only_sends }
+import ./ledger { Ledger, OutOfOrder, Superseded, drops_oldest, only_folds, only_sends }
 import ./pace { Pace, at_once }
 import ./policy { ValidPolicy }
 import ./queue { Queue }
@@ -124,11 +124,11 @@ pub fn Customer.new(policy: ValidPolicy) -> Customer {
 
 pub fn Customer.set_policy(edit self, policy: ValidPolicy) { @policy = policy }
 
-// Adds an event, and returns the id of the update that it supersedes, if any.
-pub fn Customer.add(edit self, object: Str, entry: Entry) -> Int? fails OutOfOrder {
+// Adds an event. If that frees a parked object, the object starts afresh, as after `retry`.
+pub fn Customer.add(edit self, object: Str, entry: Entry) -> Superseded fails OutOfOrder {
   is_new = @ledger.stage(object) is none
-  superseded = @ledger.add(object, entry, @policy.folds_updates)
-  if is_new { @queue.push(object) }
+  superseded = @ledger.add(object, entry, @policy)
+  if is_new or superseded.parked is not none { @queue.push(object) }
   superseded
 }
 

@@ -201,7 +201,7 @@ test "an update that fails gives way to one that arrived while it was in flight"
   var customer = Customer(Policy { folds_updates: true })
   _ = customer.add("a", Entry { id: 1, kind: :update })
   expect customer.next() == "a1"
-  expect customer.add("a", Entry { id: 2, kind: :update }) is none
+  expect customer.add("a", Entry { id: 2, kind: :update }) == Superseded {}
   expect customer.answer(each(:failed, :unavailable(0s))).superseded
     == [Message { object: "a", id: 1 }]
   expect customer.next(1s) == "a2"
@@ -548,7 +548,7 @@ test "only a message's own rejections park it, and only those since it was retri
   _ = customer.add("x", Entry { id: 1, kind: :update })
   expect not customer.reject("x1", 0s)
   customer.show_server_works(0s)
-  expect customer.add("x", Entry { id: 2, kind: :update }) == 1
+  expect customer.add("x", Entry { id: 2, kind: :update }) == Superseded { waiting: 1 }
   for time in [1s, 3s] { expect not customer.reject("x2", time) }
   customer.show_server_works(3s)
   expect customer.reject("x2", 7s)

@@ -112,6 +112,28 @@ pub fn Lane.is_oldest_obsolete(self) -> Bool {
   not @is_kept and @entries.size > 1 and supersedes(@entries[1], @entries[0])
 }
 
+// Lets the newest event supersede the parked one, if both are updates, and returns that one's id.
+pub fn Lane.unpark(edit self) -> Int? {
+  spec before = old @entries.items()
+
+  claim (result is not none)
+    == (old @stage == :parked
+      and before.size > 1
+      and before[0].kind == :update
+      and before[before.size - 1].kind == :update)
+
+  claim if result is some(id) {
+    id == before[0].id and @entries.items() == before[1..] and @stage == :waiting and not @is_kept
+  } else {
+    identical(self, old self)
+  }
+
+  if @stage != :parked or @entries.size == 1 or not supersedes(@newest(), @oldest()) { return none }
+  id = @oldest().id
+  @advance()
+  id
+}
+
 pub fn Lane.park(edit self) {
   claim @stage == :parked and @entries.items() == old @entries.items()
 

@@ -7,6 +7,7 @@ must only panic explicitly
 
 import ./changes { Change, adds, change, gives_way, skips }
 import ./lane { Entry, Lane, Stage }
+import ./policy { Policy }
 
 // Every event that was added is in exactly one of pending, delivered, superseded and parked.
 pub data Counts {
@@ -38,6 +39,9 @@ pub spec fn Counts.adds_up(self) -> Bool { @added == @pending + @delivered + @su
 
 // An event's id has to be greater than those of its object's unresolved events.
 pub data OutOfOrder {}
+
+// The ids of the updates that a new event has superseded. The parked one is the older.
+pub data Superseded { parked: Int? = none, waiting: Int? = none }
 
 pub type Ledger { lanes: Map<Text, Lane> = Map(), pub readonly counts: Counts = Counts {} }
   claim @counts.adds_up()
@@ -79,28 +83,34 @@ pub fn Ledger.is_obsolete(self, object: Str) -> Bool {
   lane_in(@lanes, object).is_oldest_obsolete()
 }
 
-// Adds an event, and returns the id of the update that it supersedes, if any.
-pub fn Ledger.add(edit self, object: Str, entry: Entry, may_fold: Bool) -> Int? fails OutOfOrder {
+pub fn Ledger.add(edit self, object: Str, entry: Entry, policy: Policy) -> Superseded
+    fails OutOfOrder {
   spec before = (old self).events(object)
 
   claim fails == any earlier in before { entry.id <= earlier.id }
   claim if fails { identical(self, old self) }
   claim changes_only(old self, self, object)
   claim if succeeds { @events(object).has(entry) }
-  claim if succeeds { adds(old self, self, object, entry, may_fold, result) }
+  claim if succeeds { adds(old self, self, object, entry, policy, result) }
 
   edit lane = @lanes.get(object) else {
     @lanes[object] = Lane(entry)
     @counts.added += 1
     @counts.pending += 1
-    return none
+    return Superseded {}
   }
 
   if entry.id <= lane.newest().id { fail OutOfOrder {} }
-  superseded = lane.push(entry, may_fold)
+  waiting = lane.push(entry, policy.folds_updates)
+  parked = if policy.folds_updates and policy.updates_unpark { lane.unpark() } else { none }
   @counts.added += 1
-  if superseded is none { @counts.pending += 1 } else { @counts.superseded += 1 }
-  superseded
+  if waiting is none { @counts.pending += 1 } else { @counts.superseded += 1 }
+  if parked is not none {
+    @counts.parked -= 1
+    @counts.superseded += 1
+  }
+
+  Superseded { parked, waiting }
 }
 
 // Returns the id of the object's event that's to be sent, and kept if `keeps` is true.

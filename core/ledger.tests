@@ -1,14 +1,14 @@
 import ./lane { Kind }
 
-fn Ledger.record(edit self, object: Str, id: Int, kind: Kind) -> Int? {
-  @add(object, Entry { id, kind }, true)
+fn Ledger.record(edit self, object: Str, id: Int, kind: Kind) -> Superseded {
+  @add(object, Entry { id, kind }, Policy { folds_updates: true })
 }
 
 test "each event is counted as what became of it" {
   var ledger = Ledger()
   _ = ledger.record("a", 1, :creation)
   _ = ledger.record("a", 2, :update)
-  expect ledger.record("a", 3, :update) == 2
+  expect ledger.record("a", 3, :update) == Superseded { waiting: 2 }
   _ = ledger.record("b", 4, :deletion)
   expect ledger.send("a") == 1 and ledger.send("b") == 4
   ledger.deliver("a")
@@ -21,7 +21,7 @@ test "an event that repeats or precedes an unresolved one is refused, and isn't 
   _ = ledger.record("a", 5, :update)
   expect ledger.record("a", each(4, 5), :update) fails OutOfOrder {}
   expect ledger.counts == Counts { added: 1, pending: 1 }
-  expect ledger.record("b", 1, :update) is none
+  expect ledger.record("b", 1, :update) == Superseded {}
 }
 
 test "a parked event is pending again when it's released, and stays parked when it's skipped" {

@@ -6,6 +6,8 @@ pub data Policy {
   max_batch: Int = 1,     // Messages in one request.
   max_requests: Int = 4,  // Requests in flight at once.
   folds_updates: Bool = false,
+  updates_unpark: Bool = false,  // With folding, a new update supersedes a parked one.
+
   strikes_to_park: Int = 5,    // How often a message has to fail on a server that's shown to work.
   first_delay: Duration = 1s,  // Delays double from here,
   max_delay: Duration = 10m,   // and nothing waits for longer than this.

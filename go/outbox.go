@@ -92,24 +92,28 @@ func (o *Outbox) SetPolicy(customer string, policy Policy) error {
 	}, customer)
 }
 
-// Add records a new event, which may supersede the update before it.
+// Add records a new event. An update may supersede the one before it, and a parked one. Those are
+// listed oldest first.
 func (o *Outbox) Add(event Event) (settled Settled, err error) {
 	kind, ok := kinds[event.Kind]
 	if !ok {
 		return settled, ErrInvalidEvent
 	}
 	err = o.call(func() error {
-		var result C.outbox_IntOrNoneOrProblem
+		var result C.outbox_SupersededOrProblem
 		status := C.outbox_try_Outbox_add(
 			o.heap, o.handle, borrow(event.Customer), borrow(event.Object), C.int64_t(event.ID), kind, &result)
 		if err := stopped(status); err != nil {
 			return err
 		}
-		if result.kind != C.outbox_IntOrNoneOrProblem_ok {
+		if result.kind != C.outbox_SupersededOrProblem_ok {
 			return problem(&result.anon0)
 		}
-		if id := member[C.outbox_IntOrNone](&result.anon0); id.is_some {
-			settled.Superseded = []Message{{Object: event.Object, ID: int64(id.value)}}
+		superseded := member[C.outbox_Superseded](&result.anon0)
+		for _, id := range []C.outbox_IntOrNone{superseded.parked, superseded.waiting} {
+			if id.is_some {
+				settled.Superseded = append(settled.Superseded, Message{event.Object, int64(id.value)})
+			}
 		}
 		return nil
 	}, event.Customer, event.Object)

@@ -67,10 +67,23 @@ pub fn Auditor.unresolved(self, customer: Str, object: Str) -> List<Int> {
 }
 
 pub fn Auditor.add(edit self, customer: Str, object: Str, kind: Kind) {
-  previous = @unresolved(customer, object).last()
+  earlier = @unresolved(customer, object)
   @events.push(Event { customer, object, kind })
   superseded = @outbox.add(customer, object, @events.size - 1, kind)
-  expect superseded == if previous is some(id) and @folds(id) { id } else { none }
+  expect superseded.waiting == if earlier.last() is some(id) and @folds(id) { id } else { none }
+  expect superseded.parked
+    == if earlier.first() is some(id) and @unparks(id, kind) { id } else { none }
+}
+
+// Marks a parked event as superseded if a new one of this kind frees its object, and returns true
+// if so. The events behind it inherit none of its delay, strikes or rejections.
+fn Auditor.unparks(edit self, id: Int, kind: Kind) -> Bool {
+  event = @events[id]
+  policy = @policy(event.customer)
+  if not policy.folds_updates or not policy.updates_unpark { return false }
+  if event.status != :parked or event.kind != :update or kind != :update { return false }
+  @events[id].status = :superseded
+  true
 }
 
 // Marks an event as superseded if it should be, and returns true if so.

@@ -11,6 +11,7 @@ fn random_policy(edit rng: random.Rng) -> Policy {
     max_batch: 1 + rng.below(6),
     max_requests: 1 + rng.below(3),
     folds_updates: rng.chance(0.5),
+    updates_unpark: rng.chance(0.5),
     strikes_to_park: 1 + rng.below(2),
     max_delay: 8s,
     max_rejections: [0, 3, 1000][rng.below(3)],

@@ -46,7 +46,8 @@ pub fn play(
   var now = 0s, added = 0, reported = 0
   while now <= lasts {
     while arrivals.get(added) is some(arrival) and arrival.time <= now {
-      if timeline.outbox.add("ann", arrival.object, added, arrival.kind) is some(id) {
+      superseded = timeline.outbox.add("ann", arrival.object, added, arrival.kind)
+      for id in [superseded.parked, superseded.waiting].filter_map(id => id) {
         timeline.superseded[id] = now
       }
 
