@@ -61,6 +61,7 @@ func toPolicy(p Policy) *C.outbox_Policy {
 		max_batch:       C.int64_t(p.MaxBatch),
 		max_requests:    C.int64_t(p.MaxRequests),
 		folds_updates:   C.bool(p.FoldsUpdates),
+		updates_unpark:  C.bool(p.UpdatesUnpark),
 		strikes_to_park: C.int64_t(p.StrikesToPark),
 		first_delay:     toMicros(p.FirstDelay),
 		max_delay:       toMicros(p.MaxDelay),
@@ -73,6 +74,7 @@ func fromPolicy(p C.outbox_Policy) Policy {
 		MaxBatch:      int(p.max_batch),
 		MaxRequests:   int(p.max_requests),
 		FoldsUpdates:  bool(p.folds_updates),
+		UpdatesUnpark: bool(p.updates_unpark),
 		StrikesToPark: int(p.strikes_to_park),
 		FirstDelay:    fromMicros(p.first_delay),
 		MaxDelay:      fromMicros(p.max_delay),

@@ -12,7 +12,7 @@ import (
 
 func TestGoroutinesShareAnOutbox(t *testing.T) {
 	const workers, objects, versions = 8, 10, 200
-	box := must(New(Policy{3, 4, false, 5, time.Second, time.Minute, 1000}))
+	box := must(New(Policy{3, 4, false, 5, time.Second, time.Minute, 1000, false}))
 	defer box.Close()
 
 	// Each worker adds its own objects' events, and delivers anyone's.
@@ -56,7 +56,7 @@ func TestAMillionEvents(t *testing.T) {
 		"many customers": {10_000, events, 0},
 	} {
 		t.Run(name, func(t *testing.T) {
-			box, now := open(t, Policy{100, 4, false, 1, time.Millisecond, time.Hour, 1000})
+			box, now := open(t, Policy{100, 4, false, 1, time.Millisecond, time.Hour, 1000, false})
 			for id := range events {
 				must(box.Add(Event{strconv.Itoa(id % shape.customers), strconv.Itoa(id % shape.objects), int64(id), Notice}))
 			}
@@ -122,6 +122,38 @@ func TestAMillionEventsWithAResultForEach(t *testing.T) {
 	}
 }
 
+// Each object's first update is parked, its second frees it, and only its third is then sent.
+func TestAMillionEventsFreeParkedObjects(t *testing.T) {
+	const objects = 1_000_000 / 3
+	box, now := open(t, Policy{objects + 1, 4, true, 5, time.Second, time.Minute, 1000, true})
+	drain := func(outcomeOf func(Request) Outcome) {
+		for sends := must(box.Poll()).Sends; len(sends) > 0; sends = must(box.Poll()).Sends {
+			for _, request := range sends {
+				must(box.Report(request, outcomeOf(request)))
+			}
+		}
+	}
+
+	must(box.Add(Event{"ann", "good", 1, Creation}))
+	results := []Outcome{Accepted}
+	for object := range objects {
+		must(box.Add(Event{"ann", strconv.Itoa(object), 1, Update}))
+		results = append(results, Rejected)
+	}
+	drain(func(Request) Outcome { return PerMessage(results...) })
+	*now = now.Add(time.Second)
+	drain(func(Request) Outcome { return Rejected })
+	same(t, must(box.Counts()), Counts{Added: objects + 1, Delivered: 1, Parked: objects})
+
+	for object := range objects {
+		name := strconv.Itoa(object)
+		same(t, must(box.Add(Event{"ann", name, 2, Update})), Settled{Superseded: []Message{{name, 1}}})
+		same(t, must(box.Add(Event{"ann", name, 3, Update})), Settled{Superseded: []Message{{name, 2}}})
+	}
+	drain(func(Request) Outcome { return Accepted })
+	same(t, must(box.Counts()), Counts{Added: 3*objects + 1, Delivered: objects + 1, Superseded: 2 * objects})
+}
+
 // These are the figures in README.md. Each may be up to a tenth more than what's measured.
 func TestAMillionEventsFitInMemory(t *testing.T) {
 	const events = 1_000_000
@@ -132,7 +164,7 @@ func TestAMillionEventsFitInMemory(t *testing.T) {
 		{100_000, events, 520, 780},
 	} {
 		t.Run(fmt.Sprintf("%d customers, %d objects", shape.customers, shape.objects), func(t *testing.T) {
-			box, now := open(t, Policy{100, 4, false, 5, time.Second, time.Minute, 1000})
+			box, now := open(t, Policy{100, 4, false, 5, time.Second, time.Minute, 1000, false})
 			uuidSized := func(n int) string { return fmt.Sprintf("%036d", n) }
 			for id := range events {
 				must(box.Add(Event{uuidSized(id % shape.customers), uuidSized(id % shape.objects), int64(id), Notice}))

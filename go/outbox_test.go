@@ -44,12 +44,12 @@ func answer(t *testing.T, box *Outbox, outcome Outcome, messages ...Message) Set
 }
 
 func TestDefaultPolicy(t *testing.T) {
-	same(t, DefaultPolicy(), Policy{1, 4, false, 5, time.Second, 10 * time.Minute, 1000})
+	same(t, DefaultPolicy(), Policy{1, 4, false, 5, time.Second, 10 * time.Minute, 1000, false})
 }
 
 func TestBatchesAndFolds(t *testing.T) {
 	box, _ := open(t, DefaultPolicy())
-	same(t, box.SetPolicy("zoë", Policy{10, 1, true, 5, time.Second, time.Minute, 1000}), nil)
+	same(t, box.SetPolicy("zoë", Policy{10, 1, true, 5, time.Second, time.Minute, 1000, false}), nil)
 	for id, kind := range []Kind{Creation, Update, Notice, Update, Update, Deletion} {
 		var want Settled
 		if id == 4 {
@@ -69,7 +69,7 @@ func TestBatchesAndFolds(t *testing.T) {
 
 func TestParksAndThenRetriesOrSkips(t *testing.T) {
 	for _, skips := range []bool{false, true} {
-		box, now := open(t, Policy{1, 1, true, 1, time.Second, time.Minute, 1000})
+		box, now := open(t, Policy{1, 1, true, 1, time.Second, time.Minute, 1000, false})
 		bad := Message{"bad", 1}
 		must(box.Add(Event{"ann", "bad", 1, Update}))
 		must(box.Add(Event{"ann", "good", 2, Update}))
@@ -92,6 +92,36 @@ func TestParksAndThenRetriesOrSkips(t *testing.T) {
 		}
 		answer(t, box, Accepted, Message{"bad", 3})
 		same(t, must(box.Counts()), want)
+	}
+}
+
+func TestAnUpdateFreesAParkedObject(t *testing.T) {
+	both, onlyFolds, onlyUnparks := DefaultPolicy(), DefaultPolicy(), DefaultPolicy()
+	both.FoldsUpdates, both.UpdatesUnpark = true, true
+	onlyFolds.FoldsUpdates, onlyUnparks.UpdatesUnpark = true, true
+	for _, first := range []Policy{both, onlyFolds, onlyUnparks} {
+		box, now := open(t, first)
+		must(box.Add(Event{"ann", "x", 1, Update}))
+		answer(t, box, Rejected, Message{"x", 1})
+		must(box.Add(Event{"ann", "other", 1, Creation}))
+		answer(t, box, Accepted, Message{"other", 1})
+		*now = now.Add(time.Second)
+		same(t, answer(t, box, Rejected, Message{"x", 1}), Settled{Parked: []Message{{"x", 1}}})
+
+		superseded := []Message{{"x", 1}}
+		if first != both {
+			same(t, must(box.Add(Event{"ann", "x", 2, Update})), Settled{})
+			same(t, box.SetPolicy("ann", both), nil)
+			same(t, must(box.Poll()), Plan{})
+			superseded = append(superseded, Message{"x", 2})
+		}
+		same(t, must(box.Add(Event{"ann", "x", 3, Update})), Settled{Superseded: superseded})
+		same(t, must(box.Parked("ann")), nil)
+		same(t, errorOf(box.Retry("ann", Message{"x", 1})), ErrNotParked)
+		same(t, box.Skip("ann", Message{"x", 1}), ErrNotParked)
+		answer(t, box, Accepted, Message{"x", 3})
+		count := int64(len(superseded))
+		same(t, must(box.Counts()), Counts{Added: 2 + count, Delivered: 2, Superseded: count})
 	}
 }
 
@@ -132,7 +162,7 @@ func TestAResultForEachMessage(t *testing.T) {
 
 func TestARejectedBatchIsHalvedOrElseProbed(t *testing.T) {
 	for maxRejections, want := range map[int][]int{0: {1}, 1: {2, 2}} {
-		box, _ := open(t, Policy{4, 4, false, 5, time.Second, time.Minute, maxRejections})
+		box, _ := open(t, Policy{4, 4, false, 5, time.Second, time.Minute, maxRejections, false})
 		for id := range 4 {
 			must(box.Add(Event{"ann", strconv.Itoa(id), 1, Creation}))
 		}
@@ -147,7 +177,7 @@ func TestARejectedBatchIsHalvedOrElseProbed(t *testing.T) {
 
 func TestWaitsAsLongAsTheServerAsks(t *testing.T) {
 	for _, wait := range []time.Duration{30 * time.Second, time.Duration(math.MaxInt64).Truncate(time.Microsecond)} {
-		box, now := open(t, Policy{1, 1, true, 1, time.Second, math.MaxInt64, 1000})
+		box, now := open(t, Policy{1, 1, true, 1, time.Second, math.MaxInt64, 1000, false})
 		*now = now.Add(time.Hour)
 		must(box.Add(Event{"ann", "a", 1, Update}))
 		request := must(box.Poll()).Sends[0]
@@ -164,11 +194,11 @@ func TestMistakesAreRefusedAndLoseNothing(t *testing.T) {
 
 	for i, c := range []struct{ got, want error }{
 		{errorOf(New(Policy{})), ErrInvalidPolicy},
-		{box.SetPolicy("ann", Policy{1, 1, false, 1, math.MinInt64, 0, 1000}), ErrInvalidPolicy},
-		{box.SetPolicy("ann", Policy{1, 1, false, 1, time.Microsecond - 1, time.Second, 1000}), ErrInvalidPolicy},
-		{box.SetPolicy("bob", Policy{1, 1, false, 1, time.Microsecond, time.Microsecond, 1000}), nil},
-		{box.SetPolicy("ann", Policy{1, 1, false, 1, time.Second, time.Second, -1}), ErrInvalidPolicy},
-		{box.SetPolicy("bob", Policy{1, 1, false, 1, time.Second, time.Second, 0}), nil},
+		{box.SetPolicy("ann", Policy{1, 1, false, 1, math.MinInt64, 0, 1000, false}), ErrInvalidPolicy},
+		{box.SetPolicy("ann", Policy{1, 1, false, 1, time.Microsecond - 1, time.Second, 1000, false}), ErrInvalidPolicy},
+		{box.SetPolicy("bob", Policy{1, 1, false, 1, time.Microsecond, time.Microsecond, 1000, false}), nil},
+		{box.SetPolicy("ann", Policy{1, 1, false, 1, time.Second, time.Second, -1, false}), ErrInvalidPolicy},
+		{box.SetPolicy("bob", Policy{1, 1, false, 1, time.Second, time.Second, 0, false}), nil},
 		{errorOf(box.Add(Event{"ann", "a", 1, Update})), ErrOutOfOrder},
 		{errorOf(box.Add(Event{"ann", "a", 2, 0})), ErrInvalidEvent},
 		{errorOf(box.Report(request, Outcome{})), ErrInvalidOutcome},
@@ -221,7 +251,7 @@ func TestAReportCountsOnlyInItsOwnOutboxAndOnlyOnce(t *testing.T) {
 		var boxes []*Outbox
 		var requests []*made
 		for range 3 {
-			box, _ := open(t, Policy{1 + rng.IntN(3), 4, false, 5, time.Second, time.Minute, 1000})
+			box, _ := open(t, Policy{1 + rng.IntN(3), 4, false, 5, time.Second, time.Minute, 1000, false})
 			boxes = append(boxes, box)
 		}
 		for id := range int64(50) {

@@ -30,6 +30,9 @@ type Policy struct {
 	FirstDelay    time.Duration // Delays double from here,
 	MaxDelay      time.Duration // and none is longer than this.
 	MaxRejections int           // Rejected requests, since the last success, before more slow the queue.
+
+	// Whether a new Update supersedes its object's parked Update. It has no effect without FoldsUpdates.
+	UpdatesUnpark bool
 }
 
 // Kind says whether an event may be folded. Only an Update ever is.
@@ -120,7 +123,7 @@ func PerMessage(results ...Outcome) Outcome {
 // Settled lists the events that a call has taken out of the running.
 type Settled struct {
 	Superseded []Message // These will never be sent, so their payloads can go.
-	Parked     []Message // Each blocks its object until Retry or Skip, so tell someone.
+	Parked     []Message // Each blocks its object until Retry or Skip (but see UpdatesUnpark), so tell someone.
 }
 
 // Counts has Added == Pending + Delivered + Superseded + Parked.
