@@ -2,10 +2,12 @@
 
 import random
 import /core/customer { Message }
+import /core/ledger { Counts }
 import /core/policy { Policy }
 import ./timeline { Arrival, Sent, Timeline, creations, play, ticks }
 
 const folding = Policy { folds_updates: true }
+const unparking = Policy { ..folding, updates_unpark: true }
 
 // One object gets an update in each interval, and there's an event about another every second.
 fn traffic(lasts: Duration, interval: Duration = 10s) -> List<Arrival> {
@@ -115,5 +117,43 @@ test "however fast bad updates come, one is parked, unless a good one gets throu
   } else {
     expect timeline.parked.is_empty() and timeline.delivered.has(newest)
     expect timeline.outbox.counts().pending == 0
+  }
+}
+
+test "a kept update that's parked stays so until the next is added, which supersedes two" {
+  timeline = play(unparking, traffic(1h), 1h, (_, messages) => {
+    if has_update(messages) { :failed } else { :accepted }
+  })
+
+  expect not timeline.parked.is_empty()
+  updates = timeline.updates()
+  for parked, time in timeline.parked {
+    waiting = timeline.newest_update(time)
+    next = updates.first_where(id => id > waiting) else panic("updates go on for the whole hour")
+    freed_at = timeline.arrivals[next].time
+    expect timeline.lone_failures(parked) >= 6 and parked < waiting
+    expect timeline.superseded[parked] == freed_at and timeline.superseded[waiting] == freed_at
+
+    attempt = timeline.attempts().first_where(sent => sent.time >= time)
+    expect attempt?.time == freed_at and attempt?.messages == [Message { object: "busy", id: next }]
+  }
+}
+
+test "when one update in a hundred is rejected, objects stay parked only if updates don't unpark" {
+  updates_unpark = each(true, false)
+  arrivals = List.filled_by(12_000, id => {
+    Arrival { time: (id / 200) * 1m, object: "object {id % 200}", kind: :update }
+  })
+
+  timeline = play(Policy { ..folding, updates_unpark }, arrivals, 1h, (_, messages) => {
+    (minute, object) = (messages[0].id / 200, messages[0].id % 200)
+    if minute < 59 and (object + minute) % 100 == 0 { :rejected } else { :accepted }
+  })
+
+  counts = timeline.outbox.counts()
+  if updates_unpark {
+    expect counts == Counts { added: 12_000, delivered: 11_882, superseded: 118 }
+  } else {
+    expect counts.parked == 114
   }
 }
