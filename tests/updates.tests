@@ -1,10 +1,10 @@
 // Shows what becomes of an object whose updates keep replacing each other while they fail.
 
 import random
-import /core/customer { Message }
+import /core/customer { Message, Outcome }
 import /core/ledger { Counts }
 import /core/policy { Policy }
-import ./timeline { Arrival, Sent, Timeline, creations, play, ticks }
+import ./timeline { Arrival, RateLimit, Sent, Timeline, creations, latency, play, ticks }
 
 const folding = Policy { folds_updates: true }
 const unparking = Policy { ..folding, updates_unpark: true }
@@ -156,4 +156,73 @@ test "when one update in a hundred is rejected, objects stay parked only if upda
   } else {
     expect counts.parked == 114
   }
+}
+
+// The object's every update is bad, so it's parked and freed again and again. The others' events
+// stop after an hour.
+fn endless_bad_updates(update_interval: Duration, other_interval: Duration) -> List<Arrival> {
+  updates = ticks(3h.ms() / update_interval.ms(), update_interval)
+    .map(time => Arrival { time, object: "busy", kind: :update })
+  others = creations(ticks(20, 0s) + ticks(1h.ms() / other_interval.ms(), other_interval))
+  (updates + others).sorted_by(arrival => arrival.time)
+}
+
+fn random_unparking(edit rng: random.Rng) -> Policy {
+  Policy {
+    ..unparking,
+    max_batch: [1, 2, 100][rng.below(3)],
+    max_requests: 1 + rng.below(4),
+    strikes_to_park: 1 + rng.below(5),
+    max_delay: 2m,
+  }
+}
+
+test "an object that's always freed doesn't keep a rate limit from the others" (seed: u32) {
+  var rng = random.new(seed), limit = RateLimit { gap: [200ms, 1s, 5s, 20s][rng.below(4)] }
+  arrivals = endless_bad_updates([10s, 1m, 5m][rng.below(3)], 3 * (limit.gap + 3s))
+  refusal: Outcome = each(:failed, :rejected)
+  timeline = play(random_unparking(edit rng), arrivals, 3h, (now, messages) => {
+    limit.answer(now, if has_update(messages) { refusal } else { :accepted })
+  })
+
+  for id, arrival in arrivals { expect arrival.kind is :update or timeline.delivered.has(id) }
+}
+
+// Each update crashes the server. Returns how many good messages that gets parked, each of which
+// has to have had its last chance spoiled by the first attempt since the object was freed.
+fn spoiled_by_crashes(policy: Policy, arrivals: [Arrival], downtime: Duration) -> Int {
+  var up_at = 0s, crashes = List<Duration>()
+  timeline = play(policy, arrivals, 3h, (now, messages) => {
+    if now < up_at { return :failed }
+    if not has_update(messages) { return :accepted }
+    up_at = now + downtime
+    crashes.push(now)
+    :failed
+  })
+
+  var spoiled = 0
+  for id, arrival in arrivals {
+    if arrival.kind is :update or timeline.delivered.has(id) { continue }
+    expect timeline.parked.has(id)
+    crash = crashes.last_where(time => time < timeline.parked[id]) else panic("it failed")
+    previous = timeline.attempts().last_where(sent => sent.time < crash) else panic("it was freed")
+    expect timeline.parked.get(previous.messages[0].id) == previous.time + latency
+    spoiled += 1
+  }
+
+  spoiled
+}
+
+test "if it crashes the server, only its fresh starts can get a good message parked" (seed: u32) {
+  var rng = random.new(seed)
+  downtime = [200ms, 1s, 5s, 20s, 1m][rng.below(5)]
+  arrivals = endless_bad_updates([10s, 1m, 5m][rng.below(3)], 3 * (downtime + 3s))
+  _ = spoiled_by_crashes(random_unparking(edit rng), arrivals, downtime)
+}
+
+test "and they sometimes do" {
+  updates_unpark = each(false, true)
+  policy = Policy { ..folding, updates_unpark, max_batch: 2, strikes_to_park: 1, max_delay: 2m }
+  expect spoiled_by_crashes(policy, endless_bad_updates(1m, 69s), 20s)
+    == if updates_unpark { 1 } else { 0 }
 }
