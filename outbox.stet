@@ -7,7 +7,7 @@
 must only panic explicitly
 
 import sorted
-import ./core/changes { adds, fits, is_parked, is_success, retries, settles, skips }
+import ./core/changes { adds, fits, is_parked, is_success, names_dropped, retries, settles, skips }
 import ./core/customer {
   Customer, InvalidOutcome, Message, Outcome, Settled, UnknownRequest, may_go,
 }
@@ -88,6 +88,18 @@ export fn Outbox.add(edit self, name: Str, object: Str, id: Int, kind: Kind) -> 
     identical(@customer(name), before)
   } else {
     adds(before.ledger, @customer(name).ledger, object, entry, before.policy, result)
+  }
+
+  // The service drops the payloads that it's told to, so it has to be told the truth.
+  claim if succeeds {
+    names_dropped(before.ledger, @customer(name).ledger, object, result)
+  }
+
+  // A parked event stays parked unless the customer has both settings on.
+  claim if before.ledger.stage(object) == :parked
+      and not (before.policy.folds_updates and before.policy.updates_unpark) {
+    @customer(name).ledger.stage(object) == :parked
+      and @events(name, object)[0] == (old self).events(name, object)[0]
   }
 
   claim changes_only(old self, self, name)

@@ -62,6 +62,25 @@ pub spec fn adds(
       == Change { added: 1, pending: 1 - folded, superseded: folded + unparked, parked: -unparked }
 }
 
+// `superseded` names just the object's events that were held and no longer are, and so can't be
+// sent. It names each once, oldest first.
+pub spec fn names_dropped(
+  before: Ledger,
+  after: Ledger,
+  object: Str,
+  superseded: Superseded,
+) -> Bool {
+  (if superseded.parked is some(older) and superseded.waiting is some(newer) { older < newer })
+    and every id: Int {
+      (superseded.parked == id or superseded.waiting == id)
+        == (holds(before, object, id) and not holds(after, object, id))
+    }
+}
+
+spec fn holds(ledger: Ledger, object: Str, id: Int) -> Bool {
+  any entry in ledger.events(object) { entry.id == id }
+}
+
 // Folding is on, the object's oldest event isn't kept, and it and the one right after it are both
 // updates.
 pub spec fn gives_way(ledger: Ledger, object: Str, may_fold: Bool) -> Bool {

@@ -59,6 +59,8 @@ pub fn Lane.push(edit self, entry: Entry, may_fold: Bool) -> Int? {
     @entries.items() == before + [entry]
   }
 
+  claim every held in @entries.items() { result != held.id }
+
   newest = @newest()
   is_free = @entries.size > 1 or (@stage == :waiting and not @is_kept)
   if may_fold and is_free and supersedes(entry, newest) {
@@ -127,6 +129,8 @@ pub fn Lane.unpark(edit self) -> Int? {
   } else {
     identical(self, old self)
   }
+
+  claim every held in @entries.items() { result != held.id }
 
   if @stage != :parked or @entries.size == 1 or not supersedes(@newest(), @oldest()) { return none }
   id = @oldest().id

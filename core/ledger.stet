@@ -5,7 +5,7 @@
 
 must only panic explicitly
 
-import ./changes { Change, adds, change, gives_way, skips }
+import ./changes { Change, adds, change, gives_way, names_dropped, skips }
 import ./lane { Entry, Lane, Stage }
 import ./policy { Policy }
 
@@ -92,6 +92,7 @@ pub fn Ledger.add(edit self, object: Str, entry: Entry, policy: Policy) -> Super
   claim changes_only(old self, self, object)
   claim if succeeds { @events(object).has(entry) }
   claim if succeeds { adds(old self, self, object, entry, policy, result) }
+  claim if succeeds { names_dropped(old self, self, object, result) }
 
   edit lane = @lanes.get(object) else {
     @lanes[object] = Lane(entry)
