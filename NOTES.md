@@ -61,4 +61,5 @@ On `UpdatesUnpark`:
 - It's off by default. It's valid without `FoldsUpdates`, but has an effect only with it.
 - With both on, adding an update supersedes the object's parked update, which is then counted as superseded and can't be retried or skipped. If it also folds a waiting update, `Add` lists both, oldest first. Any other events that were waiting stay, and go first.
 - The object starts afresh at the back of the queue, with no delay, strikes or rejections. The customer's pause and delays stay as they are.
-- That happens only as an update is added. Turning a setting on frees nothing, and nor does an update that was already waiting when the event was parked, or an `Add` that's refused. A skipped event is never superseded.
+- An object whose every update is bad is freed as often as it's parked. Each fresh start is a new bad message's first attempt, so it may spoil a last chance.
+- A parked update is superseded only as an update is added, or by `Retry`. Turning a setting on frees nothing, and nor does an update that was already waiting when the event was parked, or an `Add` that's refused. A skipped event is never superseded.

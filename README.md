@@ -49,7 +49,7 @@ for {
 - **Only an `Update` is folded,** and it has to carry the object's whole state. Use `Notice` for a partial change.
 - **Report every request exactly once,** as `Accepted`, `Rejected`, `Failed`, `PerMessage(results...)` or `Unavailable(retryAfter)`. The last is only for what can't be a message's fault, such as a refused connection or a 429.
 - **Delivery is at least once.** A request that timed out may still arrive, even late, so give receivers the ID.
-- **A parked event waits for you.** `Parked` lists them, `Retry` sends one again, and `Skip` gives it up.
+- **A parked event waits for you.** `Parked` lists them, `Retry` sends one again, and `Skip` gives it up. With `UpdatesUnpark`, a newer update can free its object too.
 - **Nothing is saved.** After a restart, add your unresolved events again, in order. A report of a request from before then gives `ErrUnknownRequest`, and changes nothing.
 
 Each customer can have its own policy, from `SetPolicy`.
@@ -59,6 +59,7 @@ Each customer can have its own policy, from `SetPolicy`.
 | `MaxBatch` | 1 | Messages in one request, each about a different object |
 | `MaxRequests` | 4 | Requests in flight at once |
 | `FoldsUpdates` | false | Whether an update replaces a waiting update right before it |
+| `UpdatesUnpark` | false | Whether a new update supersedes its object's parked update. It has no effect without `FoldsUpdates` |
 | `StrikesToPark` | 5 | See below |
 | `FirstDelay`, `MaxDelay` | 1 s, 10 min | Delays double from the first to the second |
 | `MaxRejections` | 1,000 | Requests from the queue that may be rejected, since the last success, before more slow it. It may be 0 |
@@ -88,7 +89,7 @@ Their limits:
 ## A broken server, or a bad message?
 After a request has `Failed`, the next is a *probe* with one message, a different one if there is any. While probes fail, they go one at a time and back off. A batch that failed is sent again in halves. A message that fails by itself is retried alone, with a backoff of its own, while the others carry on. Those that have failed alone just once get at least every other retry, so a good one that met a hiccup doesn't wait for all the bad ones. A message gets a *strike* each time that it fails again after the server has accepted something else, and it's parked at `StrikesToPark`. So one outage, however long, gives no strikes, and it takes more than `StrikesToPark` separate outages to park a good message. A bad message may crash the server or use up its rate limit, so a retry that fails is followed by a probe, and the retry that could park a message is kept apart from other messages that have failed.
 
-With folding on, a newer update replaces one that's failing, and may mend the object. But once the object's updates have `StrikesToPark` strikes between them, the next one that's sent is *kept*. Nothing supersedes it, so it's delivered or else parked on its own strikes, and newer updates wait behind it. With the default delays, an object whose every update is bad is parked in about half an hour, if there's other traffic.
+With folding on, a newer update replaces one that's failing, and may mend the object. But once the object's updates have `StrikesToPark` strikes between them, the next one that's sent is *kept*. Nothing supersedes it until it's delivered or else parked on its own strikes, and newer updates wait behind it. With the default delays, an object whose every update is bad is parked in about half an hour, if there's other traffic.
 
 `Unavailable` blames no message, so it's followed by a pause and then a whole batch. Batches halve only once the server has done nothing but turn them away for `MaxDelay`, and are whole again after a success. So **a server that turns batches away for their size is served slowly until its `MaxBatch` is lowered:** each batch that's too large holds it up for at least `MaxDelay`. Report those as `Rejected` if you can tell. Don't report `Unavailable` for something that one message always causes: that message would never be parked, and could hold up others.
 
@@ -113,7 +114,20 @@ Any success ends the wait, and a lower `MaxDelay` shortens it.
 | A third | 1 in 729 | 3 to 4 |
 | A tenth | 1 in 1,000,000 | 0 |
 
-Nothing is lost, but each blocks its object until you call `Retry`. For such a customer, raise `StrikesToPark`, and report `Unavailable` wherever it applies, since that's never a strike.
+Nothing is lost, but each blocks its object until you call `Retry`, or a newer update frees it. For such a customer, raise `StrikesToPark`, and report `Unavailable` wherever it applies, since that's never a strike.
+
+## Letting a newer update free a parked object
+An update carries the whole state, so the one after a bad update is usually good. With both `FoldsUpdates` and `UpdatesUnpark` on, adding an update to an object whose update is parked supersedes the parked one, and nobody has to call `Retry`.
+
+- **`Add` lists it in `Superseded`.** If the new update also folds a waiting one, `Add` lists both, oldest first.
+- **It's counted as superseded instead of parked.** `Parked` no longer lists it, and `Retry` and `Skip` give `ErrNotParked`, so expect that error if a person acts on an older list.
+- **The object starts afresh,** as after `Retry`, with no delay, strikes or rejections. The customer's pause and delays stay as they are.
+- **It happens only as an update is added.** Turning the setting on frees nothing, and nor does an update that was already waiting when the event was parked, or an `Add` that's refused. Events are parked and kept just as without it.
+
+Its limits:
+- **A parked creation, deletion or notice still waits for you,** since those are never folded away.
+- **Other events that wait behind the parked update are still sent, in order, before the new one.** So a receiver may get a `Notice` without the update that came before it.
+- **An object whose every update is bad is tried for as long as its updates come.** Each time that it's freed, its update is a new bad message. If those crash the server, and that's reported as `Failed`, such a first attempt may spoil a good message's last retry and get it parked.
 
 ## Memory
 It depends on the objects and customers, far more than on the events. These figures are for a million events, with names of 36 bytes and batches of 100.
@@ -131,9 +145,10 @@ They aren't limits. A million customers with one event each take 1.4 GB, and 3.2
 **Proved,** for the Stet library, in every call that returns:
 - **Order.** Each event that `Poll` sends is its object's oldest unresolved event.
 - **Delivery.** A report delivers just the messages that it says were accepted, of those that `Poll` gave for that request: all for `Accepted`, those with that result for `PerMessage`, and otherwise none. They're no longer held, so they aren't sent again unless you add them again. No report touches another object, and a request can be reported just once. A report with the wrong number of results is refused, and changes nothing.
-- **Folding.** An update is superseded only if folding is on, the event right after it is an update too, and it isn't in flight, parked or kept. That happens just when the newer one is added, or when the older one comes back from a request without being accepted, or is retried. Otherwise an event is held until it's delivered, or skipped while it's parked. So a creation, a deletion or a notice is never folded away.
-- **Keeping.** An update becomes kept only as it's sent, and only if its object's events, taken as one message, meet the rule on strikes below. It stays kept until it's delivered or parked. The proof counts all of the object's failures, even those before a delivery, a `Retry` or a `Skip`.
-- **What you're told.** The events that a call names as superseded or parked are just the ones that it superseded or parked, and `Parked` lists just the events that are parked and not yet skipped.
+- **Folding.** An update is superseded only if folding is on, the event right after it is an update too, and it isn't in flight, parked or kept. That happens just when the newer one is added, or when the older one comes back from a request without being accepted, or is retried. The one other way is unparking, below. Otherwise an event is held until it's delivered, or skipped while it's parked. So a creation, a deletion or a notice is never folded away.
+- **Unparking.** `Add` supersedes a parked event just when both settings are on, and it and the new event are both updates. The object's oldest remaining event is then waiting to be sent. With either setting off, `Add` leaves a parked event parked.
+- **Keeping.** An update becomes kept only as it's sent, and only if its object's events, taken as one message, meet the rule on strikes below. It stays kept until it's delivered or parked. The proof counts all of the object's failures, even those before a delivery, a `Retry`, a `Skip` or an update that freed it.
+- **What you're told.** The events that a call names as superseded or parked are just the ones that it superseded or parked, and `Parked` lists just the events that are parked and not yet skipped. A superseded event is no longer held, so it isn't named or sent again unless you add it again.
 - **Counts.** Each call moves just the counts of what it did. Added = pending + delivered + superseded + parked, and the pending and parked counts agree with the events that are held.
 - **Parking.** No message is parked on one answer. It takes one of the two things below. The proofs count all of a message's failures and rejections, even those before a `Retry`, and what they say of outages and spells assumes that a server accepts nothing during one.
   - *Strikes.* It has failed or been rejected, in a request of its own or by its own result, at least `StrikesToPark` + 1 times, and between each two of those a request to the same customer began and had a message accepted. So a message that fails only while its server is down isn't parked by `StrikesToPark` outages or fewer, of any length, if it's never rejected.
@@ -149,12 +164,13 @@ The rules are written out in [outbox.stet](outbox.stet), [core/changes.stet](cor
 **Only tested:**
 - That a bad message does get parked, that the rest are delivered in the end, and that `Retry` clears a message's strikes and rejections.
 - That an update does get kept once its object has the strikes, and that a delivery, `Retry` or `Skip` clears that count.
+- That an object which an update frees starts with no delay, strikes or rejections, and that one which is freed again and again doesn't keep a rate limit from the others.
 - That one bad message which crashes the server for less than `MaxDelay`, or uses up its rate limit, gets no other message parked or held for good, if its crashes aren't reported as `Rejected`. The first attempt of a second one may still spoil a good message's last retry.
 - That a server with a rate limit gets whole batches, and that they halve after `MaxDelay`.
 - The order of probes and retries, and the backoff of a failing server or message, so that a broken server isn't flooded and a replacing update keeps its delay.
 - How rejections set the pace: that a rejected batch is halved, that the queue isn't slowed until `MaxRejections`, and that a server which rejects everything is then slowed as a broken one is.
 - That probes and retries share a rate limit, if it allows a request in each `MaxDelay`.
 - The waits behind bad messages at each end of the queue, the limit for a flaky server, the table of memory, and which policies are valid. The other figures above were measured by hand.
-- All of the Go code, which includes refusing a result that isn't one of the three.
+- All of the Go code, which includes refusing a result that isn't one of the three, and the order of `Add`'s list.
 
 Simulated services run against a plain log of events, and against servers that crash or limit the rate (tests/). The Go tests use real HTTP, several goroutines and a million events.
