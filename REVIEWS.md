@@ -26,11 +26,11 @@ It doesn't take exact timing, or a bad message. Of 100 mixes of limits (1 to 10 
 
 **What it did.** The bad one was last tried at 31.7 s. Neither it nor the good ones of 180.2 s and 240.2 s were sent again until the traffic stopped, 24 hours later. With no bad event, all three are delivered in 2.5 s. So they are with `MaxBatch` 10, and the bad one is then parked at 64 s.
 
-The same happened with the default `MaxRequests`, acceptances that took 1.1 to 1.9 s at random, and those four events 0.3 s later. It doesn't take a limit on size, either. With `MaxRequests` 16, and a backlog of a million of which 1% were `Rejected`, a good message waited 35 minutes for its first retry.
+The same happened with the default `MaxRequests`, acceptances that took 1.1 to 1.9 s at random, and those four events 0.3 s later. It doesn't take a limit on size, either. With `MaxRequests` 16, the bad event, and a backlog of a million of which 1% were `Rejected`, a good message that `Failed` once waited 35 minutes for its first retry.
 
 ### For the owner to decide
 These follow the written rules, but could hurt. README.md doesn't warn of the first two.
-- **A rate limit with no Retry-After can leave a customer ever further behind.** With bug 1's server, the default policy, a good event every 6 s and no bad one, over 4,000 of 14,400 were pending after a day. With Retry-After, it keeps up.
+- **A rate limit with no Retry-After can leave a customer ever further behind.** Take bug 1's server, the default policy, and a good event every 6 s. If just the first request is `Failed`, 4,235 of 14,400 are pending after a day. Without that failure, or with Retry-After, it keeps up.
 - **One 429 can cost a good message more than a 500.** With `MaxBatch` 100, 20 bad messages have been rejected for a day, with no other traffic. A good one and another bad one are then rejected as a batch. If the good one's next attempt is `Unavailable`, it waits 3.5 hours. If that's `Failed`, it waits 27 minutes.
 - **With `UpdatesUnpark`, an object's last update can stay unsent.** An object got an update every 10 s for five minutes, among other traffic, and all `Failed` but the last. An earlier one was kept, and parked at 27 minutes. A day later, the good one still waited behind it.
 - **NOTES.md's two open questions.** A parked creation still blocked its object after a new update. With a parked update, a notice and then a new update, the receiver got the notice without the update before it.
