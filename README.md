@@ -142,34 +142,39 @@ It depends on the objects and customers, far more than on the events. These figu
 They aren't limits. A million customers with one event each take 1.4 GB, and 3.2 GB at the peak. Longer names take more, and Go's copies of the plans come on top. A customer keeps most of its memory after its backlog drains, until the outbox is closed.
 
 ## What's proved and what's tested
-**Proved,** for the Stet library, in every call that returns:
-- **Order.** Each event that `Poll` sends is its object's oldest unresolved event.
-- **Delivery.** A report delivers just the messages that it says were accepted, of those that `Poll` gave for that request: all for `Accepted`, those with that result for `PerMessage`, and otherwise none. They're no longer held, so they aren't sent again unless you add them again. No report touches another object, and a request can be reported just once. A report with the wrong number of results is refused, and changes nothing.
-- **Folding.** An update is superseded only if folding is on, the event right after it is an update too, and it isn't in flight, parked or kept. That happens just when the newer one is added, or when the older one comes back from a request without being accepted, or is retried. The one other way is unparking, below. Otherwise an event is held until it's delivered, or skipped while it's parked. So a creation, a deletion or a notice is never folded away.
-- **Unparking.** `Add` supersedes a parked event just when both settings are on, and it and the new event are both updates. The object's oldest remaining event is then waiting to be sent. With either setting off, `Add` leaves a parked event parked.
-- **Keeping.** An update becomes kept only as it's sent, and only if its object's events, taken as one message, meet the rule on strikes below. It stays kept until it's delivered or parked. The proof counts all of the object's failures, even those before a delivery, a `Retry`, a `Skip` or an update that freed it.
-- **What you're told.** The events that a call names as superseded or parked are just the ones that it superseded or parked, and `Parked` lists just the events that are parked and not yet skipped. A superseded event is no longer held, so it isn't named or sent again unless you add it again.
-- **Counts.** Each call moves just the counts of what it did. Added = pending + delivered + superseded + parked, and the pending and parked counts agree with the events that are held.
-- **Parking.** No message is parked on one answer. It takes one of the two things below. The proofs count all of a message's failures and rejections, even those before a `Retry`, and what they say of outages and spells assumes that a server accepts nothing during one.
-  - *Strikes.* It has failed or been rejected, in a request of its own or by its own result, at least `StrikesToPark` + 1 times, and between each two of those a request to the same customer began and had a message accepted. So a message that fails only while its server is down isn't parked by `StrikesToPark` outages or fewer, of any length, if it's never rejected.
-  - *A second rejection,* after the server has been shown to work. So one spell of rejecting everything, of any length, can't by itself park a message in either way.
-- **Pauses.** After `Unavailable`, the customer is sent nothing for as long as its server asked, within `FirstDelay` and `MaxDelay`. No later report or other call cuts that short.
+**Proved,** for the Stet library, in every call that doesn't give `ErrLost`:
+- **Order.** `Poll` sends an event only when each earlier one about its object has been delivered, superseded or skipped.
+- **Delivery.** A report delivers just those of its request's messages that it says were accepted, and touches no other object. A request can be reported just once. A report with the wrong number of results is refused, and changes nothing.
+- **Nothing is dropped.** An event is held until it's delivered, superseded, or skipped while it's parked. After that it isn't sent or named again, unless you add it again. Only an update is ever superseded, by folding or unparking.
+- **Folding.** With folding on, an update is superseded by an update right after it, unless it's in flight, parked or kept. That's decided at just three moments: when the newer one is added, when the older one's request ends without delivering it, and when you `Retry` the older one.
+- **Unparking.** `Add` supersedes a parked event just when `FoldsUpdates` and `UpdatesUnpark` are on, and both events are updates. That frees the object. Any other `Add` leaves the event parked.
+- **What you're told.** The events that a call names as superseded or parked are just the ones that it superseded or parked. `Parked` lists just the events that are parked and not yet skipped.
+- **Counts.** Each call moves just the counts of what it did. Added = pending + delivered + superseded + parked, and the pending and parked counts agree with the events that are held, except that a skipped event still counts as parked.
+- **Parking.** No message is parked on one answer. It takes one of these:
+  - *Strikes.* The message has failed or been rejected at least `StrikesToPark` + 1 times, alone or by its own result in `PerMessage`. Between each two of those, a request to the same customer began and had a message accepted.
+  - *A second rejection,* after the server has been shown to work.
+- **Outages.** Say that a message fails only during outages, in which its server accepts nothing. If it's never rejected, it takes more than `StrikesToPark` outages to park it, however long they last. If it's rejected during them, it takes at least two.
+- **Keeping.** An update becomes kept only as it's sent, and only if its object's events have `StrikesToPark` strikes between them. It stays kept until it's delivered or parked.
+- **Pauses.** After `Unavailable`, no request to the customer starts until its pause is over. That lasts as long as the server asked, but at least `FirstDelay` and at most `MaxDelay`. No later call cuts that short.
 - **Limits.** A new request has from 1 to `MaxBatch` messages, and never takes its customer over `MaxRequests`.
-- **No event is forgotten.** If a plan has no wake-up and a customer has no request to report, then all that's left for it is parked events and those behind them. That doesn't say how soon a wake-up comes, or that each event gets its turn.
+- **Wake-ups.** If a customer has an event that isn't parked or behind a parked one, then the plan has a wake-up, or that customer has a request to report.
+
+The proofs leave two gaps:
+- **They don't say that a good message is ever delivered,** that a bad one is ever parked, or how soon a wake-up comes. So it's only tested that a bad message blocks just its own object, and [REVIEWS.md](REVIEWS.md) has two cases in which it blocks others for as long as new events come. One is behind a rate limit, and the other is while batches keep being rejected.
+- **They count every failure and rejection that a message or an object has ever had.** So it's only tested that a delivery, `Retry`, `Skip` or an update that frees the object clears them.
 
 The rules are written out in [outbox.stet](outbox.stet), [core/changes.stet](core/changes.stet) and [core/history.stet](core/history.stet).
 
 **Checked on every call:** that an event isn't sent while it's in flight or parked, and that the scheduler's lists agree with the events. The proofs rely on those checks. A failed check, or a lack of memory, gives `ErrLost`, and the outbox has to be rebuilt.
 
-**Only tested:**
-- That a bad message does get parked, that the rest are delivered in the end, and that `Retry` clears a message's strikes and rejections.
-- That an update does get kept once its object has the strikes, and that a delivery, `Retry` or `Skip` clears that count.
-- That an object which an update frees starts with no delay, strikes or rejections, and that one which is freed again and again doesn't keep a rate limit from the others.
-- That one bad message which crashes the server for less than `MaxDelay`, or uses up its rate limit, gets no other message parked or held for good, if its crashes aren't reported as `Rejected`. The first attempt of a second one may still spoil a good message's last retry.
+**Also only tested:**
+- That an update does get kept once its object has the strikes.
+- That an object which an update frees starts with no delay, and that one which is freed again and again doesn't keep a rate limit from the others.
+- That one bad message which crashes the server for less than `MaxDelay`, or uses up its rate limit, gets no other message parked, if its crashes aren't reported as `Rejected`. The first attempt of a second one may still spoil a good message's last retry.
 - That a server with a rate limit gets whole batches, and that they halve after `MaxDelay`.
 - The order of probes and retries, and the backoff of a failing server or message, so that a broken server isn't flooded and a replacing update keeps its delay.
 - How rejections set the pace: that a rejected batch is halved, that the queue isn't slowed until `MaxRejections`, and that a server which rejects everything is then slowed as a broken one is.
-- That probes and retries share a rate limit, if it allows a request in each `MaxDelay`.
+- That failing probes and retries share a rate limit, if it allows a request in each `MaxDelay`. But new batches that are accepted can take all of it (bug 1 in REVIEWS.md).
 - The waits behind bad messages at each end of the queue, the limit for a flaky server, the table of memory, and which policies are valid. The other figures above were measured by hand.
 - All of the Go code, which includes refusing a result that isn't one of the three, and the order of `Add`'s list.
 
