@@ -37,3 +37,43 @@ These follow the written rules, but could hurt. README.md doesn't warn of the fi
 - **Two spells of rejecting can park a lot.** With an event a second, 10 minutes of rejections, one acceptance and one more minute of rejections parked 600 good messages. Each needs its own `Retry`.
 - **A message that's `Rejected`, and then crashes the server, can get a good one parked** if the requests during the crash are `Failed`. That was seen with `StrikesToPark` 1 and 2, and not with 5.
 - **Settled already, and as described:** a good message between two runs of 30 failing ones waits 7.5 hours, as it does between 1,030 and 30 rejected ones. An old update that's added after a newer one was delivered is sent. A server that asks for an hour's pause is tried every 10 minutes.
+
+## 2027-01-07, a second review, at c48cc3a
+Two more bugs, both with batching on. The code hasn't changed since the review above, so its bugs stand, and these are numbered after them. The cases have the same defaults as its cases.
+
+**Tried,** from a Go module of its own, against the release build:
+- 12,000 runs of six hours, with one bad message and traffic that goes on. They mixed `PerMessage`, folding, slow failures and `SetPolicy` at any moment. The servers crashed, took one request at a time, failed large batches, or limited requests or messages with a Retry-After. No good message was parked, and the bad one always was. In two runs, where large batches took 30 s to fail, good ones waited over three hours.
+- Ten outboxes at once, each shared by four goroutines and closed while in use, 200 times. Ten million events with every kind of report, in a steady 8 MB. `Retry` or `Skip` of 990,000 parked events, in under 1 s. Nothing wrong.
+- The sample dispatcher over real HTTP, with redirects, cut connections, a server that hangs, 429 and 503.
+
+### Bug 3: one spell of rejecting everything parks good messages, if it begins partway through a batch
+**Input.** `MaxBatch` is 100, and 400 good events are added before the first `Poll`. The server handles a request's messages in order, one each millisecond, and each report is `PerMessage`. It rejects every message that it handles from 0.05 s to 60 s, and accepts all others. So each of the first four reports has 50 `Accepted` and then 50 `Rejected`.
+
+**Right answer.** Nothing is parked, and all 400 are delivered. NOTES.md's rule 5 and README.md both say that one spell, however long, can't by itself park a good message.
+
+**What it did.** By 6.1 s, 200 good messages were parked, and each needs its own `Retry`. It's the same with `StrikesToPark` 1,000, and a spell that ended at 1.2 s parked four. If the spell begins at 0 s, none is parked, and all are delivered in 75 s.
+
+Two of the owner's rules meet here. The ticket on rejections (54bfa10) has rule 5's promise under "Must hold". But it also takes an accepted message in the report that first rejected one as showing that the server works, and the program follows that. The proved rule "Outages" doesn't cover this input, since it takes a server to be up or down for a whole request, and README.md doesn't say so.
+
+### Bug 4: good messages at the very front of the queue wait for hours, for bad ones that came after them
+**Input.** `MaxBatch` is 100. Ten good events and then 90 bad ones are added before the first `Poll`, and no more come. A request is `Failed` if it has a bad one, and else `Accepted`.
+
+**Right answer.** The good ones are delivered within the first few probes. README.md says that probes "come from each end of the queue in turn", so that a good message "can wait two `MaxDelay`s for each bad one ahead of it". These have none ahead of them. With `MaxBatch` 1, they're delivered in 0.3 s.
+
+**What it did.** After the first batch, none of the ten was sent again for 5 hours and 17 minutes, and nothing was parked. With a new good event each hour, the longest wait was still 79 minutes. Good messages at the very end of the queue wait too:
+
+| Added, in order | `MaxBatch` | The last good one is delivered after | With `MaxBatch` 1 |
+|-|-:|-:|-:|
+| 10 good, 90 bad | 100 | 5.3 hours | 0.3 s |
+| 100 good, 900 bad | 1,000 | 65 hours | 2.5 s |
+| 90 bad, 10 good | 100 | 10 hours | 2.5 s |
+| 350 bad, 50 good | 100 | 57 hours | 15 s |
+
+The last two are within README.md's bound, but they have no bad message behind them.
+
+### For the owner to decide
+These follow the written rules, but could hurt, and README.md doesn't warn of them.
+- **After a short spell of rejections, `PerMessage` recovers far more slowly than `Rejected`, and holds up new events.** With `MaxBatch` 100 and a backlog of 100,000, a server rejected everything for 30 s. Reported as `PerMessage`, it took 101,010 requests and 42 minutes to clear, and a new event at minute 2 waited 40 minutes, though README.md says that a rejected message "doesn't slow the queue". Reported as `Rejected`, it took 2,623 requests and 73 s.
+- **A few bad messages that time out can put a customer hours behind, and batching makes it worse.** Ten events came each second, and every 200th made its request fail after 10 s, which is the sample dispatcher's timeout. With `MaxBatch` 100, 72,436 were pending after a day, good ones waited up to two hours, and just 156 of the 4,320 bad ones were parked. With `MaxBatch` 1, those figures were 1,333, 22 minutes and 2,987. With `MaxRequests` 8, no good one waited four minutes.
+- **The sample dispatcher ignores Retry-After on a 503,** and reports `Failed`. A server that asked for 120 s got 16 requests in 20 s, against four with a 429. Some gateways answer 503 for a rate limit. Simulated at one request a second, that parked 21 of 100 good events that were added at once, and took 4.5 hours. As a 429, all were delivered in two minutes.
+- **The limit for a flaky server doesn't hold if it rejects.** With an event a second for three hours, and a tenth of the requests `Rejected` at random, 97 good messages were parked. As `Failed`, none was.
