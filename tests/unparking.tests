@@ -132,10 +132,35 @@ test "updates still fold behind a parked event that isn't one" {
   expect service.outbox.parked("ann") == [x(1)] and service.is_idle()
 }
 
-test "events between a parked update and the one that frees it are still sent, in order" {
+test "a parked update stays while a notice is right after it, so the receiver gets both" {
   var service = with_parked(:update)
-  service.add(2, each(Kind.creation, Kind.notice, Kind.deletion))
-  expect service.add(3) == Superseded { parked: 1 }
-  for id in [2, 3] { service.answer(x(id), :accepted) }
-  expect service.outbox.counts() == Counts { added: 4, delivered: 3, superseded: 1 }
+  expect service.add(2, :notice) == Superseded {}
+  expect service.add(3) == Superseded {}
+  expect service.add(4) == Superseded { waiting: 3 }
+  expect service.is_idle()
+  expect service.outbox.counts()
+    == Counts { added: 5, pending: 2, delivered: 1, superseded: 1, parked: 1 }
+
+  expect not service.outbox.retry("ann", "x", 1)
+  for id in [1, 2, 4] { service.answer(x(id), :accepted) }
+  expect service.is_idle()
+}
+
+test "a parked update stays though its object is deleted, created and updated again" {
+  var service = with_parked(:update)
+  for id, kind in [Kind.deletion, Kind.creation, Kind.update] {
+    expect service.add(id + 2, kind) == Superseded {}
+  }
+
+  expect service.outbox.parked("ann") == [x(1)] and service.is_idle()
+}
+
+test "a parked update gives way to one that waits right after it, and the rest are sent in order" {
+  var service = with_parked(:update, Policy { folds_updates: true })
+  service.add(2)
+  service.add(3, :notice)
+  service.outbox.set_policy("ann", unparking)
+  expect service.add(4) == Superseded { parked: 1 }
+  for id in [2, 3, 4] { service.answer(x(id), :accepted) }
+  expect service.outbox.counts() == Counts { added: 5, delivered: 4, superseded: 1 }
 }
