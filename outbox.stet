@@ -13,7 +13,7 @@ import ./core/customer {
 }
 import ./core/history { Report }
 import ./core/lane { Entry, Kind }
-import ./core/ledger { Counts, Superseded, keeps_all_but_obsolete, only_sends }
+import ./core/ledger { Counts, Superseded, keeps_all_but_obsolete, keeps_context, only_sends }
 import ./core/policy { Policy, ValidPolicy }
 
 // An instruction to post these messages to the customer in one request, and to report the outcome.
@@ -28,8 +28,9 @@ pub data Plan {
 pub type Problem = invalid_policy | out_of_order | unknown_request | not_parked | invalid_outcome
 
 pub type Outbox { default_policy: ValidPolicy, customers: Map<Text, Customer>, agenda: Agenda }
-  // Whatever the rules on folding are, they never lose a creation, a deletion, a notice or an
-  // object's latest state. Each call's own claims say exactly which update may go.
+  // Whatever the rules on folding are, they never lose a creation, a deletion, a notice, the update
+  // right before one of those, or an object's latest state. Each call's own claims say exactly
+  // which update may go.
   claim every method except [report, skip] { only_folds(old self, self) }
 
   // Only the calls that are listed make these changes, and each of those claims what it does.
@@ -389,6 +390,7 @@ spec fn only_folds(before: Outbox, after: Outbox) -> Bool {
   every name: Text {
     every object: Text {
       keeps_all_but_obsolete(before.events(name, object), after.events(name, object))
+        and keeps_context(before.events(name, object), after.events(name, object))
     }
   }
 }

@@ -237,6 +237,7 @@ pub spec fn drops_oldest(before: Ledger, after: Ledger, object: Str) -> Bool {
 pub spec fn only_folds(before: Ledger, after: Ledger) -> Bool {
   every object: Text {
     keeps_all_but_obsolete(before.events(object), after.events(object))
+      and keeps_context(before.events(object), after.events(object))
   }
 }
 
@@ -246,6 +247,13 @@ pub spec fn keeps_all_but_obsolete(before: [Entry], after: [Entry]) -> Bool {
     after.has(entry)
       or (entry.kind == :update
         and any newer in after { newer.kind == :update and newer.id > entry.id })
+  }
+}
+
+// An event that isn't an update may depend on the one right before it, so that one is still there.
+pub spec fn keeps_context(before: [Entry], after: [Entry]) -> Bool {
+  every at in 1..before.size {
+    if before[at].kind != :update { after.has(before[at - 1]) }
   }
 }
 

@@ -110,6 +110,7 @@ pub fn Auditor.poll(edit self) {
     for message in request.messages {
       expect @unresolved(request.customer, message.object).first() == message.id
       expect @events[message.id].status == :waiting
+      @check_context(message.id)
       if @events[message.id].backoff is some(backoff) {
         expect backoff.until <= @now and request.messages.size == 1
         @check_turn(request.customer, backoff)
@@ -139,6 +140,16 @@ pub fn Auditor.poll(edit self) {
       expect @flights.any(flight => flight.request.customer == event.customer)
     }
   }
+}
+
+// Only an update makes up for one that the receiver never got.
+fn Auditor.check_context(self, id: Int) {
+  sent = @events[id]
+  previous = @events[..id].last_where(event => {
+    event.customer == sent.customer and event.object == sent.object
+  })
+
+  expect sent.kind == :update or previous?.status != :superseded
 }
 
 // Messages that have failed alone just once get at least every other retry while one is due. They
