@@ -1,13 +1,12 @@
 # Notes
 
 ## Open questions about the spec
-- **Should an update free an object whose parked event is a creation, a deletion or a notice?** The ticket for `UpdatesUnpark` says "a parked event", but superseding one of those would break rule 3. So for now only a parked update is superseded, and the others wait for `Retry` or `Skip`.
-- **Should a parked update be superseded when a notice, a deletion or a creation waits between it and the new update?** That ticket makes no exception, so for now it is, though folding never reaches past another event. The events between are still sent, in order, so a receiver may get a partial change without the update that came before it, and then the whole state.
+None.
 
 ## Rules that must always hold
 1. An event is never sent while an earlier event about the same object is unresolved.
 2. A bad message, whether it fails, is rejected or is parked, blocks only its own object: a working server gets every good message in the end, even if the bad one crashes the server or uses up its rate limit.
-3. A creation, a deletion or a notice is never folded away, even while it's parked, and an update only gives way to a newer update.
+3. A creation, a deletion or a notice is never folded away, even while it's parked, and an update only gives way to an update right after it.
 4. Every event is counted once, as pending, delivered, superseded or parked.
 5. A server's outage doesn't get a good message parked, and nor do as many as `StrikesToPark` of them, if they're reported as `Failed` or `Unavailable`. One spell of rejecting everything, however long, can't by itself park one.
 6. No message is parked on one answer. It has to fail alone `StrikesToPark` + 1 times, with a request that began and succeeded between each two, or be rejected again after the server has been shown to work. The failures and rejections of updates that it replaced don't count.
@@ -24,7 +23,7 @@ The owner has settled these:
 - While only bad messages arrive, and each crashes the server or uses up its rate limit, it doesn't count as working. README.md gives that limit.
 - A bad message with no other traffic is retried for ever, with backoff. It isn't parked until other traffic shows that the server works.
 - A second bad message's first attempt may spoil a last chance.
-- Each customer's policy allows batching and folding, and both are off by default. Only an update that carries the object's whole state is folded, and only into the update right after it, except under `UpdatesUnpark`. A deletion doesn't fold the updates before it.
+- Each customer's policy allows batching and folding, and both are off by default. Only an update that carries the object's whole state is folded, and only into the update right after it. A deletion doesn't fold the updates before it.
 - Nothing in the library survives a restart, so the service adds its unresolved events again. Counts start from zero, and a parked event is tried afresh.
 - The outbox doesn't remember delivered objects. An event that's added again after its object's events are resolved is sent again, even after a newer one.
 - A customer keeps the memory that its largest backlog took.
@@ -59,7 +58,7 @@ On rejections:
 
 On `UpdatesUnpark`:
 - It's off by default. It's valid without `FoldsUpdates`, but has an effect only with it.
-- With both on, adding an update supersedes the object's parked update, which is then counted as superseded and can't be retried or skipped. If it also folds a waiting update, `Add` lists both, oldest first. Any other events that were waiting stay, and go first.
+- With both on, adding an update supersedes the object's parked update if the event right after that is an update, either the new one or one that waits. It's then counted as superseded and can't be retried or skipped. Any other parked event waits for `Retry` or `Skip`. If the new update also folds a waiting update, `Add` lists both, oldest first. Any other events that were waiting stay, and go first.
 - The object starts afresh at the back of the queue, with no delay, strikes or rejections. The customer's pause and delays stay as they are.
 - An object whose every update is bad is freed as often as it's parked. Each fresh start is a new bad message's first attempt, so it may spoil a last chance.
 - A parked update is superseded only as an update is added, or by `Retry`. Turning a setting on frees nothing, and nor does an update that was already waiting when the event was parked, or an `Add` that's refused. A skipped event is never superseded.

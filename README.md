@@ -117,7 +117,7 @@ Any success ends the wait, and a lower `MaxDelay` shortens it.
 Nothing is lost, but each blocks its object until you call `Retry`, or a newer update frees it. For such a customer, raise `StrikesToPark`, and report `Unavailable` wherever it applies, since that's never a strike.
 
 ## Letting a newer update free a parked object
-An update carries the whole state, so the one after a bad update is usually good. With both `FoldsUpdates` and `UpdatesUnpark` on, adding an update to an object whose update is parked supersedes the parked one, and nobody has to call `Retry`.
+An update carries the whole state, so the one after a bad update is usually good. With both `FoldsUpdates` and `UpdatesUnpark` on, adding an update to an object whose update is parked supersedes the parked one, and nobody has to call `Retry`. The event right after the parked one has to be an update, either the new one or one that waits.
 
 - **`Add` lists it in `Superseded`.** If the new update also folds a waiting one, `Add` lists both, oldest first.
 - **It's counted as superseded instead of parked.** `Parked` no longer lists it, and `Retry` and `Skip` give `ErrNotParked`, so expect that error if a person acts on an older list.
@@ -126,7 +126,7 @@ An update carries the whole state, so the one after a bad update is usually good
 
 Its limits:
 - **A parked creation, deletion or notice still waits for you,** since those are never folded away.
-- **Other events that wait behind the parked update are still sent, in order, before the new one.** So a receiver may get a `Notice` without the update that came before it.
+- **So does a parked update with one of those right after it,** since a `Notice` may need the state that it changes.
 - **An object whose every update is bad is tried for as long as its updates come.** Each time that it's freed, its update is a new bad message. If those crash the server, and that's reported as `Failed`, such a first attempt may spoil a good message's last retry and get it parked.
 
 ## Memory
@@ -145,9 +145,9 @@ They aren't limits. A million customers with one event each take 1.4 GB, and 3.2
 **Proved,** for the Stet library, in every call that doesn't give `ErrLost`:
 - **Order.** `Poll` sends an event only when each earlier one about its object has been delivered, superseded or skipped.
 - **Delivery.** A report delivers just those of its request's messages that it says were accepted, and touches no other object. A request can be reported just once. A report with the wrong number of results is refused, and changes nothing.
-- **Nothing is dropped.** An event is held until it's delivered, superseded, or skipped while it's parked. After that it isn't sent or named again, unless you add it again. Only an update is ever superseded, by folding or unparking.
+- **Nothing is dropped.** An event is held until it's delivered, superseded, or skipped while it's parked. After that it isn't sent or named again, unless you add it again. Only an update is ever superseded, by folding or unparking, and never one with a creation, a deletion or a notice right after it.
 - **Folding.** With folding on, an update is superseded by an update right after it, unless it's in flight, parked or kept. That's decided at just three moments: when the newer one is added, when the older one's request ends without delivering it, and when you `Retry` the older one.
-- **Unparking.** `Add` supersedes a parked event just when `FoldsUpdates` and `UpdatesUnpark` are on, and both events are updates. That frees the object. Any other `Add` leaves the event parked.
+- **Unparking.** `Add` supersedes a parked event just when `FoldsUpdates` and `UpdatesUnpark` are on, and it, the event right after it and the new event are all updates. That frees the object. Any other `Add` leaves the event parked.
 - **What you're told.** The events that a call names as superseded or parked are just the ones that it superseded or parked. `Parked` lists just the events that are parked and not yet skipped.
 - **Counts.** Each call moves just the counts of what it did. Added = pending + delivered + superseded + parked, and the pending and parked counts agree with the events that are held, except that a skipped event still counts as parked.
 - **Parking.** No message is parked on one answer. It takes one of these:

@@ -29,7 +29,7 @@ pub spec fn change(before: Ledger, after: Ledger) -> Change {
 
 // The entry becomes its object's newest event. If it's an update and folding is on, it replaces an
 // update right before it that isn't in flight, parked or kept. If updates unpark too, it replaces a
-// parked update, whatever waits between them. `superseded` says which.
+// parked update that has an update right after it. `superseded` says which.
 pub spec fn adds(
   before: Ledger,
   after: Ledger,
@@ -49,6 +49,7 @@ pub spec fn adds(
     and policy.updates_unpark
     and before.stage(object) == :parked
     and held[0].kind == :update
+    and (held.size == 1 or held[1].kind == :update)
 
   folded = if folds { 1 } else { 0 }
   unparked = if unparks { 1 } else { 0 }

@@ -114,7 +114,8 @@ pub fn Lane.is_oldest_obsolete(self) -> Bool {
   not @is_kept and @entries.size > 1 and supersedes(@entries[1], @entries[0])
 }
 
-// Lets the newest event supersede the parked one, if both are updates, and returns that one's id.
+// If the newest event is an update, lets a parked update give way to an update right after it.
+// Returns the id that was superseded.
 pub fn Lane.unpark(edit self) -> Int? {
   spec before = old @entries.items()
 
@@ -122,6 +123,7 @@ pub fn Lane.unpark(edit self) -> Int? {
     == (old @stage == :parked
       and before.size > 1
       and before[0].kind == :update
+      and before[1].kind == :update
       and before[before.size - 1].kind == :update)
 
   claim if result is some(id) {
@@ -132,7 +134,7 @@ pub fn Lane.unpark(edit self) -> Int? {
 
   claim every held in @entries.items() { result != held.id }
 
-  if @stage != :parked or @entries.size == 1 or not supersedes(@newest(), @oldest()) { return none }
+  if @stage != :parked or @newest().kind != :update or not @is_oldest_obsolete() { return none }
   id = @oldest().id
   @advance()
   id

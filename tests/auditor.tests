@@ -82,6 +82,7 @@ fn Auditor.unparks(edit self, id: Int, kind: Kind) -> Bool {
   policy = @policy(event.customer)
   if not policy.folds_updates or not policy.updates_unpark { return false }
   if event.status != :parked or event.kind != :update or kind != :update { return false }
+  if @events[@unresolved(event.customer, event.object)[1]].kind != :update { return false }
   @events[id].status = :superseded
   true
 }
