@@ -58,6 +58,22 @@ test "one spell of rejecting everything parks nothing, and gets few requests" (s
     <= policy.max_rejections + 2 * (policy.max_requests + 7 + minutes)
 }
 
+// Handles a request's messages in order, one each millisecond, and rejects all during the spell.
+fn answer_in_order(now: Duration, size: Size, start: Duration, end: Duration) -> Outcome {
+  :per_message(List.filled_by(size, at => {
+    if start <= now + at * 1ms < end { :rejected } else { :accepted }
+  }))
+}
+
+test "a spell of rejecting everything that begins partway through four batches parks nothing" {
+  (end, longest_wait) = each((1m, 5m), (2h, 2.5h))
+  timeline = play(Policy { max_batch: 100 }, creations(ticks(400, 0s)), 3h, (now, messages) => {
+    answer_in_order(now, messages.size, 50ms, end)
+  })
+
+  expect timeline.parked.size == 0 and timeline.longest_wait() <= longest_wait
+}
+
 test "with no rejections allowed, rejecting everything is paced just as failing is" (seed: u32) {
   var rng = random.new(seed)
   policy = Policy { ..random_policy(edit rng), max_rejections: 0 }
