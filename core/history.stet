@@ -120,18 +120,41 @@ pub proof fn strikes_remain(
 
 // A server that starts up, and then goes down and comes back any number of times. A spell of
 // rejecting everything counts as an outage.
-// `turns[n]` is how often it had done either when it handled request n.
-pub spec data Server { turns: List<Int> }
+// `turns[n][i]` is how often it had done either when it handled message i of request n, so an outage
+// may begin or end partway through a request.
+pub spec data Server { turns: List<List<Int>> }
 
-spec fn Server.turns_at(self, report: Report) -> Int { max(@turns.get(report.number) else 0, 0) }
-spec fn Server.is_down(self, report: Report) -> Bool { @turns_at(report) % 2 == 1 }
-spec fn Server.outages_by(self, report: Report) -> Int { (@turns_at(report) + 1) / 2 }
+spec fn Server.turns_at(self, report: Report, at: Int) -> Int {
+  max(@turns.get(report.number)?.get(at) else 0, 0)
+}
+
+spec fn Server.is_down(self, report: Report, at: Int) -> Bool { @turns_at(report, at) % 2 == 1 }
+
+spec fn Server.outages_by(self, report: Report, at: Int) -> Int { (@turns_at(report, at) + 1) / 2 }
+
+// It was down for some of the request's messages.
+spec fn Server.was_down(self, report: Report) -> Bool {
+  any at in 0..report.messages.size { @is_down(report, at) }
+}
+
+spec fn Server.was_up(self, report: Report) -> Bool {
+  any at in 0..report.messages.size { not @is_down(report, at) }
+}
+
+// The request met an outage that had at least this many before it.
+spec fn Server.was_down_after(self, report: Report, outages: Int) -> Bool {
+  any at in 0..report.messages.size { @is_down(report, at) and @outages_by(report, at) > outages }
+}
 
 // Its time runs forward, and it accepts nothing while it's down.
 spec fn Server.explains(self, history: [Report]) -> Bool {
   every report in history {
-    (if @is_down(report) { not is_success(report.outcome) }) and every later in history {
-      if report.requests_made < later.number { @turns_at(report) <= @turns_at(later) }
+    (if is_success(report.outcome) { @was_up(report) }) and every later in history {
+      if report.requests_made < later.number {
+        every i in 0..report.messages.size {
+          every j in 0..later.messages.size { @turns_at(report, i) <= @turns_at(later, j) }
+        }
+      }
     }
   }
 }
@@ -147,7 +170,7 @@ pub proof fn needs_more_outages_than_strikes(
 ) {
   require server.explains(history)
   require every report in history {
-    if report.is_lone_failure(good) { server.is_down(report) }
+    if report.is_lone_failure(good) { server.was_down(report) }
   }
 
   require has_strikes(history, good, strikes, next)
@@ -156,7 +179,7 @@ pub proof fn needs_more_outages_than_strikes(
   claim any failure in history {
     failure.is_lone_failure(good)
       and failure.requests_made < next
-      and server.outages_by(failure) > strikes
+      and server.was_down_after(failure, strikes)
   }
 
   if strikes > 0 {
@@ -165,7 +188,7 @@ pub proof fn needs_more_outages_than_strikes(
         any failure in history {
           failure.is_lone_failure(good)
             and failure.requests_made < success.number
-            and server.outages_by(failure) > strikes - 1
+            and server.was_down_after(failure, strikes - 1)
         }
       }
     } by {
@@ -178,7 +201,7 @@ pub proof fn needs_more_outages_than_strikes(
 pub proof fn needs_two_outages(server: Server, history: [Report], good: Subject) {
   require server.explains(history)
   require every report in history {
-    if report.gives(good, :rejected) { server.is_down(report) }
+    if report.gives(good, :rejected) { server.was_down(report) }
   }
 
   require is_rejected_again(history, good)
@@ -187,7 +210,9 @@ pub proof fn needs_two_outages(server: Server, history: [Report], good: Subject)
     any again in history {
       first.gives(good, :rejected)
         and again.gives(good, :rejected)
-        and 1 <= server.outages_by(first) < server.outages_by(again)
+        and any at in 0..first.messages.size {
+          server.is_down(first, at) and server.was_down_after(again, server.outages_by(first, at))
+        }
     }
   }
 }

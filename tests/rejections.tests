@@ -4,7 +4,7 @@ import random
 import /core/customer { Message, Outcome }
 import /core/ledger { Counts }
 import /core/policy { Policy }
-import ./timeline { Sent, creations, play, ticks }
+import ./timeline { Sent, creations, latency, play, ticks }
 
 fn verdict(messages: [Message], is_bad: fn(Int) -> Bool) -> Outcome {
   if messages.any(message => is_bad(message.id)) { :rejected } else { :accepted }
@@ -72,6 +72,19 @@ test "a spell of rejecting everything that begins partway through four batches p
   })
 
   expect timeline.parked.size == 0 and timeline.longest_wait() <= longest_wait
+}
+
+test "nor does any one spell, wherever in a request it begins and ends" (seed: u32) {
+  var rng = random.new(seed)
+  policy = random_policy(edit rng)
+  arrivals = creations(ticks(rng.below(400), 0s) + ticks(50, (1 + rng.below(20)) * latency))
+  start = rng.below(3) * latency + rng.below(policy.max_batch) * 1ms
+  end = (3 + rng.below(100)) * latency + rng.below(policy.max_batch) * 1ms
+  timeline = play(policy, arrivals, 1h, (now, messages) => {
+    answer_in_order(now, messages.size, start, end)
+  })
+
+  expect timeline.parked.size == 0 and timeline.delivered.size == arrivals.size
 }
 
 test "with no rejections allowed, rejecting everything is paced just as failing is" (seed: u32) {
