@@ -8,7 +8,7 @@ None.
 2. A bad message, whether it fails, is rejected or is parked, blocks only its own object: a working server gets every good message in the end, even if the bad one crashes the server or uses up its rate limit.
 3. A creation, a deletion or a notice is never folded away, even while it's parked, and an update only gives way to an update right after it.
 4. Every event is counted once, as pending, delivered, superseded or parked.
-5. A server's outage doesn't get a good message parked, and nor do as many as `StrikesToPark` of them, if they're reported as `Failed` or `Unavailable`. One spell of rejecting everything, however long, can't by itself park one.
+5. A server's outage doesn't get a good message parked, and nor do as many as `StrikesToPark` of them, if they're reported as `Failed` or `Unavailable`. One spell of rejecting everything, however long, can't by itself park one, even if it begins or ends partway through a request.
 6. No message is parked on one answer. It has to fail alone `StrikesToPark` + 1 times, with a request that began and succeeded between each two, or be rejected again after the server has been shown to work. The failures and rejections of updates that it replaced don't count.
 7. A broken server isn't flooded, and nor is one that rejects everything, after `MaxRejections`. Nothing waits without a wake-up time or a request to report.
 8. A report delivers just the messages that it says were accepted, and those are never sent again.
@@ -51,7 +51,7 @@ And in detail:
 On rejections:
 - A batch that's `Rejected` is sent again in halves, like a failed one, and none of its messages is blamed. A single message is *rejected*, which counts as failing alone: for its delay, its line, its strikes and its object's strikes. A rejection is never a success.
 - With a result for each message, the accepted ones are delivered, and each of the others is treated as if it had been sent alone. The request is a success if any was accepted, else `Failed` if any failed, else `Rejected`, and that sets the pace. But if any message of a half failed, a last chance waits as it does after a failed half, since that message may have crashed the server. The wrong number of results, or any other result, is refused, and the request stays in flight.
-- The server is *shown to work* by an accepted message, either in the report that first rejected a message, or in a request that began after that report and was reported before the new attempt began. A newer update still supersedes one that isn't kept, and `Retry` clears a message's rejections.
+- The server is *shown to work* only by an accepted message in a request that began after the report that first rejected a message, and was reported before the new attempt began. A newer update still supersedes one that isn't kept, and `Retry` clears a message's rejections.
 - A retry that only a rejection would park isn't a last chance. One that `Failed` would park too is still kept apart.
 - A rejected request from the queue ends the queue's probing and delay, but not the retries' delay or a pause. Once `MaxRejections` of them have been rejected since the last success, further ones slow the queue as `Failed` does. Batches and halves count as one each, and retries don't count. A rejected half doesn't make a last chance wait.
 - A rejected retry slows the retries in each way that a failed one does, even if a newer update saves it from being parked. One that parks its message neither slows them nor ends their delay, so a run of those goes ahead of the queue.

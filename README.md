@@ -79,7 +79,7 @@ settled, err = box.Report(request, outbox.PerMessage(outbox.Accepted, outbox.Rej
 
 - **A rejected batch** is sent again in halves, and none of its messages is blamed. That also gets past a limit on a request's size.
 - **With a result for each message,** the accepted ones are delivered, so you can drop their payloads. Each of the others is treated as if it had been sent alone. The request counts as a success if any was accepted, else as `Failed` if any failed, else as `Rejected`.
-- **A rejected message** is retried alone, like one that has failed alone (see below), but doesn't slow the queue. It's parked when it's rejected again after the server has been *shown to work*. That takes an accepted message, either in the report that first rejected it, or in a request that began after that report and was reported before the new attempt began.
+- **A rejected message** is retried alone, like one that has failed alone (see below), but doesn't slow the queue. It's parked when it's rejected again after the server has been *shown to work*. That takes an accepted message in a request that began after the report that first rejected it, and was reported before the new attempt began. So a bad message in a backlog's last batches may be retried until other traffic comes.
 
 Their limits:
 - **Two separate spells of rejecting everything can park a good message,** whatever `StrikesToPark` is. That goes for each one that the first spell rejected and whose retry meets the second, so there may be many. One spell, however long, can't do that by itself. Outages that are reported as `Failed` or `Unavailable` keep their limit of `StrikesToPark`.
@@ -153,7 +153,7 @@ They aren't limits. A million customers with one event each take 1.4 GB, and 3.2
 - **Parking.** No message is parked on one answer. It takes one of these:
   - *Strikes.* The message has failed or been rejected at least `StrikesToPark` + 1 times, alone or by its own result in `PerMessage`. Between each two of those, a request to the same customer began and had a message accepted.
   - *A second rejection,* after the server has been shown to work.
-- **Outages.** Say that a message fails only during outages, in which its server accepts nothing. If it's never rejected, it takes more than `StrikesToPark` outages to park it, however long they last. If it's rejected during them, it takes at least two.
+- **Outages.** Say that a message fails only during outages, in which its server accepts nothing. They may begin or end partway through a request. If it's never rejected, it takes more than `StrikesToPark` outages to park it, however long they last. If it's rejected during them, it takes at least two.
 - **Keeping.** An update becomes kept only as it's sent, and only if its object's events have `StrikesToPark` strikes between them. It stays kept until it's delivered or parked.
 - **Pauses.** After `Unavailable`, no request to the customer starts until its pause is over. That lasts as long as the server asked, but at least `FirstDelay` and at most `MaxDelay`. No later call cuts that short.
 - **Limits.** A new request has from 1 to `MaxBatch` messages, and never takes its customer over `MaxRequests`.

@@ -457,11 +457,10 @@ fn Customer.sort_out(edit self, flight: Flight, verdicts: [Verdict], now: Moment
   claim @has_landed(old self, sent)
   claim @has_evidence()
 
-  is_in_success = verdicts.has(:accepted)
   var superseded = List<Message>()
   for at, message in flight.messages {
     invariant sorts_out(old @ledger, @ledger, sent[..at], verdicts[..at], may_fold, superseded)
-    invariant if not is_in_success { only_folds(old @ledger, @ledger) }
+    invariant if not verdicts.has(:accepted) { only_folds(old @ledger, @ledger) }
     invariant @has_landed(old self, sent[..at])
     invariant @has_evidence()
 
@@ -476,7 +475,6 @@ fn Customer.sort_out(edit self, flight: Flight, verdicts: [Verdict], now: Moment
       newest_accepted: flight.newest_accepted,
       requests_made: @requests_made,
       is_rejection: verdicts[at] is :rejected,
-      is_in_success,
     }
 
     suspect.record(attempt, now, @policy)

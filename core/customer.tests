@@ -645,14 +645,16 @@ test "results count as a success if any was accepted, and else as failed if any 
   expect customer.next() == if is_probed { "d4" } else { "c3 d4" }
 }
 
-test "a first rejection beside an accepted message is evidence enough for the second" {
+test "an accepted message beside a first rejection doesn't show that the server works" {
   beside = each(Verdict.all)
+  has_later_success = each(false, true)
   var customer = customer_with(Policy { max_batch: 2 }, "a b")
   expect customer.next() == "a1 b2"
   customer.answer(:per_message([:rejected, beside]))
+  if has_later_success { customer.show_server_works(0s) }
   expect customer.next(1s) == "a1"
   settled = customer.answer(each(:rejected, :per_message([:rejected])), 1s)
-  expect (settled.parked is not none) == (beside is :accepted)
+  expect (settled.parked is not none) == has_later_success
 }
 
 test "a last chance waits after a message of a half has failed, though another was accepted" {

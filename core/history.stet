@@ -70,27 +70,26 @@ pub spec fn has_strikes(history: [Report], subject: Subject, strikes: Int, next:
   }
 }
 
-// The subject was rejected before request `next` began, or else beside an accepted message.
+// The subject was rejected before request `next` began.
 pub spec fn was_rejected(history: [Report], subject: Subject, next: Int) -> Bool {
   any report in history {
-    report.gives(subject, :rejected) and (report.requests_made < next or is_success(report.outcome))
+    report.gives(subject, :rejected) and report.requests_made < next
   }
 }
 
 // The reports before the latest.
 pub spec fn earlier(history: [Report]) -> [Report] { history[..max(history.size - 1, 0)] }
 
-// The latest report rejects the subject, and so did an earlier one. That one accepted another
-// message, or else a request began after it, and had succeeded before the latest began.
+// The latest report rejects the subject, and so did an earlier one. A request began after that one,
+// and had succeeded before the latest began.
 pub spec fn is_rejected_again(history: [Report], subject: Subject) -> Bool {
   again = history.last() else return false
   again.gives(subject, :rejected) and any first in earlier(history) {
-    first.gives(subject, :rejected)
-      and (is_success(first.outcome) or any success in history {
-        is_success(success.outcome)
-          and first.requests_made < success.number
-          and success.requests_made < again.number
-      })
+    first.gives(subject, :rejected) and any success in history {
+      is_success(success.outcome)
+        and first.requests_made < success.number
+        and success.requests_made < again.number
+    }
   }
 }
 
@@ -120,8 +119,8 @@ pub proof fn strikes_remain(
 
 // A server that starts up, and then goes down and comes back any number of times. A spell of
 // rejecting everything counts as an outage.
-// `turns[n][i]` is how often it had done either when it handled message i of request n, so an outage
-// may begin or end partway through a request.
+// `turns[n][i]` is how often it had done either when it handled message i of request n, so an
+// outage may begin or end partway through a request.
 pub spec data Server { turns: List<List<Int>> }
 
 spec fn Server.turns_at(self, report: Report, at: Int) -> Int {

@@ -40,7 +40,6 @@ pub data Attempt {
   newest_accepted: Int,  // The highest request number that had been accepted when it was sent.
   requests_made: Size,   // When it failed.
   is_rejection: Bool = false,
-  is_in_success: Bool = false,  // The same report accepted another message.
 }
 
 pub fn Suspect.new(object: Str) -> Suspect {
@@ -62,7 +61,7 @@ pub fn Suspect.record(edit self, attempt: Attempt, now: Moment, policy: Policy) 
       and attempt.newest_accepted > mark.requests_made
   }
 
-  rejection = attempt.rejection()
+  rejection = if attempt.is_rejection { attempt.requests_made } else { none }
   if edit @mark is some(mark) and mark.id == attempt.id {
     if mark.rejection is none { mark.rejection = rejection }
     if attempt.newest_accepted > mark.requests_made {
@@ -84,13 +83,6 @@ pub fn Suspect.record(edit self, attempt: Attempt, now: Moment, policy: Policy) 
 
   @failures += 1
   @due = now + policy.delay_after(@failures)
-}
-
-// Returns what its event's mark is to hold, if this is the first rejection. One that's part of a
-// success needs no later one.
-fn Attempt.rejection(self) -> Size? {
-  if not @is_rejection { return none }
-  if @is_in_success { 0 } else { @requests_made }
 }
 
 // Returns true if the attempt, which has yet to be recorded, is its event's rejection by a server

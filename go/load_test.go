@@ -85,7 +85,8 @@ func TestAMillionEvents(t *testing.T) {
 	}
 }
 
-// A tenth of them are bad, and the server says which.
+// A tenth of them are bad, and the server says which. The last one comes once the others have been
+// sent, and shows that the server works.
 func TestAMillionEventsWithAResultForEach(t *testing.T) {
 	const events = 1_000_000
 	for _, maxBatch := range []int{100, events} {
@@ -93,7 +94,7 @@ func TestAMillionEventsWithAResultForEach(t *testing.T) {
 			policy := DefaultPolicy()
 			policy.MaxBatch = maxBatch
 			box, now := open(t, policy)
-			for id := range events {
+			for id := range events - 1 {
 				must(box.Add(Event{"ann", strconv.Itoa(id), int64(id), Notice}))
 			}
 
@@ -114,6 +115,9 @@ func TestAMillionEventsWithAResultForEach(t *testing.T) {
 					if sent += len(results); sent > events+events/10 {
 						t.Fatalf("sent too many, at %+v", must(box.Counts()))
 					}
+					if sent == events-1 {
+						must(box.Add(Event{"ann", "last", events - 1, Notice}))
+					}
 				}
 			}
 
@@ -125,7 +129,7 @@ func TestAMillionEventsWithAResultForEach(t *testing.T) {
 // Each object's first update is parked, its second frees it, and only its third is then sent.
 func TestAMillionEventsFreeParkedObjects(t *testing.T) {
 	const objects = 1_000_000 / 3
-	box, now := open(t, Policy{objects + 1, 4, true, 5, time.Second, time.Minute, 1000, true})
+	box, now := open(t, Policy{objects, 4, true, 5, time.Second, time.Minute, 1000, true})
 	drain := func(outcomeOf func(Request) Outcome) {
 		for sends := must(box.Poll()).Sends; len(sends) > 0; sends = must(box.Poll()).Sends {
 			for _, request := range sends {
@@ -134,13 +138,14 @@ func TestAMillionEventsFreeParkedObjects(t *testing.T) {
 		}
 	}
 
-	must(box.Add(Event{"ann", "good", 1, Creation}))
-	results := []Outcome{Accepted}
+	var results []Outcome
 	for object := range objects {
 		must(box.Add(Event{"ann", strconv.Itoa(object), 1, Update}))
 		results = append(results, Rejected)
 	}
 	drain(func(Request) Outcome { return PerMessage(results...) })
+	must(box.Add(Event{"ann", "good", 1, Creation}))
+	drain(func(Request) Outcome { return Accepted })
 	*now = now.Add(time.Second)
 	drain(func(Request) Outcome { return Rejected })
 	same(t, must(box.Counts()), Counts{Added: objects + 1, Delivered: 1, Parked: objects})

@@ -226,14 +226,12 @@ fn Auditor.should_park(self, event: Event, attempt: Span) -> Bool {
     or @is_rejected_again(event, attempt)
 }
 
-// Returns true if this attempt was rejected, and the first rejection was part of a success or was
-// followed by one.
+// Returns true if this attempt was rejected, and the first rejection was followed by a success.
 fn Auditor.is_rejected_again(self, event: Event, attempt: Span) -> Bool {
   event.rejections is [first, _, ..]
     and event.rejections.has(attempt)
     and @successes.any(((name, span)) => {
-      name == event.customer
-        and (span == first or (first.end < span.start and span.end < attempt.start))
+      name == event.customer and first.end < span.start and span.end < attempt.start
     })
 }
 

@@ -139,8 +139,9 @@ test "a good message waits behind bad ones only if they're over the limit on rej
   expect if bad == 1000 { timeline.wait(bad) <= 26s } else { timeline.wait(bad) > 1h }
 }
 
-test "with a result for each message, a good one is sent once and a bad one twice" {
-  timeline = play(Policy { max_batch: 100 }, creations(ticks(10_000, 0s)), 10s, (_, messages) => {
+test "with a result for each message, a good one is sent once, and a later success parks the bad" {
+  arrivals = creations(ticks(10_000, 0s) + [1m])
+  timeline = play(Policy { max_batch: 100 }, arrivals, 5m, (_, messages) => {
     :per_message(messages.map(message => if message.id % 100 == 99 {
       :rejected
     } else {
@@ -148,14 +149,20 @@ test "with a result for each message, a good one is sent once and a bad one twic
     }))
   })
 
-  expect timeline.requests.size == 200
-  expect timeline.outbox.counts() == Counts { added: 10_000, delivered: 9900, parked: 100 }
-  var sends = List.filled(10_000, 0)
+  expect timeline.parked.count((_, time) => time <= 1m) >= 90 and timeline.parked[9999] > 1m
+  expect timeline.outbox.counts() == Counts { added: 10_001, delivered: 9901, parked: 100 }
+  var sends = List.filled(arrivals.size, 0)
   for sent in timeline.requests {
     for message in sent.messages { sends[message.id] += 1 }
   }
 
+  // Retries go ahead of the queue, so one may come before any later batch, and park nothing. The
+  // last four batches may have no later one at all.
   for id, count in sends {
-    expect count == if id % 100 == 99 { 2 } else { 1 }
+    if id % 100 < 99 {
+      expect count == 1 and timeline.wait(id) <= 10s
+    } else if id < 9600 {
+      expect count is 2 | 3
+    }
   }
 }
