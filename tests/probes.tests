@@ -1,7 +1,9 @@
 // Shows how long good messages wait for the bad ones that were in a batch with them.
 
+import random
 import /core/policy { Policy }
-import ./timeline { Timeline, creations, play, ticks }
+import ./auditor { Auditor }
+import ./timeline { Timeline, creations, latency, play, ticks }
 
 // All the events are added at once.
 fn play_backlog(policy: Policy, size: Size, lasts: Duration, is_good: fn(Int) -> Bool) -> Timeline {
@@ -18,4 +20,59 @@ test "good messages at an end of the queue don't wait for the bad ones in their 
   })
 
   for id in ahead..ahead + good { expect timeline.wait(id) <= 10m }
+}
+
+fn random_policy(edit rng: random.Rng) -> Policy {
+  Policy { max_batch: [1, 2, 7, 20, 100][rng.below(5)], max_requests: 1 + rng.below(4) }
+}
+
+test "however batches were halved, probes come from each end of the queue in turn" (seed: u32) {
+  var rng = random.new(seed), auditor = Auditor(random_policy(edit rng))
+  for id in 0..2 + rng.below(80) { auditor.add("ann", "object {id}", :creation) }
+
+  // Requests end in any order, and those that are left then fail together.
+  auditor.poll()
+  for _ in 0..rng.below(20) {
+    if auditor.flights.is_empty() { break }
+    auditor.report(
+      rng.below(auditor.flights.size),
+      if rng.chance(0.2) { :accepted } else { :rejected },
+    )
+    auditor.poll()
+  }
+
+  while not auditor.flights.is_empty() { auditor.report(rng.below(auditor.flights.size), :failed) }
+
+  var queued = List.filled_by(auditor.events.size, id => id), is_newest_next = true
+  queued.retain(id => auditor.events[id].is_unresolved() and auditor.events[id].backoff is none)
+  while not queued.is_empty() {
+    auditor.poll()
+    if auditor.flights.is_empty() {
+      auditor.now = auditor.wake_at else panic("something is waiting")
+      continue
+    }
+
+    id = auditor.flights[0].request.messages[0].id
+    auditor.report(0, :failed)
+    if not queued.has(id) { continue }
+    expect id == queued.remove(if is_newest_next { queued.size - 1 } else { 0 })
+    is_newest_next = not is_newest_next
+  }
+}
+
+// This is the limit in README.md.
+test "a good message waits only for the bad ones between it and the nearer end" (seed: u32) {
+  var rng = random.new(seed)
+  policy = random_policy(edit rng)
+  var is_good = List<Bool>()
+  for _ in 0..1 + rng.below(8) {
+    is_good.grow_by(1 + rng.below([2, 10, 40][rng.below(3)]), rng.chance(0.5))
+  }
+
+  timeline = play_backlog(policy, is_good.size, 48h, id => is_good[id])
+  for id in 0..is_good.size {
+    if not is_good[id] { continue }
+    bad = min(is_good[..id].count(good => not good), is_good[id..].count(good => not good))
+    expect timeline.wait(id) <= (2 * bad + 1) * (policy.max_delay + latency)
+  }
 }
