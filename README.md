@@ -93,7 +93,7 @@ With folding on, a newer update replaces one that's failing, and may mend the ob
 
 `Unavailable` blames no message, so it's followed by a pause and then a whole batch. Batches halve only once the server has done nothing but turn them away for `MaxDelay`, and are whole again after a success. So **a server that turns batches away for their size is served slowly until its `MaxBatch` is lowered:** each batch that's too large holds it up for at least `MaxDelay`. Report those as `Rejected` if you can tell. Don't report `Unavailable` for something that one message always causes: that message would never be parked, and could hold up others.
 
-**A run of bad messages that are reported as `Failed` slows the probes as an outage does,** so good ones behind it wait. Probes back off to one for each `MaxDelay`, and come from each end of the queue in turn. So a good message can wait two `MaxDelay`s for each bad one ahead of it, and longer behind a rate limit. With the default policy:
+**A run of bad messages that are reported as `Failed` slows the probes as an outage does,** so good ones behind it wait. Probes back off to one for each `MaxDelay`, and come from each end of the queue in turn, where a failed batch's messages keep their order. So good ones at an end go soon, but one with bad ones on both sides can wait two `MaxDelay`s for each on the side that has fewer, and one more, apart from the time that requests take. New events join the newer side. With the default policy:
 
 | Bad messages | A good one waits |
 |-|-|
@@ -102,7 +102,7 @@ With folding on, a newer update replaces one that's failing, and may mend the ob
 | 30 at each end | 7.5 hours |
 | 100 at each end | 31 hours |
 
-Any success ends the wait, and a lower `MaxDelay` shortens it.
+Any success ends the backoff, and a lower `MaxDelay` shortens it. With `MaxBatch` 100, the last three take about an hour longer. **Behind a rate limit, even good ones at an end can wait for all the bad ones,** since a probe that's turned away loses its place. Ten beside 90 bad ones take about a day at one request in 5 s.
 
 **While only bad messages arrive, and each crashes the server or uses up its rate limit, the server doesn't count as working.** A good message that has failed may wait for as long as that lasts. With the default policy and a bad message each minute, one was still waiting after three days of 5-minute crashes, or of one request in 500 s.
 

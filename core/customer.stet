@@ -23,7 +23,7 @@ import ./lane { Entry }
 import ./ledger { Ledger, OutOfOrder, Superseded, drops_oldest, only_folds, only_sends }
 import ./pace { Pace, at_once }
 import ./policy { ValidPolicy }
-import ./queue { Queue }
+import ./queue { Queue, Run }
 import ./resends { Resends }
 import ./suspect { Attempt, Suspect, earns_keeping, stays_backed }
 import ./suspects { Line, Suspects }
@@ -79,11 +79,16 @@ pub data NotParked {}
 
 type Flight {
   messages: List<Message>,
+  place: Size,           // Where they were in the queue.
   suspect: Suspect?,     // Set if this is a suspect's retry.
   is_narrowing: Bool,    // It's from the queue, which had halves of a failed batch to send.
   newest_accepted: Int,  // As it was when the request started.
 }
   claim @messages.size >= 1
+
+fn Flight.run(self) -> Run {
+  Run { place: @place, objects: @messages.map(message => message.object) }
+}
 
 pub type Customer {
   pub readonly policy: ValidPolicy,
@@ -226,8 +231,8 @@ pub fn Customer.next_batch(edit self, now: Moment) -> Batch? {
   }
 
   is_narrowing = suspect is none and @queue.has_halves()
-  objects: List<Text> = if suspect is some(retried) {
-    [retried.object]
+  Run { place, objects } = if suspect is some(retried) {
+    Run.alone(retried.object)
   } else if @queue_pace.may_be_bad_message {
     @queue.take_probe(@queue_pace.failures)
   } else {
@@ -261,7 +266,14 @@ pub fn Customer.next_batch(edit self, now: Moment) -> Batch? {
     messages.push(Message { object, id })
   }
 
-  @flights[number] = Flight { messages, suspect, is_narrowing, newest_accepted: @newest_accepted }
+  @flights[number] = Flight {
+    messages,
+    place,
+    suspect,
+    is_narrowing,
+    newest_accepted: @newest_accepted,
+  }
+
   Batch { number, messages }
 }
 
@@ -302,7 +314,7 @@ pub fn Customer.report(edit self, number: Int, outcome: Outcome, now: Moment) ->
     :unavailable(asked) => @pause(flight, asked, now)
     :per_message(verdicts) if verdicts.size > 1 => @sort_out(flight, verdicts, now)
     _ if overall == :accepted => @accept(flight.messages)
-    _ if flight.messages.size > 1 => @split(flight.messages)
+    _ if flight.messages.size > 1 => @split(flight)
     else => @blame(flight, overall == :rejected, now)
   }
 
@@ -388,14 +400,14 @@ fn Customer.accept(edit self, messages: [Message]) -> Settled {
   Settled {}
 }
 
-fn Customer.split(edit self, messages: [Message]) -> Settled {
-  proved require messages.size > 1 and are_in_flight(@ledger, messages)
-  claim puts_back(old @ledger, @ledger, messages, @policy.folds_updates, result.superseded)
+fn Customer.split(edit self, flight: Flight) -> Settled {
+  proved require flight.messages.size > 1 and are_in_flight(@ledger, flight.messages)
+  claim puts_back(old @ledger, @ledger, flight.messages, @policy.folds_updates, result.superseded)
   claim result.parked is none
-  claim @has_landed(old self, messages)
+  claim @has_landed(old self, flight.messages)
 
-  @queue.push_halves(messages.map(message => message.object))
-  Settled { superseded: @release(messages) }
+  @queue.push_halves(flight.run())
+  Settled { superseded: @release(flight.messages) }
 }
 
 // Handles the failure or rejection of a request that had one message.
@@ -506,7 +518,7 @@ fn Customer.pause(edit self, take flight: Flight, asked: Duration, now: Moment) 
     suspect = flight.suspect else Suspect(flight.messages[0].object)
     @suspects.postpone(suspect, now, @requests_made)
   } else if flight.is_narrowing {
-    @queue.push_half(flight.messages.map(message => message.object))
+    @queue.push_half(flight.run())
   } else {
     for at, message in flight.messages {
       invariant every object: Text {

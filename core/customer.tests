@@ -212,9 +212,18 @@ test "a half stays within a batch limit that has been lowered" {
   _ = customer.next()
   customer.answer(:failed)
   customer.set_policy(Policy { max_batch: 2 })
-  expect customer.next() == "d4"
+  expect customer.next() == "h8"
   customer.answer(:accepted)
-  expect customer.next() == "b2 c3" and customer.next() == "a1"
+  expect customer.next() == "c3 d4" and customer.next() == "a1 b2"
+}
+
+test "halves take turns, so one that's halved again waits for the others" {
+  var customer = customer_with(Policy { max_batch: 8 }, "a b c d e f g h")
+  _ = customer.next()
+  for sent in ["a1 b2 c3 d4", "e5 f6 g7 h8", "a1 b2", "c3 d4", "e5 f6", "g7 h8", "a1"] {
+    customer.answer(:rejected)
+    expect customer.next() == sent
+  }
 }
 
 // Has the server accept a new event about another object.
@@ -664,10 +673,10 @@ test "a last chance waits after a message of a half has failed, though another w
     customer.answer(:failed)
   }
 
-  // The retry is due at 1 s too, and isn't a last chance until b2 is accepted.
+  // The retry is due at 1 s too, and isn't a last chance until a1 is accepted.
   expect customer.next(1s) == "f6"
   customer.answer(:failed, 1s)
-  for sent in ["b2", "a1"] {
+  for sent in ["a1", "b2"] {
     expect customer.next(1s) == sent
     customer.answer(:accepted, 1s)
   }
