@@ -3,7 +3,7 @@
 import random
 import /core/customer { Message, Outcome }
 import /core/policy { Policy }
-import ./timeline { RateLimit, creations, play, ticks }
+import ./timeline { RateLimit, creations, latency, play, play_timed, ticks }
 
 fn verdict(messages: [Message], is_bad: fn(Int) -> Bool) -> Outcome {
   if messages.any(message => is_bad(message.id)) { :failed } else { :accepted }
@@ -109,4 +109,25 @@ test "a retry that's always turned away doesn't stop the probes" {
   }
 
   expect probed_at >= 10h - 2 * policy.max_delay
+}
+
+// This many events come together each second.
+fn bursts(size: Size, lasts: Duration) -> List<Duration> {
+  ticks(lasts.seconds(), 1s).flat_map(time => List.filled(size, time))
+}
+
+test "retries go on while batches keep being rejected for their size" {
+  arrivals = creations((bursts(20, 30m) + [0.2s, 120.2s, 180.2s, 240.2s]).sorted())
+  bad = 20
+  var hiccups =
+    List.filled_by(arrivals.size, id => id).filter(id => arrivals[id].time.ms() % 1000 > 0)
+  timeline = play_timed(Policy { max_batch: 100, max_requests: 8 }, arrivals, 1h, (_, messages) => {
+    if messages.size > 10 { return (:rejected, latency) }
+    outcome = verdict(messages, id => id == bad or hiccups.has(id))
+    hiccups.retain(id => messages.all(message => message.id != id))
+    (outcome, if outcome is :accepted { 1.4s } else { latency })
+  })
+
+  expect timeline.parked.keys() == [bad] and timeline.parked[bad] <= 10m
+  for id in 0..arrivals.size { expect id == bad or timeline.wait(id) <= 1m }
 }

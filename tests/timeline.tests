@@ -7,12 +7,14 @@ import /core/policy { Policy }
 import /outbox { Outbox }
 import ./auditor { verdicts_of }
 
-pub const latency = 100ms  // Every request takes this long.
+pub const latency = 100ms  // A request takes this long, unless the test says otherwise.
 
 // An event. Its id is its position in the list, which is in order of time.
 pub data Arrival { time: Duration, object: Text, kind: Kind = :creation }
 
 pub data Sent { time: Duration, number: Int, messages: List<Message>, outcome: Outcome }
+
+data Flight { index: Int, ends: Duration }
 
 pub data Timeline {
   outbox: Outbox,
@@ -42,8 +44,18 @@ pub fn play(
   lasts: Duration,
   answer: fn(Duration, [Message]) -> Outcome,
 ) -> Timeline {
+  play_timed(policy, arrivals, lasts, (now, messages) => (answer(now, messages), latency))
+}
+
+// Here `answer` also says how long the request takes.
+pub fn play_timed(
+  policy: Policy,
+  arrivals: [Arrival],
+  lasts: Duration,
+  answer: fn(Duration, [Message]) -> (Outcome, Duration),
+) -> Timeline {
   var timeline = Timeline { outbox: Outbox(policy), arrivals }
-  var now = 0s, added = 0, reported = 0
+  var now = 0s, added = 0, flights = List<Flight>()
   while now <= lasts {
     while arrivals.get(added) is some(arrival) and arrival.time <= now {
       superseded = timeline.outbox.add("ann", arrival.object, added, arrival.kind)
@@ -54,14 +66,14 @@ pub fn play(
       added += 1
     }
 
-    while timeline.requests.get(reported) is some(sent) and sent.time + latency <= now {
-      timeline.report(sent, now)
-      reported += 1
+    while flights.find_where(flight => flight.ends <= now) is some(at) {
+      timeline.report(timeline.requests[flights.remove(at).index], now)
     }
 
     plan = timeline.outbox.poll(Moment.epoch() + now)
     for request in plan.sends {
-      outcome = answer(now, request.messages)
+      (outcome, takes) = answer(now, request.messages)
+      flights.push(Flight { index: timeline.requests.size, ends: now + takes })
       timeline.requests.push(Sent {
         time: now,
         number: request.number,
@@ -72,7 +84,7 @@ pub fn play(
 
     next_times = [
       arrivals.get(added)?.time,
-      timeline.requests.get(reported).map(sent => sent.time + latency),
+      flights.map(flight => flight.ends).min(),
       plan.wake_at.map(time => time - Moment.epoch()),
     ]
     now = next_times.filter_map(time => time).min() else break
