@@ -131,3 +131,35 @@ test "retries go on while batches keep being rejected for their size" {
   expect timeline.parked.keys() == [bad] and timeline.parked[bad] <= 10m
   for id in 0..arrivals.size { expect id == bad or timeline.wait(id) <= 1m }
 }
+
+test "whatever keeps halving batches, a bad message is parked and good ones retried" (seed: u32) {
+  var rng = random.new(seed)
+  policy = Policy {
+    max_batch: 100,
+    max_requests: 16 + rng.below(16),
+    strikes_to_park: 2 + rng.below(4),
+  }
+
+  // The server refuses large batches in either way, but has time enough for their halves.
+  largest = 1 + rng.below(3)
+  refusal: Outcome = if rng.chance(0.5) { :rejected } else { :failed }
+  (shortest, jitter) = (rng.below(2000), 1 + rng.below(1000))
+  arrivals = creations(bursts(largest + 1 + rng.below(largest), 5m))
+  bad = rng.below(20)
+  var hiccups = List.filled_by(5, _ => rng.below(arrivals.size))
+  timeline = play_timed(policy, arrivals, 1h, (_, messages) => {
+    if messages.size > largest { return (refusal, latency) }
+    outcome = verdict(messages, id => id == bad or hiccups.has(id))
+    hiccups.retain(id => messages.all(message => message.id != id))
+    (outcome, if outcome is :accepted { (shortest + rng.below(jitter)) * 1ms } else { latency })
+  })
+
+  expect timeline.parked.keys() == [bad] and timeline.parked[bad] <= 3m
+
+  // The queue may fall behind, but a message that has failed alone doesn't wait for it.
+  for sent in timeline.requests {
+    if sent.outcome is :failed and sent.messages is [message] and message.id != bad {
+      expect timeline.delivered[message.id] <= sent.time + 1m
+    }
+  }
+}
