@@ -37,6 +37,7 @@ And in detail:
 - After a retry fails, no other starts until the server has accepted something, or failed or rejected a request from the queue, or the queue is empty. `Unavailable` doesn't count, so a bad message can't keep a rate limit to itself.
 - Once `Failed` probes have backed off to `MaxDelay`, a retry that's turned away puts off the next probe until the next retry may start, so that the probes can't keep a rate limit to themselves.
 - A *last chance*, the retry that would park its message by failing, is never in flight with another retry or with a failed batch's half, and the queue waits for it if it has halves. After one of those has failed, it waits until a later request is accepted, or for `MaxDelay`. The retries that are due after it wait too, except when it's the other line's turn.
+- Once a report finds a last chance due while there are halves, they go one at a time until it has been reported. That doesn't happen again for nine times as long as it lasted, or for `MaxDelay` if that's less.
 - An update that's in flight isn't folded. If it then fails and isn't kept, the update behind it supersedes it, even where it would have been parked. The newer one keeps the delay but starts with no strikes of its own.
 - An object's strikes are counted across the updates that replace one another, as if they were one message. Once that count reaches `StrikesToPark`, the next update that's sent is *kept*: from then on nothing supersedes it until it's parked, even if it's turned away or the policy changes. It's retried until it's delivered, or parked on its own strikes. Newer updates wait behind it, and fold into each other. A delivery, `Retry`, `Skip` or an update that frees the object clears the count, and `Retry` lets a newer update supersede the parked one.
 - Retries come from two lines in turn: messages that have failed alone just once, and the others. Each line goes in the order that it's due, and one goes out of turn only if it's due sooner and the other can't go yet. The first line gets at least every other retry while one of its messages is due. An update counts the failures of those that it replaced.

@@ -87,7 +87,7 @@ Their limits:
 - **A good message that has failed waits among the rejected ones' retries,** which back off until something is accepted. Behind 100 of them, with no other traffic, that takes 30 hours.
 
 ## A broken server, or a bad message?
-After a request has `Failed`, the next is a *probe* with one message, a different one if there is any. While probes fail, they go one at a time and back off. A batch that failed is sent again in halves. A message that fails by itself is retried alone, with a backoff of its own, while the others carry on. Those that have failed alone just once get at least every other retry, so a good one that met a hiccup doesn't wait for all the bad ones. A message gets a *strike* each time that it fails again after the server has accepted something else, and it's parked at `StrikesToPark`. So one outage, however long, gives no strikes, and it takes more than `StrikesToPark` separate outages to park a good message. A bad message may crash the server or use up its rate limit, so a retry that fails is followed by a probe, and the retry that could park a message is kept apart from other messages that have failed.
+After a request has `Failed`, the next is a *probe* with one message, a different one if there is any. While probes fail, they go one at a time and back off. A batch that failed is sent again in halves. A message that fails by itself is retried alone, with a backoff of its own, while the others carry on. Those that have failed alone just once get at least every other retry, so a good one that met a hiccup doesn't wait for all the bad ones. A message gets a *strike* each time that it fails again after the server has accepted something else, and it's parked at `StrikesToPark`. So one outage, however long, gives no strikes, and it takes more than `StrikesToPark` separate outages to park a good message. A bad message may crash the server or use up its rate limit, so a retry that fails is followed by a probe, and the retry that could park a message is kept apart from other messages that have failed. Halves go one at a time to make room for it, for up to about a tenth of the time, so new batches can't put it off for ever.
 
 With folding on, a newer update replaces one that's failing, and may mend the object. But once the object's updates have `StrikesToPark` strikes between them, the next one that's sent is *kept*. Nothing supersedes it until it's delivered or else parked on its own strikes, and newer updates wait behind it. With the default delays, an object whose every update is bad is parked in about half an hour, if there's other traffic.
 

@@ -172,7 +172,7 @@ fn sooner(a: Moment?, b: Moment?) -> Moment? {
 }
 
 fn Customer.queue_start(self) -> Moment? {
-  if @queue.has_halves() and @resends.last_chance is not none { return none }
+  if @queue.has_halves() and @resends.blocks_halves() { return none }
   if @queue.is_empty() { none } else { @queue_pace.next_start() }
 }
 
@@ -318,7 +318,9 @@ pub fn Customer.report(edit self, number: Int, outcome: Outcome, now: Moment) ->
     else => @blame(flight, overall == :rejected, now)
   }
 
+  was_last_chance = @resends.last_chance == number
   @adjust_pace(number, is_retry, outcome, settled.parked is not none, now)
+  @adjust_hold(was_last_chance, now)
   settled
 }
 
@@ -369,6 +371,21 @@ fn Customer.adjust_pace(
       edit pace = if is_retry { @suspect_pace } else { @queue_pace }
       pace.back_off(number, true, now, @policy)
     }
+  }
+}
+
+// Holds the halves for a last chance that's due, until that one has been reported.
+fn Customer.adjust_hold(edit self, was_last_chance: Bool, now: Moment) {
+  is_due = Line.all.any(line => {
+    @suspects.first(line) is some(suspect)
+      and suspect.due <= now
+      and suspect.is_on_last_chance(@newest_accepted, @policy)
+  })
+
+  if was_last_chance or not is_due {
+    @resends.end_hold(now, @policy)
+  } else if @queue.has_halves() {
+    @resends.start_hold(now)
   }
 }
 

@@ -163,3 +163,13 @@ test "whatever keeps halving batches, a bad message is parked and good ones retr
     }
   }
 }
+
+test "a run of slow last chances leaves the queue most of the time" {
+  policy = Policy { max_batch: 100, max_requests: 8 }
+  timeline = play_timed(policy, creations(ticks(72_000, 100ms)), 3h, (_, messages) => {
+    outcome = verdict(messages, id => id % 200 == 199)
+    (outcome, if outcome is :accepted { latency } else { 10s })
+  })
+
+  for id in 0..72_000 { expect id % 200 == 199 or timeline.wait(id) <= 5m }
+}
