@@ -1,6 +1,8 @@
 // Shows that steady traffic can't keep a rate limit from the messages that have failed.
 
+import random
 import /core/policy { Policy }
+import ./server { Server, Traffic, run }
 import ./timeline { RateLimit, Timeline, creations, play, ticks }
 
 // A good event comes in each interval for three hours, and a bad one at 30.5 s, whose id is
@@ -32,4 +34,44 @@ test "that holds for other limits and other traffic" {
   (timeline, bad) = play_limited(each(1s, 2s, 3s, 5s, 10s), each(0.5s, 1s, 2s, 3s, 7s))
   expect timeline.waits_except(bad).count(wait => wait > 1h) == 0
   expect timeline.parked.keys() == [bad] and timeline.parked[bad] <= 3h
+}
+
+test "and whatever the rhythm of the limit, the traffic and the requests" (seed: u32) {
+  var rng = random.new(seed)
+  policy = Policy {
+    max_batch: 100,
+    max_requests: 1 + rng.below(8),
+    strikes_to_park: 1 + rng.below(5),
+    first_delay: [100ms, 1s, 3s][rng.below(3)],
+  }
+
+  server = Server {
+    latencies: List.filled_by(1 + rng.below(2), _ => [1ms, 100ms, 300ms, 2s][rng.below(4)]),
+    is_last_first: rng.chance(0.5),
+    gap: (1 + rng.below([30, 600][rng.below(2)])) * 100ms,
+    says_when: rng.chance(0.3),
+    rejects: rng.chance(0.3),
+  }
+
+  // The server takes a batch every round or two, and a batch can carry ten rounds' events.
+  round = server.gap + policy.first_delay + 2s
+  traffic = Traffic {
+    backlog: 1 + rng.below(20),
+    interval: round / (1 + rng.below(10)),
+    lasts: 600 * round,
+  }
+
+  bad = rng.below(traffic.backlog)
+  left = run(policy, server, traffic, id => id == bad)
+  expect left.parked == [bad]
+  expect left.pending.filter(id => id * traffic.interval < traffic.lasts / 2) == []
+}
+
+test "a retry that's always turned away doesn't keep a working server from the queue" {
+  policy = Policy { max_batch: 100, max_requests: each(1, 4) }
+  timeline = play(policy, creations(ticks(3600, 1s)), 2h, (now, messages) => {
+    if messages[0].id > 0 { :accepted } else if now == 0s { :failed } else { :unavailable(0s) }
+  })
+
+  expect timeline.waits_except(0).count(wait => wait > 10s) == 0
 }

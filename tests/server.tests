@@ -7,6 +7,7 @@ import ./auditor { verdicts_of }
 
 pub data Server {
   latencies: List<Duration> = [50ms],  // Requests take each of these in turn.
+  is_last_first: Bool = false,  // Requests that start together reach it in reverse order.
 
   // It looks at only one request in this long, and may tell the others how long to wait.
   gap: Duration = 0s,
@@ -52,7 +53,8 @@ pub fn run(
 
     if pending.is_empty() { break }
     plan = outbox.poll(now)
-    for request in plan.sends {
+    sends = if server.is_last_first { plan.sends.reversed() } else { plan.sends }
+    for request in sends {
       var outcome: Outcome = :accepted
       if now < up_at {
         outcome = if server.refuses_while_down { :unavailable(0s) } else { :failed }
