@@ -93,6 +93,8 @@ With folding on, a newer update replaces one that's failing, and may mend the ob
 
 `Unavailable` blames no message, so it's followed by a pause and then a whole batch. Batches halve only once the server has done nothing but turn them away for `MaxDelay`, and are whole again after a success. So **a server that turns batches away for their size is served slowly until its `MaxBatch` is lowered:** each batch that's too large holds it up for at least `MaxDelay`. Report those as `Rejected` if you can tell. Don't report `Unavailable` for something that one message always causes: that message would never be parked, and could hold up others.
 
+**Behind a rate limit, retries share it with new events.** If one is turned away and another request is then accepted, the queue waits for two retries in every three, until the server looks at one. At one request in 5 s, with an event a second and batches of 100, a bad message is parked and the rest of its batch delivered in about five minutes. That takes dozens of requests, so a customer falls behind if bad messages come faster than that.
+
 **A run of bad messages that are reported as `Failed` slows the probes as an outage does,** so good ones behind it wait. Probes back off to one for each `MaxDelay`, and come from each end of the queue in turn, where a failed batch's messages keep their order. So good ones at an end go soon, but one with bad ones on both sides can wait two `MaxDelay`s for each on the side that has fewer, and one more, apart from the time that requests take. New events join the newer side. With the default policy:
 
 | Bad messages | A good one waits |

@@ -25,6 +25,7 @@ import ./pace { Pace, at_once }
 import ./policy { ValidPolicy }
 import ./queue { Queue, Run }
 import ./resends { Resends }
+import ./standing { Standing }
 import ./suspect { Attempt, Suspect, earns_keeping, stays_backed }
 import ./suspects { Line, Suspects }
 
@@ -98,6 +99,7 @@ pub type Customer {
   rejections: Size = 0,  // Of the queue's requests, since the last success.
   suspects: Suspects = Suspects(),
   suspect_pace: Pace = Pace(),
+  standing: Standing = :looked_at,
   resends: Resends = Resends(),
   is_queues_turn: Bool = false,  // The last request that the server looked at was a failed retry.
   pub readonly paused_until: Moment = at_once,
@@ -173,7 +175,10 @@ fn sooner(a: Moment?, b: Moment?) -> Moment? {
 
 fn Customer.queue_start(self) -> Moment? {
   if @queue.has_halves() and @resends.blocks_halves() { return none }
-  if @queue.is_empty() { none } else { @queue_pace.next_start() }
+  if @queue.is_empty() or @resends.lone_half is not none { return none }
+  start = try @queue_pace.next_start()
+  if not @standing.holds_queue() { return start }
+  if @resends.in_flight.is_empty() { max(start, try @suspect_pace.next_start()) } else { none }
 }
 
 fn Customer.suspect_start(self) -> Moment? {
@@ -242,9 +247,9 @@ pub fn Customer.next_batch(edit self, now: Moment) -> Batch? {
   edit pace = if suspect is none { @queue_pace } else { @suspect_pace }
   pace.start(number, objects.size)
   if suspect is some(retried) {
-    @resends.start(number, retried.is_on_last_chance(@newest_accepted, @policy))
+    @resends.start_retry(number, retried.is_on_last_chance(@newest_accepted, @policy))
   } else if is_narrowing {
-    @resends.start(number, is_last_chance: false)
+    @resends.start_half(number)
   }
 
   keeps = suspect is some(retried) and retried.must_keep(@policy)
@@ -307,7 +312,6 @@ pub fn Customer.report(edit self, number: Int, outcome: Outcome, now: Moment) ->
   prove @has_evidence() and flight.is_backed_by(@history, number)
   prove earlier(@history) == old @history
 
-  is_retry = flight.suspect is not none
   overall = outcome.overall()
   if overall == :accepted { @newest_accepted = max(@newest_accepted, number) }
   settled = match outcome {
@@ -319,7 +323,7 @@ pub fn Customer.report(edit self, number: Int, outcome: Outcome, now: Moment) ->
   }
 
   was_last_chance = @resends.last_chance == number
-  @adjust_pace(number, is_retry, outcome, settled.parked is not none, now)
+  @adjust_pace(number, flight, outcome, settled.parked is not none, now)
   @adjust_hold(was_last_chance, now)
   settled
 }
@@ -328,7 +332,7 @@ pub fn Customer.report(edit self, number: Int, outcome: Outcome, now: Moment) ->
 fn Customer.adjust_pace(
   edit self,
   number: Int,
-  is_retry: Bool,
+  flight: Flight,
   outcome: Outcome,
   has_parked: Bool,
   now: Moment,
@@ -336,6 +340,14 @@ fn Customer.adjust_pace(
   // A message that failed may have crashed the server, even if others were accepted first.
   was_resend = @resends.end(number)
   if was_resend and outcome.has_failure() { @resends.record_failure(@requests_made, now, @policy) }
+
+  is_retry = flight.suspect is not none
+  was_looked_at = outcome is not :unavailable(_)
+  if is_retry {
+    @standing = @standing.after_retry(was_looked_at, flight.newest_accepted == @newest_accepted)
+  } else if flight.is_narrowing {
+    @resends.was_half_turned_away = not was_looked_at
+  }
 
   verdict = outcome.overall() else {
     edit pace = if is_retry { @suspect_pace } else { @queue_pace }
@@ -351,6 +363,7 @@ fn Customer.adjust_pace(
       @is_queues_turn = false
       @queue_pace = Pace()
       @suspect_pace = Pace()
+      @standing = @standing.after_success(number)
       @rejections = 0
     }
     :rejected if not is_retry => {

@@ -61,7 +61,29 @@ test "and whatever the rhythm of the limit, the traffic and the requests" (seed:
     lasts: 600 * round,
   }
 
-  bad = rng.below(traffic.backlog)
+  check_one_bad(policy, server, traffic, rng.below(traffic.backlog))
+}
+
+test "a request from the queue that starts just before each retry doesn't always win" {
+  policy = Policy { max_batch: 100, max_requests: 2, first_delay: 100ms }
+  server = Server { latencies: [2s], is_last_first: true, gap: 1.9s, says_when: false }
+  check_one_bad(policy, server, Traffic { backlog: 14, interval: 4s / 7, lasts: 40m }, 3)
+}
+
+test "nor does one that follows a retry which was just too early" {
+  policy = Policy { max_batch: 100, max_requests: 6, strikes_to_park: 2, first_delay: 100ms }
+  server = Server { latencies: [2s, 100ms], gap: 2.5s, says_when: false }
+  check_one_bad(policy, server, Traffic { backlog: 8, interval: 4.6s / 6, lasts: 46m }, 2)
+}
+
+test "nor does a new batch that always overtakes a half" {
+  policy = Policy { max_batch: 100, max_requests: 3, strikes_to_park: 1, first_delay: 3s }
+  server = Server { latencies: [2s], is_last_first: true, gap: 1s, says_when: false }
+  check_one_bad(policy, server, Traffic { backlog: 13, interval: 1.5s, lasts: 1h }, 1)
+}
+
+// The bad message is parked, and what came in the first half of the traffic has been delivered.
+fn check_one_bad(policy: Policy, server: Server, traffic: Traffic, bad: Int) {
   left = run(policy, server, traffic, id => id == bad)
   expect left.parked == [bad]
   expect left.pending.filter(id => id * traffic.interval < traffic.lasts / 2) == []

@@ -7,7 +7,7 @@ import ./auditor { verdicts_of }
 
 pub data Server {
   latencies: List<Duration> = [50ms],  // Requests take each of these in turn.
-  is_last_first: Bool = false,  // Requests that start together reach it in reverse order.
+  is_last_first: Bool = false,         // Requests that start together reach it in reverse order.
 
   // It looks at only one request in this long, and may tell the others how long to wait.
   gap: Duration = 0s,
