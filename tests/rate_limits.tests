@@ -1,4 +1,4 @@
-// Shows that steady traffic can't keep a rate limit from the messages that have failed.
+// Shows that steady traffic can't keep a rate limit from older messages.
 
 import random
 import /core/policy { Policy }
@@ -96,4 +96,10 @@ test "a retry that's always turned away doesn't keep a working server from the q
   })
 
   expect timeline.waits_except(0).count(wait => wait > 10s) == 0
+}
+
+test "a message isn't turned away for ever, though new events just fill the limit" {
+  server = Server { latencies: [100ms], gap: 10s }
+  traffic = Traffic { backlog: 11, interval: 10.1s, lasts: 6h }
+  expect run(Policy {}, server, traffic, _ => false).pending.filter(id => id < 1000) == []
 }
