@@ -2,6 +2,7 @@
 
 import random
 import /core/policy { Policy }
+import /outbox { Outbox }
 import ./server { Server, Traffic, run }
 import ./timeline { RateLimit, Timeline, creations, play, ticks }
 
@@ -102,4 +103,43 @@ test "a message isn't turned away for ever, though new events just fill the limi
   server = Server { latencies: [100ms], gap: 10s }
   traffic = Traffic { backlog: 11, interval: 10.1s, lasts: 6h }
   expect run(Policy {}, server, traffic, _ => false).pending.filter(id => id < 1000) == []
+}
+
+test "whatever the queue's length and the limit's rhythm, each message is looked at" (seed: u32) {
+  var rng = random.new(seed)
+  policy = Policy { max_batch: 1 + rng.below(3), max_requests: 1 + rng.below(4) }
+  (length, period) = (1 + rng.below(20), 2 + rng.below(6))
+  refills_at = rng.below(period)
+
+  // The server takes one request in each period, and new events replace what it has taken.
+  var outbox = Outbox(policy), now = Moment.epoch(), pending = Set<Int>(), added = 0
+  for _ in 0..length {
+    outbox.add("ann", "object {added}", added, :creation)
+    pending.add(added)
+    added += 1
+  }
+
+  while pending.any(id => id < length) {
+    expect added < 500 * length
+    plan = outbox.poll(now)
+    if plan.sends.is_empty() { now = plan.wake_at else panic("something is waiting") }
+    for request in plan.sends {
+      while request.number % period == refills_at and pending.size < length {
+        outbox.add("ann", "object {added}", added, :creation)
+        pending.add(added)
+        added += 1
+      }
+
+      is_taken = request.number % period == 0
+      _ = outbox.report(
+        "ann",
+        request.number,
+        if is_taken { :accepted } else { :unavailable(0s) },
+        now,
+      )
+      if is_taken {
+        pending.retain(id => request.messages.all(message => message.id != id))
+      }
+    }
+  }
 }
