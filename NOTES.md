@@ -32,7 +32,7 @@ And in detail:
 - A server that asks to be left alone (`Unavailable`) pauses its customer for that long, but for at least `FirstDelay` and at most `MaxDelay`. Nothing is sent to it meanwhile, even if another request succeeds or asks for a shorter pause.
 - A request has no time limit in the library. Its objects are blocked until it's reported.
 - There's no order between objects. After a request has `Failed`, probes come from the newest and the oldest end of the queue in turn. The halves of failed batches are older than the rest, and their messages keep the order that they had, even if a half is turned away.
-- If a server has only turned the queue's requests away since its probing last ended, batches stay whole until `MaxDelay` after the first of those reports. Each probe from then on is half the size of the one before, but the first probe is whole however late it comes. What's turned away goes to the back of the queue, except that a failed batch's half stays a half. Those don't wait for `MaxDelay`, and halve from the second probe. A single message that's turned away while there are halves is retried alone, like one that has failed alone.
+- If a server has only turned the queue's requests away since its probing last ended, batches stay whole until `MaxDelay` after the first of those reports. Each probe from then on is half the size of the one before, but the first probe is whole however late it comes. What's turned away goes to the back of the queue, or to the front one time in eight, by a draw, except that a failed batch's half stays a half. Those don't wait for `MaxDelay`, and halve from the second probe. A single message that's turned away while there are halves is retried alone, like one that has failed alone.
 - While a server fails, it gets at most two requests for each delay: one probe, and one retry of a message that has failed alone. Any success ends those delays, but not a message's own.
 - After a retry fails, no other starts until the server has accepted something, or failed or rejected a request from the queue, or the queue is empty. `Unavailable` doesn't count, so a bad message can't keep a rate limit to itself.
 - If a retry is turned away and another request is then accepted, the queue waits for two retries in every three, until the server looks at one. Which two is drawn afresh at each success. After a half is turned away, the queue waits for the next one's result. So new events can't keep a rate limit to themselves.

@@ -550,15 +550,7 @@ fn Customer.pause(edit self, take flight: Flight, asked: Duration, now: Moment) 
   } else if flight.is_narrowing {
     @queue.push_half(flight.run())
   } else {
-    for at, message in flight.messages {
-      invariant every object: Text {
-        if (old @queue).has(object) or is_about(flight.messages[..at], object) {
-          @queue.has(object)
-        }
-      }
-
-      @queue.push(message.object)
-    }
+    @queue.postpone(flight.run().objects, @requests_made)
   }
 
   Settled { superseded: @release(flight.messages) }

@@ -2,6 +2,7 @@
 
 must only panic explicitly
 
+import random
 import sorted
 
 // Objects that were next to each other in the queue. An older run has a lower `place`, by at least
@@ -35,6 +36,21 @@ pub fn Queue.push(edit self, take object: Text) {
   claim @has(old object) and loses_only(old self, self, [])
 
   @fresh.push_back(object)
+}
+
+// Puts back fresh objects that were turned away. They mostly go to the back, in case they always
+// will be. But there they could come round at the same point of a rate limit every time, so a few
+// are drawn, from `seed`, to go to the front.
+pub fn Queue.postpone(edit self, objects: [Text], seed: Size) {
+  claim every object in objects { @has(object) }
+  claim loses_only(old self, self, [])
+
+  var rng = random.new(seed)
+  if rng.chance(0.125) {
+    for object in reverse objects { @fresh.push_front(object) }
+  } else {
+    for object in objects { @fresh.push_back(object) }
+  }
 }
 
 pub fn Queue.push_halves(edit self, take run: Run) {
