@@ -315,7 +315,7 @@ pub fn Customer.report(edit self, number: Int, outcome: Outcome, now: Moment) ->
   overall = outcome.overall()
   if overall == :accepted { @newest_accepted = max(@newest_accepted, number) }
   settled = match outcome {
-    :unavailable(asked) => @pause(flight, asked, now)
+    :unavailable(asked) => @pause(number, flight, asked, now)
     :per_message(verdicts) if verdicts.size > 1 => @sort_out(flight, verdicts, now)
     _ if overall == :accepted => @accept(flight.messages)
     _ if flight.messages.size > 1 => @split(flight)
@@ -529,7 +529,13 @@ fn Customer.sort_out(edit self, flight: Flight, verdicts: [Verdict], now: Moment
   Settled { superseded }
 }
 
-fn Customer.pause(edit self, take flight: Flight, asked: Duration, now: Moment) -> Settled {
+fn Customer.pause(
+  edit self,
+  number: Int,
+  take flight: Flight,
+  asked: Duration,
+  now: Moment,
+) -> Settled {
   proved require are_in_flight(@ledger, flight.messages) and @has_evidence()
   proved require if flight.suspect is some(retried) { retried.is_backed_by(@history) }
   spec sent = (old flight).messages
@@ -550,7 +556,7 @@ fn Customer.pause(edit self, take flight: Flight, asked: Duration, now: Moment) 
   } else if flight.is_narrowing {
     @queue.push_half(flight.run())
   } else {
-    @queue.postpone(flight.run().objects, @requests_made)
+    @queue.postpone(flight.run().objects, number)
   }
 
   Settled { superseded: @release(flight.messages) }

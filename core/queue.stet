@@ -41,7 +41,7 @@ pub fn Queue.push(edit self, take object: Text) {
 // Puts back fresh objects that were turned away. They mostly go to the back, in case they always
 // will be. But there they could come round at the same point of a rate limit every time, so a few
 // are drawn, from `seed`, to go to the front.
-pub fn Queue.postpone(edit self, objects: [Text], seed: Size) {
+pub fn Queue.postpone(edit self, objects: [Text], seed: Int) {
   claim every object in objects { @has(object) }
   claim loses_only(old self, self, [])
 

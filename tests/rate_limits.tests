@@ -109,9 +109,15 @@ test "whatever the queue's length and the limit's rhythm, each message is looked
   var rng = random.new(seed)
   policy = Policy { max_batch: 1 + rng.below(3), max_requests: 1 + rng.below(4) }
   (length, period) = (1 + rng.below(20), 2 + rng.below(6))
-  refills_at = rng.below(period)
+  check_each_is_taken(policy, length, period, rng.below(period))
+}
 
-  // The server takes one request in each period, and new events replace what it has taken.
+test "that holds for the middle one of three batches that are turned away together" {
+  check_each_is_taken(Policy { max_batch: 3 }, length: 9, period: 3, refills_at: 1)
+}
+
+// The server takes one request in each period, and new events replace what it has taken.
+fn check_each_is_taken(policy: Policy, length: Int, period: Int, refills_at: Int) {
   var outbox = Outbox(policy), now = Moment.epoch(), pending = Set<Int>(), added = 0
   for _ in 0..length {
     outbox.add("ann", "object {added}", added, :creation)
