@@ -83,6 +83,17 @@ test "nor does a new batch that always overtakes a half" {
   check_one_bad(policy, server, Traffic { backlog: 13, interval: 1.5s, lasts: 1h }, 1)
 }
 
+test "nor does a new event that's sent while older batches are being turned away" {
+  policy = Policy { max_batch: 100, max_requests: 6, strikes_to_park: 1 }
+  server = Server { latencies: [2s], is_last_first: each(false, true), gap: 2.7s, says_when: false }
+  check_one_bad(
+    policy,
+    server,
+    Traffic { backlog: 13, interval: 5.7s / 7, lasts: 57m },
+    each(0..13),
+  )
+}
+
 // The bad message is parked, and what came in the first half of the traffic has been delivered.
 fn check_one_bad(policy: Policy, server: Server, traffic: Traffic, bad: Int) {
   left = run(policy, server, traffic, id => id == bad)
