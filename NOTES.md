@@ -35,7 +35,7 @@ And in detail:
 - If a server has only turned the queue's requests away since its probing last ended, batches stay whole until `MaxDelay` after the first of those reports. Each probe from then on is half the size of the one before, but the first probe is whole however late it comes. What's turned away goes to the back of the queue, or to the front one time in eight, by a draw, except that a failed batch's half stays a half. Those don't wait for `MaxDelay`, and halve from the second probe. A single message that's turned away while there are halves is retried alone, like one that has failed alone.
 - While a server fails, it gets at most two requests for each delay: one probe, and one retry of a message that has failed alone. Any success ends those delays, but not a message's own.
 - After a retry fails, no other starts until the server has accepted something, or failed or rejected a request from the queue, or the queue is empty. `Unavailable` doesn't count, so a bad message can't keep a rate limit to itself.
-- If a retry is turned away and another request is then accepted, the queue waits for two retries in every three, until the server looks at one. Which two is drawn afresh at each success. After a half is turned away, the queue waits for the next one's result. So new events can't keep a rate limit to themselves.
+- If a retry is turned away and another request is then accepted, the queue waits for two retries in every three, until the server looks at one. Which two is drawn afresh at each success. After one of the queue's requests is turned away, it waits for the result of its next, even if another request succeeds meanwhile. So new events can't keep a rate limit to themselves.
 - Once `Failed` probes have backed off to `MaxDelay`, a retry that's turned away puts off the next probe until the next retry may start, so that the probes can't keep a rate limit to themselves.
 - A *last chance*, the retry that would park its message by failing, is never in flight with another retry or with a failed batch's half, and the queue waits for it if it has halves. After one of those has failed, it waits until a later request is accepted, or for `MaxDelay`. The retries that are due after it wait too, except when it's the other line's turn.
 - Once a report finds a last chance due while there are halves, they go one at a time until it has been reported. That doesn't happen again for nine times as long as it lasted, or for `MaxDelay` if that's less.

@@ -7,7 +7,7 @@
 // A bad message can spoil the requests that follow it, by crashing the server or by using up its
 // rate limit. Delays double in step, so it would spoil the same ones every time. That's why the
 // queue gets a turn after each retry that fails, and why a last chance is kept apart
-// (resends.stet).
+// (resends.stet). New events can take a rate limit in step too (standing.stet).
 //
 // A rejection is a failure of its message. But the server has answered, so the queue isn't slowed
 // until there have been so many that it may be rejecting everything.
@@ -97,6 +97,12 @@ pub type Customer {
   queue: Queue = Queue(),
   queue_pace: Pace = Pace(),
   rejections: Size = 0,  // Of the queue's requests, since the last success.
+
+  // After one of the queue's requests is turned away, its next goes alone, even if a success has
+  // ended the probing. Otherwise newer messages could beat it to a rate limit every time.
+  next_goes_alone: Bool = false,
+  lone_request: Int? = none,
+
   suspects: Suspects = Suspects(),
   suspect_pace: Pace = Pace(),
   standing: Standing = :looked_at,
@@ -175,7 +181,7 @@ fn sooner(a: Moment?, b: Moment?) -> Moment? {
 
 fn Customer.queue_start(self) -> Moment? {
   if @queue.has_halves() and @resends.blocks_halves() { return none }
-  if @queue.is_empty() or @resends.lone_half is not none { return none }
+  if @queue.is_empty() or @lone_request is not none { return none }
   start = try @queue_pace.next_start()
   if not @standing.holds_queue() { return start }
   if @resends.in_flight.is_empty() { max(start, try @suspect_pace.next_start()) } else { none }
@@ -246,10 +252,11 @@ pub fn Customer.next_batch(edit self, now: Moment) -> Batch? {
 
   edit pace = if suspect is none { @queue_pace } else { @suspect_pace }
   pace.start(number, objects.size)
+  if suspect is none and replace(edit @next_goes_alone, false) { @lone_request = number }
   if suspect is some(retried) {
-    @resends.start_retry(number, retried.is_on_last_chance(@newest_accepted, @policy))
+    @resends.start(number, retried.is_on_last_chance(@newest_accepted, @policy))
   } else if is_narrowing {
-    @resends.start_half(number)
+    @resends.start(number, is_last_chance: false)
   }
 
   keeps = suspect is some(retried) and retried.must_keep(@policy)
@@ -341,12 +348,13 @@ fn Customer.adjust_pace(
   was_resend = @resends.end(number)
   if was_resend and outcome.has_failure() { @resends.record_failure(@requests_made, now, @policy) }
 
+  if @lone_request == number { @lone_request = none }
   is_retry = flight.suspect is not none
   was_looked_at = outcome is not :unavailable(_)
   if is_retry {
     @standing = @standing.after_retry(was_looked_at, flight.newest_accepted == @newest_accepted)
-  } else if flight.is_narrowing {
-    @resends.was_half_turned_away = not was_looked_at
+  } else if not was_looked_at {
+    @next_goes_alone = true
   }
 
   verdict = outcome.overall() else {
@@ -707,6 +715,7 @@ pub spec fn Customer.is_sound(self) -> Bool {
     })
     and (every number, flight in @flights { number <= @requests_made and flight.is_sound() })
     and (every number in @resends.in_flight { @flights.has(number) })
+    and (if @lone_request is some(number) { @flights.has(number) })
     and (if @queue_pace.probe is some(number) {
       @flights.get(number) is some(flight) and flight.suspect is none
     })

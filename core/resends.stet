@@ -25,13 +25,7 @@ pub type Resends {
   recovered_at: Moment = at_once,
   failed_after: Size = 0,
   hold: Hold = :not_before(at_once),
-
-  // After a half is turned away, the queue waits for the next one's result. Otherwise new batches
-  // could beat it to a rate limit every time.
-  pub was_half_turned_away: Bool = false,
-  pub readonly lone_half: Int? = none,
 }
-  claim if @lone_half is some(request) { @in_flight.has(request) }
   claim if @last_chance is some(request) { @in_flight.has(request) }
 
 type Hold = since(Moment) | not_before(Moment)
@@ -58,20 +52,14 @@ pub fn Resends.end_hold(edit self, now: Moment, policy: Policy) {
   @hold = :not_before(now + min((now - start) * rest_factor, policy.max_delay))
 }
 
-pub fn Resends.start_retry(edit self, request: Int, is_last_chance: Bool) {
+pub fn Resends.start(edit self, request: Int, is_last_chance: Bool) {
   @in_flight.add(request)
   if is_last_chance { @last_chance = request }
-}
-
-pub fn Resends.start_half(edit self, request: Int) {
-  @in_flight.add(request)
-  if @was_half_turned_away { @lone_half = request }
 }
 
 // Returns false if the request wasn't a resend.
 pub fn Resends.end(edit self, request: Int) -> Bool {
   if @last_chance == request { @last_chance = none }
-  if @lone_half == request { @lone_half = none }
   @in_flight.swap_remove(request)
 }
 
