@@ -184,6 +184,8 @@ fn Customer.queue_start(self) -> Moment? {
   if @queue.is_empty() or @lone_request is not none { return none }
   start = try @queue_pace.next_start()
   if not @standing.holds_queue() { return start }
+
+  // The next retry goes first, and the queue then waits for its result.
   if @resends.in_flight.is_empty() { max(start, try @suspect_pace.next_start()) } else { none }
 }
 
@@ -319,7 +321,9 @@ pub fn Customer.report(edit self, number: Int, outcome: Outcome, now: Moment) ->
   prove @has_evidence() and flight.is_backed_by(@history, number)
   prove earlier(@history) == old @history
 
+  is_retry = flight.suspect is not none
   overall = outcome.overall()
+  @track_rate_limit(number, flight, was_looked_at: overall is not none)
   if overall == :accepted { @newest_accepted = max(@newest_accepted, number) }
   settled = match outcome {
     :unavailable(asked) => @pause(number, flight, asked, now)
@@ -330,16 +334,26 @@ pub fn Customer.report(edit self, number: Int, outcome: Outcome, now: Moment) ->
   }
 
   was_last_chance = @resends.last_chance == number
-  @adjust_pace(number, flight, outcome, settled.parked is not none, now)
+  @adjust_pace(number, is_retry, outcome, settled.parked is not none, now)
   @adjust_hold(was_last_chance, now)
   settled
+}
+
+// Records what a rate limit has turned away, so that newer messages can't always go ahead of it.
+fn Customer.track_rate_limit(edit self, number: Int, flight: Flight, was_looked_at: Bool) {
+  if @lone_request == number { @lone_request = none }
+  if flight.suspect is not none {
+    @standing = @standing.after_retry(was_looked_at, flight.newest_accepted == @newest_accepted)
+  } else if not was_looked_at {
+    @next_goes_alone = true
+  }
 }
 
 // Decides how soon other requests may follow one that has ended.
 fn Customer.adjust_pace(
   edit self,
   number: Int,
-  flight: Flight,
+  is_retry: Bool,
   outcome: Outcome,
   has_parked: Bool,
   now: Moment,
@@ -347,15 +361,6 @@ fn Customer.adjust_pace(
   // A message that failed may have crashed the server, even if others were accepted first.
   was_resend = @resends.end(number)
   if was_resend and outcome.has_failure() { @resends.record_failure(@requests_made, now, @policy) }
-
-  if @lone_request == number { @lone_request = none }
-  is_retry = flight.suspect is not none
-  was_looked_at = outcome is not :unavailable(_)
-  if is_retry {
-    @standing = @standing.after_retry(was_looked_at, flight.newest_accepted == @newest_accepted)
-  } else if not was_looked_at {
-    @next_goes_alone = true
-  }
 
   verdict = outcome.overall() else {
     edit pace = if is_retry { @suspect_pace } else { @queue_pace }

@@ -76,10 +76,12 @@ pub fn Queue.take_batch(edit self, limit: Int) -> Run {
   claim result.objects.size <= limit and loses_only(old self, self, result.objects)
   claim result.objects.is_empty() == (old self).is_empty()
 
-  if (@halves.iter().at_least(@next_half).first()?.key else @halves.first()?.key) is some(place) {
-    @next_half = place
+  half = @halves.iter().at_least(@next_half).first()?.key else @halves.first()?.key
+  if half is some(place) {
     run = @take_newest(place, limit)
-    if run.place == place { @next_half = place_after(place, run.objects.size) }
+
+    // If the limit left some of that half behind, it's still next.
+    @next_half = if run.place > place { place } else { place_after(place, run.objects.size) }
     return run
   }
 

@@ -3,7 +3,8 @@
 // Each success restarts both streams' delays, so the queue's request could be the first after the
 // limit every time. The retries are *passed over* if one is turned away and the server then accepts
 // another request. Until the server looks at one, the queue waits for two of every three, from a
-// point that's drawn at each success. Whenever the limit ends, that may be between those two.
+// point that's drawn at each success. So whenever the limit ends, there's a chance that it does so
+// between those two, and that the second is looked at.
 //
 // The queue doesn't wait for all of them, since a message may always be turned away.
 
