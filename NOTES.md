@@ -1,11 +1,11 @@
 # Notes
 
 ## Open questions about the spec
-None.
+- **Who should wait when a rate limit is too tight for both the retries and the new events?** For now they share it, since new events mustn't put a good message off for ever. So with many bad messages, the whole customer falls behind. README.md has a figure.
 
 ## Rules that must always hold
 1. An event is never sent while an earlier event about the same object is unresolved.
-2. A bad message, whether it fails, is rejected or is parked, blocks only its own object: a working server gets every good message in the end, even if the bad one crashes the server or uses up its rate limit.
+2. A bad message, whether it fails, is rejected or is parked, blocks only its own object: a working server gets every good message in the end, even if the bad one crashes the server or uses up its rate limit. New events can't put that off for ever.
 3. A creation, a deletion or a notice is never folded away, even while it's parked, and an update only gives way to an update right after it.
 4. Every event is counted once, as pending, delivered, superseded or parked.
 5. A server's outage doesn't get a good message parked, and nor do as many as `StrikesToPark` of them, if they're reported as `Failed` or `Unavailable`. One spell of rejecting everything, however long, can't by itself park one, even if it begins or ends partway through a request.

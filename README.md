@@ -93,7 +93,7 @@ With folding on, a newer update replaces one that's failing, and may mend the ob
 
 `Unavailable` blames no message, so it's followed by a pause and then a whole batch. Batches halve only once the server has done nothing but turn them away for `MaxDelay`, and are whole again after a success. So **a server that turns batches away for their size is served slowly until its `MaxBatch` is lowered:** each batch that's too large holds it up for at least `MaxDelay`. Report those as `Rejected` if you can tell. Don't report `Unavailable` for something that one message always causes: that message would never be parked, and could hold up others.
 
-**Behind a rate limit, retries share it with new events.** If one is turned away and another request is then accepted, the queue waits for two retries in every three, until the server looks at one. At one request in 5 s, with an event a second and batches of 100, a bad message is parked and the rest of its batch delivered in about five minutes. That takes dozens of requests, so a customer falls behind if bad messages come faster than that.
+**Behind a rate limit, retries share it with new events.** If one is turned away and another request is then accepted, the queue waits for two retries in every three, until the server looks at one. At one request in 5 s, with an event a second and batches of 100, a bad message is parked and the rest of its batch delivered in about five minutes. That takes dozens of requests, so a customer falls behind if bad messages come much faster: with one in 100 events bad, it's hours behind after six. A retry that's always turned away gets those turns too, which can keep a new event waiting for two `MaxDelay`s.
 
 **A run of bad messages that are reported as `Failed` slows the probes as an outage does,** so good ones behind it wait. Probes back off to one for each `MaxDelay`, and come from each end of the queue in turn, where a failed batch's messages keep their order. So good ones at an end go soon, but one with bad ones on both sides can wait two `MaxDelay`s for each on the side that has fewer, and one more, apart from the time that requests take. New events join the newer side. With the default policy:
 
@@ -104,7 +104,7 @@ With folding on, a newer update replaces one that's failing, and may mend the ob
 | 30 at each end | 7.5 hours |
 | 100 at each end | 31 hours |
 
-Any success ends the backoff, and a lower `MaxDelay` shortens it. With `MaxBatch` 100, the last three take about an hour longer. **Behind a rate limit, even good ones at an end can wait for all the bad ones,** since a probe that's turned away loses its place. Ten beside 90 bad ones take about a day at one request in 5 s.
+Any success ends the backoff, and a lower `MaxDelay` shortens it. With `MaxBatch` 100, the last three take about an hour longer. **Behind a rate limit, even good ones at an end can wait for all the bad ones,** since a probe that's turned away loses its place. Ten beside 90 bad ones take up to a day at one request in 5 s.
 
 **While only bad messages arrive, and each crashes the server or uses up its rate limit, the server doesn't count as working.** A good message that has failed may wait for as long as that lasts. With the default policy and a bad message each minute, one was still waiting after three days of 5-minute crashes, or of one request in 500 s.
 
@@ -162,7 +162,7 @@ They aren't limits. A million customers with one event each take 1.4 GB, and 3.2
 - **Wake-ups.** If a customer has an event that isn't parked or behind a parked one, then the plan has a wake-up, or that customer has a request to report.
 
 The proofs leave two gaps:
-- **They don't say that a good message is ever delivered,** that a bad one is ever parked, or how soon a wake-up comes. So it's only tested that a bad message blocks just its own object, and [REVIEWS.md](REVIEWS.md) has two cases in which it blocks others for as long as new events come. One is behind a rate limit, and the other is while batches keep being rejected.
+- **They don't say that a good message is ever delivered,** that a bad one is ever parked, or how soon a wake-up comes. So it's only tested that a bad message blocks just its own object.
 - **They count every failure and rejection that a message or an object has ever had.** So it's only tested that a delivery, `Retry`, `Skip` or an update that frees the object clears them.
 
 The rules are written out in [outbox.stet](outbox.stet), [core/changes.stet](core/changes.stet) and [core/history.stet](core/history.stet).
@@ -176,7 +176,9 @@ The rules are written out in [outbox.stet](outbox.stet), [core/changes.stet](cor
 - That a server with a rate limit gets whole batches, and that they halve after `MaxDelay`.
 - The order of probes and retries, and the backoff of a failing server or message, so that a broken server isn't flooded and a replacing update keeps its delay.
 - How rejections set the pace: that a rejected batch is halved, that the queue isn't slowed until `MaxRejections`, and that a server which rejects everything is then slowed as a broken one is.
-- That failing probes and retries share a rate limit, if it allows a request in each `MaxDelay`. But new batches that are accepted can take all of it (bug 1 in REVIEWS.md).
+- That failing probes and retries share a rate limit, if it allows a request in each `MaxDelay`.
+- That new events can't keep a rate limit from retries, halves or older events, in the rhythms that were drawn. That rests on the outbox's own draws, so no wait there has a fixed limit.
+- That a bad message is parked, and good ones are retried, while batches keep being rejected or failing.
 - The waits behind bad messages at each end of the queue, the limit for a flaky server, the table of memory, and which policies are valid. The other figures above were measured by hand.
 - All of the Go code, which includes refusing a result that isn't one of the three, and the order of `Add`'s list.
 
