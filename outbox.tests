@@ -70,6 +70,18 @@ test "a caller's mistakes are refused" {
   expect outbox.counts() == Counts { added: 1, pending: 1 }
 }
 
+test "an old update that's added after a newer one was delivered is sent" {
+  var outbox = Outbox(Policy {})
+  for id in [5, 3] {
+    expect outbox.add("ann", "x", id, :update) == Superseded {}
+    plan = outbox.poll(at(0s))
+    expect plan.described() == ["ann: x{id}"]
+    _ = outbox.report("ann", plan.sends[0].number, :accepted, at(0s))
+  }
+
+  expect outbox.counts() == Counts { added: 2, delivered: 2 }
+}
+
 test "any time and any valid policy work" (policy: ValidPolicy, times: List<Moment>) {
   var outbox = Outbox(policy)
   outbox.add("ann", "a", Int.min_value(), :creation)

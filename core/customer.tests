@@ -686,3 +686,43 @@ test "a last chance waits after a message of a half has failed, though another w
   customer.answer(:per_message([:accepted, verdict]), 1s)
   expect customer.line_start(:others) == at(if verdict is :failed { 1s + 10m } else { 3s })
 }
+
+// Starts every request that may start, and returns each one's messages.
+fn Customer.poll(edit self, time: Duration = 0s) -> List<Text> {
+  var requests = List<Text>()
+  loop {
+    sent = @next(time)
+    if sent == "" { return requests }
+    requests.push(sent)
+  }
+}
+
+test "halves wait for a last chance, and then go freely for nine times as long, within the policy" {
+  (max_delay, rest) = each((10m, 18s), (10s, 10s))
+  var customer = customer_with(Policy { max_batch: 100, strikes_to_park: 1, max_delay }, "p q")
+  expect customer.poll() == ["p1 q2"]
+  customer.answer(:per_message([:failed, :failed]))
+  customer.show_server_works(0s)
+  for id in 0..16 { _ = customer.add("{id}:", Entry { id, kind: :creation }) }
+  expect sizes(customer.poll()) == [16]
+  customer.answer(:rejected)
+  expect sizes(customer.poll()) == [8, 8]
+
+  // Those are requests 4 and 5. The hold lasts from 2 s to 4 s.
+  _ = customer.report(4, :rejected, at(2s))
+  expect customer.poll(2s) == []
+  _ = customer.report(5, :rejected, at(3s))
+  expect customer.poll(3s) == ["p1"]
+  expect customer.answer(:failed, 4s).parked == Message { object: "p", id: 1 }
+  expect sizes(customer.poll(4s)) == [4, 4, 4, 4]
+
+  // Those are requests 7 to 10. The last chance of q2 gets no hold until the rest is over.
+  rested = 4s + rest
+  _ = customer.report(7, :rejected, at(rested - 1s))
+  expect sizes(customer.poll(rested - 1s)) == [2]
+  _ = customer.report(8, :rejected, at(rested))
+  expect customer.poll(rested) == []
+}
+
+// Returns how many messages each of a poll's requests has.
+fn sizes(requests: [Text]) -> List<Int> { requests.map(sent => sent.words().count()) }

@@ -107,6 +107,9 @@ func TestResponsesBecomeOutcomes(t *testing.T) {
 		case "/busy":
 			w.Header().Set("Retry-After", "7")
 			w.WriteHeader(http.StatusTooManyRequests)
+		case "/down":
+			w.Header().Set("Retry-After", "120")
+			w.WriteHeader(http.StatusServiceUnavailable)
 		case "/moved":
 			http.Redirect(w, r, "/ok", http.StatusFound)
 		case "/status":
@@ -120,6 +123,7 @@ func TestResponsesBecomeOutcomes(t *testing.T) {
 	for url, want := range map[string]outbox.Outcome{
 		server.URL + "/ok":    outbox.Accepted,
 		server.URL + "/busy":  outbox.Unavailable(7 * time.Second),
+		server.URL + "/down":  outbox.Failed,
 		server.URL + "/moved": outbox.Failed,
 		server.URL + "/crash": outbox.Failed,
 		"http://127.0.0.1:0":  outbox.Unavailable(0),
