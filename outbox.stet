@@ -8,13 +8,12 @@ must only panic explicitly
 
 import sorted
 import ./core/changes { adds, fits, is_parked, is_success, names_dropped, retries, settles, skips }
-import ./core/customer {
-  Customer, InvalidOutcome, Message, Outcome, Settled, UnknownRequest, may_go,
-}
+import ./core/customer { Customer, may_go }
 import ./core/history { Report }
 import ./core/lane { Entry, Kind }
 import ./core/ledger { Counts, Superseded, keeps_all_but_obsolete, keeps_context, only_sends }
 import ./core/policy { Policy, ValidPolicy }
+import ./core/types { InvalidOutcome, Message, Outcome, Settled, UnknownRequest }
 
 // An instruction to post these messages to the customer in one request, and to report the outcome.
 pub data Request { customer: Text, number: Int, messages: List<Message> }

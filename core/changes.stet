@@ -1,10 +1,11 @@
 // Says exactly what each call does to a customer's events and counts. Only claims use this module,
 // and its conditions are written apart from the code's, so that one slip can't change both.
 
-import ./customer { Message, Outcome, Settled, Verdict, is_about }
+import ./customer { is_about }
 import ./lane { Entry }
 import ./ledger { Ledger, Superseded, changes_only, drops_oldest }
 import ./policy { Policy }
+import ./types { Message, Outcome, Settled, Verdict }
 
 // How far each count has moved.
 pub spec data Change {

@@ -2,7 +2,7 @@
 // claims use this module, and no history is kept at run time.
 
 import ./changes { is_success }
-import ./customer { Message, Outcome, Verdict }
+import ./types { Message, Outcome, Verdict }
 
 // One request and its report. Requests numbered above `requests_made` began after the report.
 pub data Report { number: Int, messages: List<Message>, outcome: Outcome, requests_made: Int }

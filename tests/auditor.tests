@@ -1,10 +1,10 @@
 // Stands between a test and an outbox, keeps a plain log of every event, and checks each answer
 // against the rules in NOTES.md. It shares none of the library's logic.
 
-import /core/customer { Message, Outcome, Verdict }
 import /core/lane { Kind }
 import /core/ledger { Counts }
 import /core/policy { Policy }
+import /core/types { Message, Outcome, Verdict }
 import /outbox { Outbox, Request }
 
 pub type Status = waiting | in_flight | delivered | superseded | parked | skipped

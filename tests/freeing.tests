@@ -1,7 +1,7 @@
 // Shows that freeing a parked object leaves the customer's pace as it was, however it's done.
 
-import /core/customer { Outcome }
 import /core/policy { Policy }
+import /core/types { Outcome }
 import /outbox { Outbox, Plan }
 
 type Way = newer_update | retry | skip

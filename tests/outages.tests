@@ -1,8 +1,8 @@
 // Shows how far outages can go before they park a good message. Every message here is good.
 
 import random
-import /core/customer { Outcome }
 import /core/policy { Policy }
+import /core/types { Outcome }
 import /outbox { Outbox }
 
 // Adds an event every second, each about its own object, and reports every request at once, as

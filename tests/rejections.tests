@@ -1,9 +1,9 @@
 // Shows what becomes of good and bad messages when the server says what it rejects.
 
 import random
-import /core/customer { Message, Outcome }
 import /core/ledger { Counts }
 import /core/policy { Policy }
+import /core/types { Message, Outcome }
 import ./timeline { Sent, creations, latency, play, ticks }
 
 fn verdict(messages: [Message], is_bad: fn(Int) -> Bool) -> Outcome {

@@ -1,8 +1,8 @@
 // Shows that a good message which has failed gets its retry, among bad ones that keep failing.
 
 import random
-import /core/customer { Message, Outcome }
 import /core/policy { Policy }
+import /core/types { Message, Outcome }
 import ./timeline { RateLimit, creations, latency, play, play_timed, ticks }
 
 fn verdict(messages: [Message], is_bad: fn(Int) -> Bool) -> Outcome {

@@ -1,7 +1,7 @@
 // Runs an outbox against a simulated server, whose requests take time and can spoil each other.
 
-import /core/customer { Outcome, Verdict }
 import /core/policy { Policy }
+import /core/types { Outcome, Verdict }
 import /outbox { Outbox, Request }
 import ./auditor { verdicts_of }
 

@@ -1,9 +1,9 @@
 // Runs a simulated service under the auditor.
 
 import random
-import /core/customer { Outcome, Verdict }
 import /core/lane { Kind }
 import /core/policy { Policy }
+import /core/types { Outcome, Verdict }
 import ./auditor { Auditor, Flight }
 
 fn random_policy(edit rng: random.Rng) -> Policy {

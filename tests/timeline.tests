@@ -1,9 +1,9 @@
 // Plays a list of events against a server that the test scripts, and records what happened when.
 // Times are counted from the start.
 
-import /core/customer { Message, Outcome }
 import /core/lane { Kind }
 import /core/policy { Policy }
+import /core/types { Message, Outcome }
 import /outbox { Outbox }
 import ./auditor { verdicts_of }
 

@@ -1,9 +1,9 @@
 // Shows when a newer update frees a parked object, and when it doesn't.
 
-import /core/customer { Message, Outcome, Settled }
 import /core/lane { Kind }
 import /core/ledger { Counts, Superseded }
 import /core/policy { Policy }
+import /core/types { Message, Outcome, Settled }
 import /outbox { Outbox, Plan }
 import ./timeline { latency }
 

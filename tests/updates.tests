@@ -1,9 +1,9 @@
 // Shows what becomes of an object whose updates keep replacing each other while they fail.
 
 import random
-import /core/customer { Message, Outcome }
 import /core/ledger { Counts }
 import /core/policy { Policy }
+import /core/types { Message, Outcome }
 import ./timeline { Arrival, RateLimit, Sent, Timeline, creations, latency, play, ticks }
 
 const folding = Policy { folds_updates: true }

@@ -1,8 +1,8 @@
 // Shows how a newer update replaces one that has failed.
 
-import /core/customer { Message, Settled }
 import /core/ledger { Superseded }
 import /core/policy { Policy }
+import /core/types { Message, Settled }
 import ./helpers { customer_with }
 
 test "an update that fails gives way to one that arrived while it was in flight" {

@@ -1,7 +1,7 @@
 // Shows how the halves of a failed or rejected batch are sent.
 
-import /core/customer { Outcome }
 import /core/policy { Policy }
+import /core/types { Outcome }
 import ./helpers { customer_with }
 
 test "a rejected batch is followed at once by its halves, with no probe" {

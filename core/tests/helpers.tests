@@ -1,9 +1,10 @@
 // Drives one customer by hand, a request at a time. Times are counted from the start.
 
-import /core/customer { Customer, Outcome, Settled }
+import /core/customer { Customer }
 import /core/lane { Entry, Kind }
 import /core/ledger { Counts, Superseded }
 import /core/policy { Policy }
+import /core/types { Outcome, Settled }
 
 pub type TestCustomer { real: Customer }
 

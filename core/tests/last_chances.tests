@@ -1,7 +1,7 @@
 // Shows how the retry that could park a message stays apart from other retries and from halves.
 
-import /core/customer { Message, Outcome, Verdict }
 import /core/policy { Policy }
+import /core/types { Message, Outcome, Verdict }
 import ./helpers { TestCustomer, customer_with }
 
 // Returns a customer whose a1 and b2 are both on their last chance, and due at 1 s.

@@ -1,8 +1,8 @@
 // Shows what a report with a result for each message does.
 
-import /core/customer { InvalidOutcome, Settled, Verdict }
 import /core/ledger { Counts }
 import /core/policy { Policy }
+import /core/types { InvalidOutcome, Settled, Verdict }
 import ./helpers { customer_with }
 
 test "a result for each message delivers the accepted ones, and has the others retried alone" {

@@ -1,7 +1,7 @@
 // Shows which messages probe a failing server, and when.
 
-import /core/customer { Outcome }
 import /core/policy { Policy }
+import /core/types { Outcome }
 import ./helpers { customer_with }
 
 test "a failed batch is followed at once by a probe with another message, and then by its halves" {

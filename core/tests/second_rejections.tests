@@ -1,8 +1,8 @@
 // Shows when a second rejection parks a message.
 
-import /core/customer { Outcome, Verdict }
 import /core/ledger { Superseded }
 import /core/policy { Policy }
+import /core/types { Outcome, Verdict }
 import ./helpers { customer_with }
 
 test "only a message's own rejections park it, and only those since it was retried" {

@@ -1,7 +1,7 @@
 // Shows what goes into requests while the server accepts them.
 
-import /core/customer { UnknownRequest }
 import /core/policy { Policy }
+import /core/types { UnknownRequest }
 import ./helpers { customer_with }
 
 test "a batch has one event for each object, and the next waits until that's accepted" {

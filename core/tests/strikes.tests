@@ -1,7 +1,7 @@
 // Shows which failures count toward parking a message.
 
-import /core/customer { Message }
 import /core/policy { Policy }
+import /core/types { Message }
 import ./helpers { customer_with }
 
 test "a message is parked once it has failed enough times between other messages' successes" {
