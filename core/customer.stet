@@ -103,7 +103,7 @@ pub fn Customer.add(edit self, object: Str, entry: Entry) -> Superseded fails Ou
 pub fn Customer.retry(edit self, object: Str, id: Int) -> Bool fails NotParked {
   if not @ledger.is_parked(object, id) { fail NotParked {} }
   @queue.push(object)
-  @ledger.release(object, @policy.folds_updates) is not none
+  @ledger.release(object, @policy.folds_updates)
 }
 
 pub fn Customer.skip(edit self, object: Str, id: Int) fails NotParked {
@@ -543,9 +543,7 @@ fn Customer.release(edit self, messages: [Message]) -> List<Message> {
         == if is_about(messages[..at], object) { :waiting } else { (old @ledger).stage(object) }
     }
 
-    if @ledger.release(message.object, @policy.folds_updates) is not none {
-      superseded.push(message)
-    }
+    if @ledger.release(message.object, @policy.folds_updates) { superseded.push(message) }
   }
 
   superseded

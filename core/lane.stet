@@ -85,29 +85,24 @@ pub fn Lane.send(edit self, keeps: Bool = false) -> Int {
 }
 
 // Lets the oldest event be sent again. Unless it's kept, an update that arrived in the meantime
-// takes its place, and the result is the id that was superseded.
-pub fn Lane.release(edit self, may_fold: Bool) -> Int? {
+// supersedes it. Returns true if one did.
+pub fn Lane.release(edit self, may_fold: Bool) -> Bool {
   spec before = old @entries.items()
 
   claim @stage == :waiting and @is_kept == old @is_kept
-  claim (result is not none)
+  claim result
     == (may_fold
       and not @is_kept
       and before.size > 1
       and before[0].kind == :update
       and before[1].kind == :update)
 
-  claim if result is some(id) {
-    id == before[0].id and @entries.items() == before[1..]
-  } else {
-    @entries.items() == before
-  }
+  claim @entries.items() == if result { before[1..] } else { before }
 
   @stage = :waiting
-  if not (may_fold and @is_oldest_obsolete()) { return none }
-  id = @oldest().id
-  @advance()
-  id
+  is_superseded = may_fold and @is_oldest_obsolete()
+  if is_superseded { @advance() }
+  is_superseded
 }
 
 pub fn Lane.is_oldest_obsolete(self) -> Bool {

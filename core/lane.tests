@@ -32,12 +32,13 @@ test "updates aren't folded across another event" {
 test "a kept update isn't folded until it has been parked, but those behind it are" {
   var lane = Lane(update(1))
   _ = lane.send(keeps: true)
-  expect lane.release(true) is none and lane.push(update(2), true) is none
+  expect not lane.release(may_fold: true) and lane.push(update(2), true) is none
   expect lane.push(update(3), true) == 2
-  expect lane.send() == 1 and lane.release(true) is none
+  expect lane.send() == 1 and not lane.release(may_fold: true)
   _ = lane.send()
   lane.park()
-  expect lane.release(true) == 1 and lane.push(update(4), true) == 3
+  expect lane.release(may_fold: true) and lane.ids() == [3]
+  expect lane.push(update(4), true) == 3
 }
 
 test "an update that's in flight or parked isn't folded until it's released" {
@@ -46,6 +47,6 @@ test "an update that's in flight or parked isn't folded until it's released" {
   if each(false, true) { lane.park() }
   expect lane.push(update(2), true) is none
   expect lane.push(update(3), true) == 2
-  expect lane.release(true) == 1
+  expect lane.release(may_fold: true)
   expect lane.ids() == [3]
 }

@@ -138,16 +138,16 @@ pub fn Ledger.deliver(edit self, object: Str) {
   @counts.delivered += 1
 }
 
-// Puts back an event that wasn't delivered or was parked. Returns its id if it's now superseded.
-pub fn Ledger.release(edit self, object: Str, may_fold: Bool) -> Int? {
+// Puts back an event that wasn't delivered or was parked. Returns true if it's now superseded.
+pub fn Ledger.release(edit self, object: Str, may_fold: Bool) -> Bool {
   spec before = (old self).events(object)
   spec unparked = if (old self).stage(object) == :parked { 1 } else { 0 }
   spec superseded_count = if gives_way(old self, object, may_fold) { 1 } else { 0 }
 
   claim @stage(object) == :waiting and @is_kept(object) == (old self).is_kept(object)
   claim changes_only(old self, self, object)
-  claim (result is not none) == gives_way(old self, object, may_fold)
-  claim @events(object) == if result is none { before } else { before[1..] }
+  claim result == gives_way(old self, object, may_fold)
+  claim @events(object) == if result { before[1..] } else { before }
   claim change(old self, self) == Change {
     pending: unparked - superseded_count,
     superseded: superseded_count,
@@ -156,18 +156,18 @@ pub fn Ledger.release(edit self, object: Str, may_fold: Bool) -> Int? {
 
   edit lane = lane_in(edit @lanes, object)
   was_parked = lane.stage == :parked
-  superseded = lane.release(may_fold)
+  is_superseded = lane.release(may_fold)
   if was_parked {
     @counts.parked -= 1
     @counts.pending += 1
   }
 
-  if superseded is not none {
+  if is_superseded {
     @counts.pending -= 1
     @counts.superseded += 1
   }
 
-  superseded
+  is_superseded
 }
 
 pub fn Ledger.park(edit self, object: Str) {

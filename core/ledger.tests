@@ -30,7 +30,7 @@ test "a parked event is pending again when it's released, and stays parked when 
   _ = ledger.record("a", 2, :deletion)
   _ = ledger.send("a")
   ledger.park("a")
-  expect ledger.release("a", true) is none
+  expect not ledger.release("a", may_fold: true)
   expect ledger.counts == Counts { added: 2, pending: 2 }
 
   expect ledger.send("a") == 1
