@@ -318,7 +318,7 @@ fn Customer.adjust_pace(
 
   verdict = outcome.overall() else {
     edit pace = if is_retry { @suspect_pace } else { @queue_pace }
-    pace.back_off(number, false, now, @policy)
+    pace.back_off(number, now, @policy)
 
     // The last probe may have used up a rate limit, and at the same pace it would do so every time.
     if is_retry { @queue_pace.wait_for(@suspect_pace, now, @policy) }
@@ -338,7 +338,7 @@ fn Customer.adjust_pace(
       if @rejections < @policy.max_rejections {
         @queue_pace = Pace()
       } else {
-        @queue_pace.back_off(number, true, now, @policy)
+        @queue_pace.record_failure(number, now, @policy)
       }
 
       @rejections += 1
@@ -349,7 +349,7 @@ fn Customer.adjust_pace(
       if verdict is :rejected { @resends.record_failure(@requests_made, now, @policy) }
       @is_queues_turn = is_retry
       edit pace = if is_retry { @suspect_pace } else { @queue_pace }
-      pace.back_off(number, true, now, @policy)
+      pace.record_failure(number, now, @policy)
     }
   }
 }

@@ -45,15 +45,14 @@ pub fn Pace.pass_over(edit self, request: Int) {
   if @probe == request { @probe = none }
 }
 
-pub fn Pace.back_off(
-  edit self,
-  request: Int,
-  may_be_bad_message: Bool,
-  now: Moment,
-  policy: Policy,
-) {
-  if may_be_bad_message { @may_be_bad_message = true }
+// Ends a request that the server looked at and didn't accept, so a message may be at fault.
+pub fn Pace.record_failure(edit self, request: Int, now: Moment, policy: Policy) {
+  @may_be_bad_message = true
+  @back_off(request, now, policy)
+}
 
+// Slows the stream after a request, without suspecting its messages.
+pub fn Pace.back_off(edit self, request: Int, now: Moment, policy: Policy) {
   // Requests that were in flight together count as one failure.
   if @failures > 0 and @probe != request { return }
 

@@ -16,7 +16,9 @@ import random
 pub type Standing = looked_at | turned_away | passed_over(Lead)
 
 // How many of their results the queue waits for.
-pub type Lead = Int where 0 <= it <= 2
+pub type Lead = Int where 0 <= it <= max_lead
+
+const max_lead = 2
 
 pub fn Standing.holds_queue(self) -> Bool { self is :passed_over(lead) and lead > 0 }
 
@@ -24,7 +26,12 @@ pub fn Standing.holds_queue(self) -> Bool { self is :passed_over(lead) and lead 
 pub fn Standing.after_retry(self, was_looked_at: Bool, began_since_success: Bool) -> Standing {
   if was_looked_at { return :looked_at }
   :passed_over(lead) = self else return :turned_away
-  if began_since_success { :passed_over((lead + 2) % 3) } else { self }
+  if began_since_success { :passed_over(count_down(lead)) } else { self }
+}
+
+// A lead goes 2, 1, 0, and then starts again.
+fn count_down(lead: Lead) -> Lead {
+  if lead > 0 { lead - 1 } else { max_lead }
 }
 
 pub fn Standing.after_success(self, request: Int) -> Standing {
@@ -32,5 +39,5 @@ pub fn Standing.after_success(self, request: Int) -> Standing {
 
   // The lines' extra turns are drawn from request numbers too, and mustn't be in step with this.
   var rng = random.new(~request)
-  :passed_over(rng.below(3))
+  :passed_over(rng.below(max_lead + 1))
 }
