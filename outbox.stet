@@ -11,7 +11,7 @@ import ./core/changes { adds, fits, is_parked, is_success, names_dropped, retrie
 import ./core/customer { Customer, may_go }
 import ./core/history { Report }
 import ./core/lane { Entry, Kind }
-import ./core/ledger { Counts, Superseded, keeps_all_but_obsolete, keeps_context, only_sends }
+import ./core/ledger { Counts, Superseded, loses_no_context, loses_only_obsolete, only_sends }
 import ./core/policy { Policy, ValidPolicy }
 import ./core/types { InvalidOutcome, Message, Outcome, Settled, UnknownRequest }
 
@@ -33,11 +33,11 @@ pub type Outbox { default_policy: ValidPolicy, customers: Map<Text, Customer>, a
   claim every method except [report, skip] { only_folds(old self, self) }
 
   // Only the calls that are listed make these changes, and each of those claims what it does.
-  claim every method except [add, poll, report, retry, skip] { keeps_events(old self, self) }
-  claim every method except [set_policy] { keeps_policies(old self, self) }
-  claim every method except [report] { keeps_pauses(old self, self) }
-  claim every method except [report] { keeps_histories(old self, self) }
-  claim every method except [poll, report] { keeps_requests(old self, self) }
+  claim every method except [add, poll, report, retry, skip] { has_same_events(old self, self) }
+  claim every method except [set_policy] { has_same_policies(old self, self) }
+  claim every method except [report] { has_same_pauses(old self, self) }
+  claim every method except [report] { has_same_histories(old self, self) }
+  claim every method except [poll, report] { has_same_requests(old self, self) }
 
   claim every _, customer in @customers { customer.is_sound() }
   claim every _, customer in @customers { customer.knows_requests() }
@@ -150,13 +150,13 @@ export fn Outbox.poll(edit self, now: Moment) -> Plan {
 
     invariant every _, known in @customers { known.knows_requests() }
     invariant every _, known in @customers { known.has_evidence() }
-    invariant keeps_histories(old self, self)
+    invariant has_same_histories(old self, self)
     invariant starts(old self, self, sends)
     invariant every request in sends { @is_within_policy(request) }
     invariant has_only_sent(old self, self)
     invariant keeps_fairly(old self, self)
-    invariant keeps_policies(old self, self)
-    invariant keeps_pauses(old self, self)
+    invariant has_same_policies(old self, self)
+    invariant has_same_pauses(old self, self)
     invariant every request in sends { (old self).may_send(request) }
     invariant every request in sends { now >= (old self).paused_until(request.customer) }
 
@@ -329,17 +329,17 @@ spec fn Outbox.events(self, name: Str, object: Str) -> [Entry] {
 
 spec fn Outbox.paused_until(self, name: Str) -> Moment { @customer(name).paused_until }
 
-spec fn keeps_events(before: Outbox, after: Outbox) -> Bool {
+spec fn has_same_events(before: Outbox, after: Outbox) -> Bool {
   every name: Text {
     identical(after.customer(name).ledger, before.customer(name).ledger)
   }
 }
 
-spec fn keeps_policies(before: Outbox, after: Outbox) -> Bool {
+spec fn has_same_policies(before: Outbox, after: Outbox) -> Bool {
   every name: Text { after.customer(name).policy == before.customer(name).policy }
 }
 
-spec fn keeps_requests(before: Outbox, after: Outbox) -> Bool { starts(before, after, []) }
+spec fn has_same_requests(before: Outbox, after: Outbox) -> Bool { starts(before, after, []) }
 
 // Each of these requests is in flight under a number that its customer hasn't had before, and no
 // other request has begun or ended.
@@ -370,13 +370,13 @@ spec fn Outbox.is_within_policy(self, request: Request) -> Bool {
     and customer.requests_in_flight() <= customer.policy.max_requests
 }
 
-spec fn keeps_histories(before: Outbox, after: Outbox) -> Bool {
+spec fn has_same_histories(before: Outbox, after: Outbox) -> Bool {
   every name: Text {
     after.customer(name).history == before.customer(name).history
   }
 }
 
-spec fn keeps_pauses(before: Outbox, after: Outbox) -> Bool {
+spec fn has_same_pauses(before: Outbox, after: Outbox) -> Bool {
   every name: Text { after.paused_until(name) == before.paused_until(name) }
 }
 
@@ -388,8 +388,8 @@ spec fn Outbox.may_send(self, request: Request) -> Bool {
 spec fn only_folds(before: Outbox, after: Outbox) -> Bool {
   every name: Text {
     every object: Text {
-      keeps_all_but_obsolete(before.events(name, object), after.events(name, object))
-        and keeps_context(before.events(name, object), after.events(name, object))
+      loses_only_obsolete(before.events(name, object), after.events(name, object))
+        and loses_no_context(before.events(name, object), after.events(name, object))
     }
   }
 }

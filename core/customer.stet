@@ -1,8 +1,8 @@
 // Decides what to send to one customer's server.
 //
-// Requests form two streams, each with its own pace. A message that has failed in a request of its
-// own becomes a suspect, and is retried alone in the second stream. So however often it fails, it
-// doesn't slow the first, whose requests show whether the server works.
+// Requests form two streams, each with its own pace. Suspects (suspect.stet) are retried alone in
+// the second. So however often one fails, it doesn't slow the queue, whose requests test the
+// server.
 //
 // A bad message can spoil the requests that follow it, by crashing the server or by using up its
 // rate limit. Delays double in step, so it would spoil the same ones every time. That's why the

@@ -236,13 +236,13 @@ pub spec fn drops_oldest(before: Ledger, after: Ledger, object: Str) -> Bool {
 
 pub spec fn only_folds(before: Ledger, after: Ledger) -> Bool {
   every object: Text {
-    keeps_all_but_obsolete(before.events(object), after.events(object))
-      and keeps_context(before.events(object), after.events(object))
+    loses_only_obsolete(before.events(object), after.events(object))
+      and loses_no_context(before.events(object), after.events(object))
   }
 }
 
 // Each event is still there, unless it's an update and a newer update is there.
-pub spec fn keeps_all_but_obsolete(before: [Entry], after: [Entry]) -> Bool {
+pub spec fn loses_only_obsolete(before: [Entry], after: [Entry]) -> Bool {
   every entry in before {
     after.has(entry)
       or (entry.kind == :update
@@ -251,7 +251,7 @@ pub spec fn keeps_all_but_obsolete(before: [Entry], after: [Entry]) -> Bool {
 }
 
 // An event that isn't an update may depend on the one right before it, so that one is still there.
-pub spec fn keeps_context(before: [Entry], after: [Entry]) -> Bool {
+pub spec fn loses_no_context(before: [Entry], after: [Entry]) -> Bool {
   every at in 1..before.size {
     if before[at].kind != :update { after.has(before[at - 1]) }
   }

@@ -8,9 +8,12 @@ pub data Policy {
   folds_updates: Bool = false,
   updates_unpark: Bool = false,  // With folding, a new update supersedes a parked one.
 
-  strikes_to_park: Int = 5,    // How often a message has to fail on a server that's shown to work.
-  first_delay: Duration = 1s,  // Delays double from here,
-  max_delay: Duration = 10m,   // and nothing waits for longer than this.
+  // How often a message has to fail again, each time after another request has succeeded.
+  strikes_to_park: Int = 5,
+
+  // Each delay or pause is between these. Delays double, and a message may wait through many.
+  first_delay: Duration = 1s,
+  max_delay: Duration = 10m,
 
   // After this many of the queue's requests are rejected with no success, more slow it down.
   max_rejections: Int = 1000,

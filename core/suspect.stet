@@ -1,4 +1,6 @@
-// The evidence against a message that has failed in a request of its own.
+// A *suspect* is a message that's retried alone, with the evidence against it. It has failed or
+// been rejected, in a request of its own or by its own result in a batch. Or else it was turned
+// away by itself while a batch was being narrowed down, and there's nothing against it yet.
 //
 // A failure alone shows nothing, since the server may be broken. It's a *strike* only if the server
 // accepted another request between this message's last strike (or first failure) and this attempt.
@@ -69,7 +71,7 @@ pub fn Suspect.record(edit self, attempt: Attempt, now: Moment, policy: Policy) 
       mark.requests_made = attempt.requests_made
     }
   } else {
-    // An update that has replaced the suspect keeps its delay, but not its strikes or rejections.
+    // An update that has replaced the suspect takes its delay, but not its strikes or rejections.
     @strikes = 0
     @mark = Mark { id: attempt.id, requests_made: attempt.requests_made, rejection }
   }

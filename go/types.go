@@ -26,9 +26,9 @@ type Policy struct {
 	MaxBatch      int           // Messages in one request.
 	MaxRequests   int           // Requests in flight at once.
 	FoldsUpdates  bool          // Whether an Update may replace the one before it.
-	StrikesToPark int           // How often a message has to fail on a server that's shown to work.
+	StrikesToPark int           // How often a message has to fail again, each time after another request has succeeded.
 	FirstDelay    time.Duration // Delays double from here,
-	MaxDelay      time.Duration // and none is longer than this.
+	MaxDelay      time.Duration // up to this. A message may wait through many of them.
 	MaxRejections int           // Rejected requests, since the last success, before more slow the queue.
 
 	// Whether a new Update supersedes its object's parked Update. It has no effect without FoldsUpdates.
