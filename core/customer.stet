@@ -15,6 +15,7 @@
 must only panic explicitly
 
 import ./changes { delivers, fits, is_success, puts_back, settles, sorts_out }
+import ./flight { Flight, Role }
 import ./history {
   Report, Subject, earlier, gives_verdict, has_strikes, is_rejected_again, strikes_remain,
   subject_of, was_accepted,
@@ -30,19 +31,6 @@ import ./suspect { Attempt, Suspect, earns_keeping, stays_backed }
 import ./suspects { Line, Suspects }
 import ./types {
   Batch, InvalidOutcome, Message, NotParked, Outcome, Settled, UnknownRequest, Verdict,
-}
-
-type Flight {
-  messages: List<Message>,
-  place: Size,           // Where they were in the queue.
-  suspect: Suspect?,     // Set if this is a suspect's retry.
-  is_narrowing: Bool,    // It's from the queue, which had halves of a failed batch to send.
-  newest_accepted: Int,  // As it was when the request started.
-}
-  claim @messages.size >= 1
-
-fn Flight.run(self) -> Run {
-  Run { place: @place, objects: @messages.map(message => message.object) }
 }
 
 pub type Customer {
@@ -189,34 +177,14 @@ pub fn Customer.next_batch(edit self, now: Moment) -> Batch? {
 
   @requests_made += 1
   number = @requests_made
-  suspect = if @suspect_start() is some(start) and start <= now {
-    turn = @suspects.turn
-    is_ready = @line_start(turn) is some(ready_at) and ready_at <= now
-    @suspects.pop(if is_ready { turn } else { turn.opposite() })
+  (role, objects) = if @suspect_start() is some(start) and start <= now {
+    @start_retry(number, now)
   } else {
-    none
+    @start_from_queue(number, now)
   }
 
-  is_narrowing = suspect is none and @queue.has_halves()
-  Run { place, objects } = if suspect is some(retried) {
-    Run.alone(retried.object)
-  } else if @queue_pace.may_be_bad_message {
-    @queue.take_probe(@queue_pace.failures)
-  } else {
-    @queue.take_batch(@queue_pace.batch_limit(is_narrowing, now, @policy))
-  }
-
-  edit pace = if suspect is none { @queue_pace } else { @suspect_pace }
-  pace.start(number, objects.size)
-  if suspect is none and replace(edit @next_goes_alone, false) { @lone_request = number }
-  if suspect is some(retried) {
-    @resends.start(number, retried.is_on_last_chance(@newest_accepted, @policy))
-  } else if is_narrowing {
-    @resends.start(number, is_last_chance: false)
-  }
-
-  keeps = suspect is some(retried) and retried.must_keep(@policy)
-  proof if suspect is some(retried) { earns_keeping(retried, @history, @policy) }
+  keeps = role is :retry(suspect) and suspect.must_keep(@policy)
+  proof if role is :retry(suspect) { earns_keeping(suspect, @history, @policy) }
   var messages = List<Message>()
   for at, object in objects {
     invariant only_sends(old @ledger, @ledger)
@@ -234,15 +202,34 @@ pub fn Customer.next_batch(edit self, now: Moment) -> Batch? {
     messages.push(Message { object, id })
   }
 
-  @flights[number] = Flight {
-    messages,
-    place,
-    suspect,
-    is_narrowing,
-    newest_accepted: @newest_accepted,
+  @flights[number] = Flight(role, messages, @newest_accepted)
+  Batch { number, messages }
+}
+
+fn Customer.start_retry(edit self, number: Int, now: Moment) -> (Role, List<Text>) {
+  turn = @suspects.turn
+  is_ready = @line_start(turn) is some(start) and start <= now
+  line = if is_ready { turn } else { turn.opposite() }
+  suspect = @suspects.pop(line) else panic("one of the lines has a suspect that may go")
+  @suspect_pace.start(number, 1)
+  @resends.start(number, suspect.is_on_last_chance(@newest_accepted, @policy))
+  objects: List<Text> = [suspect.object]
+  (:retry(suspect), objects)
+}
+
+fn Customer.start_from_queue(edit self, number: Int, now: Moment) -> (Role, List<Text>) {
+  is_narrowing = @queue.has_halves()
+  Run { place, objects } = if @queue_pace.may_be_bad_message {
+    @queue.take_probe(@queue_pace.failures)
+  } else {
+    @queue.take_batch(@queue_pace.batch_limit(is_narrowing, now, @policy))
   }
 
-  Batch { number, messages }
+  @queue_pace.start(number, objects.size)
+  if replace(edit @next_goes_alone, false) { @lone_request = number }
+  if not is_narrowing { return (:fresh(place), objects) }
+  @resends.start(number, is_last_chance: false)
+  (:narrowing(place), objects)
 }
 
 pub fn Customer.report(edit self, number: Int, outcome: Outcome, now: Moment) -> Settled
@@ -275,7 +262,6 @@ pub fn Customer.report(edit self, number: Int, outcome: Outcome, now: Moment) ->
   prove @has_evidence() and flight.is_backed_by(@history, number)
   prove earlier(@history) == old @history
 
-  is_retry = flight.suspect is not none
   overall = outcome.overall()
   @track_rate_limit(number, flight, was_looked_at: overall is not none)
   if overall == :accepted { @newest_accepted = max(@newest_accepted, number) }
@@ -288,7 +274,7 @@ pub fn Customer.report(edit self, number: Int, outcome: Outcome, now: Moment) ->
   }
 
   was_last_chance = @resends.last_chance == number
-  @adjust_pace(number, is_retry, outcome, settled.parked is not none, now)
+  @adjust_pace(number, flight.role, outcome, settled.parked is not none, now)
   @adjust_hold(was_last_chance, now)
   settled
 }
@@ -296,7 +282,7 @@ pub fn Customer.report(edit self, number: Int, outcome: Outcome, now: Moment) ->
 // Records what a rate limit has turned away, so that newer messages can't always go ahead of it.
 fn Customer.track_rate_limit(edit self, number: Int, flight: Flight, was_looked_at: Bool) {
   if @lone_request == number { @lone_request = none }
-  if flight.suspect is not none {
+  if flight.role is :retry(_) {
     @standing = @standing.after_retry(was_looked_at, flight.newest_accepted == @newest_accepted)
   } else if not was_looked_at {
     @next_goes_alone = true
@@ -307,14 +293,18 @@ fn Customer.track_rate_limit(edit self, number: Int, flight: Flight, was_looked_
 fn Customer.adjust_pace(
   edit self,
   number: Int,
-  is_retry: Bool,
+  role: Role,
   outcome: Outcome,
   has_parked: Bool,
   now: Moment,
 ) {
+  is_retry = role is :retry(_)
+  @resends.end(number)
+
   // A message that failed may have crashed the server, even if others were accepted first.
-  was_resend = @resends.end(number)
-  if was_resend and outcome.has_failure() { @resends.record_failure(@requests_made, now, @policy) }
+  if role is not :fresh(_) and outcome.has_failure() {
+    @resends.record_failure(@requests_made, now, @policy)
+  }
 
   verdict = outcome.overall() else {
     edit pace = if is_retry { @suspect_pace } else { @queue_pace }
@@ -408,19 +398,19 @@ fn Customer.split(edit self, flight: Flight) -> Settled {
 }
 
 // Handles the failure or rejection of a request that had one message.
-fn Customer.blame(edit self, take flight: Flight, is_rejection: Bool, now: Moment) -> Settled {
+fn Customer.blame(edit self, flight: Flight, is_rejection: Bool, now: Moment) -> Settled {
   proved require are_in_flight(@ledger, flight.messages)
   proved require @has_evidence()
     and @has_just_judged(flight, [if is_rejection { :rejected } else { :failed }])
-  spec sent = (old flight).messages
+  spec sent = flight.messages
 
   claim settles(old @ledger, @ledger, sent, :failed, @policy.folds_updates, result)
   claim if result.parked is some(parked) { @may_park(parked) }
-  claim if (old flight).is_sound() { @has_landed(old self, sent) }
+  claim @has_landed(old self, sent)
   claim @has_evidence()
 
   [message] = flight.messages else panic("a request has a message")
-  var suspect = flight.suspect else Suspect(message.object)
+  var suspect = flight.suspect(message)
   attempt = Attempt {
     id: message.id,
     newest_accepted: flight.newest_accepted,
@@ -496,34 +486,26 @@ fn Customer.sort_out(edit self, flight: Flight, verdicts: [Verdict], now: Moment
   Settled { superseded }
 }
 
-fn Customer.pause(
-  edit self,
-  number: Int,
-  take flight: Flight,
-  asked: Duration,
-  now: Moment,
-) -> Settled {
+fn Customer.pause(edit self, number: Int, flight: Flight, asked: Duration, now: Moment) -> Settled {
   proved require are_in_flight(@ledger, flight.messages) and @has_evidence()
-  proved require if flight.suspect is some(retried) { retried.is_backed_by(@history) }
-  spec sent = (old flight).messages
+  proved require if flight.role is :retry(retried) { retried.is_backed_by(@history) }
+  spec sent = flight.messages
 
   claim @paused_until == (old self).pause_after(:unavailable(asked), now)
   claim puts_back(old @ledger, @ledger, sent, @policy.folds_updates, result.superseded)
   claim result.parked is none
-  claim if (old flight).is_sound() { @has_landed(old self, sent) }
+  claim @has_landed(old self, sent)
   claim @has_evidence()
 
   @paused_until = max(@paused_until, now + asked.clamp(@policy.first_delay, @policy.max_delay))
 
   // Mixed with new messages, a bad one might never be narrowed down, so a half stays apart. One
   // with a single message joins the suspects, where it can't hold up the queue.
-  if flight.suspect is not none or (flight.is_narrowing and flight.messages.size == 1) {
-    suspect = flight.suspect else Suspect(flight.messages[0].object)
-    @suspects.postpone(suspect, now, @requests_made)
-  } else if flight.is_narrowing {
-    @queue.push_half(flight.run())
-  } else {
-    @queue.postpone(flight.run().objects, number)
+  match flight.role {
+    :fresh(_) => @queue.postpone(flight.objects(), number)
+    :narrowing(_) if flight.messages.size > 1 => @queue.push_half(flight.run())
+    :narrowing(_) | :retry(_) =>
+      @suspects.postpone(flight.suspect(flight.messages[0]), now, @requests_made)
   }
 
   Settled { superseded: @release(flight.messages) }
@@ -646,11 +628,6 @@ spec fn Customer.has_just_judged(self, flight: Flight, verdicts: [Verdict]) -> B
     and flight.is_backed_by(@history, report.number)
 }
 
-spec fn Flight.is_backed_by(self, history: [Report], number: Int) -> Bool {
-  (@newest_accepted == 0 or was_accepted(history, @newest_accepted, number))
-    and if @suspect is some(suspect) { @is_sound() and suspect.is_backed_by(history) }
-}
-
 // When the pause ends, once this outcome is reported. It's never sooner than it was.
 pub spec fn Customer.pause_after(self, outcome: Outcome, now: Moment) -> Moment {
   :unavailable(asked) = outcome else return @paused_until
@@ -670,14 +647,14 @@ pub spec fn Customer.is_sound(self) -> Bool {
     and (every object: Text {
       if @ledger.stage(object) == :in_flight { @is_flying(object) }
     })
-    and (every number, flight in @flights { number <= @requests_made and flight.is_sound() })
+    and (every number, flight in @flights { number <= @requests_made })
     and (every number in @resends.in_flight { @flights.has(number) })
     and (if @lone_request is some(number) { @flights.has(number) })
     and (if @queue_pace.probe is some(number) {
-      @flights.get(number) is some(flight) and flight.suspect is none
+      @flights.get(number) is some(flight) and flight.role is not :retry(_)
     })
     and (if @suspect_pace.probe is some(number) {
-      @flights.get(number) is some(flight) and flight.suspect is not none
+      @flights.get(number) is some(flight) and flight.role is :retry(_)
     })
 }
 
@@ -700,12 +677,6 @@ spec fn Customer.is_lined_up(self, object: Str) -> Bool {
 
 spec fn Customer.is_flying(self, object: Str) -> Bool {
   any _, flight in @flights { is_about(flight.messages, object) }
-}
-
-spec fn Flight.is_sound(self) -> Bool {
-  if @suspect is some(suspect) {
-    @messages.size == 1 and @messages[0].object == suspect.object
-  }
 }
 
 pub spec fn is_about(messages: [Message], object: Str) -> Bool {

@@ -98,7 +98,10 @@ pub fn Queue.take_probe(edit self, failures: Size) -> Run {
   claim result.objects.is_empty() == (old self).is_empty()
 
   if failures % 2 == 1 {
-    if @fresh.pop_back() is some(object) { return Run.alone(object) }
+    if @fresh.pop_back() is some(object) {
+      return Run { place: place_after(@fresh_place, @fresh.size), objects: [object] }
+    }
+
     if @halves.last()?.key is some(place) { return @take_newest(place, 1) }
   }
 
@@ -125,9 +128,6 @@ fn Queue.take_half(edit self, place: Size) -> Run {
 
   Run { place, objects: @halves.remove(place) else panic("there's a half at that place") }
 }
-
-// A single object never comes back as a half, so its place doesn't matter.
-pub fn Run.alone(take object: Text) -> Run { Run { place: 0, objects: [object] } }
 
 // Removes and returns the objects from `at` on.
 fn Run.split_off(edit self, at: Size) -> Run {

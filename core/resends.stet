@@ -57,10 +57,9 @@ pub fn Resends.start(edit self, request: Int, is_last_chance: Bool) {
   if is_last_chance { @last_chance = request }
 }
 
-// Returns false if the request wasn't a resend.
-pub fn Resends.end(edit self, request: Int) -> Bool {
+pub fn Resends.end(edit self, request: Int) {
   if @last_chance == request { @last_chance = none }
-  @in_flight.swap_remove(request)
+  _ = @in_flight.swap_remove(request)
 }
 
 pub fn Resends.record_failure(edit self, requests_made: Size, now: Moment, policy: Policy) {
