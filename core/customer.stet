@@ -270,7 +270,8 @@ pub fn Customer.report(edit self, number: Int, outcome: Outcome, now: Moment) ->
     :per_message(verdicts) if verdicts.size > 1 => @sort_out(flight, verdicts, now)
     _ if overall == :accepted => @accept(flight.messages)
     _ if flight.messages.size > 1 => @split(flight)
-    else => @blame(flight, overall == :rejected, now)
+    _ if overall == :rejected => @blame(flight, :rejected, now)
+    else => @blame(flight, :failed, now)
   }
 
   was_last_chance = @resends.last_chance == number
@@ -398,10 +399,9 @@ fn Customer.split(edit self, flight: Flight) -> Settled {
 }
 
 // Handles the failure or rejection of a request that had one message.
-fn Customer.blame(edit self, flight: Flight, is_rejection: Bool, now: Moment) -> Settled {
+fn Customer.blame(edit self, flight: Flight, verdict: Verdict, now: Moment) -> Settled {
   proved require are_in_flight(@ledger, flight.messages)
-  proved require @has_evidence()
-    and @has_just_judged(flight, [if is_rejection { :rejected } else { :failed }])
+  proved require @has_evidence() and @has_just_judged(flight, [verdict]) and verdict != :accepted
   spec sent = flight.messages
 
   claim settles(old @ledger, @ledger, sent, :failed, @policy.folds_updates, result)
@@ -410,18 +410,7 @@ fn Customer.blame(edit self, flight: Flight, is_rejection: Bool, now: Moment) ->
   claim @has_evidence()
 
   [message] = flight.messages else panic("a request has a message")
-  var suspect = flight.suspect(message)
-  attempt = Attempt {
-    id: message.id,
-    newest_accepted: flight.newest_accepted,
-    requests_made: @requests_made,
-    is_rejection,
-  }
-
-  is_confirmed = suspect.is_confirmed_by(attempt)
-  suspect.record(attempt, now, @policy)
-  prove if is_confirmed { is_rejected_again(@history, subject_of(message)) }
-  prove suspect.is_backed_by(@history)
+  (suspect, is_confirmed) = @accuse(flight, 0, verdict, now)
   will_be_superseded = @policy.folds_updates and @ledger.is_obsolete(message.object)
   if (is_confirmed or suspect.strikes >= @policy.strikes_to_park) and not will_be_superseded {
     proof if not is_confirmed {
@@ -468,22 +457,41 @@ fn Customer.sort_out(edit self, flight: Flight, verdicts: [Verdict], now: Moment
       continue
     }
 
-    var suspect = Suspect(message.object)
-    attempt = Attempt {
-      id: message.id,
-      newest_accepted: flight.newest_accepted,
-      requests_made: @requests_made,
-      is_rejection: verdicts[at] is :rejected,
-    }
-
-    suspect.record(attempt, now, @policy)
-    proof gives_verdict(@history[@history.size - 1], at, verdicts[at])
-    prove suspect.is_backed_by(@history)
+    (suspect, _) = @accuse(flight, at, verdicts[at], now)
     @suspects.push(suspect)
     superseded.append(@release([message]))
   }
 
   Settled { superseded }
+}
+
+// Returns one of the request's messages as a suspect, with this failure or rejection on its record,
+// and whether that confirms an earlier rejection.
+fn Customer.accuse(
+  self,
+  flight: Flight,
+  at: Size,
+  verdict: Verdict,
+  now: Moment,
+) -> (Suspect, Bool) {
+  proved require at < flight.messages.size and verdict != :accepted
+  proved require @has_just_reported(flight) and @latest_verdict(at) == verdict
+  claim result.0.object == flight.messages[at].object and result.0.is_backed_by(@history)
+  claim if result.1 { is_rejected_again(@history, subject_of(flight.messages[at])) }
+
+  message = flight.messages[at]
+  attempt = Attempt {
+    id: message.id,
+    newest_accepted: flight.newest_accepted,
+    requests_made: @requests_made,
+    is_rejection: verdict is :rejected,
+  }
+
+  var suspect = flight.suspect(message)
+  is_confirmed = suspect.is_confirmed_by(attempt)
+  suspect.record(attempt, now, @policy)
+  proof gives_verdict(@history[@history.size - 1], at, verdict)
+  (suspect, is_confirmed)
 }
 
 fn Customer.pause(edit self, number: Int, flight: Flight, asked: Duration, now: Moment) -> Settled {
@@ -619,9 +627,16 @@ pub spec fn Customer.has_evidence(self) -> Bool {
 
 // The latest report is this request's, and gives its messages these verdicts.
 spec fn Customer.has_just_judged(self, flight: Flight, verdicts: [Verdict]) -> Bool {
-  @history.last() is some(report)
+  @has_just_reported(flight)
     and verdicts.size == flight.messages.size
-    and (every at in 0..verdicts.size { report.verdict_on(at) == verdicts[at] })
+    and every at in 0..verdicts.size { @latest_verdict(at) == verdicts[at] }
+}
+
+spec fn Customer.latest_verdict(self, at: Int) -> Verdict? { (try @history.last()).verdict_on(at) }
+
+// The latest report is this request's.
+spec fn Customer.has_just_reported(self, flight: Flight) -> Bool {
+  @history.last() is some(report)
     and report.messages == flight.messages
     and report.requests_made == @requests_made
     and flight.is_backed_by(earlier(@history), report.number)
