@@ -25,6 +25,7 @@ import ./ledger { Ledger, OutOfOrder, Superseded, drops_oldest, only_folds, only
 import ./pace { Pace, at_once }
 import ./policy { ValidPolicy }
 import ./queue { Queue, Run }
+import ./queue_pace { QueuePace }
 import ./resends { Resends }
 import ./standing { Standing }
 import ./suspect { Attempt, Suspect, earns_keeping, stays_backed }
@@ -37,14 +38,7 @@ pub type Customer {
   pub readonly policy: ValidPolicy,
   pub readonly ledger: Ledger = Ledger(),
   queue: Queue = Queue(),
-  queue_pace: Pace = Pace(),
-  rejections: Size = 0,  // Of the queue's requests, since the last success.
-
-  // After one of the queue's requests is turned away, its next goes alone, even if a success has
-  // ended the probing. Otherwise newer messages could beat it to a rate limit every time.
-  next_goes_alone: Bool = false,
-  lone_request: Int? = none,
-
+  queue_pace: QueuePace = QueuePace(),
   suspects: Suspects = Suspects(),
   suspect_pace: Pace = Pace(),
   standing: Standing = :looked_at,
@@ -123,7 +117,7 @@ fn sooner(a: Moment?, b: Moment?) -> Moment? {
 
 fn Customer.queue_start(self) -> Moment? {
   if @queue.has_halves() and @resends.blocks_halves() { return none }
-  if @queue.is_empty() or @lone_request is not none { return none }
+  if @queue.is_empty() { return none }
   start = try @queue_pace.next_start()
   if not @standing.holds_queue() { return start }
 
@@ -132,7 +126,7 @@ fn Customer.queue_start(self) -> Moment? {
 }
 
 fn Customer.suspect_start(self) -> Moment? {
-  queue_has_work = not @queue.is_empty() or @queue_pace.probe is not none
+  queue_has_work = not @queue.is_empty() or @queue_pace.probing.probe is not none
   if @is_queues_turn and queue_has_work { return none }
 
   start = try sooner(@line_start(:failed_once), @line_start(:others))
@@ -219,14 +213,13 @@ fn Customer.start_retry(edit self, number: Int, now: Moment) -> (Role, List<Text
 
 fn Customer.start_from_queue(edit self, number: Int, now: Moment) -> (Role, List<Text>) {
   is_narrowing = @queue.has_halves()
-  Run { place, objects } = if @queue_pace.may_be_bad_message {
-    @queue.take_probe(@queue_pace.failures)
+  Run { place, objects } = if @queue_pace.probing.may_be_bad_message {
+    @queue.take_probe(@queue_pace.probing.failures)
   } else {
-    @queue.take_batch(@queue_pace.batch_limit(is_narrowing, now, @policy))
+    @queue.take_batch(@queue_pace.probing.batch_limit(is_narrowing, now, @policy))
   }
 
   @queue_pace.start(number, objects.size)
-  if replace(edit @next_goes_alone, false) { @lone_request = number }
   if not is_narrowing { return (:fresh(place), objects) }
   @resends.start(number, is_last_chance: false)
   (:narrowing(place), objects)
@@ -263,7 +256,11 @@ pub fn Customer.report(edit self, number: Int, outcome: Outcome, now: Moment) ->
   prove earlier(@history) == old @history
 
   overall = outcome.overall()
-  @track_rate_limit(number, flight, was_looked_at: overall is not none)
+  if flight.role is :retry(_) {
+    @standing =
+      @standing.after_retry(overall is not none, flight.newest_accepted == @newest_accepted)
+  }
+
   if overall == :accepted { @newest_accepted = max(@newest_accepted, number) }
   settled = match outcome {
     :unavailable(asked) => @pause(number, flight, asked, now)
@@ -280,16 +277,6 @@ pub fn Customer.report(edit self, number: Int, outcome: Outcome, now: Moment) ->
   settled
 }
 
-// Records what a rate limit has turned away, so that newer messages can't always go ahead of it.
-fn Customer.track_rate_limit(edit self, number: Int, flight: Flight, was_looked_at: Bool) {
-  if @lone_request == number { @lone_request = none }
-  if flight.role is :retry(_) {
-    @standing = @standing.after_retry(was_looked_at, flight.newest_accepted == @newest_accepted)
-  } else if not was_looked_at {
-    @next_goes_alone = true
-  }
-}
-
 // Decides how soon other requests may follow one that has ended.
 fn Customer.adjust_pace(
   edit self,
@@ -299,7 +286,6 @@ fn Customer.adjust_pace(
   has_parked: Bool,
   now: Moment,
 ) {
-  is_retry = role is :retry(_)
   @resends.end(number)
 
   // A message that failed may have crashed the server, even if others were accepted first.
@@ -307,40 +293,28 @@ fn Customer.adjust_pace(
     @resends.record_failure(@requests_made, now, @policy)
   }
 
-  verdict = outcome.overall() else {
-    edit pace = if is_retry { @suspect_pace } else { @queue_pace }
-    pace.back_off(number, now, @policy)
-
-    // The last probe may have used up a rate limit, and at the same pace it would do so every time.
-    if is_retry { @queue_pace.wait_for(@suspect_pace, now, @policy) }
-    return
-  }
-
+  verdict = outcome.overall()
+  if role is not :retry(_) { @queue_pace.end(number, verdict, now, @policy) }
   match verdict {
-    :accepted => {
+    some(:accepted) => {
       @is_queues_turn = false
-      @queue_pace = Pace()
+      @queue_pace.record_success()
       @suspect_pace = Pace()
       @standing = @standing.after_success(number)
-      @rejections = 0
     }
-    :rejected if not is_retry => {
-      @is_queues_turn = false
-      if @rejections < @policy.max_rejections {
-        @queue_pace = Pace()
-      } else {
-        @queue_pace.record_failure(number, now, @policy)
-      }
+    _ if role is not :retry(_) => if verdict is not none { @is_queues_turn = false }
+    none => {
+      @suspect_pace.back_off(number, now, @policy)
 
-      @rejections += 1
+      // The last probe may have used up a rate limit, and at the same pace it would every time.
+      @queue_pace.wait_for(@suspect_pace, now, @policy)
     }
-    :rejected if has_parked => @suspect_pace.pass_over(number)
-    :failed | :rejected => {
+    some(:rejected) if has_parked => @suspect_pace.pass_over(number)
+    some(:failed | :rejected) => {
       // A rejected retry slows the others as a failed one does, so a last chance waits too.
-      if verdict is :rejected { @resends.record_failure(@requests_made, now, @policy) }
-      @is_queues_turn = is_retry
-      edit pace = if is_retry { @suspect_pace } else { @queue_pace }
-      pace.record_failure(number, now, @policy)
+      if verdict == :rejected { @resends.record_failure(@requests_made, now, @policy) }
+      @is_queues_turn = true
+      @suspect_pace.record_failure(number, now, @policy)
     }
   }
 }
@@ -662,10 +636,10 @@ pub spec fn Customer.is_sound(self) -> Bool {
     and (every object: Text {
       if @ledger.stage(object) == :in_flight { @is_flying(object) }
     })
-    and (every number, flight in @flights { number <= @requests_made })
+    and (every number, _ in @flights { number <= @requests_made })
     and (every number in @resends.in_flight { @flights.has(number) })
-    and (if @lone_request is some(number) { @flights.has(number) })
-    and (if @queue_pace.probe is some(number) {
+    and (if @queue_pace.lone_request is some(number) { @flights.has(number) })
+    and (if @queue_pace.probing.probe is some(number) {
       @flights.get(number) is some(flight) and flight.role is not :retry(_)
     })
     and (if @suspect_pace.probe is some(number) {
