@@ -327,7 +327,7 @@ spec fn Outbox.events(self, name: Str, object: Str) -> [Entry] {
   if @customers.get(name) is some(customer) { customer.ledger.events(object) } else { [] }
 }
 
-spec fn Outbox.paused_until(self, name: Str) -> Moment { @customer(name).paused_until }
+spec fn Outbox.paused_until(self, name: Str) -> Moment { @customer(name).scheduler.paused_until }
 
 spec fn has_same_events(before: Outbox, after: Outbox) -> Bool {
   every name: Text {

@@ -1,35 +1,19 @@
-// Decides what to send to one customer's server.
-//
-// Requests form two streams, each with its own pace. Suspects (suspect.stet) are retried alone in
-// the second. So however often one fails, it doesn't slow the queue, whose requests test the
-// server.
-//
-// A bad message can spoil the requests that follow it, by crashing the server or by using up its
-// rate limit. Delays double in step, so it would spoil the same ones every time. That's why the
-// queue gets a turn after each retry that fails, and why a last chance is kept apart
-// (resends.stet). New events can take a rate limit in step too (standing.stet).
-//
-// A rejection is a failure of its message. But the server has answered, so the queue isn't slowed
-// until there have been so many that it may be rejecting everything.
+// One customer's events and requests. It starts the requests that its scheduler picks, and settles
+// their messages in its ledger as they're reported.
 
 must only panic explicitly
 
 import ./changes { delivers, fits, is_success, puts_back, settles, sorts_out }
-import ./flight { Flight, Role }
+import ./flight { Flight }
 import ./history {
   Report, Subject, earlier, gives_verdict, has_strikes, is_rejected_again, strikes_remain,
   subject_of, was_accepted,
 }
 import ./lane { Entry }
 import ./ledger { Ledger, OutOfOrder, Superseded, drops_oldest, only_folds, only_sends }
-import ./pace { Pace, at_once }
 import ./policy { ValidPolicy }
-import ./queue { Queue, Run }
-import ./queue_pace { QueuePace }
-import ./resends { Resends }
-import ./standing { Standing }
+import ./scheduler { Ended, Scheduler }
 import ./suspect { Attempt, Suspect, earns_keeping, stays_backed }
-import ./suspects { Line, Suspects }
 import ./types {
   Batch, InvalidOutcome, Message, NotParked, Outcome, Settled, UnknownRequest, Verdict,
 }
@@ -37,21 +21,13 @@ import ./types {
 pub type Customer {
   pub readonly policy: ValidPolicy,
   pub readonly ledger: Ledger = Ledger(),
-  queue: Queue = Queue(),
-  queue_pace: QueuePace = QueuePace(),
-  suspects: Suspects = Suspects(),
-  suspect_pace: Pace = Pace(),
-  standing: Standing = :looked_at,
-  resends: Resends = Resends(),
-  is_queues_turn: Bool = false,  // The last request that the server looked at was a failed retry.
-  pub readonly paused_until: Moment = at_once,
+  pub readonly scheduler: Scheduler = Scheduler(),
   flights: Map<Int, Flight> = Map(),  // By request number.
   pub readonly requests_made: Size = 0,
-  newest_accepted: Int = 0,  // The highest request number that has been accepted.
   pub readonly history: ProofOnly<List<Report>> = proof_only([]),  // Every report so far.
 }
   claim every method except [report, accept, sort_out, skip] { only_folds(old @ledger, @ledger) }
-  claim every method except [report, pause] { @paused_until == old @paused_until }
+  claim every method except [report] { @scheduler.paused_until == old @scheduler.paused_until }
   claim every pub method except [next_batch, report] { identical(@flights, old @flights) }
   claim every pub method {
     if (old self).is_sound() { @is_sound() }
@@ -77,14 +53,14 @@ pub fn Customer.set_policy(edit self, policy: ValidPolicy) { @policy = policy }
 pub fn Customer.add(edit self, object: Str, entry: Entry) -> Superseded fails OutOfOrder {
   is_new = @ledger.stage(object) is none
   superseded = @ledger.add(object, entry, @policy)
-  if is_new or superseded.parked is not none { @queue.push(object) }
+  if is_new or superseded.parked is not none { @scheduler.queue.push(object) }
   superseded
 }
 
 // Gives a parked event a fresh start. Returns true if a newer update supersedes it instead.
 pub fn Customer.retry(edit self, object: Str, id: Int) -> Bool fails NotParked {
   if not @ledger.is_parked(object, id) { fail NotParked {} }
-  @queue.push(object)
+  @scheduler.queue.push(object)
   @ledger.release(object, @policy.folds_updates)
 }
 
@@ -99,64 +75,22 @@ pub fn Customer.skip(edit self, object: Str, id: Int) fails NotParked {
 
   if not @ledger.is_parked(object, id) { fail NotParked {} }
   @ledger.skip(object)
-  if @ledger.stage(object) is not none { @queue.push(object) }
+  if @ledger.stage(object) is not none { @scheduler.queue.push(object) }
 }
 
 // Returns when the next request may start, or none if that takes an event or a report.
 pub fn Customer.next_start(self) -> Moment? {
   claim if @is_sound() and result is none { @is_busy_or_done() }
-  claim if result is some(time) { time >= @paused_until }
+  claim if result is some(time) { time >= @scheduler.paused_until }
 
-  if @flights.size >= @policy.max_requests { return none }
-  max(try sooner(@queue_start(), @suspect_start()), @paused_until)
-}
-
-fn sooner(a: Moment?, b: Moment?) -> Moment? {
-  if a is some(first) and b is some(second) { min(first, second) } else { a else b }
-}
-
-fn Customer.queue_start(self) -> Moment? {
-  if @queue.has_halves() and @resends.blocks_halves() { return none }
-  if @queue.is_empty() { return none }
-  start = try @queue_pace.next_start()
-  if not @standing.holds_queue() { return start }
-
-  // The next retry goes first, and the queue then waits for its result.
-  if @resends.in_flight.is_empty() { max(start, try @suspect_pace.next_start()) } else { none }
-}
-
-fn Customer.suspect_start(self) -> Moment? {
-  queue_has_work = not @queue.is_empty() or @queue_pace.probing.probe is not none
-  if @is_queues_turn and queue_has_work { return none }
-
-  start = try sooner(@line_start(:failed_once), @line_start(:others))
-  max(start, try @suspect_pace.next_start())
-}
-
-// Returns when the line's first suspect may be retried.
-fn Customer.line_start(self, line: Line) -> Moment? {
-  suspect = try @suspects.first(line)
-  start = max(suspect.due, try @clear_at(suspect))
-  if line == @suspects.turn { return start }
-
-  // It goes out of turn only if it's due sooner. Otherwise a last chance could be put off for ever.
-  rival = @suspects.first(@suspects.turn) else return start
-  if rival.due <= suspect.due { return none }
-
-  // A rival that has failed once may be due by the time of the poll, and must then be free to go.
-  if line is :others { max(start, try @clear_at(rival)) } else { start }
-}
-
-// Returns when other resends are out of the suspect's way.
-fn Customer.clear_at(self, suspect: Suspect) -> Moment? {
-  @resends.next_start(suspect.is_on_last_chance(@newest_accepted, @policy), @newest_accepted)
+  @scheduler.next_start(@flights.size, @policy)
 }
 
 // Starts a request, if one may start now.
 pub fn Customer.next_batch(edit self, now: Moment) -> Batch? {
   claim only_sends(old @ledger, @ledger)
   claim if (old self).has_evidence() { @keeps_fairly(old self) }
-  claim if result is not none { now >= @paused_until }
+  claim if result is not none { now >= @scheduler.paused_until }
   claim if result is some(batch) {
     every message in batch.messages { may_go(old @ledger, message) }
   }
@@ -171,12 +105,7 @@ pub fn Customer.next_batch(edit self, now: Moment) -> Batch? {
 
   @requests_made += 1
   number = @requests_made
-  (role, objects) = if @suspect_start() is some(start) and start <= now {
-    @start_retry(number, now)
-  } else {
-    @start_from_queue(number, now)
-  }
-
+  (role, objects) = @scheduler.start(number, now, @policy)
   keeps = role is :retry(suspect) and suspect.must_keep(@policy)
   proof if role is :retry(suspect) { earns_keeping(suspect, @history, @policy) }
   var messages = List<Message>()
@@ -196,33 +125,8 @@ pub fn Customer.next_batch(edit self, now: Moment) -> Batch? {
     messages.push(Message { object, id })
   }
 
-  @flights[number] = Flight(role, messages, @newest_accepted)
+  @flights[number] = Flight(role, messages, @scheduler.newest_accepted)
   Batch { number, messages }
-}
-
-fn Customer.start_retry(edit self, number: Int, now: Moment) -> (Role, List<Text>) {
-  turn = @suspects.turn
-  is_ready = @line_start(turn) is some(start) and start <= now
-  line = if is_ready { turn } else { turn.opposite() }
-  suspect = @suspects.pop(line) else panic("one of the lines has a suspect that may go")
-  @suspect_pace.start(number, 1)
-  @resends.start(number, suspect.is_on_last_chance(@newest_accepted, @policy))
-  objects: List<Text> = [suspect.object]
-  (:retry(suspect), objects)
-}
-
-fn Customer.start_from_queue(edit self, number: Int, now: Moment) -> (Role, List<Text>) {
-  is_narrowing = @queue.has_halves()
-  Run { place, objects } = if @queue_pace.probing.may_be_bad_message {
-    @queue.take_probe(@queue_pace.probing.failures)
-  } else {
-    @queue.take_batch(@queue_pace.probing.batch_limit(is_narrowing, now, @policy))
-  }
-
-  @queue_pace.start(number, objects.size)
-  if not is_narrowing { return (:fresh(place), objects) }
-  @resends.start(number, is_last_chance: false)
-  (:narrowing(place), objects)
 }
 
 pub fn Customer.report(edit self, number: Int, outcome: Outcome, now: Moment) -> Settled
@@ -236,7 +140,10 @@ pub fn Customer.report(edit self, number: Int, outcome: Outcome, now: Moment) ->
   claim (fails UnknownRequest) == ((old self).request(number) is none)
   claim succeeds == ((old self).request(number) is some(sent) and fits(outcome, sent))
   claim if fails { identical(self, old self) } else { @has_ended(old self, number) }
-  claim if succeeds { @paused_until == (old self).pause_after(outcome, now) }
+  claim if succeeds {
+    @scheduler.paused_until == (old self).pause_after(outcome, now)
+  }
+
   claim if not is_success(outcome) { only_folds(old @ledger, @ledger) }
 
   if outcome is :per_message(verdicts) and @flights.get(number) is some(reported) {
@@ -256,14 +163,8 @@ pub fn Customer.report(edit self, number: Int, outcome: Outcome, now: Moment) ->
   prove earlier(@history) == old @history
 
   overall = outcome.overall()
-  if flight.role is :retry(_) {
-    @standing =
-      @standing.after_retry(overall is not none, flight.newest_accepted == @newest_accepted)
-  }
-
-  if overall == :accepted { @newest_accepted = max(@newest_accepted, number) }
   settled = match outcome {
-    :unavailable(asked) => @pause(number, flight, asked, now)
+    :unavailable(_) => @postpone(number, flight, now)
     :per_message(verdicts) if verdicts.size > 1 => @sort_out(flight, verdicts, now)
     _ if overall == :accepted => @accept(flight.messages)
     _ if flight.messages.size > 1 => @split(flight)
@@ -271,67 +172,10 @@ pub fn Customer.report(edit self, number: Int, outcome: Outcome, now: Moment) ->
     else => @blame(flight, :failed, now)
   }
 
-  was_last_chance = @resends.last_chance == number
-  @adjust_pace(number, flight.role, outcome, settled.parked is not none, now)
-  @adjust_hold(was_last_chance, now)
+  has_parked = settled.parked is not none
+  ended = Ended { number, flight, outcome, has_parked, requests_made: @requests_made }
+  @scheduler.end(ended, now, @policy)
   settled
-}
-
-// Decides how soon other requests may follow one that has ended.
-fn Customer.adjust_pace(
-  edit self,
-  number: Int,
-  role: Role,
-  outcome: Outcome,
-  has_parked: Bool,
-  now: Moment,
-) {
-  @resends.end(number)
-
-  // A message that failed may have crashed the server, even if others were accepted first.
-  if role is not :fresh(_) and outcome.has_failure() {
-    @resends.record_failure(@requests_made, now, @policy)
-  }
-
-  verdict = outcome.overall()
-  if role is not :retry(_) { @queue_pace.end(number, verdict, now, @policy) }
-  match verdict {
-    some(:accepted) => {
-      @is_queues_turn = false
-      @queue_pace.record_success()
-      @suspect_pace = Pace()
-      @standing = @standing.after_success(number)
-    }
-    _ if role is not :retry(_) => if verdict is not none { @is_queues_turn = false }
-    none => {
-      @suspect_pace.back_off(number, now, @policy)
-
-      // The last probe may have used up a rate limit, and at the same pace it would every time.
-      @queue_pace.wait_for(@suspect_pace, now, @policy)
-    }
-    some(:rejected) if has_parked => @suspect_pace.pass_over(number)
-    some(:failed | :rejected) => {
-      // A rejected retry slows the others as a failed one does, so a last chance waits too.
-      if verdict == :rejected { @resends.record_failure(@requests_made, now, @policy) }
-      @is_queues_turn = true
-      @suspect_pace.record_failure(number, now, @policy)
-    }
-  }
-}
-
-// Holds the halves for a last chance that's due, until that one has been reported.
-fn Customer.adjust_hold(edit self, was_last_chance: Bool, now: Moment) {
-  is_due = Line.all.any(line => {
-    @suspects.first(line) is some(suspect)
-      and suspect.due <= now
-      and suspect.is_on_last_chance(@newest_accepted, @policy)
-  })
-
-  if was_last_chance or not is_due {
-    @resends.end_hold(now, @policy)
-  } else if @queue.has_halves() {
-    @resends.start_hold(now)
-  }
 }
 
 fn Customer.accept(edit self, messages: [Message]) -> Settled {
@@ -345,18 +189,19 @@ fn Customer.accept(edit self, messages: [Message]) -> Settled {
     invariant delivers(old @ledger, @ledger, messages[..at])
     invariant every object: Text {
       if is_about(messages[..at], object) {
-        @ledger.stage(object) is none or (@ledger.stage(object) == :waiting and @queue.has(object))
+        @ledger.stage(object) is none
+          or (@ledger.stage(object) == :waiting and @scheduler.queue.has(object))
       } else {
         @ledger.stage(object) == (old @ledger).stage(object)
       }
     }
 
     invariant every object: Text {
-      if (old @queue).has(object) { @queue.has(object) }
+      if (old @scheduler.queue).has(object) { @scheduler.queue.has(object) }
     }
 
     @ledger.deliver(message.object)
-    if @ledger.stage(message.object) is not none { @queue.push(message.object) }
+    if @ledger.stage(message.object) is not none { @scheduler.queue.push(message.object) }
   }
 
   Settled {}
@@ -368,7 +213,7 @@ fn Customer.split(edit self, flight: Flight) -> Settled {
   claim result.parked is none
   claim @has_landed(old self, flight.messages)
 
-  @queue.push_halves(flight.run())
+  @scheduler.queue.push_halves(flight.run())
   Settled { superseded: @release(flight.messages) }
 }
 
@@ -401,7 +246,7 @@ fn Customer.blame(edit self, flight: Flight, verdict: Verdict, now: Moment) -> S
     return Settled { parked: message }
   }
 
-  @suspects.push(suspect)
+  @scheduler.suspects.push(suspect)
   Settled { superseded: @release(flight.messages) }
 }
 
@@ -432,7 +277,7 @@ fn Customer.sort_out(edit self, flight: Flight, verdicts: [Verdict], now: Moment
     }
 
     (suspect, _) = @accuse(flight, at, verdicts[at], now)
-    @suspects.push(suspect)
+    @scheduler.suspects.push(suspect)
     superseded.append(@release([message]))
   }
 
@@ -468,26 +313,24 @@ fn Customer.accuse(
   (suspect, is_confirmed)
 }
 
-fn Customer.pause(edit self, number: Int, flight: Flight, asked: Duration, now: Moment) -> Settled {
+// Handles a request that was turned away, which blames no message.
+fn Customer.postpone(edit self, number: Int, flight: Flight, now: Moment) -> Settled {
   proved require are_in_flight(@ledger, flight.messages) and @has_evidence()
   proved require if flight.role is :retry(retried) { retried.is_backed_by(@history) }
   spec sent = flight.messages
 
-  claim @paused_until == (old self).pause_after(:unavailable(asked), now)
   claim puts_back(old @ledger, @ledger, sent, @policy.folds_updates, result.superseded)
   claim result.parked is none
   claim @has_landed(old self, sent)
   claim @has_evidence()
 
-  @paused_until = max(@paused_until, now + asked.clamp(@policy.first_delay, @policy.max_delay))
-
   // Mixed with new messages, a bad one might never be narrowed down, so a half stays apart. One
   // with a single message joins the suspects, where it can't hold up the queue.
   match flight.role {
-    :fresh(_) => @queue.postpone(flight.objects(), number)
-    :narrowing(_) if flight.messages.size > 1 => @queue.push_half(flight.run())
+    :fresh(_) => @scheduler.queue.postpone(flight.objects(), number)
+    :narrowing(_) if flight.messages.size > 1 => @scheduler.queue.push_half(flight.run())
     :narrowing(_) | :retry(_) =>
-      @suspects.postpone(flight.suspect(flight.messages[0]), now, @requests_made)
+      @scheduler.suspects.postpone(flight.suspect(flight.messages[0]), now, @requests_made)
   }
 
   Settled { superseded: @release(flight.messages) }
@@ -592,9 +435,10 @@ pub spec fn Customer.keeps_fairly(self, before: Customer) -> Bool {
 
 // The reports bear out every strike, and every success that a strike could come to rest on.
 pub spec fn Customer.has_evidence(self) -> Bool {
-  (@newest_accepted == 0 or was_accepted(@history, @newest_accepted, @requests_made + 1))
+  (@scheduler.newest_accepted == 0
+      or was_accepted(@history, @scheduler.newest_accepted, @requests_made + 1))
     and (every suspect: Suspect {
-      if @suspects.has(suspect) { suspect.is_backed_by(@history) }
+      if @scheduler.suspects.has(suspect) { suspect.is_backed_by(@history) }
     })
     and every number, flight in @flights { flight.is_backed_by(@history, number) }
 }
@@ -619,8 +463,8 @@ spec fn Customer.has_just_reported(self, flight: Flight) -> Bool {
 
 // When the pause ends, once this outcome is reported. It's never sooner than it was.
 pub spec fn Customer.pause_after(self, outcome: Outcome, now: Moment) -> Moment {
-  :unavailable(asked) = outcome else return @paused_until
-  max(@paused_until, now + min(max(asked, @policy.first_delay), @policy.max_delay))
+  :unavailable(asked) = outcome else return @scheduler.paused_until
+  max(@scheduler.paused_until, now + min(max(asked, @policy.first_delay), @policy.max_delay))
 }
 
 // A request has yet to be reported, or else every object with unresolved events is parked.
@@ -631,20 +475,13 @@ pub spec fn Customer.is_busy_or_done(self) -> Bool {
 // Nothing has been forgotten, and nothing waits for a request that isn't in flight.
 pub spec fn Customer.is_sound(self) -> Bool {
   (every object: Text {
-    if @ledger.stage(object) == :waiting { @is_lined_up(object) }
+    if @ledger.stage(object) == :waiting { @scheduler.has(object) }
   })
     and (every object: Text {
       if @ledger.stage(object) == :in_flight { @is_flying(object) }
     })
     and (every number, _ in @flights { number <= @requests_made })
-    and (every number in @resends.in_flight { @flights.has(number) })
-    and (if @queue_pace.lone_request is some(number) { @flights.has(number) })
-    and (if @queue_pace.probing.probe is some(number) {
-      @flights.get(number) is some(flight) and flight.role is not :retry(_)
-    })
-    and (if @suspect_pace.probe is some(number) {
-      @flights.get(number) is some(flight) and flight.role is :retry(_)
-    })
+    and @scheduler.waits_only_for(@flights)
 }
 
 // These messages' objects are no longer in flight, and are lined up if they have to be.
@@ -652,16 +489,12 @@ spec fn Customer.has_landed(self, before: Customer, messages: [Message]) -> Bool
   every object: Text {
     if is_about(messages, object) {
       @ledger.stage(object) != :in_flight
-        and if @ledger.stage(object) == :waiting { @is_lined_up(object) }
+        and if @ledger.stage(object) == :waiting { @scheduler.has(object) }
     } else {
       @ledger.stage(object) == before.ledger.stage(object)
-        and if before.is_lined_up(object) { @is_lined_up(object) }
+        and if before.scheduler.has(object) { @scheduler.has(object) }
     }
   }
-}
-
-spec fn Customer.is_lined_up(self, object: Str) -> Bool {
-  @queue.has(object) or any suspect: Suspect { @suspects.has(suspect) and suspect.object == object }
 }
 
 spec fn Customer.is_flying(self, object: Str) -> Bool {

@@ -57,9 +57,12 @@ pub fn Resends.start(edit self, request: Int, is_last_chance: Bool) {
   if is_last_chance { @last_chance = request }
 }
 
-pub fn Resends.end(edit self, request: Int) {
-  if @last_chance == request { @last_chance = none }
+// Ends any request, and returns true if it was a last chance.
+pub fn Resends.end(edit self, request: Int) -> Bool {
+  was_last_chance = @last_chance == request
+  if was_last_chance { @last_chance = none }
   _ = @in_flight.swap_remove(request)
+  was_last_chance
 }
 
 pub fn Resends.record_failure(edit self, requests_made: Size, now: Moment, policy: Policy) {
