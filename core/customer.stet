@@ -164,18 +164,18 @@ pub fn Customer.report(edit self, number: Int, outcome: Outcome, now: Moment) ->
   prove @has_evidence() and flight.is_backed_by(@history, number)
   prove earlier(@history) == old @history
 
-  overall = outcome.overall()
+  verdict = outcome.overall()
   settled = match outcome {
     :unavailable(_) => @postpone(number, flight, now)
     :per_message(verdicts) if verdicts.size > 1 => @sort_out(flight, verdicts, now)
-    _ if overall == :accepted => @accept(flight.messages)
+    _ if verdict == :accepted => @accept(flight.messages)
     _ if flight.messages.size > 1 => @split(flight)
-    _ if overall == :rejected => @blame(flight, :rejected, now)
+    _ if verdict == :rejected => @blame(flight, :rejected, now)
     else => @blame(flight, :failed, now)
   }
 
   has_parked = settled.parked is not none
-  ended = Ended { number, flight, outcome, has_parked, requests_made: @requests_made }
+  ended = Ended { number, flight, outcome, verdict, has_parked, requests_made: @requests_made }
   @scheduler.end(ended, now, @policy)
   settled
 }

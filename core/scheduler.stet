@@ -20,7 +20,7 @@ import ./resends { Resends }
 import ./standing { Standing }
 import ./suspect { Suspect }
 import ./suspects { Line, Suspects }
-import ./types { Outcome }
+import ./types { Outcome, Verdict }
 
 pub type Scheduler {
   // The customer puts each waiting object in one of these, and `start` takes it out.
@@ -44,6 +44,7 @@ pub data Ended {
   number: Int,
   flight: read Flight,
   outcome: read Outcome,
+  verdict: Verdict?,  // What the outcome counts as, or none if the request was turned away.
   has_parked: Bool,
   requests_made: Size,  // Requests that are numbered above this begin after the report.
 }
@@ -151,7 +152,7 @@ fn Scheduler.start_from_queue(
 pub fn Scheduler.end(edit self, ended: Ended, now: Moment, policy: ValidPolicy) {
   // These don't depend on each other's order.
   if ended.outcome is :unavailable(asked) { @pause(asked, now, policy) }
-  if ended.outcome.overall() == :accepted { @record_success(ended.number) }
+  if ended.verdict == :accepted { @record_success(ended.number) }
   match ended.flight.role {
     :retry(_) => @end_retry(ended, now, policy)
     :narrowing(_) => @end_narrowing(ended, now, policy)
@@ -181,13 +182,12 @@ fn Scheduler.record_success(edit self, number: Int) {
 }
 
 fn Scheduler.end_retry(edit self, ended: Ended, now: Moment, policy: ValidPolicy) {
-  verdict = ended.outcome.overall()
   @standing = @standing.after_retry(
-    was_looked_at: verdict is not none,
+    was_looked_at: ended.verdict is not none,
     began_since_success: ended.flight.newest_accepted == @newest_accepted,
   )
 
-  match verdict {
+  match ended.verdict {
     none => {
       // The last probe may have used up a rate limit, and at the same pace it would every time. So
       // the next waits for the retries' new delay.
@@ -211,9 +211,8 @@ fn Scheduler.end_narrowing(edit self, ended: Ended, now: Moment, policy: ValidPo
 }
 
 fn Scheduler.end_from_queue(edit self, ended: Ended, now: Moment, policy: ValidPolicy) {
-  verdict = ended.outcome.overall()
-  @queue_pace.end(ended.number, verdict, now, policy)
-  if verdict is not none { @is_queues_turn = false }
+  @queue_pace.end(ended.number, ended.verdict, now, policy)
+  if ended.verdict is not none { @is_queues_turn = false }
 }
 
 fn Scheduler.is_last_chance_due(self, now: Moment, policy: ValidPolicy) -> Bool {
