@@ -230,7 +230,9 @@ pub spec fn Scheduler.has(self, object: Str) -> Bool {
 // Nothing waits for a request that isn't in flight.
 pub spec fn Scheduler.waits_only_for(self, flights: Map<Int, Flight>) -> Bool {
   (every number in @resends.in_flight { flights.has(number) })
-    and (if @queue_pace.lone_request is some(number) { flights.has(number) })
+    and (if @queue_pace.lone_request is some(number) {
+      flights.get(number) is some(flight) and flight.role is not :retry(_)
+    })
     and (if @queue_pace.probing.probe is some(number) {
       flights.get(number) is some(flight) and flight.role is not :retry(_)
     })
