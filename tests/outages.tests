@@ -2,28 +2,16 @@
 
 import random
 import /core/policy { Policy }
-import /core/types { Outcome }
-import /outbox { Outbox }
+import ./timeline { Reply, creations, play_timed, ticks }
 
 // Adds an event every second, each about its own object, and reports every request at once, as
 // failed if the server is down in that second. Returns the ids that get parked.
 fn parked_during(policy: Policy, seconds: Int, is_down: fn(Int) -> Bool) -> List<Int> {
-  var outbox = Outbox(policy), parked = List<Int>()
-  for second in 0..seconds {
-    now = Moment.epoch() + second * 1s
-    outbox.add("ann", "object {second}", second, :creation)
-    loop {
-      sends = outbox.poll(now).sends
-      if sends.is_empty() { break }
-      for request in sends {
-        outcome: Outcome = if is_down(second) { :failed } else { :accepted }
-        settled = outbox.report("ann", request.number, outcome, now)
-        if settled.parked is some(message) { parked.push(message.id) }
-      }
-    }
-  }
+  timeline = play_timed(policy, creations(ticks(seconds, 1s)), (seconds - 1) * 1s, (now, _) => {
+    Reply { outcome: if is_down(now.seconds()) { :failed } else { :accepted }, takes: 0s }
+  })
 
-  parked
+  timeline.parked.keys()
 }
 
 test "as many outages as the policy has strikes park nothing, whenever they come" (seed: u32) {

@@ -4,7 +4,7 @@ import random
 import /core/policy { Policy }
 import /outbox { Outbox }
 import ./server { Server, Traffic, run }
-import ./timeline { RateLimit, Timeline, creations, play, ticks }
+import ./timeline { RateLimit, Reply, Timeline, creations, play, ticks }
 
 // A good event comes in each interval for three hours, and a bad one at 30.5 s, whose id is
 // returned.
@@ -129,34 +129,20 @@ test "that holds for the middle one of three batches that are turned away togeth
 
 // The server takes one request in each period, and new events replace what it has taken.
 fn check_each_is_taken(policy: Policy, length: Int, period: Int, refills_at: Int) {
-  var outbox = Outbox(policy), now = Moment.epoch(), pending = Set<Int>(), added = 0
-  for _ in 0..length {
-    outbox.add("ann", "object {added}", added, :creation)
-    pending.add(added)
-    added += 1
-  }
+  var timeline = Timeline { outbox: Outbox(policy), arrivals: creations(ticks(length, 0s)) }
+  first_ids = List.filled_by(length, id => id)
+  timeline.run(
+    1000h,
+    so_far => so_far.has_delivered(first_ids),
+    (edit so_far, request) => {
+      expect so_far.added < 500 * length
+      turn = request.number % period
+      while turn == refills_at and so_far.outbox.counts().pending < length { so_far.create() }
+      Reply { outcome: if turn == 0 { :accepted } else { :unavailable(0s) }, takes: 0s }
+    },
+  )
 
-  while pending.any(id => id < length) {
-    expect added < 500 * length
-    plan = outbox.poll(now)
-    if plan.sends.is_empty() { now = plan.wake_at else panic("something is waiting") }
-    for request in plan.sends {
-      while request.number % period == refills_at and pending.size < length {
-        outbox.add("ann", "object {added}", added, :creation)
-        pending.add(added)
-        added += 1
-      }
-
-      is_taken = request.number % period == 0
-      _ = outbox.report(
-        "ann",
-        request.number,
-        if is_taken { :accepted } else { :unavailable(0s) },
-        now,
-      )
-      if is_taken {
-        pending.retain(id => request.messages.all(message => message.id != id))
-      }
-    }
-  }
+  expect timeline.has_delivered(first_ids)
 }
+
+fn Timeline.has_delivered(self, ids: [Int]) -> Bool { ids.all(id => @delivered.has(id)) }

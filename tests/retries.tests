@@ -3,7 +3,7 @@
 import random
 import /core/policy { Policy }
 import /core/types { Message, Outcome }
-import ./timeline { RateLimit, creations, latency, play, play_timed, ticks }
+import ./timeline { RateLimit, Reply, creations, latency, play, play_timed, ticks }
 
 fn verdict(messages: [Message], is_bad: fn(Int) -> Bool) -> Outcome {
   if messages.any(message => is_bad(message.id)) { :failed } else { :accepted }
@@ -122,10 +122,10 @@ test "retries go on while batches keep being rejected for their size" {
   var hiccups =
     List.filled_by(arrivals.size, id => id).filter(id => arrivals[id].time.ms() % 1000 > 0)
   timeline = play_timed(Policy { max_batch: 100, max_requests: 8 }, arrivals, 1h, (_, messages) => {
-    if messages.size > 10 { return (:rejected, latency) }
+    if messages.size > 10 { return Reply { outcome: :rejected } }
     outcome = verdict(messages, id => id == bad or hiccups.has(id))
     hiccups.retain(id => messages.all(message => message.id != id))
-    (outcome, if outcome is :accepted { 1.4s } else { latency })
+    Reply { outcome, takes: if outcome is :accepted { 1.4s } else { latency } }
   })
 
   expect timeline.parked.keys() == [bad] and timeline.parked[bad] <= 10m
@@ -148,10 +148,13 @@ test "whatever keeps halving batches, a bad message is parked and good ones retr
   bad = rng.below(20)
   var hiccups = List.filled_by(5, _ => rng.below(arrivals.size))
   timeline = play_timed(policy, arrivals, 1h, (_, messages) => {
-    if messages.size > largest { return (refusal, latency) }
+    if messages.size > largest { return Reply { outcome: refusal } }
     outcome = verdict(messages, id => id == bad or hiccups.has(id))
     hiccups.retain(id => messages.all(message => message.id != id))
-    (outcome, if outcome is :accepted { (shortest + rng.below(jitter)) * 1ms } else { latency })
+    Reply {
+      outcome,
+      takes: if outcome is :accepted { (shortest + rng.below(jitter)) * 1ms } else { latency },
+    }
   })
 
   expect timeline.parked.keys() == [bad] and timeline.parked[bad] <= 3m
@@ -168,7 +171,7 @@ test "a run of slow last chances leaves the queue most of the time" {
   policy = Policy { max_batch: 100, max_requests: 8 }
   timeline = play_timed(policy, creations(ticks(72_000, 100ms)), 3h, (_, messages) => {
     outcome = verdict(messages, id => id % 200 == 199)
-    (outcome, if outcome is :accepted { latency } else { 10s })
+    Reply { outcome, takes: if outcome is :accepted { latency } else { 10s } }
   })
 
   for id in 0..72_000 { expect id % 200 == 199 or timeline.wait(id) <= 5m }

@@ -1,10 +1,10 @@
-// Plays a list of events against a server that the test scripts, and records what happened when.
-// Times are counted from the start.
+// Simulates a service with one customer, "ann", and records what happened when. The test gives the
+// events and the server's replies. Times are counted from the start.
 
 import /core/lane { Kind }
 import /core/policy { Policy }
 import /core/types { Message, Outcome }
-import /outbox { Outbox }
+import /outbox { Outbox, Request }
 import ./auditor { verdicts_of }
 
 pub const latency = 100ms  // A request takes this long, unless the test says otherwise.
@@ -14,12 +14,23 @@ pub data Arrival { time: Duration, object: Text, kind: Kind = :creation }
 
 pub data Sent { time: Duration, number: Int, messages: List<Message>, outcome: Outcome }
 
-data Flight { index: Int, ends: Duration }
+// A reply that takes no time is reported before the server gets the next request.
+pub data Reply { outcome: Outcome, takes: Duration = latency }
+
+pub data Flight { index: Int, ends: Duration }  // The index is into `requests`.
 
 pub data Timeline {
   outbox: Outbox,
   arrivals: List<Arrival>,
+
+  // These say in which order things happen, if they come at the same moment.
+  polls_after_each_report: Bool = false,
+  is_last_first: Bool = false,  // A poll's requests reach the server in reverse order.
+
+  now: Duration = 0s,
+  added: Size = 0,  // How many of the arrivals have come.
   requests: List<Sent> = [],
+  flights: List<Flight> = [],
 
   // When each event met its end, by id.
   delivered: Map<Int, Duration> = Map(),
@@ -37,14 +48,14 @@ pub fn ticks(count: Size, interval: Duration) -> List<Duration> {
   List.filled_by(count, tick => tick * interval)
 }
 
-// `answer` is given each request as it starts. The customer's name is "ann".
+// `answer` is given each request's time and messages as it starts.
 pub fn play(
   policy: Policy,
   arrivals: [Arrival],
   lasts: Duration,
   answer: fn(Duration, [Message]) -> Outcome,
 ) -> Timeline {
-  play_timed(policy, arrivals, lasts, (now, messages) => (answer(now, messages), latency))
+  play_timed(policy, arrivals, lasts, (now, messages) => Reply { outcome: answer(now, messages) })
 }
 
 // Here `answer` also says how long the request takes.
@@ -52,54 +63,95 @@ pub fn play_timed(
   policy: Policy,
   arrivals: [Arrival],
   lasts: Duration,
-  answer: fn(Duration, [Message]) -> (Outcome, Duration),
+  answer: fn(Duration, [Message]) -> Reply,
 ) -> Timeline {
   var timeline = Timeline { outbox: Outbox(policy), arrivals }
-  var now = 0s, added = 0, flights = List<Flight>()
-  while now <= lasts {
-    while arrivals.get(added) is some(arrival) and arrival.time <= now {
-      superseded = timeline.outbox.add("ann", arrival.object, added, arrival.kind)
-      for id in [superseded.parked, superseded.waiting].filter_map(id => id) {
-        timeline.superseded[id] = now
-      }
-
-      added += 1
-    }
-
-    while flights.find_where(flight => flight.ends <= now) is some(at) {
-      timeline.report(timeline.requests[flights.remove(at).index], now)
-    }
-
-    plan = timeline.outbox.poll(Moment.epoch() + now)
-    for request in plan.sends {
-      (outcome, takes) = answer(now, request.messages)
-      flights.push(Flight { index: timeline.requests.size, ends: now + takes })
-      timeline.requests.push(Sent {
-        time: now,
-        number: request.number,
-        messages: request.messages,
-        outcome,
-      })
-    }
-
-    next_times = [
-      arrivals.get(added)?.time,
-      flights.map(flight => flight.ends).min(),
-      plan.wake_at.map(time => time - Moment.epoch()),
-    ]
-    now = next_times.filter_map(time => time).min() else break
-  }
-
+  timeline.run(lasts, _ => false, (edit so_far, request) => answer(so_far.now, request.messages))
   timeline
 }
 
-fn Timeline.report(edit self, sent: Sent, now: Duration) {
-  settled = @outbox.report("ann", sent.number, sent.outcome, Moment.epoch() + now)
-  for message in settled.superseded { @superseded[message.id] = now }
-  if settled.parked is some(message) { @parked[message.id] = now }
-  for at, verdict in verdicts_of(sent.outcome, sent.messages.size) {
-    if verdict == :accepted { @delivered[sent.messages[at].id] = now }
+// This is the service's loop. It ends early if `is_done`, or if nothing more can happen.
+pub fn Timeline.run(
+  edit self,
+  lasts: Duration,
+  is_done: fn(Timeline) -> Bool,
+  answer: fn(edit Timeline, Request) -> Reply,
+) {
+  while @now <= lasts {
+    @catch_up()
+    if is_done(self) { return }
+    wake_at = @poll(answer)
+    next_times = [wake_at, @arrivals.get(@added)?.time, @flights.map(flight => flight.ends).min()]
+    @now = next_times.filter_map(time => time).min() else return
   }
+}
+
+// Adds the events that have come, and reports the requests that have ended.
+fn Timeline.catch_up(edit self) {
+  if @polls_after_each_report {
+    _ = @report_next()
+    @add_arrivals()
+  } else {
+    @add_arrivals()
+    while @report_next() {}
+  }
+}
+
+fn Timeline.add_arrivals(edit self) {
+  while @arrivals.get(@added) is some(arrival) and arrival.time <= @now {
+    superseded = @outbox.add("ann", arrival.object, @added, arrival.kind)
+    for id in [superseded.parked, superseded.waiting].filter_map(id => id) {
+      @superseded[id] = @now
+    }
+
+    @added += 1
+  }
+}
+
+// Makes the requests of one poll, and returns when to poll again if nothing else happens.
+fn Timeline.poll(edit self, answer: fn(edit Timeline, Request) -> Reply) -> Duration? {
+  plan = @outbox.poll(Moment.epoch() + @now)
+  var wake_at = plan.wake_at.map(time => time - Moment.epoch())
+  sends = if @is_last_first { plan.sends.reversed() } else { plan.sends }
+  for request in sends {
+    Reply { outcome, takes } = answer(edit self, request)
+    index = @requests.size
+    @requests.push(Sent { time: @now, number: request.number, messages: request.messages, outcome })
+    if takes > 0s {
+      @flights.push(Flight { index, ends: @now + takes })
+    } else {
+      @report(index)
+      wake_at = @now
+    }
+  }
+
+  wake_at
+}
+
+// Returns false if no request has ended.
+fn Timeline.report_next(edit self) -> Bool {
+  at = @flights.find_where(flight => flight.ends <= @now) else return false
+  flight = @flights.remove(at)
+  @report(flight.index)
+  true
+}
+
+fn Timeline.report(edit self, index: Int) {
+  sent = @requests[index]
+  settled = @outbox.report("ann", sent.number, sent.outcome, Moment.epoch() + @now)
+  for message in settled.superseded { @superseded[message.id] = @now }
+  if settled.parked is some(message) { @parked[message.id] = @now }
+  for at, verdict in verdicts_of(sent.outcome, sent.messages.size) {
+    if verdict == :accepted { @delivered[sent.messages[at].id] = @now }
+  }
+}
+
+// Adds a creation now, about its own object. All the listed arrivals have to have come.
+pub fn Timeline.create(edit self) {
+  require @added == @arrivals.size
+
+  @arrivals.push(Arrival { time: @now, object: "object {@added}" })
+  @add_arrivals()
 }
 
 // Returns how long the event took to be delivered, which it has to have been.
