@@ -2,7 +2,8 @@
 
 import random
 import /core/policy { Policy }
-import ./timeline { RateLimit, Sent, creations, latency, play, ticks }
+import ./server { RateLimit }
+import ./timeline { Sent, creations, latency, play, ticks }
 
 test "a server with a rate limit of several seconds keeps up, though it doesn't say when" {
   (gap, longest_wait) = each((10s, 20s), (60s, 70s))

@@ -2,7 +2,7 @@
 
 import random
 import /core/policy { Policy }
-import ./server { Server, Traffic, Undelivered, run }
+import ./server { RateLimit, Server, Traffic, Undelivered, judge, run }
 import ./timeline { creations, play, ticks }
 
 fn pick<T: Copy>(edit rng: random.Rng, choices: [T]) -> T { choices[rng.below(choices.size)] }
@@ -21,7 +21,7 @@ fn random_server(edit rng: random.Rng) -> Server {
   latencies = List.filled_by(1 + rng.below(3), _ => pick(edit rng, [1ms, 50ms, 300ms, 3s]))
   spell = pick(edit rng, [200ms, 1s, 5s, 20s, 1m])
   if rng.chance(0.5) {
-    Server { latencies, gap: spell, says_when: rng.chance(0.5) }
+    Server { latencies, limit: RateLimit { gap: spell, says_when: rng.chance(0.5) } }
   } else {
     Server { latencies, downtime: spell, refuses_while_down: rng.chance(0.5) }
   }
@@ -29,12 +29,13 @@ fn random_server(edit rng: random.Rng) -> Server {
 
 // New events come slowly enough for the server to take them one by one.
 fn random_traffic(edit rng: random.Rng, server: Server) -> Traffic {
-  interval = (server.gap + 3s) * pick(edit rng, [3, 10, 100])
+  interval = (server.limit.gap + 3s) * pick(edit rng, [3, 10, 100])
   Traffic { backlog: 1 + rng.below(100), interval, lasts: 48h }
 }
 
 test "a bad message that uses up a rate limit, or crashes the server, doesn't block the rest" {
-  server = each(Server { gap: 1s }, Server { downtime: 1s, refuses_while_down: true })
+  limit = RateLimit { gap: 1s, says_when: true }
+  server = each(Server { limit }, Server { downtime: 1s, refuses_while_down: true })
   traffic = Traffic { backlog: 20, interval: 5m, lasts: 24h }
   expect run(Policy {}, server, traffic, id => id == 0) == Undelivered { pending: [], parked: [0] }
 }
@@ -69,7 +70,8 @@ fn check_one_named_message(seed: u32) {
 
 test "a server that takes one request a second keeps up with ten events a second, in batches" {
   traffic = Traffic { backlog: 200, interval: 100ms, lasts: 10m }
-  left = run(Policy { max_batch: 100 }, Server { gap: 1s }, traffic, _ => false)
+  limit = RateLimit { gap: 1s, says_when: true }
+  left = run(Policy { max_batch: 100 }, Server { limit }, traffic, _ => false)
   expect left.pending.size <= 100
 }
 
@@ -78,11 +80,11 @@ test "a server with a rate limit keeps up with half of what its batches can carr
   policy = random_policy(edit rng)
   server = Server {
     latencies: List.filled_by(1 + rng.below(3), _ => pick(edit rng, [1ms, 50ms, 300ms])),
-    gap: pick(edit rng, [200ms, 1s, 5s, 1m]),
+    limit: RateLimit { gap: pick(edit rng, [200ms, 1s, 5s, 1m]), says_when: true },
   }
 
   // This is time enough for a request, one that's turned away, and the pause after that.
-  round = server.gap + 2s
+  round = server.limit.gap + 2s
   traffic = Traffic {
     backlog: 5 * policy.max_batch,
     interval: 2 * round / policy.max_batch,
@@ -140,7 +142,7 @@ test "a good message waits under two of the longest delays for each bad one ahea
   (ahead, minutes) = each((10, 47), (30, 447), (100, 1847))
   policy = Policy { max_batch: each(1, 100) }
   timeline = play(policy, creations(ticks(2 * ahead + 1, 0s)), 48h, (_, messages) => {
-    if messages.all(message => message.id == ahead) { :accepted } else { :failed }
+    judge(messages, :failed, id => id != ahead)
   })
 
   expect timeline.wait(ahead) < 2 * ahead * policy.max_delay

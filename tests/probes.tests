@@ -3,12 +3,13 @@
 import random
 import /core/policy { Policy }
 import ./auditor { Auditor }
+import ./server { judge }
 import ./timeline { Timeline, creations, latency, play, ticks }
 
 // All the events are added at once.
 fn play_backlog(policy: Policy, size: Size, lasts: Duration, is_good: fn(Int) -> Bool) -> Timeline {
   play(policy, creations(ticks(size, 0s)), lasts, (_, messages) => {
-    if messages.all(message => is_good(message.id)) { :accepted } else { :failed }
+    judge(messages, :failed, id => not is_good(id))
   })
 }
 

@@ -3,8 +3,8 @@
 import random
 import /core/policy { Policy }
 import /outbox { Outbox }
-import ./server { Server, Traffic, run }
-import ./timeline { RateLimit, Reply, Timeline, creations, play, ticks }
+import ./server { RateLimit, Server, Traffic, judge, run }
+import ./timeline { Reply, Timeline, creations, play, ticks }
 
 // A good event comes in each interval for three hours, and a bad one at 30.5 s, whose id is
 // returned.
@@ -13,7 +13,7 @@ fn play_limited(gap: Duration, interval: Duration) -> (Timeline, Int) {
   bad = times.count(time => time <= 30.5s) - 1
   var limit = RateLimit { gap }
   timeline = play(Policy { max_batch: 100 }, creations(times), 4h, (now, messages) => {
-    limit.answer(now, if messages.any(message => message.id == bad) { :failed } else { :accepted })
+    limit.answer(now, judge(messages, :failed, id => id == bad))
   })
 
   (timeline, bad)
@@ -49,13 +49,15 @@ test "and whatever the rhythm of the limit, the traffic and the requests" (seed:
   server = Server {
     latencies: List.filled_by(1 + rng.below(2), _ => [1ms, 100ms, 300ms, 2s][rng.below(4)]),
     is_last_first: rng.chance(0.5),
-    gap: (1 + rng.below([30, 600][rng.below(2)])) * 100ms,
-    says_when: rng.chance(0.3),
+    limit: RateLimit {
+      gap: (1 + rng.below([30, 600][rng.below(2)])) * 100ms,
+      says_when: rng.chance(0.3),
+    },
     rejects: rng.chance(0.3),
   }
 
   // The server takes a batch every round or two, and a batch can carry ten rounds' events.
-  round = server.gap + policy.first_delay + 2s
+  round = server.limit.gap + policy.first_delay + 2s
   traffic = Traffic {
     backlog: 1 + rng.below(20),
     interval: round / (1 + rng.below(10)),
@@ -67,25 +69,30 @@ test "and whatever the rhythm of the limit, the traffic and the requests" (seed:
 
 test "a request from the queue that starts just before each retry doesn't always win" {
   policy = Policy { max_batch: 100, max_requests: 2, first_delay: 100ms }
-  server = Server { latencies: [2s], is_last_first: true, gap: 1.9s, says_when: false }
+  server = Server { latencies: [2s], is_last_first: true, limit: RateLimit { gap: 1.9s } }
   check_one_bad(policy, server, Traffic { backlog: 14, interval: 4s / 7, lasts: 40m }, 3)
 }
 
 test "nor does one that follows a retry which was just too early" {
   policy = Policy { max_batch: 100, max_requests: 6, strikes_to_park: 2, first_delay: 100ms }
-  server = Server { latencies: [2s, 100ms], gap: 2.5s, says_when: false }
+  server = Server { latencies: [2s, 100ms], limit: RateLimit { gap: 2.5s } }
   check_one_bad(policy, server, Traffic { backlog: 8, interval: 4.6s / 6, lasts: 46m }, 2)
 }
 
 test "nor does a new batch that always overtakes a half" {
   policy = Policy { max_batch: 100, max_requests: 3, strikes_to_park: 1, first_delay: 3s }
-  server = Server { latencies: [2s], is_last_first: true, gap: 1s, says_when: false }
+  server = Server { latencies: [2s], is_last_first: true, limit: RateLimit { gap: 1s } }
   check_one_bad(policy, server, Traffic { backlog: 13, interval: 1.5s, lasts: 1h }, 1)
 }
 
 test "nor does a new event that's sent while older batches are being turned away" {
   policy = Policy { max_batch: 100, max_requests: 6, strikes_to_park: 1 }
-  server = Server { latencies: [2s], is_last_first: each(false, true), gap: 2.7s, says_when: false }
+  server = Server {
+    latencies: [2s],
+    is_last_first: each(false, true),
+    limit: RateLimit { gap: 2.7s },
+  }
+
   check_one_bad(
     policy,
     server,
@@ -111,7 +118,7 @@ test "a retry that's always turned away doesn't keep a working server from the q
 }
 
 test "a message isn't turned away for ever, though new events just fill the limit" {
-  server = Server { latencies: [100ms], gap: 10s }
+  server = Server { latencies: [100ms], limit: RateLimit { gap: 10s, says_when: true } }
   traffic = Traffic { backlog: 11, interval: 10.1s, lasts: 6h }
   expect run(Policy {}, server, traffic, _ => false).pending.filter(id => id < 1000) == []
 }

@@ -3,12 +3,9 @@
 import random
 import /core/ledger { Counts }
 import /core/policy { Policy }
-import /core/types { Message, Outcome }
+import /core/types { Outcome }
+import ./server { judge, judge_each }
 import ./timeline { Sent, creations, latency, play, ticks }
-
-fn verdict(messages: [Message], is_bad: fn(Int) -> Bool) -> Outcome {
-  if messages.any(message => is_bad(message.id)) { :rejected } else { :accepted }
-}
 
 fn random_policy(edit rng: random.Rng) -> Policy {
   Policy {
@@ -98,7 +95,7 @@ test "with no rejections allowed, rejecting everything is paced just as failing 
 
 test "good messages get past runs of bad ones, which are parked once the server is shown to work" {
   timeline = play(Policy {}, creations(ticks(110, 0s) + [1m]), 2m, (_, messages) => {
-    verdict(messages, id => id < 50 or 60 <= id < 110)
+    judge(messages, :rejected, id => id < 50 or 60 <= id < 110)
   })
 
   for id in 50..60 { expect timeline.wait(id) <= 5s }
@@ -108,7 +105,7 @@ test "good messages get past runs of bad ones, which are parked once the server 
 
 test "when four events in five are bad, the good ones don't wait and the bad are soon parked" {
   timeline = play(Policy {}, creations(ticks(3600, 1s)), 2h, (_, messages) => {
-    verdict(messages, id => id % 5 < 4)
+    judge(messages, :rejected, id => id % 5 < 4)
   })
 
   expect timeline.delivered.size == 720 and timeline.parked.size == 2880
@@ -133,7 +130,7 @@ test "a second spell of rejecting everything can park the good messages that met
 test "a good message waits behind bad ones only if they're over the limit on rejections" {
   bad = each(1000, 1030)
   timeline = play(Policy {}, creations(ticks(bad + 31, 0s)), 24h, (_, messages) => {
-    verdict(messages, id => id != bad)
+    judge(messages, :rejected, id => id != bad)
   })
 
   expect if bad == 1000 { timeline.wait(bad) <= 26s } else { timeline.wait(bad) > 1h }
@@ -142,11 +139,7 @@ test "a good message waits behind bad ones only if they're over the limit on rej
 test "with a result for each message, a good one is sent once, and a later success parks the bad" {
   arrivals = creations(ticks(10_000, 0s) + [1m])
   timeline = play(Policy { max_batch: 100 }, arrivals, 5m, (_, messages) => {
-    :per_message(messages.map(message => if message.id % 100 == 99 {
-      :rejected
-    } else {
-      :accepted
-    }))
+    judge_each(messages, :rejected, id => id % 100 == 99)
   })
 
   expect timeline.parked.count((_, time) => time <= 1m) >= 90 and timeline.parked[9999] > 1m

@@ -2,12 +2,9 @@
 
 import random
 import /core/policy { Policy }
-import /core/types { Message, Outcome }
-import ./timeline { RateLimit, Reply, creations, latency, play, play_timed, ticks }
-
-fn verdict(messages: [Message], is_bad: fn(Int) -> Bool) -> Outcome {
-  if messages.any(message => is_bad(message.id)) { :failed } else { :accepted }
-}
+import /core/types { Outcome }
+import ./server { RateLimit, judge }
+import ./timeline { Reply, creations, latency, play, play_timed, ticks }
 
 test "a good message that fails once doesn't wait for twenty bad ones to be parked" {
   arrivals = creations(ticks(20, 0s) + ticks(14, 1m)[1..])
@@ -15,7 +12,7 @@ test "a good message that fails once doesn't wait for twenty bad ones to be park
   var has_failed = false
   timeline = play(Policy {}, arrivals, 24h, (_, messages) => {
     if messages[0].id == unlucky and not replace(edit has_failed, true) { return :failed }
-    verdict(messages, id => id < 20)
+    judge(messages, :failed, id => id < 20)
   })
 
   expect timeline.wait(unlucky) <= 21m
@@ -24,7 +21,7 @@ test "a good message that fails once doesn't wait for twenty bad ones to be park
 
 test "a good message that has failed several times gets its turn, though new ones keep failing" {
   timeline = play(Policy {}, creations(ticks(1 + 24 * 60, 1m)), 24h, (now, messages) => {
-    if now < 20m { :failed } else { verdict(messages, id => id > 0) }
+    if now < 20m { :failed } else { judge(messages, :failed, id => id > 0) }
   })
 
   expect timeline.requests.count(sent => sent.messages[0].id == 0 and sent.outcome is :failed) > 1
@@ -55,7 +52,7 @@ test "a rate limit that turns every other retry away doesn't keep falling on the
   arrivals = creations(ticks(200, 0s) + ticks(1800, 2s))
   timeline = play(Policy { max_requests: 1 }, arrivals, 1h, (now, messages) => {
     has_hiccup = messages[0].id == unlucky and failed_at is none
-    outcome = limit.answer(now, verdict(messages, id => id < 200 or has_hiccup))
+    outcome = limit.answer(now, judge(messages, :failed, id => id < 200 or has_hiccup))
     if has_hiccup and outcome is :failed { failed_at = now }
     outcome
   })
@@ -66,7 +63,7 @@ test "a rate limit that turns every other retry away doesn't keep falling on the
 test "a good message is retried, though only bad ones follow it and they use up a rate limit" {
   var limit = RateLimit { gap: 5m }
   timeline = play(Policy {}, creations(ticks(24 * 60, 1m)), 24h, (now, messages) => {
-    limit.answer(now, if now == 0s { :failed } else { verdict(messages, id => id > 0) })
+    limit.answer(now, if now == 0s { :failed } else { judge(messages, :failed, id => id > 0) })
   })
 
   expect timeline.delivered.has(0)
@@ -123,7 +120,7 @@ test "retries go on while batches keep being rejected for their size" {
     List.filled_by(arrivals.size, id => id).filter(id => arrivals[id].time.ms() % 1000 > 0)
   timeline = play_timed(Policy { max_batch: 100, max_requests: 8 }, arrivals, 1h, (_, messages) => {
     if messages.size > 10 { return Reply { outcome: :rejected } }
-    outcome = verdict(messages, id => id == bad or hiccups.has(id))
+    outcome = judge(messages, :failed, id => id == bad or hiccups.has(id))
     hiccups.retain(id => messages.all(message => message.id != id))
     Reply { outcome, takes: if outcome is :accepted { 1.4s } else { latency } }
   })
@@ -149,7 +146,7 @@ test "whatever keeps halving batches, a bad message is parked and good ones retr
   var hiccups = List.filled_by(5, _ => rng.below(arrivals.size))
   timeline = play_timed(policy, arrivals, 1h, (_, messages) => {
     if messages.size > largest { return Reply { outcome: refusal } }
-    outcome = verdict(messages, id => id == bad or hiccups.has(id))
+    outcome = judge(messages, :failed, id => id == bad or hiccups.has(id))
     hiccups.retain(id => messages.all(message => message.id != id))
     Reply {
       outcome,
@@ -170,7 +167,7 @@ test "whatever keeps halving batches, a bad message is parked and good ones retr
 test "a run of slow last chances leaves the queue most of the time" {
   policy = Policy { max_batch: 100, max_requests: 8 }
   timeline = play_timed(policy, creations(ticks(72_000, 100ms)), 3h, (_, messages) => {
-    outcome = verdict(messages, id => id % 200 == 199)
+    outcome = judge(messages, :failed, id => id % 200 == 199)
     Reply { outcome, takes: if outcome is :accepted { latency } else { 10s } }
   })
 

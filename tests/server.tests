@@ -1,21 +1,43 @@
-// Runs an outbox against a simulated server, whose requests take time and can spoil each other.
+// Servers for a timeline's service to send to.
 
 import /core/policy { Policy }
-import /core/types { Outcome, Verdict }
+import /core/types { Message, Outcome, Verdict }
 import /outbox { Outbox, Request }
-import ./auditor { verdicts_of }
+import ./timeline { Reply, Timeline, creations, ticks }
 
+// Returns a working server's answer, which is `refusal` if any of the messages is bad.
+pub fn judge(messages: [Message], refusal: Outcome, is_bad: fn(Int) -> Bool) -> Outcome {
+  if messages.any(message => is_bad(message.id)) { refusal } else { :accepted }
+}
+
+// Returns the answer of one that has a result for each message.
+pub fn judge_each(messages: [Message], refusal: Verdict, is_bad: fn(Int) -> Bool) -> Outcome {
+  :per_message(messages.map(message => if is_bad(message.id) { refusal } else { :accepted }))
+}
+
+// Looks at one request in each `gap`, and may tell the others how long to wait.
+pub data RateLimit { gap: Duration, says_when: Bool = false, free_at: Duration = 0s }
+
+// Returns `outcome`, unless the request is turned away.
+pub fn RateLimit.answer(edit self, now: Duration, outcome: Outcome) -> Outcome {
+  if now < @free_at {
+    return :unavailable(if @says_when { @free_at - now } else { 0s })
+  }
+
+  @free_at = now + @gap
+  outcome
+}
+
+// A server whose requests can spoil each other.
 pub data Server {
   latencies: List<Duration> = [50ms],  // Requests take each of these in turn.
   is_last_first: Bool = false,         // Requests that start together reach it in reverse order.
-
-  // It looks at only one request in this long, and may tell the others how long to wait.
-  gap: Duration = 0s,
-  says_when: Bool = true,
+  limit: RateLimit = RateLimit { gap: 0s },
 
   // A bad message crashes it for this long. It then refuses requests, or else a proxy fails them.
   downtime: Duration = 0s,
   refuses_while_down: Bool = false,
+  up_at: Duration = 0s,
 
   // What it says of a bad message, and whether it has a result for each message of that request.
   rejects: Bool = false,
@@ -29,85 +51,60 @@ pub data Traffic { backlog: Int, interval: Duration, lasts: Duration }
 // The ids of the events that weren't delivered.
 pub data Undelivered { pending: List<Int>, parked: List<Int> }
 
-data Flight { request: Request, outcome: Outcome, ends: Moment }
-
 // Runs until no event is pending, or else for as long as the traffic lasts.
 pub fn run(
   policy: Policy,
-  server: Server,
+  take server: Server,
   traffic: Traffic,
   is_bad: fn(Int) -> Bool,
 ) -> Undelivered {
-  var outbox = Outbox(policy), flights = List<Flight>()
-  var added = 0, pending = Set<Int>(), parked = List<Int>()
-  var now = Moment.epoch(), free_at = now, up_at = now
-  end = now + traffic.lasts
-  while now < end {
-    next_event = Moment.epoch() + max(added + 1 - traffic.backlog, 0) * traffic.interval
-    if next_event <= now {
-      outbox.add("ann", "object {added}", added, :creation)
-      pending.add(added)
-      added += 1
-      continue
-    }
-
-    if pending.is_empty() { break }
-    plan = outbox.poll(now)
-    sends = if server.is_last_first { plan.sends.reversed() } else { plan.sends }
-    for request in sends {
-      var outcome: Outcome = :accepted
-      if now < up_at {
-        outcome = if server.refuses_while_down { :unavailable(0s) } else { :failed }
-      } else if now < free_at {
-        outcome = :unavailable(if server.says_when { free_at - now } else { 0s })
-      } else {
-        free_at = now + server.gap
-        if request.messages.any(message => is_bad(message.id)) {
-          outcome = server.refuse(request, is_bad)
-          up_at = now + server.downtime
-          if server.downtime > 0s { cut_off(edit flights) }
-        }
-      }
-
-      ends = now + server.latencies[request.number % server.latencies.size]
-      flights.push(Flight { request, outcome, ends })
-    }
-
-    now = min(next_event, plan.wake_at else end)
-    if flights.find_min_by(flight => flight.ends) is some(index) and flights[index].ends <= now {
-      Flight { request, outcome, ends } = flights.remove(index)
-      now = ends
-      if outbox.report("ann", request.number, outcome, now).parked is some(message) {
-        parked.push(message.id)
-        _ = pending.swap_remove(message.id)
-      }
-
-      for at, verdict in verdicts_of(outcome, request.messages.size) {
-        if verdict == :accepted { _ = pending.swap_remove(request.messages[at].id) }
-      }
-    }
+  intervals = traffic.lasts.micros().ceil_div(traffic.interval.micros())
+  var timeline = Timeline {
+    outbox: Outbox(policy),
+    arrivals: creations(ticks(traffic.backlog, 0s) + ticks(intervals, traffic.interval)[1..]),
+    polls_after_each_report: true,
+    is_last_first: server.is_last_first,
   }
 
-  Undelivered { pending: pending.keys().sorted(), parked }
+  timeline.run(
+    traffic.lasts,
+    so_far => so_far.outbox.counts().pending == 0,
+    (edit so_far, request) => {
+      outcome = server.answer(edit so_far, request, is_bad)
+      Reply { outcome, takes: server.latencies[request.number % server.latencies.size] }
+    },
+  )
+
+  var pending = List.filled_by(timeline.added, id => id)
+  pending.retain(id => not timeline.delivered.has(id) and not timeline.parked.has(id))
+  Undelivered { pending, parked: timeline.parked.keys() }
 }
 
-// Returns its answer to a request that has a bad message.
-fn Server.refuse(self, request: Request, is_bad: fn(Int) -> Bool) -> Outcome {
-  if not @says_which[request.number % @says_which.size] {
-    return if @rejects { :rejected } else { :failed }
+fn Server.answer(
+  edit self,
+  edit timeline: Timeline,
+  request: Request,
+  is_bad: fn(Int) -> Bool,
+) -> Outcome {
+  if timeline.now < @up_at {
+    return if @refuses_while_down { :unavailable(0s) } else { :failed }
   }
 
-  refusal: Verdict = if @rejects { :rejected } else { :failed }
-  :per_message(request.messages.map(message => if is_bad(message.id) {
-    refusal
-  } else {
-    :accepted
-  }))
+  outcome = @limit.answer(timeline.now, @look_at(request, is_bad))
+  if outcome is :accepted | :unavailable(_) or @downtime == 0s { return outcome }
+
+  // The crash also fails the requests that it was working on.
+  @up_at = timeline.now + @downtime
+  for flight in timeline.flights {
+    edit sent = timeline.requests[flight.index]
+    if sent.outcome is :accepted { sent.outcome = :failed }
+  }
+
+  outcome
 }
 
-// A crash fails the requests that the server was working on.
-fn cut_off(edit flights: List<Flight>) {
-  for edit flight in flights {
-    if flight.outcome is :accepted { flight.outcome = :failed }
-  }
+fn Server.look_at(self, request: Request, is_bad: fn(Int) -> Bool) -> Outcome {
+  outcome = judge(request.messages, if @rejects { :rejected } else { :failed }, is_bad)
+  if outcome is :accepted or not @says_which[request.number % @says_which.size] { return outcome }
+  judge_each(request.messages, if @rejects { :rejected } else { :failed }, is_bad)
 }

@@ -3,8 +3,9 @@
 import random
 import /core/lane { Kind }
 import /core/policy { Policy }
-import /core/types { Outcome, Verdict }
+import /core/types { Message, Outcome, Verdict }
 import ./auditor { Auditor, Flight }
+import ./server { judge }
 
 fn random_policy(edit rng: random.Rng) -> Policy {
   Policy {
@@ -37,23 +38,14 @@ fn Auditor.add_random(edit self, edit rng: random.Rng) {
   @add("customer {rng.below(2)}", "object {rng.below(7)}", kind)
 }
 
-// Returns what a working server says to a request, if it always rejects the events in `bad`.
-fn Auditor.verdict(self, index: Int, bad: [Int]) -> Outcome {
-  if @flights[index].request.messages.any(message => bad.has(message.id)) {
-    :failed
-  } else {
-    :accepted
-  }
-}
-
 // Reports one request, or else sleeps until the wake-up. Returns false if there's neither.
-fn Auditor.advance(edit self, edit rng: random.Rng, answer: fn(Auditor, Int) -> Outcome) -> Bool {
+fn Auditor.advance(edit self, edit rng: random.Rng, answer: fn([Message]) -> Outcome) -> Bool {
   @poll()
   if @flights.is_empty() {
     @now = @wake_at else return false
   } else {
     index = rng.below(@flights.size)
-    @report(index, answer(self, index))
+    @report(index, answer(@flights[index].request.messages))
   }
 
   true
@@ -85,7 +77,7 @@ test "every rule holds whatever the service and the servers do" (seed: u32) {
   }
 
   // Once the servers work, nothing is left but what's parked or behind it.
-  while auditor.advance(edit rng, (_, _) => :accepted) {}
+  while auditor.advance(edit rng, _ => :accepted) {}
   for event in auditor.events.filter(event => event.is_unresolved()) {
     expect auditor.events[auditor.unresolved(event.customer, event.object)[0]].status == :parked
   }
@@ -134,7 +126,7 @@ test "bad messages are parked, and block only their own objects" (seed: u32) {
 
     end = auditor.now + 8s
     while auditor.now < end
-      and auditor.advance(edit rng, (seen, index) => seen.verdict(index, bad)) {}
+      and auditor.advance(edit rng, messages => judge(messages, :failed, id => bad.has(id))) {}
   }
 
   for id, event in auditor.events {
@@ -152,21 +144,21 @@ test "an outage parks nothing, and the server gets few requests while it lasts" 
   var rng = random.new(seed)
   var auditor = Auditor(Policy { ..random_policy(edit rng), strikes_to_park: 1 })
   for _ in 0..40 { auditor.add_random(edit rng) }
-  for _ in 0..rng.below(10) { _ = auditor.advance(edit rng, (_, _) => :accepted) }
+  for _ in 0..rng.below(10) { _ = auditor.advance(edit rng, _ => :accepted) }
 
   // After a few early retries, each customer gets at most two requests every 8 s.
   var failures = 0
   end = auditor.now + 200s
   while auditor.now < end {
     if rng.chance(0.2) { auditor.add_random(edit rng) }
-    _ = auditor.advance(edit rng, (_, _) => {
+    _ = auditor.advance(edit rng, _ => {
       failures += 1
       :failed
     })
   }
 
   expect failures <= 2 * 2 * (200 / 8 + 4 + auditor.default_policy.max_requests)
-  while auditor.advance(edit rng, (_, _) => :accepted) {}
+  while auditor.advance(edit rng, _ => :accepted) {}
   expect auditor.events.all(event => event.status is :delivered | :superseded)
   auditor.check_counts()
 }

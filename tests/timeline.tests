@@ -163,12 +163,3 @@ pub fn Timeline.wait(self, id: Int) -> Duration {
 pub fn Timeline.longest_wait(self) -> Duration {
   List.filled_by(@arrivals.size, id => @wait(id)).max() else 0s
 }
-
-// Looks at one request in each `gap`, and doesn't tell the others how long to wait.
-pub data RateLimit { gap: Duration, free_at: Duration = 0s }
-
-pub fn RateLimit.answer(edit self, now: Duration, verdict: Outcome) -> Outcome {
-  if now < @free_at { return :unavailable(0s) }
-  @free_at = now + @gap
-  verdict
-}

@@ -4,7 +4,8 @@ import random
 import /core/ledger { Counts }
 import /core/policy { Policy }
 import /core/types { Message, Outcome }
-import ./timeline { Arrival, RateLimit, Sent, Timeline, creations, latency, play, ticks }
+import ./server { RateLimit }
+import ./timeline { Arrival, Sent, Timeline, creations, latency, play, ticks }
 
 const folding = Policy { folds_updates: true }
 const unparking = Policy { ..folding, updates_unpark: true }
