@@ -2,6 +2,7 @@
 
 import random
 import /core/policy { Policy }
+import ./draws { Policies, between, random_policy }
 import ./server { RateLimit }
 import ./timeline { Sent, creations, latency, play, ticks }
 
@@ -25,18 +26,16 @@ test "a server that turns a batch away for its size gets halves, after the longe
   expect accepted.map(sent => sent.messages.size) == [10, 10] and timeline.longest_wait() <= 20m
 }
 
-fn random_policy(edit rng: random.Rng) -> Policy {
-  Policy {
-    max_batch: 2 + rng.below(30),
-    max_requests: 1 + rng.below(4),
-    first_delay: (1 + rng.below(3)) * 1s,
-    max_delay: (1 + rng.below(10)) * 1m,
-  }
+const policies = Policies {
+  max_batch: between(2, 31),
+  max_requests: between(1, 4),
+  first_delay: [1s, 2s, 3s],
+  max_delay: between(1, 10).map(minutes => minutes * 1m),
 }
 
 test "a rate limit costs an event just one round of backoff, if a batch can carry it" (seed: u32) {
   var rng = random.new(seed)
-  policy = random_policy(edit rng)
+  policy = random_policy(edit rng, policies)
 
   // Delays double, so a probe may come twice as late as it had to. That's within the longest delay.
   var limit = RateLimit { gap: policy.max_delay * (1 + rng.below(40)) / 100 }
@@ -48,7 +47,7 @@ test "a rate limit costs an event just one round of backoff, if a batch can carr
 
 test "batches are whole for the longest delay after each success, and then halve" (seed: u32) {
   var rng = random.new(seed)
-  policy = Policy { ..random_policy(edit rng), max_requests: 1 }
+  policy = Policy { ..random_policy(edit rng, policies), max_requests: 1 }
   arrivals = creations(ticks(20 * policy.max_batch, 0s))
   var successes = 0
   timeline = play(policy, arrivals, 10 * policy.max_delay, (_, _) => {

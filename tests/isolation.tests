@@ -2,18 +2,15 @@
 
 import random
 import /core/policy { Policy }
+import ./draws { Policies, between, pick, random_policy }
 import ./server { RateLimit, Server, Traffic, Undelivered, judge, run }
 import ./timeline { creations, play, ticks }
 
-fn pick<T: Copy>(edit rng: random.Rng, choices: [T]) -> T { choices[rng.below(choices.size)] }
-
-fn random_policy(edit rng: random.Rng) -> Policy {
-  Policy {
-    max_batch: pick(edit rng, [1, 1, 2, 5, 20, 100]),
-    max_requests: 1 + rng.below(4),
-    strikes_to_park: 1 + rng.below(5),
-    max_delay: 2m,
-  }
+const policies = Policies {
+  max_batch: [1, 1, 2, 5, 20, 100],
+  max_requests: between(1, 4),
+  strikes_to_park: between(1, 5),
+  max_delay: [2m],
 }
 
 // The server limits the rate, or crashes on a bad message, for less than the longest delay.
@@ -42,7 +39,7 @@ test "a bad message that uses up a rate limit, or crashes the server, doesn't bl
 
 test "whatever a bad message does to its server, it's parked and the rest delivered" (seed: u32) {
   var rng = random.new(seed)
-  policy = random_policy(edit rng)
+  policy = random_policy(edit rng, policies)
   server = random_server(edit rng)
   traffic = random_traffic(edit rng, server)
   bad = rng.below(traffic.backlog)
@@ -59,7 +56,7 @@ test "a half that's partly accepted, and crashes the server, doesn't get others 
 
 fn check_one_named_message(seed: u32) {
   var rng = random.new(seed)
-  policy = Policy { ..random_policy(edit rng), max_rejections: pick(edit rng, [0, 3, 1000]) }
+  policy = random_policy(edit rng, Policies { ..policies, max_rejections: [0, 3, 1000] })
   var server = random_server(edit rng)
   server.says_which = List.filled_by(1 + rng.below(3), _ => rng.chance(0.5))
   server.rejects = server.downtime == 0s and rng.chance(0.8)  // A crash isn't a rejection.
@@ -77,7 +74,7 @@ test "a server that takes one request a second keeps up with ten events a second
 
 test "a server with a rate limit keeps up with half of what its batches can carry" (seed: u32) {
   var rng = random.new(seed)
-  policy = random_policy(edit rng)
+  policy = random_policy(edit rng, policies)
   server = Server {
     latencies: List.filled_by(1 + rng.below(3), _ => pick(edit rng, [1ms, 50ms, 300ms])),
     limit: RateLimit { gap: pick(edit rng, [200ms, 1s, 5s, 1m]), says_when: true },
@@ -105,7 +102,7 @@ test "good messages in a failed batch are delivered, though only bad ones follow
 
 test "a working server gets every good message, however many bad ones there are" (seed: u32) {
   var rng = random.new(seed)
-  policy = random_policy(edit rng)
+  policy = random_policy(edit rng, policies)
   traffic = Traffic { backlog: 1 + rng.below(30), interval: 1m, lasts: 4h }
   share = pick(edit rng, [0.1, 0.5, 0.9])
   good = List.filled_by(traffic.backlog, id => id).filter(_ => rng.chance(share))
@@ -115,7 +112,7 @@ test "a working server gets every good message, however many bad ones there are"
 
 test "and so does one that rejects the bad ones" (seed: u32) {
   var rng = random.new(seed)
-  policy = Policy { ..random_policy(edit rng), max_rejections: pick(edit rng, [0, 3, 1000]) }
+  policy = random_policy(edit rng, Policies { ..policies, max_rejections: [0, 3, 1000] })
   server = Server { rejects: true, says_which: List.filled_by(2, _ => rng.chance(0.5)) }
   traffic = Traffic { backlog: 1 + rng.below(30), interval: 1m, lasts: 4h }
   share = pick(edit rng, [0.1, 0.5, 0.9])

@@ -3,6 +3,7 @@
 import random
 import /core/policy { Policy }
 import ./auditor { Auditor }
+import ./draws { Policies, between, random_policy }
 import ./server { judge }
 import ./timeline { Timeline, creations, latency, play, ticks }
 
@@ -23,12 +24,10 @@ test "good messages at an end of the queue don't wait for the bad ones in their 
   for id in ahead..ahead + good { expect timeline.wait(id) <= 10m }
 }
 
-fn random_policy(edit rng: random.Rng) -> Policy {
-  Policy { max_batch: [1, 2, 7, 20, 100][rng.below(5)], max_requests: 1 + rng.below(4) }
-}
+const policies = Policies { max_batch: [1, 2, 7, 20, 100], max_requests: between(1, 4) }
 
 test "however batches were halved, probes come from each end of the queue in turn" (seed: u32) {
-  var rng = random.new(seed), auditor = Auditor(random_policy(edit rng))
+  var rng = random.new(seed), auditor = Auditor(random_policy(edit rng, policies))
   for id in 0..2 + rng.below(80) { auditor.add("ann", "object {id}", :creation) }
 
   // Requests end in any order, and those that are left then fail together.
@@ -64,7 +63,7 @@ test "however batches were halved, probes come from each end of the queue in tur
 // This is the limit in README.md.
 test "a good message waits only for the bad ones between it and the nearer end" (seed: u32) {
   var rng = random.new(seed)
-  policy = random_policy(edit rng)
+  policy = random_policy(edit rng, policies)
   var is_good = List<Bool>()
   for _ in 0..1 + rng.below(8) {
     is_good.grow_by(1 + rng.below([2, 10, 40][rng.below(3)]), rng.chance(0.5))

@@ -4,17 +4,16 @@ import random
 import /core/ledger { Counts }
 import /core/policy { Policy }
 import /core/types { Outcome }
+import ./draws { Policies, between, random_policy }
 import ./server { judge, judge_each }
 import ./timeline { Sent, creations, latency, play, ticks }
 
-fn random_policy(edit rng: random.Rng) -> Policy {
-  Policy {
-    max_batch: [1, 2, 5, 100][rng.below(4)],
-    max_requests: 1 + rng.below(4),
-    strikes_to_park: 1 + rng.below(5),
-    max_delay: 1m,
-    max_rejections: [0, 1, 20, 1000][rng.below(4)],
-  }
+const policies = Policies {
+  max_batch: [1, 2, 5, 100],
+  max_requests: between(1, 4),
+  strikes_to_park: between(1, 5),
+  max_delay: [1m],
+  max_rejections: [0, 1, 20, 1000],
 }
 
 test "a server that rejects large batches gets halves at once" {
@@ -38,7 +37,7 @@ test "a server that rejects everything for two hours is slowed, and has nothing 
 
 test "one spell of rejecting everything parks nothing, and gets few requests" (seed: u32) {
   var rng = random.new(seed)
-  policy = random_policy(edit rng)
+  policy = random_policy(edit rng, policies)
   arrivals = creations(ticks(rng.below(100), 0s) + ticks(200, (1 + rng.below(5000)) * 1ms))
   start = rng.below(3000) * 1ms
   minutes = 1 + rng.below(30)
@@ -73,7 +72,7 @@ test "a spell of rejecting everything that begins partway through four batches p
 
 test "nor does any one spell, wherever in a request it begins and ends" (seed: u32) {
   var rng = random.new(seed)
-  policy = random_policy(edit rng)
+  policy = random_policy(edit rng, policies)
   arrivals = creations(ticks(rng.below(400), 0s) + ticks(50, (1 + rng.below(20)) * latency))
   start = rng.below(3) * latency + rng.below(policy.max_batch) * 1ms
   end = (3 + rng.below(100)) * latency + rng.below(policy.max_batch) * 1ms
@@ -86,7 +85,7 @@ test "nor does any one spell, wherever in a request it begins and ends" (seed: u
 
 test "with no rejections allowed, rejecting everything is paced just as failing is" (seed: u32) {
   var rng = random.new(seed)
-  policy = Policy { ..random_policy(edit rng), max_rejections: 0 }
+  policy = Policy { ..random_policy(edit rng, policies), max_rejections: 0 }
   arrivals = creations(ticks(rng.below(100), 0s) + ticks(50, rng.below(60) * 1s))
   failed = play(policy, arrivals, 1h, (_, _) => :failed).requests
   rejected = play(policy, arrivals, 1h, (_, _) => :rejected).requests

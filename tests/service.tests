@@ -5,18 +5,17 @@ import /core/lane { Kind }
 import /core/policy { Policy }
 import /core/types { Message, Outcome, Verdict }
 import ./auditor { Auditor, Flight }
+import ./draws { Policies, between, random_policy }
 import ./server { judge }
 
-fn random_policy(edit rng: random.Rng) -> Policy {
-  Policy {
-    max_batch: 1 + rng.below(6),
-    max_requests: 1 + rng.below(3),
-    folds_updates: rng.chance(0.5),
-    updates_unpark: rng.chance(0.5),
-    strikes_to_park: 1 + rng.below(2),
-    max_delay: 8s,
-    max_rejections: [0, 3, 1000][rng.below(3)],
-  }
+const policies = Policies {
+  max_batch: between(1, 6),
+  max_requests: between(1, 3),
+  folds_updates: [true, false],
+  updates_unpark: [true, false],
+  strikes_to_park: [1, 2],
+  max_delay: [8s],
+  max_rejections: [0, 3, 1000],
 }
 
 // Only some servers say what they reject.
@@ -52,7 +51,7 @@ fn Auditor.advance(edit self, edit rng: random.Rng, answer: fn([Message]) -> Out
 }
 
 test "every rule holds whatever the service and the servers do" (seed: u32) {
-  var rng = random.new(seed), auditor = Auditor(random_policy(edit rng))
+  var rng = random.new(seed), auditor = Auditor(random_policy(edit rng, policies))
   says_what = each(false, true)
   for _ in 0..300 {
     match rng.below(10) {
@@ -69,7 +68,7 @@ test "every rule holds whatever the service and the servers do" (seed: u32) {
     }
 
     if rng.chance(0.02) {
-      auditor.set_policy("customer {rng.below(2)}", random_policy(edit rng))
+      auditor.set_policy("customer {rng.below(2)}", random_policy(edit rng, policies))
     }
 
     auditor.check_counts()
@@ -85,13 +84,13 @@ test "every rule holds whatever the service and the servers do" (seed: u32) {
 
 test "every rule holds while updates keep replacing others that have failed" (seed: u32) {
   var rng = random.new(seed)
-  var auditor = Auditor(Policy { ..random_policy(edit rng), folds_updates: true })
+  var auditor = Auditor(Policy { ..random_policy(edit rng, policies), folds_updates: true })
   says_what = each(false, true)
   for step in 0..200 {
     auditor.poll()
     if rng.chance(0.5) { auditor.add("ann", "object {rng.below(2)}", :update) }
     if rng.chance(0.3) { auditor.add("ann", "other {step}", :creation) }
-    if rng.chance(0.01) { auditor.set_policy("ann", random_policy(edit rng)) }
+    if rng.chance(0.01) { auditor.set_policy("ann", random_policy(edit rng, policies)) }
     if rng.chance(0.2) and auditor.events.find_where(event => event.status == :parked) is some(id) {
       if rng.chance(0.5) { auditor.retry(id) } else { auditor.skip(id) }
     }
@@ -114,7 +113,7 @@ test "every rule holds while updates keep replacing others that have failed" (se
 }
 
 test "bad messages are parked, and block only their own objects" (seed: u32) {
-  var rng = random.new(seed), auditor = Auditor(random_policy(edit rng))
+  var rng = random.new(seed), auditor = Auditor(random_policy(edit rng, policies))
   for _ in 0..40 { auditor.add_random(edit rng) }
   bad = List.filled_by(5, _ => rng.below(40))
 
@@ -142,7 +141,7 @@ test "bad messages are parked, and block only their own objects" (seed: u32) {
 
 test "an outage parks nothing, and the server gets few requests while it lasts" (seed: u32) {
   var rng = random.new(seed)
-  var auditor = Auditor(Policy { ..random_policy(edit rng), strikes_to_park: 1 })
+  var auditor = Auditor(Policy { ..random_policy(edit rng, policies), strikes_to_park: 1 })
   for _ in 0..40 { auditor.add_random(edit rng) }
   for _ in 0..rng.below(10) { _ = auditor.advance(edit rng, _ => :accepted) }
 

@@ -4,6 +4,7 @@ import random
 import /core/ledger { Counts }
 import /core/policy { Policy }
 import /core/types { Message, Outcome }
+import ./draws { Policies, between, random_policy }
 import ./server { RateLimit }
 import ./timeline { Arrival, Sent, Timeline, creations, latency, play, ticks }
 
@@ -168,21 +169,20 @@ fn endless_bad_updates(update_interval: Duration, other_interval: Duration) -> L
   (updates + others).sorted_by(arrival => arrival.time)
 }
 
-fn random_unparking(edit rng: random.Rng) -> Policy {
-  Policy {
-    ..unparking,
-    max_batch: [1, 2, 100][rng.below(3)],
-    max_requests: 1 + rng.below(4),
-    strikes_to_park: 1 + rng.below(5),
-    max_delay: 2m,
-  }
+const unparking_policies = Policies {
+  max_batch: [1, 2, 100],
+  max_requests: between(1, 4),
+  folds_updates: [true],
+  updates_unpark: [true],
+  strikes_to_park: between(1, 5),
+  max_delay: [2m],
 }
 
 test "an object that's always freed doesn't keep a rate limit from the others" (seed: u32) {
   var rng = random.new(seed), limit = RateLimit { gap: [200ms, 1s, 5s, 20s][rng.below(4)] }
   arrivals = endless_bad_updates([10s, 1m, 5m][rng.below(3)], 3 * (limit.gap + 3s))
   refusal: Outcome = each(:failed, :rejected)
-  timeline = play(random_unparking(edit rng), arrivals, 3h, (now, messages) => {
+  timeline = play(random_policy(edit rng, unparking_policies), arrivals, 3h, (now, messages) => {
     limit.answer(now, if has_update(messages) { refusal } else { :accepted })
   })
 
@@ -218,7 +218,7 @@ test "if it crashes the server, only its fresh starts can get a good message par
   var rng = random.new(seed)
   downtime = [200ms, 1s, 5s, 20s, 1m][rng.below(5)]
   arrivals = endless_bad_updates([10s, 1m, 5m][rng.below(3)], 3 * (downtime + 3s))
-  _ = spoiled_by_crashes(random_unparking(edit rng), arrivals, downtime)
+  _ = spoiled_by_crashes(random_policy(edit rng, unparking_policies), arrivals, downtime)
 }
 
 test "and they sometimes do" {
