@@ -1,9 +1,9 @@
-// Shows how large the batches are for a server that turns requests away.
+// Shows how large the batches are for a server that turns requests away, and that it keeps up.
 
 import random
 import /core/policy { Policy }
-import ./draws { Policies, between, random_policy }
-import ./server { RateLimit }
+import ./draws { Policies, between, pick, random_policy }
+import ./server { RateLimit, Server, Traffic, run }
 import ./timeline { Sent, creations, latency, play, ticks }
 
 test "a server with a rate limit of several seconds keeps up, though it doesn't say when" {
@@ -72,4 +72,39 @@ test "batches are whole for the longest delay after each success, and then halve
 
     if sent.outcome is :accepted { turned_away.clear() } else { turned_away.push(sent) }
   }
+}
+
+test "a server that takes one request a second keeps up with ten events a second, in batches" {
+  traffic = Traffic { backlog: 200, interval: 100ms, lasts: 10m }
+  limit = RateLimit { gap: 1s, says_when: true }
+  left = run(Policy { max_batch: 100 }, Server { limit }, traffic, _ => false)
+  expect left.pending.size <= 100
+}
+
+test "a server with a rate limit keeps up with half of what its batches can carry" (seed: u32) {
+  var rng = random.new(seed)
+  policy = random_policy(edit rng, Policies {
+    max_batch: [1, 1, 2, 5, 20, 100],
+    max_requests: between(1, 4),
+    strikes_to_park: between(1, 5),
+    max_delay: [2m],
+  })
+
+  server = Server {
+    latencies: List.filled_by(1 + rng.below(3), _ => pick(edit rng, [1ms, 50ms, 300ms])),
+    limit: RateLimit { gap: pick(edit rng, [200ms, 1s, 5s, 1m]), says_when: true },
+  }
+
+  // This is time enough for a request, one that's turned away, and the pause after that.
+  round = server.limit.gap + 2s
+  traffic = Traffic {
+    backlog: 5 * policy.max_batch,
+    interval: 2 * round / policy.max_batch,
+    lasts: 100 * round,
+  }
+
+  // A bad message costs a few rounds, and then the backlog is made up.
+  bad = if rng.chance(0.5) { rng.below(traffic.backlog) } else { -1 }
+  left = run(policy, server, traffic, id => id == bad)
+  expect left.pending.count(id => id != bad) <= 2 * policy.max_batch
 }

@@ -3,8 +3,7 @@
 import random
 import /core/policy { Policy }
 import ./draws { Policies, between, pick, random_policy }
-import ./server { RateLimit, Server, Traffic, Undelivered, judge, run }
-import ./timeline { creations, play, ticks }
+import ./server { RateLimit, Server, Traffic, Undelivered, run }
 
 const policies = Policies {
   max_batch: [1, 1, 2, 5, 20, 100],
@@ -46,7 +45,7 @@ test "whatever a bad message does to its server, it's parked and the rest delive
   expect run(policy, server, traffic, id => id == bad) == Undelivered { pending: [], parked: [bad] }
 }
 
-test "that holds too if the server says which message is bad" (seed: u32) {
+test "if the server says which message is bad, it's parked and the rest delivered" (seed: u32) {
   check_one_named_message(seed)
 }
 
@@ -65,41 +64,6 @@ fn check_one_named_message(seed: u32) {
   expect run(policy, server, traffic, id => id == bad) == Undelivered { pending: [], parked: [bad] }
 }
 
-test "a server that takes one request a second keeps up with ten events a second, in batches" {
-  traffic = Traffic { backlog: 200, interval: 100ms, lasts: 10m }
-  limit = RateLimit { gap: 1s, says_when: true }
-  left = run(Policy { max_batch: 100 }, Server { limit }, traffic, _ => false)
-  expect left.pending.size <= 100
-}
-
-test "a server with a rate limit keeps up with half of what its batches can carry" (seed: u32) {
-  var rng = random.new(seed)
-  policy = random_policy(edit rng, policies)
-  server = Server {
-    latencies: List.filled_by(1 + rng.below(3), _ => pick(edit rng, [1ms, 50ms, 300ms])),
-    limit: RateLimit { gap: pick(edit rng, [200ms, 1s, 5s, 1m]), says_when: true },
-  }
-
-  // This is time enough for a request, one that's turned away, and the pause after that.
-  round = server.limit.gap + 2s
-  traffic = Traffic {
-    backlog: 5 * policy.max_batch,
-    interval: 2 * round / policy.max_batch,
-    lasts: 100 * round,
-  }
-
-  // A bad message costs a few rounds, and then the backlog is made up.
-  bad = if rng.chance(0.5) { rng.below(traffic.backlog) } else { -1 }
-  left = run(policy, server, traffic, id => id == bad)
-  expect left.pending.count(id => id != bad) <= 2 * policy.max_batch
-}
-
-test "good messages in a failed batch are delivered, though only bad ones follow them" {
-  traffic = Traffic { backlog: 100, interval: 1m, lasts: 24h }
-  left = run(Policy { max_batch: 10 }, Server {}, traffic, id => id >= 9)
-  expect left.pending.filter(id => id < 9) == []
-}
-
 test "a working server gets every good message, however many bad ones there are" (seed: u32) {
   var rng = random.new(seed)
   policy = random_policy(edit rng, policies)
@@ -110,7 +74,7 @@ test "a working server gets every good message, however many bad ones there are"
   expect good.filter(id => left.pending.has(id) or left.parked.has(id)) == []
 }
 
-test "and so does one that rejects the bad ones" (seed: u32) {
+test "a server that rejects bad messages gets every good one, however few they are" (seed: u32) {
   var rng = random.new(seed)
   policy = random_policy(edit rng, Policies { ..policies, max_rejections: [0, 3, 1000] })
   server = Server { rejects: true, says_which: List.filled_by(2, _ => rng.chance(0.5)) }
@@ -132,16 +96,4 @@ test "a message that crashes the server for half a second doesn't get others par
   traffic = Traffic { backlog: 20, interval: 1s, lasts: 1h }
   expect run(Policy {}, Server { downtime: 500ms }, traffic, id => id == 0)
     == Undelivered { pending: [], parked: [0] }
-}
-
-// These are the figures in README.md.
-test "a good message waits under two of the longest delays for each bad one ahead of it" {
-  (ahead, minutes) = each((10, 47), (30, 447), (100, 1847))
-  policy = Policy { max_batch: each(1, 100) }
-  timeline = play(policy, creations(ticks(2 * ahead + 1, 0s)), 48h, (_, messages) => {
-    judge(messages, :failed, id => id != ahead)
-  })
-
-  expect timeline.wait(ahead) < 2 * ahead * policy.max_delay
-  if policy.max_batch == 1 { expect timeline.wait(ahead).seconds() / 60 == minutes }
 }

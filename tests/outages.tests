@@ -30,7 +30,7 @@ test "as many outages as the policy has strikes park nothing, whenever they come
     == []
 }
 
-test "one more outage than that can park a good message, if each meets its next attempt" {
+test "one more outage than the policy has strikes can park a good message, if each meets an attempt" {
   // Event 0 is tried at these seconds. The server is down for a second at the first few of them.
   attempts = [0, 2, 6, 14, 30, 62]
   outages = each(0..=6)

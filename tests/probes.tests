@@ -1,10 +1,10 @@
-// Shows how long good messages wait for the bad ones that were in a batch with them.
+// Shows how long good messages among bad ones wait for a probe to find them.
 
 import random
 import /core/policy { Policy }
 import ./auditor { Auditor }
 import ./draws { Policies, between, random_policy }
-import ./server { judge }
+import ./server { Server, Traffic, judge, run }
 import ./timeline { Timeline, creations, latency, play, ticks }
 
 // All the events are added at once.
@@ -75,4 +75,22 @@ test "a good message waits only for the bad ones between it and the nearer end" 
     bad = min(is_good[..id].count(good => not good), is_good[id..].count(good => not good))
     expect timeline.wait(id) <= (2 * bad + 1) * (policy.max_delay + latency)
   }
+}
+
+// These are the figures in README.md.
+test "a good message between two equal runs of bad ones waits for the probes to reach it" {
+  (ahead, minutes) = each((10, 47), (30, 447), (100, 1847))
+  policy = Policy { max_batch: each(1, 100) }
+  timeline = play(policy, creations(ticks(2 * ahead + 1, 0s)), 48h, (_, messages) => {
+    judge(messages, :failed, id => id != ahead)
+  })
+
+  expect timeline.wait(ahead) < 2 * ahead * policy.max_delay
+  if policy.max_batch == 1 { expect timeline.wait(ahead).seconds() / 60 == minutes }
+}
+
+test "good messages in a failed batch are delivered, though only bad ones follow them" {
+  traffic = Traffic { backlog: 100, interval: 1m, lasts: 24h }
+  left = run(Policy { max_batch: 10 }, Server {}, traffic, id => id >= 9)
+  expect left.pending.filter(id => id < 9) == []
 }

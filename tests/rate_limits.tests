@@ -31,13 +31,13 @@ test "behind a rate limit, a bad message is parked and the rest delivered while 
   expect timeline.parked.keys() == [bad] and timeline.parked[bad] <= 2h
 }
 
-test "that holds for other limits and other traffic" {
+test "behind rate limits of 1 s to 10 s, a bad message is parked and no good one waits over an hour" {
   (timeline, bad) = play_limited(each(1s, 2s, 3s, 5s, 10s), each(0.5s, 1s, 2s, 3s, 7s))
   expect timeline.waits_except(bad).count(wait => wait > 1h) == 0
   expect timeline.parked.keys() == [bad] and timeline.parked[bad] <= 3h
 }
 
-test "and whatever the rhythm of the limit, the traffic and the requests" (seed: u32) {
+test "in any rhythm of a rate limit, a bad message is parked and the rest delivered" (seed: u32) {
   var rng = random.new(seed)
   policy = Policy {
     max_batch: 100,
@@ -67,25 +67,25 @@ test "and whatever the rhythm of the limit, the traffic and the requests" (seed:
   check_one_bad(policy, server, traffic, rng.below(traffic.backlog))
 }
 
-test "a request from the queue that starts just before each retry doesn't always win" {
+test "a new batch that starts just before each retry doesn't always win a rate limit" {
   policy = Policy { max_batch: 100, max_requests: 2, first_delay: 100ms }
   server = Server { latencies: [2s], is_last_first: true, limit: RateLimit { gap: 1.9s } }
   check_one_bad(policy, server, Traffic { backlog: 14, interval: 4s / 7, lasts: 40m }, 3)
 }
 
-test "nor does one that follows a retry which was just too early" {
+test "a new batch that follows a retry which was just too early doesn't always win a rate limit" {
   policy = Policy { max_batch: 100, max_requests: 6, strikes_to_park: 2, first_delay: 100ms }
   server = Server { latencies: [2s, 100ms], limit: RateLimit { gap: 2.5s } }
   check_one_bad(policy, server, Traffic { backlog: 8, interval: 4.6s / 6, lasts: 46m }, 2)
 }
 
-test "nor does a new batch that always overtakes a half" {
+test "a new batch that overtakes each half doesn't always win a rate limit" {
   policy = Policy { max_batch: 100, max_requests: 3, strikes_to_park: 1, first_delay: 3s }
   server = Server { latencies: [2s], is_last_first: true, limit: RateLimit { gap: 1s } }
   check_one_bad(policy, server, Traffic { backlog: 13, interval: 1.5s, lasts: 1h }, 1)
 }
 
-test "nor does a new event that's sent while older batches are being turned away" {
+test "a new event that's sent while older batches are turned away doesn't always win a rate limit" {
   policy = Policy { max_batch: 100, max_requests: 6, strikes_to_park: 1 }
   server = Server {
     latencies: [2s],
@@ -130,7 +130,7 @@ test "whatever the queue's length and the limit's rhythm, each message is looked
   check_each_is_taken(policy, length, period, rng.below(period))
 }
 
-test "that holds for the middle one of three batches that are turned away together" {
+test "the middle one of three batches that are turned away together is looked at in the end" {
   check_each_is_taken(Policy { max_batch: 3 }, length: 9, period: 3, refills_at: 1)
 }
 

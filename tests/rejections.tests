@@ -70,7 +70,7 @@ test "a spell of rejecting everything that begins partway through four batches p
   expect timeline.parked.size == 0 and timeline.longest_wait() <= longest_wait
 }
 
-test "nor does any one spell, wherever in a request it begins and ends" (seed: u32) {
+test "one spell of rejections parks nothing, wherever in a request it begins and ends" (seed: u32) {
   var rng = random.new(seed)
   policy = random_policy(edit rng, policies)
   arrivals = creations(ticks(rng.below(400), 0s) + ticks(50, (1 + rng.below(20)) * latency))

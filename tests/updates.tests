@@ -214,14 +214,14 @@ fn spoiled_by_crashes(policy: Policy, arrivals: [Arrival], downtime: Duration) -
   spoiled
 }
 
-test "if it crashes the server, only its fresh starts can get a good message parked" (seed: u32) {
+test "a freed object's crashes get a good message parked only at its fresh starts" (seed: u32) {
   var rng = random.new(seed)
   downtime = [200ms, 1s, 5s, 20s, 1m][rng.below(5)]
   arrivals = endless_bad_updates([10s, 1m, 5m][rng.below(3)], 3 * (downtime + 3s))
   _ = spoiled_by_crashes(random_policy(edit rng, unparking_policies), arrivals, downtime)
 }
 
-test "and they sometimes do" {
+test "a freed object whose fresh start crashes the server can get a good message parked" {
   updates_unpark = each(false, true)
   policy = Policy { ..folding, updates_unpark, max_batch: 2, strikes_to_park: 1, max_delay: 2m }
   expect spoiled_by_crashes(policy, endless_bad_updates(1m, 69s), 20s)
