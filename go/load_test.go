@@ -10,6 +10,36 @@ import (
 	"time"
 )
 
+// drain polls and reports each request, for as long as goesOn returns true for the poll's plan.
+func drain(box *Outbox, goesOn func(Plan) bool, outcomeOf func(Request) Outcome) {
+	for {
+		plan := must(box.Poll())
+		for _, request := range plan.Sends {
+			must(box.Report(request, outcomeOf(request)))
+		}
+		if !goesOn(plan) {
+			return
+		}
+	}
+}
+
+// whileSending stops a drain as soon as it would have to wait.
+func whileSending(plan Plan) bool { return len(plan.Sends) > 0 }
+
+// sleeping moves the clock to each wake-up, and stops a drain when there are no more.
+func sleeping(now *time.Time) func(Plan) bool {
+	return func(plan Plan) bool {
+		if len(plan.Sends) > 0 {
+			return true
+		}
+		if plan.WakeAt.IsZero() {
+			return false
+		}
+		*now = plan.WakeAt
+		return true
+	}
+}
+
 func TestGoroutinesShareAnOutbox(t *testing.T) {
 	const workers, objects, versions = 8, 10, 200
 	box := must(New(Policy{3, 4, false, 5, time.Second, time.Minute, 1000, false}))
@@ -26,16 +56,14 @@ func TestGoroutinesShareAnOutbox(t *testing.T) {
 				for object := range objects {
 					must(box.Add(Event{"ann", strconv.Itoa(worker*objects + object), version, Update}))
 				}
-				for sends := must(box.Poll()).Sends; len(sends) > 0; sends = must(box.Poll()).Sends {
-					for _, request := range sends {
-						for _, m := range request.Messages {
-							if delivered[must(strconv.Atoi(m.Object))].Add(1) != m.ID {
-								t.Errorf("%v was sent out of turn", m)
-							}
+				drain(box, whileSending, func(request Request) Outcome {
+					for _, m := range request.Messages {
+						if delivered[must(strconv.Atoi(m.Object))].Add(1) != m.ID {
+							t.Errorf("%v was sent out of turn", m)
 						}
-						must(box.Report(request, Accepted))
 					}
-				}
+					return Accepted
+				})
 			}
 		}()
 	}
@@ -64,21 +92,19 @@ func TestAMillionEvents(t *testing.T) {
 
 			recovery := now.Add(time.Hour)
 			isBad := func(m Message) bool { return m.ID%10_000 == 1 && m.ID/10_000 < shape.bad }
-			for plan := must(box.Poll()); len(plan.Sends) > 0 || !plan.WakeAt.IsZero(); plan = must(box.Poll()) {
-				if len(plan.Sends) == 0 {
-					*now = plan.WakeAt
-				}
-				for _, request := range plan.Sends {
-					outcome := Accepted
-					if now.Before(recovery) || slices.ContainsFunc(request.Messages, isBad) {
-						outcome = Failed
-					}
-					must(box.Report(request, outcome))
-				}
+			ticking := func(plan Plan) bool {
+				goesOn := sleeping(now)(plan)
 				if *now = now.Add(time.Millisecond); now.Sub(recovery) > 24*time.Hour {
 					t.Fatalf("stuck at %+v", must(box.Counts()))
 				}
+				return goesOn
 			}
+			drain(box, ticking, func(request Request) Outcome {
+				if now.Before(recovery) || slices.ContainsFunc(request.Messages, isBad) {
+					return Failed
+				}
+				return Accepted
+			})
 
 			same(t, must(box.Counts()), Counts{Added: events, Delivered: events - shape.bad, Parked: shape.bad})
 		})
@@ -99,27 +125,23 @@ func TestAMillionEventsWithAResultForEach(t *testing.T) {
 			}
 
 			sent := 0
-			for plan := must(box.Poll()); len(plan.Sends) > 0 || !plan.WakeAt.IsZero(); plan = must(box.Poll()) {
-				if len(plan.Sends) == 0 {
-					*now = plan.WakeAt
-				}
-				for _, request := range plan.Sends {
-					results := make([]Outcome, len(request.Messages))
-					for i, message := range request.Messages {
-						results[i] = Accepted
-						if message.ID%10 == 0 {
-							results[i] = Rejected
-						}
-					}
-					must(box.Report(request, PerMessage(results...)))
-					if sent += len(results); sent > events+events/10 {
-						t.Fatalf("sent too many, at %+v", must(box.Counts()))
-					}
-					if sent == events-1 {
-						must(box.Add(Event{"ann", "last", events - 1, Notice}))
+			judge := func(request Request) Outcome {
+				results := make([]Outcome, len(request.Messages))
+				for i, message := range request.Messages {
+					results[i] = Accepted
+					if message.ID%10 == 0 {
+						results[i] = Rejected
 					}
 				}
+				if sent += len(results); sent > events+events/10 {
+					t.Fatalf("sent too many, at %+v", must(box.Counts()))
+				}
+				return PerMessage(results...)
 			}
+			drain(box, whileSending, judge)
+			same(t, sent, events-1)
+			must(box.Add(Event{"ann", "last", events - 1, Notice}))
+			drain(box, sleeping(now), judge)
 
 			same(t, must(box.Counts()), Counts{Added: events, Delivered: events - events/10, Parked: events / 10})
 		})
@@ -130,24 +152,17 @@ func TestAMillionEventsWithAResultForEach(t *testing.T) {
 func TestAMillionEventsFreeParkedObjects(t *testing.T) {
 	const objects = 1_000_000 / 3
 	box, now := open(t, Policy{objects, 4, true, 5, time.Second, time.Minute, 1000, true})
-	drain := func(outcomeOf func(Request) Outcome) {
-		for sends := must(box.Poll()).Sends; len(sends) > 0; sends = must(box.Poll()).Sends {
-			for _, request := range sends {
-				must(box.Report(request, outcomeOf(request)))
-			}
-		}
-	}
 
 	var results []Outcome
 	for object := range objects {
 		must(box.Add(Event{"ann", strconv.Itoa(object), 1, Update}))
 		results = append(results, Rejected)
 	}
-	drain(func(Request) Outcome { return PerMessage(results...) })
+	drain(box, whileSending, func(Request) Outcome { return PerMessage(results...) })
 	must(box.Add(Event{"ann", "good", 1, Creation}))
-	drain(func(Request) Outcome { return Accepted })
+	drain(box, whileSending, func(Request) Outcome { return Accepted })
 	*now = now.Add(time.Second)
-	drain(func(Request) Outcome { return Rejected })
+	drain(box, whileSending, func(Request) Outcome { return Rejected })
 	same(t, must(box.Counts()), Counts{Added: objects + 1, Delivered: 1, Parked: objects})
 
 	for object := range objects {
@@ -155,7 +170,7 @@ func TestAMillionEventsFreeParkedObjects(t *testing.T) {
 		same(t, must(box.Add(Event{"ann", name, 2, Update})), Settled{Superseded: []Message{{name, 1}}})
 		same(t, must(box.Add(Event{"ann", name, 3, Update})), Settled{Superseded: []Message{{name, 2}}})
 	}
-	drain(func(Request) Outcome { return Accepted })
+	drain(box, whileSending, func(Request) Outcome { return Accepted })
 	same(t, must(box.Counts()), Counts{Added: 3*objects + 1, Delivered: objects + 1, Superseded: 2 * objects})
 }
 
@@ -178,19 +193,18 @@ func TestAMillionEventsFitInMemory(t *testing.T) {
 
 			// Every server is down for a few seconds, and then takes its backlog.
 			peak, recovery := added, now.Add(3*time.Second)
-			for plan := must(box.Poll()); len(plan.Sends) > 0 || !plan.WakeAt.IsZero(); plan = must(box.Poll()) {
-				peak = max(peak, int(box.heap.size))
-				if len(plan.Sends) == 0 {
-					*now = plan.WakeAt
-				}
-				outcome := Accepted
-				if now.Before(recovery) {
-					outcome = Failed
-				}
-				for _, request := range plan.Sends {
-					must(box.Report(request, outcome))
-				}
+			measure := func() { peak = max(peak, int(box.heap.size)) }
+			measuring := func(plan Plan) bool {
+				measure()
+				return sleeping(now)(plan)
 			}
+			drain(box, measuring, func(Request) Outcome {
+				measure()
+				if now.Before(recovery) {
+					return Failed
+				}
+				return Accepted
+			})
 
 			same(t, must(box.Counts()), Counts{Added: events, Delivered: events})
 			isNear := func(bytes, mb int) bool { return mb*900_000 <= bytes && bytes <= mb*1_000_000 }
