@@ -42,7 +42,10 @@ func sleeping(now *time.Time) func(Plan) bool {
 
 func TestGoroutinesShareAnOutbox(t *testing.T) {
 	const workers, objects, versions = 8, 10, 200
-	box := must(New(Policy{3, 4, false, 5, time.Second, time.Minute, 1000, false}))
+	box := must(New(Policy{
+		MaxBatch: 3, MaxRequests: 4, StrikesToPark: 5,
+		FirstDelay: time.Second, MaxDelay: time.Minute, MaxRejections: 1000,
+	}))
 	defer box.Close()
 
 	// Each worker adds its own objects' events, and delivers anyone's.
@@ -84,7 +87,10 @@ func TestAMillionEvents(t *testing.T) {
 		"many customers": {10_000, events, 0},
 	} {
 		t.Run(name, func(t *testing.T) {
-			box, now := open(t, Policy{100, 4, false, 1, time.Millisecond, time.Hour, 1000, false})
+			box, now := open(t, Policy{
+				MaxBatch: 100, MaxRequests: 4, StrikesToPark: 1,
+				FirstDelay: time.Millisecond, MaxDelay: time.Hour, MaxRejections: 1000,
+			})
 			for id := range events {
 				must(box.Add(Event{strconv.Itoa(id % shape.customers), strconv.Itoa(id % shape.objects), int64(id), Notice}))
 			}
@@ -151,7 +157,10 @@ func TestAMillionEventsWithAResultForEach(t *testing.T) {
 // Each object's first update is parked, its second frees it, and only its third is then sent.
 func TestAMillionEventsFreeParkedObjects(t *testing.T) {
 	const objects = 1_000_000 / 3
-	box, now := open(t, Policy{objects, 4, true, 5, time.Second, time.Minute, 1000, true})
+	box, now := open(t, Policy{
+		MaxBatch: objects, MaxRequests: 4, FoldsUpdates: true, StrikesToPark: 5, UpdatesUnpark: true,
+		FirstDelay: time.Second, MaxDelay: time.Minute, MaxRejections: 1000,
+	})
 
 	var results []Outcome
 	for object := range objects {
@@ -184,7 +193,10 @@ func TestAMillionEventsFitInMemory(t *testing.T) {
 		{100_000, events, 520, 780},
 	} {
 		t.Run(fmt.Sprintf("%d customers, %d objects", shape.customers, shape.objects), func(t *testing.T) {
-			box, now := open(t, Policy{100, 4, false, 5, time.Second, time.Minute, 1000, false})
+			box, now := open(t, Policy{
+				MaxBatch: 100, MaxRequests: 4, StrikesToPark: 5,
+				FirstDelay: time.Second, MaxDelay: time.Minute, MaxRejections: 1000,
+			})
 			uuidSized := func(n int) string { return fmt.Sprintf("%036d", n) }
 			for id := range events {
 				must(box.Add(Event{uuidSized(id % shape.customers), uuidSized(id % shape.objects), int64(id), Notice}))

@@ -44,12 +44,18 @@ func answer(t *testing.T, box *Outbox, outcome Outcome, messages ...Message) Set
 }
 
 func TestDefaultPolicy(t *testing.T) {
-	same(t, DefaultPolicy(), Policy{1, 4, false, 5, time.Second, 10 * time.Minute, 1000, false})
+	same(t, DefaultPolicy(), Policy{
+		MaxBatch: 1, MaxRequests: 4, StrikesToPark: 5,
+		FirstDelay: time.Second, MaxDelay: 10 * time.Minute, MaxRejections: 1000,
+	})
 }
 
 func TestBatchesAndFolds(t *testing.T) {
 	box, _ := open(t, DefaultPolicy())
-	same(t, box.SetPolicy("zoë", Policy{10, 1, true, 5, time.Second, time.Minute, 1000, false}), nil)
+	same(t, box.SetPolicy("zoë", Policy{
+		MaxBatch: 10, MaxRequests: 1, FoldsUpdates: true, StrikesToPark: 5,
+		FirstDelay: time.Second, MaxDelay: time.Minute, MaxRejections: 1000,
+	}), nil)
 	for id, kind := range []Kind{Creation, Update, Notice, Update, Update, Deletion} {
 		var want Settled
 		if id == 4 {
@@ -69,7 +75,10 @@ func TestBatchesAndFolds(t *testing.T) {
 
 func TestParksAndThenRetriesOrSkips(t *testing.T) {
 	for _, skips := range []bool{false, true} {
-		box, now := open(t, Policy{1, 1, true, 1, time.Second, time.Minute, 1000, false})
+		box, now := open(t, Policy{
+			MaxBatch: 1, MaxRequests: 1, FoldsUpdates: true, StrikesToPark: 1,
+			FirstDelay: time.Second, MaxDelay: time.Minute, MaxRejections: 1000,
+		})
 		bad := Message{"bad", 1}
 		must(box.Add(Event{"ann", "bad", 1, Update}))
 		must(box.Add(Event{"ann", "good", 2, Update}))
@@ -162,7 +171,10 @@ func TestAResultForEachMessage(t *testing.T) {
 
 func TestARejectedBatchIsHalvedOrElseProbed(t *testing.T) {
 	for maxRejections, want := range map[int][]int{0: {1}, 1: {2, 2}} {
-		box, _ := open(t, Policy{4, 4, false, 5, time.Second, time.Minute, maxRejections, false})
+		box, _ := open(t, Policy{
+			MaxBatch: 4, MaxRequests: 4, StrikesToPark: 5,
+			FirstDelay: time.Second, MaxDelay: time.Minute, MaxRejections: maxRejections,
+		})
 		for id := range 4 {
 			must(box.Add(Event{"ann", strconv.Itoa(id), 1, Creation}))
 		}
@@ -177,7 +189,10 @@ func TestARejectedBatchIsHalvedOrElseProbed(t *testing.T) {
 
 func TestWaitsAsLongAsTheServerAsks(t *testing.T) {
 	for _, wait := range []time.Duration{30 * time.Second, time.Duration(math.MaxInt64).Truncate(time.Microsecond)} {
-		box, now := open(t, Policy{1, 1, true, 1, time.Second, math.MaxInt64, 1000, false})
+		box, now := open(t, Policy{
+			MaxBatch: 1, MaxRequests: 1, FoldsUpdates: true, StrikesToPark: 1,
+			FirstDelay: time.Second, MaxDelay: math.MaxInt64, MaxRejections: 1000,
+		})
 		*now = now.Add(time.Hour)
 		must(box.Add(Event{"ann", "a", 1, Update}))
 		request := must(box.Poll()).Sends[0]
@@ -191,14 +206,18 @@ func TestMistakesAreRefusedAndLoseNothing(t *testing.T) {
 	box, _ := open(t, DefaultPolicy())
 	must(box.Add(Event{"ann", "a", 1, Creation}))
 	request := must(box.Poll()).Sends[0]
+	setLimits := func(customer string, policy Policy) error {
+		policy.MaxBatch, policy.MaxRequests, policy.StrikesToPark = 1, 1, 1
+		return box.SetPolicy(customer, policy)
+	}
 
 	for i, c := range []struct{ got, want error }{
 		{errorOf(New(Policy{})), ErrInvalidPolicy},
-		{box.SetPolicy("ann", Policy{1, 1, false, 1, math.MinInt64, 0, 1000, false}), ErrInvalidPolicy},
-		{box.SetPolicy("ann", Policy{1, 1, false, 1, time.Microsecond - 1, time.Second, 1000, false}), ErrInvalidPolicy},
-		{box.SetPolicy("bob", Policy{1, 1, false, 1, time.Microsecond, time.Microsecond, 1000, false}), nil},
-		{box.SetPolicy("ann", Policy{1, 1, false, 1, time.Second, time.Second, -1, false}), ErrInvalidPolicy},
-		{box.SetPolicy("bob", Policy{1, 1, false, 1, time.Second, time.Second, 0, false}), nil},
+		{setLimits("ann", Policy{FirstDelay: math.MinInt64, MaxDelay: 0, MaxRejections: 1000}), ErrInvalidPolicy},
+		{setLimits("ann", Policy{FirstDelay: time.Microsecond - 1, MaxDelay: time.Second, MaxRejections: 1000}), ErrInvalidPolicy},
+		{setLimits("bob", Policy{FirstDelay: time.Microsecond, MaxDelay: time.Microsecond, MaxRejections: 1000}), nil},
+		{setLimits("ann", Policy{FirstDelay: time.Second, MaxDelay: time.Second, MaxRejections: -1}), ErrInvalidPolicy},
+		{setLimits("bob", Policy{FirstDelay: time.Second, MaxDelay: time.Second, MaxRejections: 0}), nil},
 		{errorOf(box.Add(Event{"ann", "a", 1, Update})), ErrOutOfOrder},
 		{errorOf(box.Add(Event{"ann", "a", 2, 0})), ErrInvalidEvent},
 		{errorOf(box.Report(request, Outcome{})), ErrInvalidOutcome},
@@ -251,7 +270,10 @@ func TestAReportCountsOnlyInItsOwnOutboxAndOnlyOnce(t *testing.T) {
 		var boxes []*Outbox
 		var requests []*made
 		for range 3 {
-			box, _ := open(t, Policy{1 + rng.IntN(3), 4, false, 5, time.Second, time.Minute, 1000, false})
+			box, _ := open(t, Policy{
+				MaxBatch: 1 + rng.IntN(3), MaxRequests: 4, StrikesToPark: 5,
+				FirstDelay: time.Second, MaxDelay: time.Minute, MaxRejections: 1000,
+			})
 			boxes = append(boxes, box)
 		}
 		for id := range int64(50) {
