@@ -203,8 +203,9 @@ fn spoiled_by_crashes(policy: Policy, arrivals: [Arrival], downtime: Duration) -
 
   var spoiled = 0
   for id, arrival in arrivals {
-    if arrival.kind is :update or timeline.delivered.has(id) { continue }
-    expect timeline.parked.has(id)
+    if arrival.kind is :update { continue }
+    expect timeline.delivered.has(id) or timeline.parked.has(id)
+    if timeline.delivered.has(id) { continue }
     crash = crashes.last_where(time => time < timeline.parked[id]) else panic("it failed")
     previous = timeline.attempts().last_where(sent => sent.time < crash) else panic("it was freed")
     expect timeline.parked.get(previous.messages[0].id) == previous.time + latency
