@@ -16,7 +16,6 @@ These add to README.md, and use its terms.
 
 ### Events and policies
 - Events aren't checked against an object's life, so an update needs no creation, and an object may be created again after its deletion.
-- An event that's added after its object's events are resolved is sent, even after a newer one.
 - Events behind a parked one are counted as pending, and so is a parked one after `Retry`.
 - Customers' and objects' names are any UTF-8 text, compared byte for byte. A customer's counts and policy last until the outbox is closed.
 - After a restart, counts start from zero, and a parked event is tried afresh.
@@ -35,7 +34,7 @@ These add to README.md, and use its terms.
 - A message's rejection counts as failing alone: for its delay, its line, its strikes and its object's strikes. A rejected retry slows the retries in each way that a failed one does, even if a newer update saves it from being parked. One that parks its message neither slows them nor ends their delay, so a run of those goes ahead of the queue.
 
 ### Sharing a rate limit
-- Retries and new events share a rate limit, even if it's too tight for both. The owner has settled that.
+- Retries and new events share a rate limit even if it's too tight for both, as the owner has settled.
 - After a retry fails, no other starts until the server has accepted something, or failed or rejected a request from the queue, or the queue is empty. `Unavailable` doesn't count.
 - While the queue waits for two retries in every three, which two is drawn afresh at each success.
 - After one of the queue's requests is turned away, the queue waits for the result of its next, even if another request succeeds meanwhile.

@@ -44,7 +44,7 @@ func Example() {
 	// parked []
 }
 
-// These are the reports under "When the server says what's wrong" in README.md.
+// A rejected batch is halved, and the first half then gets a result for each message.
 func ExamplePerMessage() {
 	policy := outbox.DefaultPolicy()
 	policy.MaxBatch, policy.MaxRequests = 6, 1
