@@ -41,7 +41,7 @@ pub fn QueuePace.end(edit self, request: Int, verdict: Verdict?, now: Moment, po
     }
     some(:failed) => @probing.record_failure(request, now, policy)
     some(:rejected) => @record_rejection(request, now, policy)
-    some(:accepted) => {}  // `record_success` is called for those of both streams.
+    some(:accepted) => {}  // A success in either stream comes to `record_success`.
   }
 }
 

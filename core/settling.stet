@@ -133,6 +133,8 @@ fn Customer.accuse(
   var suspect = flight.suspect(message)
   is_confirmed = suspect.is_confirmed_by(attempt)
   suspect.record(attempt, now, @policy)
+
+  // The latest report is the evidence, against both the event and its object.
   proof gives_verdict(@history[@history.size - 1], at, verdict)
   (suspect, is_confirmed)
 }
